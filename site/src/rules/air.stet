@@ -1,0 +1,117 @@
+// The rising air, which nobody can see. package.stet lists the few modules that may read it.
+import random { Rng }
+import ./blend { pick, ramp }
+import ./crossing { Crossing }
+import ./vector { Vector }
+
+// Times are in the hawks' seconds. The flock sets out before the player does, at `dawn`.
+pub const dawn = -240.0
+pub const dusk = 2400.0
+
+// No air rises past this height.
+pub const ceiling = 760.0
+
+// The meters a second at which a column's head goes up. The wind has that long to push it over.
+const rise_speed = 3.6
+
+// The ground at `source` gives off warm air from the time `start`, for `life` seconds. `strength`
+// is how fast the core rises at its best, in meters a second.
+pub data Column { source: Vector, radius: F64, strength: F64, start: F64, life: F64 }
+
+// The middle of the column at this height.
+pub fn Column.core_at(self, height: F64, wind: Vector) -> Vector {
+  @source + wind * (height / rise_speed)
+}
+
+// How fast the core rises at this height. The air there left the ground a while ago, so a column
+// dies from the bottom up, and a hawk that arrives under a climbing flock may find nothing.
+pub fn Column.strength_at(self, height: F64, time: F64) -> F64 {
+  age = time - @start - height / rise_speed
+  @strength * ramp(age, 0.0, 40.0) * ramp(age, @life, @life - 90.0)
+    * ramp(height, ceiling, ceiling - 160.0)
+}
+
+pub fn Column.radius_at(self, height: F64) -> F64 { @radius * (1.0 + 0.25 * height / ceiling) }
+
+// Whether any of its air is on the way up.
+pub fn Column.is_alive(self, time: F64) -> Bool {
+  @start < time < @start + @life + ceiling / rise_speed
+}
+
+fn Column.lift_at(self, spot: Vector, height: F64, time: F64, wind: Vector) -> F64 {
+  off_center = spot.distance_to(@core_at(height, wind)) / @radius_at(height)
+  if off_center >= 1.0 { return 0.0 }
+  @strength_at(height, time) * (1.0 - off_center * off_center).powi(2)
+}
+
+// One day's columns.
+pub type Air {
+  pub readonly crossing: Crossing,
+  pub readonly wind: Vector,
+  pub readonly columns: List<Column> = [],
+}
+  // No rising column starts over water.
+  claim every column in @columns { @crossing.ground_at(column.source) != :water }
+
+pub fn Air.still(crossing: Crossing) -> Air { Air { crossing, wind: crossing.wind() } }
+
+// Adds a column, unless its foot would touch the water.
+pub fn Air.add(edit self, column: Column) -> Bool {
+  claim result == @crossing.is_inland(column.source, column.radius * 1.2)
+  claim @columns.size == old @columns.size + (if result { 1 } else { 0 })
+
+  if not @crossing.is_inland(column.source, column.radius * 1.2) { return false }
+  @columns.push(column)
+  true
+}
+
+// How fast the air rises here, in meters a second.
+pub fn Air.lift_at(self, spot: Vector, height: F64, time: F64) -> F64 {
+  var lift = 0.0
+  for column in @columns {
+    if column.is_alive(time) { lift = max(lift, column.lift_at(spot, height, time, @wind)) }
+  }
+
+  lift
+}
+
+// The land is split into districts, each of which sends up one column after another. That keeps
+// a day from having all of its lift in one corner.
+pub fn Air.of_day(crossing: Crossing, edit rng: Rng) -> Air {
+  claim result.crossing == crossing
+
+  var air = Air.still(crossing)
+  for row in 0..4 {
+    for side in [-1.0, 1.0] {
+      air.warm(Vector { x: side * 400.0, y: 600.0 + F64(row) * 590.0 }, edit rng)
+    }
+  }
+
+  if crossing.has_island {
+    for side in [-1.0, 1.0] {
+      air.warm(crossing.island_center() + Vector { x: side * 220.0 }, edit rng)
+    }
+  }
+
+  air
+}
+
+fn Air.warm(edit self, district: Vector, edit rng: Rng) {
+  claim @crossing == old @crossing
+
+  var start = dawn - pick(edit rng, 100.0, 500.0)
+  while start < dusk {
+    column = Column {
+      source: district
+        + Vector { x: pick(edit rng, -300.0, 300.0), y: pick(edit rng, -220.0, 220.0) },
+      radius: pick(edit rng, 115.0, 150.0),
+      strength: pick(edit rng, 4.8, 6.6),
+      start,
+      life: pick(edit rng, 340.0, 520.0),
+    }
+
+    // A hawk that circled low beside a crag would land on it by mistake.
+    is_clear = @crossing.roosts().all(roost => roost.spot.distance_to(column.source) > 240.0)
+    start += if is_clear and @add(column) { column.life + pick(edit rng, -40.0, 80.0) } else { 5.0 }
+  }
+}

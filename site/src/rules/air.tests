@@ -1,0 +1,54 @@
+import ./vector { along }
+
+const field = Vector { y: 1000.0 }
+const sample = Column { source: field, radius: 100.0, strength: 5.0, start: 0.0, life: 400.0 }
+
+fn one_column() -> Air {
+  var air = Air.still(:narrows)
+  _ = air.add(sample)
+  air
+}
+
+test "a column is refused on the water and on the beach, and taken on an island" {
+  var air = Air.still(:skerry)
+  expect not air.add(Column { ..sample, source: Vector { y: 4000.0 } })
+  expect not air.add(Column { ..sample, source: Vector { y: 2750.0 } })
+  expect air.add(Column { ..sample, source: Vector { y: 6500.0 } })
+}
+
+test "lift is strongest in the core, and gone at the edge" {
+  air = one_column()
+  expect air.lift_at(field, 0.0, 200.0) == 5.0
+  expect air.lift_at(field + Vector { x: 50.0 }, 0.0, 200.0) == 2.8125
+  expect air.lift_at(field + Vector { x: 100.0 }, 0.0, 200.0) == 0.0
+}
+
+test "a column leans with the wind" {
+  air = one_column()
+
+  // The air at 360 m has had 100 seconds of a 2.2 m/s wind.
+  expect air.lift_at(field + along(-1.5) * 220.0, 360.0, 200.0).is_near(5.0, 1e-6)
+  expect air.lift_at(field, 360.0, 200.0) == 0.0
+}
+
+test "a column grows from the ground, fades from the ground, and stops at the ceiling" {
+  expect sample.strength_at(0.0, 50.0) == 5.0 and sample.strength_at(360.0, 50.0) == 0.0
+  expect sample.strength_at(0.0, 355.0) == 2.5
+  expect sample.strength_at(0.0, 400.0) == 0.0 and sample.strength_at(360.0, 400.0) == 5.0
+  expect sample.strength_at(360.0, 500.0) == 0.0
+  expect sample.strength_at(760.0, 400.0) == 0.0
+}
+
+test "no air rises off the water, even beside a column" (crossing: Crossing, day: u16) {
+  var rng = random.new(day)
+  air = Air.of_day(crossing, edit rng)
+  expect air.columns.size > 40
+  for column in air.columns {
+    for _ in 0..20 {
+      spot = column.source + along(pick(edit rng, 0.0, 7.0)) * pick(edit rng, 0.0, 220.0)
+      if crossing.ground_at(spot) == :water {
+        expect air.lift_at(spot, 0.0, column.start + 100.0) == 0.0
+      }
+    }
+  }
+}
