@@ -1,0 +1,154 @@
+// A hawk's body. The player's hawk and all the others fly by these same rules.
+import ./crossing { Crossing, Roost }
+import ./vector { Vector, along }
+
+// Time moves in ticks of this many seconds.
+pub const tick = 0.2
+
+pub const full_reserve = 12
+pub type Reserve = Int where 0 <= it <= full_reserve
+
+// Speeds are in meters a second.
+pub const airspeed = 14.0
+const level_sink = 1.4
+const banking_sink = 0.8
+const flap_lift = 5.0
+const ticks_per_flap = 15
+
+// The radians a second at full bank, and how much the bank can change in a tick.
+pub const fastest_turn = 0.35
+const roll_per_tick = 0.16
+
+// What a pilot asks for. `bank` is from -1, which is hard left, to 1.
+pub data Command { bank: F64 = 0.0, flaps: Bool = false }
+
+// What anyone can see of a hawk. `climb` is in meters a second, and `wingbeat` goes from 0 to 1
+// during a flap.
+pub data Pose {
+  spot: Vector,
+  height: F64,
+  heading: F64 = 0.0,
+  bank: F64 = 0.0,
+  climb: F64 = 0.0,
+  wingbeat: F64 = 0.0,
+}
+
+pub fn Pose.is_circling(self) -> Bool { @bank.abs() > 0.35 }
+pub fn Pose.is_flapping(self) -> Bool { @wingbeat > 0.0 }
+
+pub type Status = perched | flying | across | grounded | ditched
+
+pub type Hawk {
+  pub readonly pose: Pose,
+  pub readonly status: Status,
+  pub readonly flaps_left: Reserve = full_reserve,
+  pub readonly flaps_spent: Int = 0,
+  // How many ticks of beating have been paid for and are still to come.
+  beats_due: Int = 0,
+}
+  claim 0 <= @beats_due <= (full_reserve - @flaps_left) * ticks_per_flap
+
+pub fn Hawk.perched_on(roost: Roost) -> Hawk {
+  Hawk { pose: Pose { spot: roost.spot, height: roost.height }, status: :perched }
+}
+
+pub fn Hawk.arriving(pose: Pose) -> Hawk { Hawk { pose, status: :flying } }
+
+pub fn Hawk.has_finished(self) -> Bool { @status is :across | :grounded | :ditched }
+
+spec fn Hawk.is_at_roost(self, crossing: Crossing) -> Bool {
+  @status == :perched and any roost in crossing.roosts() { identical(@pose.spot, roost.spot) }
+}
+
+// Moves on by one tick, in air that rises at `lift`. Nothing else can change a hawk.
+pub fn Hawk.step(edit self, command: Command, lift: F64, crossing: Crossing) {
+  spec does_flap = command.flaps and old @flaps_left > 0 and not old @has_finished()
+  spec cost = if does_flap { 1 } else { 0 }
+
+  // Every flap spends one, and only a roost gives any back.
+  claim @flaps_spent == old @flaps_spent + cost
+  claim @flaps_left == old @flaps_left - cost or @is_at_roost(crossing)
+  claim if old @status == :flying and @status == :perched { @flaps_left == full_reserve }
+
+  // The wings never beat for free.
+  claim @beats_due <= old @beats_due + cost * ticks_per_flap
+  claim if @status == :flying and @pose.is_flapping() {
+    @beats_due == old @beats_due + cost * ticks_per_flap - 1
+  }
+
+  if @has_finished() { return }
+  if command.flaps and @flaps_left > 0 { @flap() }
+  if @status == :flying {
+    @fly(command.bank, lift, crossing.wind())
+    @alight(crossing)
+  }
+}
+
+// A flap in the middle of another one follows it.
+fn Hawk.flap(edit self) {
+  @flaps_left -= 1
+  @flaps_spent += 1
+  @beats_due += ticks_per_flap
+  @status = :flying
+}
+
+fn Hawk.fly(edit self, wanted_bank: F64, lift: F64, wind: Vector) {
+  is_beating = @beats_due > 0
+  if is_beating { @beats_due -= 1 }
+  wingbeat = if is_beating {
+    1.0 - F64(@beats_due % ticks_per_flap) / F64(ticks_per_flap)
+  } else {
+    0.0
+  }
+
+  bank =
+    @pose.bank + (wanted_bank.clamp(-1.0, 1.0) - @pose.bank).clamp(-roll_per_tick, roll_per_tick)
+  heading = @pose.heading + bank * fastest_turn * tick
+  sink = level_sink + banking_sink * bank * bank
+  climb = lift - sink + (if is_beating { flap_lift } else { 0.0 })
+  spot = @pose.spot + (along(heading) * airspeed + wind) * tick
+  @pose = Pose {
+    spot,
+    height: max(@pose.height + climb * tick, 0.0),
+    heading,
+    bank,
+    climb,
+    wingbeat,
+  }
+}
+
+fn Hawk.alight(edit self, crossing: Crossing) {
+  // A roost does nothing for a hawk that hasn't flown to it.
+  claim @flaps_left == old @flaps_left
+    or any roost in crossing.roosts() { (old @pose).spot.distance_to(roost.spot) <= 80.0 }
+
+  ground = crossing.ground_at(@pose.spot)
+  if crossing.roosts().first_where(roost => is_within_reach(@pose, roost)) is some(roost) {
+    self = Hawk { ..Hawk.perched_on(roost), flaps_spent: @flaps_spent }
+  } else if ground == :far_shore {
+    @status = :across
+  } else if @pose.height <= 0.0 {
+    @status = if ground == :water { :ditched } else { :grounded }
+  }
+}
+
+// A hawk lands by flying into the crag's trees, anywhere below its top.
+fn is_within_reach(pose: Pose, roost: Roost) -> Bool {
+  pose.spot.distance_to(roost.spot) <= 80.0 and pose.height < roost.height
+}
+
+// The height that a straight glide from here to the next landfall uses up, allowing for the wind.
+pub fn height_to_cross(from: Vector, crossing: Crossing) -> F64 {
+  course = crossing.landfall(from) - from
+  tailwind = crossing.wind().dot(along(course.heading()))
+  crosswind_squared = crossing.breeze * crossing.breeze - tailwind * tailwind
+  ground_speed = (airspeed * airspeed - crosswind_squared).sqrt() + tailwind
+  course.length() / ground_speed * level_sink
+}
+
+// The heading that carries a hawk straight to a spot, in spite of the wind.
+pub fn heading_for(from: Vector, to: Vector, wind: Vector) -> F64 {
+  course = (to - from).heading()
+  drift_to_right = wind.x * course.cos() - wind.y * course.sin()
+  course - (drift_to_right / airspeed).asin()
+}
