@@ -6,17 +6,15 @@ import ./vector { Vector }
 
 // Times are in the hawks' seconds. The flock sets out before the player does, at `dawn`.
 pub const dawn = -240.0
-pub const dusk = 2400.0
-
-// No air rises past this height.
-pub const ceiling = 760.0
+pub const dusk = 3600.0
 
 // The meters a second at which a column's head goes up. The wind has that long to push it over.
 const rise_speed = 3.6
 
 // The ground at `source` gives off warm air from the time `start`, for `life` seconds. `strength`
-// is how fast the core rises at its best, in meters a second.
-pub data Column { source: Vector, radius: F64, strength: F64, start: F64, life: F64 }
+// is how fast the core rises at its best, in meters a second, and `top` is the height where it
+// stops.
+pub data Column { source: Vector, radius: F64, strength: F64, top: F64, start: F64, life: F64 }
 
 // The middle of the column at this height.
 pub fn Column.core_at(self, height: F64, wind: Vector) -> Vector {
@@ -28,14 +26,14 @@ pub fn Column.core_at(self, height: F64, wind: Vector) -> Vector {
 pub fn Column.strength_at(self, height: F64, time: F64) -> F64 {
   age = time - @start - height / rise_speed
   @strength * ramp(age, 0.0, 40.0) * ramp(age, @life, @life - 90.0)
-    * ramp(height, ceiling, ceiling - 160.0)
+    * ramp(height, @top, @top - 120.0)
 }
 
-pub fn Column.radius_at(self, height: F64) -> F64 { @radius * (1.0 + 0.25 * height / ceiling) }
+pub fn Column.radius_at(self, height: F64) -> F64 { @radius * (1.0 + 0.25 * height / @top) }
 
 // Whether any of its air is on the way up.
 pub fn Column.is_alive(self, time: F64) -> Bool {
-  @start < time < @start + @life + ceiling / rise_speed
+  @start < time < @start + @life + @top / rise_speed
 }
 
 fn Column.lift_at(self, spot: Vector, height: F64, time: F64, wind: Vector) -> F64 {
@@ -76,27 +74,31 @@ pub fn Air.lift_at(self, spot: Vector, height: F64, time: F64) -> F64 {
 }
 
 // The land is split into districts, each of which sends up one column after another. That keeps
-// a day from having all of its lift in one corner.
+// a day from having all of its lift in one corner. The columns are taller toward the cape.
 pub fn Air.of_day(crossing: Crossing, edit rng: Rng) -> Air {
   claim result.crossing == crossing
 
   var air = Air.still(crossing)
   for row in 0..4 {
     for side in [-1.0, 1.0] {
-      air.warm(Vector { x: side * 400.0, y: 600.0 + F64(row) * 590.0 }, edit rng)
+      air.warm(
+        Vector { x: side * 400.0, y: 600.0 + F64(row) * 590.0 },
+        460.0 + F64(row) * 115.0,
+        edit rng,
+      )
     }
   }
 
   if crossing.has_island {
     for side in [-1.0, 1.0] {
-      air.warm(crossing.island_center() + Vector { x: side * 220.0 }, edit rng)
+      air.warm(crossing.island_center() + Vector { x: side * 220.0 }, 720.0, edit rng)
     }
   }
 
   air
 }
 
-fn Air.warm(edit self, district: Vector, edit rng: Rng) {
+fn Air.warm(edit self, district: Vector, top: F64, edit rng: Rng) {
   claim @crossing == old @crossing
 
   var start = dawn - pick(edit rng, 100.0, 500.0)
@@ -104,10 +106,11 @@ fn Air.warm(edit self, district: Vector, edit rng: Rng) {
     column = Column {
       source: district
         + Vector { x: pick(edit rng, -300.0, 300.0), y: pick(edit rng, -220.0, 220.0) },
-      radius: pick(edit rng, 115.0, 150.0),
-      strength: pick(edit rng, 4.8, 6.6),
+      radius: pick(edit rng, 130.0, 165.0),
+      strength: pick(edit rng, 5.0, 6.6),
+      top: top + pick(edit rng, -40.0, 40.0),
       start,
-      life: pick(edit rng, 340.0, 520.0),
+      life: pick(edit rng, 400.0, 600.0),
     }
 
     // A hawk that circled low beside a crag would land on it by mistake.

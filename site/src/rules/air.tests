@@ -1,7 +1,15 @@
 import ./vector { along }
 
 const field = Vector { y: 1000.0 }
-const sample = Column { source: field, radius: 100.0, strength: 5.0, start: 0.0, life: 400.0 }
+
+const sample = Column {
+  source: field,
+  radius: 100.0,
+  strength: 5.0,
+  top: 760.0,
+  start: 0.0,
+  life: 400.0,
+}
 
 fn one_column() -> Air {
   var air = Air.still(:narrows)
@@ -31,7 +39,7 @@ test "a column leans with the wind" {
   expect air.lift_at(field, 360.0, 200.0) == 0.0
 }
 
-test "a column grows from the ground, fades from the ground, and stops at the ceiling" {
+test "a column grows from the ground, fades from the ground, and stops at its top" {
   expect sample.strength_at(0.0, 50.0) == 5.0 and sample.strength_at(360.0, 50.0) == 0.0
   expect sample.strength_at(0.0, 355.0) == 2.5
   expect sample.strength_at(0.0, 400.0) == 0.0 and sample.strength_at(360.0, 400.0) == 5.0

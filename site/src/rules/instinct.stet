@@ -12,11 +12,11 @@ pub data Senses { pose: Pose, lift: F64, others: List<Pose>, crossing: Crossing 
 
 // A hawk turns into air that rises this fast, and stays for air that beats its own sinking.
 const tempting_lift = 1.2
-const useful_lift = 2.5
+const useful_lift = 2.8
 const circle_radius = 44.0
 
-// `center` is the hawk's guess at where the core is.
-data Circle { center: Vector, seconds_unrewarded: F64 = 0.0 }
+// `center` is the hawk's guess at where the core is, and `usual_lift` is what it has felt lately.
+data Circle { center: Vector, usual_lift: F64 = 0.0, seconds_unrewarded: F64 = 0.0 }
 
 type Plan = undecided | searching(Vector) | following(Vector) | circling(Circle) | setting_out
 
@@ -34,8 +34,8 @@ pub data Temper {
 pub fn Temper.drawn(edit rng: Rng) -> Temper {
   Temper {
     hand: if rng.chance(0.5) { -1.0 } else { 1.0 },
-    patience: pick(edit rng, 20.0, 50.0),
-    credulity: pick(edit rng, 0.0, 3.8),
+    patience: pick(edit rng, 16.0, 36.0),
+    credulity: pick(edit rng, 0.0, 3.3),
     caution: pick(edit rng, -30.0, 90.0),
   }
 }
@@ -103,14 +103,13 @@ fn Instinct.keep_circling(edit self, circle: Circle, senses: Senses) -> Plan {
     return :undecided
   }
 
-  pull = (senses.pose.spot - circle.center) * (senses.lift * 0.06)
+  // Scraps of lift keep its hopes up, so its patience lasts longer.
+  waited = circle.seconds_unrewarded + (if senses.lift > tempting_lift { tick * 0.4 } else { tick })
+  pull = (senses.pose.spot - circle.center) * ((senses.lift - circle.usual_lift) * 0.035)
   :circling(Circle {
     center: circle.center + (pull + senses.crossing.wind() * 0.7) * tick,
-    seconds_unrewarded: if senses.lift > useful_lift {
-      0.0
-    } else {
-      circle.seconds_unrewarded + tick
-    },
+    usual_lift: mix(circle.usual_lift, senses.lift, tick / 10.0),
+    seconds_unrewarded: if circle.usual_lift > useful_lift { 0.0 } else { waited },
   })
 }
 
@@ -118,17 +117,21 @@ fn Instinct.is_tired_of(self, spot: Vector) -> Bool {
   @gave_up_at is some(place) and place.distance_to(spot) < 250.0
 }
 
-// The middle of the circle of the most promising hawk in sight, if any is worth the trip.
+// Where to join the most promising hawk in sight, if any is worth the trip.
 fn Instinct.choose_leader(self, senses: Senses) -> Vector? {
   leader = try senses.others.max_by(other => @promise_of(other, senses.pose))
   if @promise_of(leader, senses.pose) <= 0.0 { return none }
-  leader.spot + along(leader.heading + leader.bank.sign() * pi / 2.0) * circle_radius
+  center = leader.spot + along(leader.heading + leader.bank.sign() * pi / 2.0) * circle_radius
+
+  // The leader has drifted on its way up, so a hawk that's below it aims upwind.
+  center - senses.crossing.wind() * ((leader.height - senses.pose.height) / 4.0)
 }
 
 fn Instinct.promise_of(self, other: Pose, own: Pose) -> F64 {
-  if not other.is_circling() or @is_tired_of(other.spot) { return 0.0 }
+  if not other.is_circling() or other.is_flapping() or @is_tired_of(other.spot) { return 0.0 }
   backtrack = max(own.spot.y - other.spot.y, 0.0)
-  other.climb + @temper.credulity - own.spot.distance_to(other.spot) / 220.0 - backtrack / 150.0
+  trouble = own.spot.distance_to(other.spot) + backtrack * 2.0 + (other.height - own.height).abs()
+  other.climb + @temper.credulity - trouble / 350.0
 }
 
 // With nobody to follow, it tries some land further on.

@@ -1,0 +1,102 @@
+// The air and every hawk in it. This is the only place where the two meet.
+import random { Rng }
+import ./air { Air, dawn }
+import ./blend { pick }
+import ./crossing { Crossing, home_roost }
+import ./hawk { Command, Hawk, Pose, tick }
+import ./instinct { Instinct, Senses, Temper }
+import ./vector { Vector }
+
+pub const flock_size = 60
+
+// The meters within which one hawk can tell what another is doing.
+pub const eyesight = 1100.0
+
+pub fn in_sight(own: Pose, others: [Pose]) -> List<Pose> {
+  claim every other in result { own.spot.distance_to(other.spot) <= eyesight }
+
+  others.filter(other => 0.0 < own.spot.distance_to(other.spot) <= eyesight)
+}
+
+pub data Migrant { hawk: Hawk, instinct: Instinct }
+
+// One that starts far back is higher, so that it has the height to glide in.
+fn Migrant.arriving(y: F64, edit rng: Rng) -> Migrant {
+  spot = Vector { x: pick(edit rng, -700.0, 700.0), y }
+  Migrant {
+    hawk: Hawk.arriving(Pose { spot, height: pick(edit rng, 130.0, 230.0) + max(-y, 0.0) / 10.0 }),
+    instinct: Instinct(Temper.drawn(edit rng), rng.below(1_000_000)),
+  }
+}
+
+pub fn Migrant.after_tick(take self, air: Air, time: F64, others: [Pose]) -> Migrant {
+  pose = @hawk.pose
+  lift = air.lift_at(pose.spot, pose.height, time)
+  senses = Senses { pose, lift, others: in_sight(pose, others), crossing: air.crossing }
+  @hawk.step(@instinct.decide(senses), lift, air.crossing)
+  self
+}
+
+// A hawk has no knowledge of hidden lift. Put it under two skies that feel the same where it is,
+// and it thinks and flies the same in both, however they differ elsewhere.
+pub proof fn hidden_lift_is_ignored(migrant: Migrant, a: Air, b: Air, time: F64, others: [Pose]) {
+  spec pose = migrant.hawk.pose
+
+  require a.crossing == b.crossing
+  require identical(
+    a.lift_at(pose.spot, pose.height, time),
+    b.lift_at(pose.spot, pose.height, time),
+  )
+
+  claim identical(migrant.after_tick(a, time, others), migrant.after_tick(b, time, others))
+}
+
+pub type Sky {
+  pub readonly player: Hawk,
+  air: Air,
+  migrants: List<Migrant>,
+  ticks: Int = 0,
+  arrivals: Rng,
+}
+
+// The sky at time 0, when the flock is already up and the player is on the first roost.
+pub fn Sky.new(crossing: Crossing, day: Int) -> Sky {
+  var weather = random.stream(day, Int(crossing)), arrivals = random.new(day)
+  migrants = List.filled_by(
+    flock_size,
+    _ => Migrant.arriving(pick(edit arrivals, -6000.0, 1500.0), edit arrivals),
+  )
+  var sky = Sky {
+    player: Hawk.perched_on(home_roost),
+    air: Air.of_day(crossing, edit weather),
+    migrants,
+    arrivals,
+  }
+
+  while sky.time() < 0.0 { sky.step(Command {}) }
+  sky
+}
+
+pub fn Sky.time(self) -> F64 { dawn + F64(@ticks) * tick }
+pub fn Sky.crossing(self) -> Crossing { @air.crossing }
+pub fn Sky.flock(self) -> List<Pose> { @migrants.map(migrant => migrant.hawk.pose) }
+
+// The rise of the air under the player's wings.
+pub fn Sky.felt_lift(self) -> F64 {
+  @air.lift_at(@player.pose.spot, @player.pose.height, @time())
+}
+
+pub fn Sky.step(edit self, command: Command) {
+  // The others watch the player too, and may follow.
+  aloft = @flock() + [@player.pose]
+  time = @time()
+  for edit migrant in @migrants {
+    migrant = migrant.after_tick(@air, time, aloft)
+
+    // As one hawk leaves the sky, another comes in from behind.
+    if migrant.hawk.status != :flying { migrant = Migrant.arriving(-1200.0, edit @arrivals) }
+  }
+
+  @player.step(command, @felt_lift(), @crossing())
+  @ticks += 1
+}
