@@ -53,7 +53,7 @@ pub proof fn hidden_lift_is_ignored(migrant: Migrant, a: Air, b: Air, time: F64,
 
 pub type Sky {
   pub readonly player: Hawk,
-  air: Air,
+  pub readonly air: Air,
   migrants: List<Migrant>,
   ticks: Int = 0,
   arrivals: Rng,

@@ -1,0 +1,97 @@
+// One attempt at a crossing. It runs the sky by the player's clock, and records it.
+import ./air { Air, dusk }
+import ./blend { ramp }
+import ./crossing { Crossing, cape }
+import ./hawk { Command, Hawk, Pose, tick }
+import ./recording { Frame, Recording }
+import ./sky { Sky }
+
+// This many of the hawks' seconds pass in one of the player's.
+pub const usual_pace = 4.0
+const ticks_per_frame = 4
+
+pub type Ending = across | grounded | ditched | benighted | abandoned
+
+pub type Flight {
+  pub readonly day: Int,
+  pub readonly recording: Recording,
+  pub readonly ending: Ending? = none,
+  sky: Sky,
+  ticks: Int = 0,
+  // The sky a tick ago, and the seconds that are left over after the last whole tick.
+  previous: Frame,
+  spare_seconds: F64 = 0.0,
+  // Flaps that were asked for between ticks.
+  flaps_wanted: Int = 0,
+}
+
+pub fn Flight.new(crossing: Crossing, day: Int) -> Flight {
+  sky = Sky(crossing, day)
+  first = frame_of(sky)
+  Flight { day, sky, recording: Recording(first), previous: first }
+}
+
+fn frame_of(sky: Sky) -> Frame {
+  Frame {
+    time: sky.time(),
+    player: sky.player.pose,
+    status: sky.player.status,
+    flaps_left: sky.player.flaps_left,
+    flock: sky.flock(),
+  }
+}
+
+pub fn Flight.crossing(self) -> Crossing { @sky.crossing() }
+pub fn Flight.player(self) -> Hawk { @sky.player }
+
+// The sky as it should be drawn now, which is between two ticks.
+pub fn Flight.frame(self) -> Frame {
+  Frame {
+    ..@previous.toward(frame_of(@sky), @spare_seconds / tick),
+    status: @sky.player.status,
+    flaps_left: @sky.player.flaps_left,
+  }
+}
+
+// The air is a secret until the flight is over.
+pub fn Flight.revealed_air(self) -> Air? {
+  claim (result is none) == (@ending is none)
+
+  if @ending is none { none } else { @sky.air }
+}
+
+pub fn Flight.flap(edit self) { @flaps_wanted += 1 }
+
+pub fn Flight.advance(edit self, real_seconds: F64, bank: F64) {
+  @spare_seconds += real_seconds * pace(@sky.player.pose, @crossing())
+  while @spare_seconds >= tick {
+    @spare_seconds -= tick
+    if @ending is none { @step(bank) }
+  }
+}
+
+fn Flight.step(edit self, bank: F64) {
+  @previous = frame_of(@sky)
+  @sky.step(Command { bank, flaps: @flaps_wanted > 0 })
+  @flaps_wanted = max(@flaps_wanted - 1, 0)
+  @ticks += 1
+  @ending = ending_of(@sky.player.status, @sky.time() >= dusk)
+  if @ticks % ticks_per_frame == 0 or @ending is not none { @recording.add(frame_of(@sky)) }
+}
+
+pub fn Flight.abandon(edit self) { @ending = @ending else :abandoned }
+
+table ending_of(status: hawk.Status, is_dark: Bool) -> Ending? {
+  :across   | _     => some(:across)
+  :grounded | _     => some(:grounded)
+  :ditched  | _     => some(:ditched)
+  _         | true  => some(:benighted)
+  _         | false => none
+}
+
+// Time runs faster high over open water, where there's little to decide.
+fn pace(pose: Pose, crossing: Crossing) -> F64 {
+  if crossing.ground_at(pose.spot) != :water { return usual_pace }
+  from_land = min(pose.spot.y - cape.y, crossing.landfall(pose.spot).y - pose.spot.y)
+  usual_pace * (1.0 + 1.2 * ramp(from_land, 200.0, 700.0) * ramp(pose.height, 50.0, 130.0))
+}

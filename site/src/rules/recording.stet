@@ -1,0 +1,76 @@
+// What could be seen during a flight, kept for the hawks' trails and for the replay.
+import ./blend { mix, ramp }
+import ./hawk { Pose, Reserve, Status }
+
+pub data Frame { time: F64, player: Pose, status: Status, flaps_left: Reserve, flock: List<Pose> }
+
+// A hawk's place in the flock passes to a newcomer when it leaves, which shows as a leap.
+fn is_same_hawk(a: Pose, b: Pose) -> Bool { a.spot.distance_to(b.spot) < 150.0 }
+
+fn pose_between(from: Pose, to: Pose, share: F64) -> Pose {
+  if not is_same_hawk(from, to) { return from }
+  Pose {
+    spot: from.spot + (to.spot - from.spot) * share,
+    height: mix(from.height, to.height, share),
+    heading: mix(from.heading, to.heading, share),
+    bank: mix(from.bank, to.bank, share),
+    climb: mix(from.climb, to.climb, share),
+    wingbeat: mix(
+      from.wingbeat,
+      if to.wingbeat < from.wingbeat { 1.0 } else { to.wingbeat },
+      share,
+    ),
+  }
+}
+
+pub fn Frame.toward(self, next: Frame, share: F64) -> Frame {
+  Frame {
+    time: mix(@time, next.time, share),
+    player: pose_between(@player, next.player, share),
+    status: @status,
+    flaps_left: @flaps_left,
+    flock: List.filled_by(@flock.size, i => pose_between(@flock[i], next.flock[i], share)),
+  }
+}
+
+pub type Bird = player | migrant(Int)
+
+pub fn Frame.pose_of(self, bird: Bird) -> Pose {
+  match bird {
+    :player => @player
+    :migrant(i) => @flock[i]
+  }
+}
+
+pub type Recording { pub readonly frames: List<Frame> }
+  claim @frames.size > 0
+
+pub fn Recording.new(take first: Frame) -> Recording { Recording { frames: [first] } }
+pub fn Recording.add(edit self, take frame: Frame) { @frames.push(frame) }
+pub fn Recording.duration(self) -> F64 { @frames[@frames.size - 1].time }
+
+// The position of the last frame that isn't after this time.
+fn Recording.index_at(self, time: F64) -> Int {
+  max(@frames.partition_point(frame => frame.time <= time) - 1, 0)
+}
+
+pub fn Recording.frame_at(self, time: F64) -> Frame {
+  at = @index_at(time)
+  next = @frames.get(at + 1) else return @frames[at]
+  @frames[at].toward(next, ramp(time, @frames[at].time, next.time))
+}
+
+// Where a hawk has been in the `seconds` up to `now`, starting with where it is.
+pub fn Recording.trail(self, bird: Bird, now: Frame, seconds: F64) -> List<Pose> {
+  var trail: List<Pose> = [now.pose_of(bird)]
+  for at in reverse 0..=@index_at(now.time) {
+    pose = @frames[at].pose_of(bird)
+    if @frames[at].time < now.time - seconds or not is_same_hawk(pose, trail[trail.size - 1]) {
+      break
+    }
+
+    trail.push(pose)
+  }
+
+  trail
+}
