@@ -1,0 +1,47 @@
+// The canvas that fills the window, and the loop that moves the game and paints it.
+import browser
+import ./paint/backdrop
+import ./paint/brush { Pen }
+import ./paint/camera { Camera, Screen, Shot }
+import ./paint/land { Land }
+import ./rules/vector { Vector }
+
+const ground = Land(:sound)
+
+pub view Stage() {
+  <canvas
+    id="sky"
+    role="img"
+    aria-label="Hawks over a cape, with the strait beyond"
+    on.mount={await run(element)}
+  ></canvas>
+}
+
+fn run(canvas: HTMLCanvasElement) {
+  pen = canvas.get_context("2d") else return
+  loop {
+    now = await Window.next_frame()
+    camera = Camera(Shot { spot: Vector {}, height: 210.0, distance: 520.0 }, fit(canvas, pen))
+    backdrop.paint_sky(pen, camera)
+    backdrop.paint_sea(pen, camera, now / 250.0)
+    ground.paint(pen, camera)
+    backdrop.paint_haze(pen, camera)
+  }
+}
+
+// Gives the canvas the window's own pixels, up to two for each of the page's.
+fn fit(canvas: HTMLCanvasElement, pen: Pen) -> Screen {
+  (width, height) = Window.size()
+  screen = Screen { width: F64(max(width, 1)), height: F64(max(height, 1)) }
+  ratio = min(window.device_pixel_ratio, 2.0)
+  (columns, rows) =
+    ((screen.width * ratio).to_int_clamped(), (screen.height * ratio).to_int_clamped())
+  if canvas.width != columns or canvas.height != rows {
+    canvas.width = columns
+    canvas.height = rows
+  }
+
+  pen.set_transform(ratio, 0, 0, ratio, 0, 0)
+  pen.line_join = :round
+  screen
+}
