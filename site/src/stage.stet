@@ -1,12 +1,11 @@
 // The canvas that fills the window, and the loop that moves the game and paints it.
 import browser
-import ./paint/backdrop
 import ./paint/brush { Pen }
 import ./paint/camera { Camera, Screen, Shot }
-import ./paint/land { Land }
+import ./paint/scenery { Scenery }
 import ./rules/vector { Vector }
 
-const ground = Land(:sound)
+live landscape = Scenery(:sound)
 
 pub view Stage() {
   <canvas
@@ -22,10 +21,7 @@ fn run(canvas: HTMLCanvasElement) {
   loop {
     now = await Window.next_frame()
     camera = Camera(Shot { spot: Vector {}, height: 210.0, distance: 520.0 }, fit(canvas, pen))
-    backdrop.paint_sky(pen, camera)
-    backdrop.paint_sea(pen, camera, now / 250.0)
-    ground.paint(pen, camera)
-    backdrop.paint_haze(pen, camera)
+    @landscape.paint(pen, camera, now / 250.0)
   }
 }
 
