@@ -3,9 +3,10 @@ import browser
 import ./paint/brush { Pen }
 import ./paint/camera { Camera, Screen, Shot }
 import ./paint/scenery { Scenery }
-import ./rules/vector { Vector }
+import ./game
+import ./paint/flock { paint_flock }
 
-live landscape = Scenery(:sound)
+live landscape = Scenery(game.crossing)
 
 pub view Stage() {
   <canvas
@@ -18,10 +19,21 @@ pub view Stage() {
 
 fn run(canvas: HTMLCanvasElement) {
   pen = canvas.get_context("2d") else return
+  var last_frame = await Window.next_frame()
   loop {
     now = await Window.next_frame()
-    camera = Camera(Shot { spot: Vector {}, height: 210.0, distance: 520.0 }, fit(canvas, pen))
-    @landscape.paint(pen, camera, now / 250.0)
+
+    // A hidden tab gets no frames, so a long gap counts as a short one.
+    seconds = min(now - last_frame, 250.0) / 1000.0
+    last_frame = now
+    game.advance(seconds)
+    frame = game.flight.frame()
+    camera = Camera(
+      Shot { spot: frame.player.spot, height: frame.player.height, distance: 520.0 },
+      fit(canvas, pen),
+    )
+    @landscape.paint(pen, camera, frame.time)
+    paint_flock(pen, camera, game.flight.recording, frame)
   }
 }
 

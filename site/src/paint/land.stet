@@ -12,7 +12,7 @@ data Patch { outline: Outline, color: Text }
 pub type Land { coast: List<Patch>, grass: List<Outline>, fields: List<Patch> }
 
 const crops: List<Text> = [
-  "#6c9358", "#7a9c5c", "#5e8954", "#88a261", "#9ca768", "#719763", "#a7a56c",
+  "#547f52", "#608856", "#4b774f", "#6b8f59", "#7a935c", "#588459", "#85905e",
 ]
 
 const field_size = 190.0
@@ -64,7 +64,7 @@ pub fn Land.paint(self, pen: Pen, camera: Camera) {
   pen.save()
   pen.begin_path()
   for outline in @grass { trace_line(pen, camera.see_polygon(outline)) }
-  pen.fill_style = "#557d50"
+  pen.fill_style = "#41694a"
   pen.fill()
   pen.clip()
   for field in @fields {

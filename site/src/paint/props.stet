@@ -12,8 +12,8 @@ pub fn Prop.paint(self, pen: Pen, camera: Camera) {
   at = Dot { ..foot, scale: foot.scale * @size }
   if at.scale < 1.6 and @kind != :lighthouse { return }
   match @kind {
-    :oak => paint_tree(pen, at, "#35603f", "#4f7f48")
-    :beech => paint_tree(pen, at, "#7c5a34", "#a5763b")
+    :oak => paint_tree(pen, at, "#2f573e", "#467445")
+    :beech => paint_tree(pen, at, "#5f5535", "#7f6e3c")
     :pine => {
       shape(pen, at, [(-0.7, 0.0), (0.0, 2.8), (0.7, 0.0)], "#254d3d")
       shape(pen, at, [(-0.7, 0.0), (0.0, 2.8), (-0.1, 0.0)], "#386a49")

@@ -11,7 +11,7 @@ import ./mound { Mound }
 import ./props { Kind, Prop }
 
 const rock = rgb(205.0, 180.0, 146.0)
-const mountain = rgb(126.0, 136.0, 150.0)
+const mountain = rgb(104.0, 122.0, 150.0)
 
 data Landmark { mound: Mound, trees: List<Prop> = [] }
 
@@ -20,7 +20,7 @@ pub type Scenery { land: Land, props: List<Prop>, landmarks: List<Landmark> }
 pub fn Scenery.new(crossing: Crossing) -> Scenery {
   var rng = random.new(5)
   far_side = cape + Vector { y: crossing.width }
-  var props = countryside(Vector { y: 900.0 }, 2200.0, 75, edit rng)
+  var props = countryside(Vector { y: 900.0 }, 1900.0, 90, edit rng)
     + countryside(far_side + Vector { y: 200.0 }, 1300.0, 40, edit rng)
     + countryside(crossing.island_center(), 550.0, 8, edit rng)
   props.retain(prop => crossing.is_inland(prop.spot, 60.0))

@@ -35,6 +35,7 @@ pub data Pose {
 
 pub fn Pose.is_circling(self) -> Bool { @bank.abs() > 0.35 }
 pub fn Pose.is_flapping(self) -> Bool { @wingbeat > 0.0 }
+pub fn Pose.is_soaring(self) -> Bool { @climb > 0.0 and not @is_flapping() }
 
 pub type Status = perched | flying | across | grounded | ditched
 
