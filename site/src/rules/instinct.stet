@@ -13,7 +13,6 @@ pub data Senses { pose: Pose, lift: F64, others: List<Pose>, crossing: Crossing 
 // A hawk turns into air that rises this fast, and stays for air that beats its own sinking.
 const tempting_lift = 1.2
 const useful_lift = 2.8
-const circle_radius = 44.0
 
 // `center` is the hawk's guess at where the core is, and `usual_lift` is what it has felt lately.
 data Circle { center: Vector, usual_lift: F64 = 0.0, seconds_unrewarded: F64 = 0.0 }
@@ -23,9 +22,11 @@ type Plan = undecided | searching(Vector) | following(Vector) | circling(Circle)
 pub data Temper {
   // It circles to the left at -1, and to the right at 1.
   hand: F64,
+  circle_radius: F64,
   // The seconds for which it circles without climbing.
   patience: F64,
   // How much climb it imagines in a hawk that's only circling. This is how followers go wrong.
+  // Below zero it doubts what it sees, and would sooner find its own lift.
   credulity: F64,
   // The spare height that it wants before it leaves the land.
   caution: F64,
@@ -34,8 +35,9 @@ pub data Temper {
 pub fn Temper.drawn(edit rng: Rng) -> Temper {
   Temper {
     hand: if rng.chance(0.5) { -1.0 } else { 1.0 },
+    circle_radius: pick(edit rng, 42.0, 72.0),
     patience: pick(edit rng, 16.0, 36.0),
-    credulity: pick(edit rng, 0.0, 3.3),
+    credulity: pick(edit rng, -2.2, 3.8),
     caution: pick(edit rng, -30.0, 90.0),
   }
 }
@@ -104,7 +106,7 @@ fn Instinct.keep_circling(edit self, circle: Circle, senses: Senses) -> Plan {
   }
 
   // Scraps of lift keep its hopes up, so its patience lasts longer.
-  waited = circle.seconds_unrewarded + (if senses.lift > tempting_lift { tick * 0.4 } else { tick })
+  waited = circle.seconds_unrewarded + (if senses.lift > tempting_lift { tick * 0.5 } else { tick })
   pull = (senses.pose.spot - circle.center) * ((senses.lift - circle.usual_lift) * 0.035)
   :circling(Circle {
     center: circle.center + (pull + senses.crossing.wind() * 0.7) * tick,
@@ -121,7 +123,8 @@ fn Instinct.is_tired_of(self, spot: Vector) -> Bool {
 fn Instinct.choose_leader(self, senses: Senses) -> Vector? {
   leader = try senses.others.max_by(other => @promise_of(other, senses.pose))
   if @promise_of(leader, senses.pose) <= 0.0 { return none }
-  center = leader.spot + along(leader.heading + leader.bank.sign() * pi / 2.0) * circle_radius
+  center =
+    leader.spot + along(leader.heading + leader.bank.sign() * pi / 2.0) * @temper.circle_radius
 
   // The leader has drifted on its way up, so a hawk that's below it aims upwind.
   center - senses.crossing.wind() * ((leader.height - senses.pose.height) / 4.0)
@@ -156,8 +159,8 @@ fn bank_toward(spot: Vector, senses: Senses) -> F64 {
 // It holds the bank of a steady circle, and cuts in or swings out to stay on it.
 fn Instinct.bank_around(self, center: Vector, pose: Pose) -> F64 {
   inward = center - pose.spot
-  cut = ((inward.length() - circle_radius) / circle_radius).clamp(-1.0, 1.4)
+  cut = (inward.length() / @temper.circle_radius - 1.0).clamp(-1.0, 1.4)
   heading = inward.heading() - @temper.hand * (pi / 2.0 - cut)
-  steady = @temper.hand * airspeed / circle_radius / fastest_turn
+  steady = @temper.hand * airspeed / @temper.circle_radius / fastest_turn
   steady + turn_between(pose.heading, heading) * 1.2
 }

@@ -1,4 +1,11 @@
-const shrewd = Temper { hand: 1.0, patience: 20.0, credulity: 0.0, caution: 50.0 }
+const shrewd = Temper {
+  hand: 1.0,
+  circle_radius: 44.0,
+  patience: 20.0,
+  credulity: 0.0,
+  caution: 50.0,
+}
+
 const credulous = Temper { ..shrewd, credulity: 3.8 }
 const own = Pose { spot: Vector { y: 1000.0 }, height: 200.0, climb: -1.4 }
 const alone = Senses { pose: own, lift: 0.0, others: [], crossing: :sound }

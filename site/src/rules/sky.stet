@@ -7,7 +7,7 @@ import ./hawk { Command, Hawk, Pose, tick }
 import ./instinct { Instinct, Senses, Temper }
 import ./vector { Vector }
 
-pub const flock_size = 60
+pub const flock_size = 72
 
 // The meters within which one hawk can tell what another is doing.
 pub const eyesight = 1100.0
@@ -64,7 +64,7 @@ pub fn Sky.new(crossing: Crossing, day: Int) -> Sky {
   var weather = random.stream(day, Int(crossing)), arrivals = random.new(day)
   migrants = List.filled_by(
     flock_size,
-    _ => Migrant.arriving(pick(edit arrivals, -6000.0, 1500.0), edit arrivals),
+    _ => Migrant.arriving(pick(edit arrivals, -5500.0, 2200.0), edit arrivals),
   )
   var sky = Sky {
     player: Hawk.perched_on(home_roost),

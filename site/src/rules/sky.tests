@@ -1,6 +1,12 @@
 import ./air { Column, dusk }
 
-const careful = Temper { hand: 1.0, patience: 20.0, credulity: 1.5, caution: 50.0 }
+const careful = Temper {
+  hand: 1.0,
+  circle_radius: 44.0,
+  patience: 20.0,
+  credulity: 1.5,
+  caution: 50.0,
+}
 
 // Flies the player's hawk by instinct.
 fn fly_by_instinct(crossing: Crossing, day: Int) -> Sky {
