@@ -25,3 +25,21 @@ main {
   height: 100%;
   touch-action: none;
 }
+
+h1, h2 { font-family: var(--font-heading); font-weight: 400 }
+
+.glass {
+  background: var(--glass);
+  border: 1px solid rgb(255 255 255 / 0.12);
+  border-radius: 14px;
+}
+
+dt, .eyebrow {
+  color: var(--mist);
+  font-size: 0.68rem;
+  font-weight: 400;
+  letter-spacing: 0.09em;
+  text-transform: uppercase;
+}
+
+dl, dd { margin: 0 }

@@ -1,4 +1,5 @@
 import test_tabs { css, open_tab, wait }
+import ./helpers { begin, text_of }
 
 with test_tabs
 
@@ -9,4 +10,108 @@ test "the first screen has sky, sea and land" {
   sea = tab.color_at(css("#sky"), 1100.0, 290.0)
   land = tab.color_at(css("#sky"), 900.0, 700.0)
   expect sky.b > sky.g and sea.b > sea.g and land.g > land.b
+}
+
+const flap_button = css(".flap")
+
+test "the hawk waits at its roost, and the panel says what the crossing will take" {
+  tab = begin()
+  wait(1s)
+
+  // It's 6 km at 14.9 m/s over the ground, sinking at 1.4 m/s.
+  expect tab.texts(css(".heights dd")) == ["210 m", "At roost", "6.0 km", "564 m"]
+  expect text_of(tab, "#flaps") == "Flap · 12 left"
+}
+
+test "on the Skerry, the panel measures to the island" {
+  tab = begin(crossing: "#skerry")
+
+  // It's 5.88 km at 12.88 m/s over the ground.
+  expect tab.texts(css(".heights dd")) == ["210 m", "At roost", "5.9 km", "639 m"]
+}
+
+test "Space spends one flap, however long it's held" {
+  tab = begin()
+  tab.key_down("space")
+  tab.key_repeat("space")
+  tab.key_repeat("space")
+  tab.key_up("space")
+  wait(1s)
+  expect text_of(tab, "#flaps") == "Flap · 11 left" and tab.count(css(".spent")) == 1
+  expect text_of(tab, "#climb") == "▼ 1.4 m/s"
+}
+
+test "the button spends one flap, by mouse, finger, Enter or Space" {
+  tab = begin()
+  tab.click(flap_button)
+  tab.tap(flap_button)
+  tab.press_in(flap_button, "enter")
+  tab.press_in(flap_button, "space")
+  wait(500ms)
+  expect text_of(tab, "#flaps") == "Flap · 8 left"
+}
+
+test "an arrow banks, Down tightens the turn, and letting go levels out" {
+  tab = begin()
+  tab.press("space")
+  wait(3s)
+  tab.key_down("right")
+  wait(750ms)
+  expect text_of(tab, "#climb") == "▼ 1.6 m/s"
+  tab.key_down("down")
+  wait(500ms)
+  expect text_of(tab, "#climb") == "▼ 2.2 m/s"
+  tab.key_up("right")
+  wait(750ms)
+  expect text_of(tab, "#climb") == "▼ 1.4 m/s"
+}
+
+test "one finger banks while another flaps, and an interrupted touch levels out" {
+  tab = begin()
+  tab.press("space")
+  wait(3s)
+  tab.finger_down(css("#sky"), 1000.0, 400.0)
+  tab.finger_down(flap_button, 20.0, 20.0, finger: 2)
+  tab.finger_up(finger: 2)
+  wait(1250ms)
+  expect text_of(tab, "#climb") == "▼ 2.2 m/s" and text_of(tab, "#flaps") == "Flap · 10 left"
+  tab.cancel_touch()
+  wait(750ms)
+  expect text_of(tab, "#climb") == "▼ 1.4 m/s"
+}
+
+test "a pause stops the hawk, and a key that's let go meanwhile doesn't stick" {
+  tab = begin()
+  tab.press("space")
+  wait(3s)
+  tab.key_down("right")
+  tab.press("escape")
+  height = text_of(tab, "#height")
+  tab.key_up("right")
+  wait(2s)
+  expect text_of(tab, "#height") == height
+  tab.click("Fly on")
+  tab.press("space")
+  wait(1500ms)
+  expect text_of(tab, "#climb") == "▼ 1.4 m/s" and text_of(tab, "#flaps") == "Flap · 10 left"
+}
+
+test "leaving the tab pauses the flight" {
+  tab = begin()
+  tab.hide()
+  tab.show()
+  expect tab.is_visible("Fly on")
+}
+
+test "another try starts from the roost, with nothing left over from the last" {
+  tab = begin()
+  tab.press("space")
+  wait(1s)
+  tab.press("space")
+  tab.click("Pause")
+  tab.click("Give up and see the air")
+  expect text_of(tab, "h1") == "Flight given up"
+  tab.click("Same sky again")
+  wait(1s)
+  expect text_of(tab, "#climb") == "At roost" and text_of(tab, "#flaps") == "Flap · 12 left"
 }

@@ -1,8 +1,78 @@
-// The state of the game.
+// The state of the game, and what the player can do to it.
+import router
 import ./rules/crossing { Crossing }
 import ./rules/flight { Flight }
+import ./rules/stick { Stick }
 
-pub var crossing = Crossing.sound
-pub var flight = Flight(:sound, 1)
+pub type Scene = title | flying | paused | replay
 
-pub fn advance(seconds: F64) { @flight.advance(seconds, 0.0) }
+pub var scene = Scene.title
+pub var flight = Flight(:sound, first_day())
+pub live crossing = @flight.crossing()
+pub live player = @flight.player()
+var stick = Stick()
+
+// A day's number decides its air, so a friend can be sent the same sky with "?day=12".
+fn first_day() -> Int { router.query("day")?.to_int() else random_day() }
+fn random_day() -> Int { 1 + Random.below(9999) }
+
+pub fn choose(chosen: Crossing) { @flight = Flight(chosen, @flight.day) }
+
+pub fn start() { start_day(@flight.day) }
+pub fn start_new_day() { start_day(random_day()) }
+
+fn start_day(day: Int) {
+  @flight = Flight(@crossing, day)
+  show(:flying)
+}
+
+pub fn go_to_title() {
+  choose(@crossing)
+  show(:title)
+}
+
+// Whatever was held is let go, since its release may go to a dialog or to another window.
+fn show(next: Scene) {
+  @scene = next
+  @stick = Stick()
+}
+
+pub fn pause() {
+  if @scene == :flying { show(:paused) }
+}
+
+pub fn resume() { show(:flying) }
+
+pub fn abandon() {
+  @flight.abandon()
+  show(:replay)
+}
+
+task pause_when_away {
+  loop {
+    await Window.wait_for(["blur", "visibilitychange"])
+    pause()
+  }
+}
+
+pub fn advance(seconds: F64) {
+  if @scene is :paused | :replay { return }
+  @flight.advance(seconds, @stick.bank())
+  if @flight.ending is none { return }
+
+  // The flock flies on behind the title, where nightfall just starts the day again.
+  if @scene == :title { choose(@crossing) } else { show(:replay) }
+}
+
+pub fn flap() { @flight.flap() }
+
+pub fn hold_key(event: KeyEvent) {
+  if @scene != :flying or event.ctrl or event.meta or event.alt { return }
+  if @stick.hold_key(event.code) { event.prevent_default() }
+}
+
+pub fn release_key(event: KeyEvent) { @stick.release_key(event.code) }
+pub fn press(event: PointerEvent) { @stick.press(event.id, offset_of(event), event.width) }
+pub fn slide(event: PointerEvent) { @stick.slide(event.id, offset_of(event), event.width) }
+pub fn lift(event: PointerEvent) { @stick.lift(event.id) }
+fn offset_of(event: PointerEvent) -> F64 { event.x - event.width / 2.0 }

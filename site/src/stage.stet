@@ -1,18 +1,26 @@
 // The canvas that fills the window, and the loop that moves the game and paints it.
 import browser
+import ./game
 import ./paint/brush { Pen }
 import ./paint/camera { Camera, Screen, Shot }
-import ./paint/scenery { Scenery }
-import ./game
 import ./paint/flock { paint_flock }
+import ./paint/scenery { Scenery }
+import ./rules/crossing { home_roost }
+import ./rules/vector { Vector }
 
 live landscape = Scenery(game.crossing)
+var shot = Shot { spot: home_roost.spot, height: home_roost.height, distance: 520.0 }
 
 pub view Stage() {
   <canvas
     id="sky"
     role="img"
     aria-label="Hawks over a cape, with the strait beyond"
+    on.pointerdown={if event.button == 0 { game.press(event) }}
+    on.pointermove={game.slide(event)}
+    on.pointerup={game.lift(event)}
+    on.pointercancel={game.lift(event)}
+    on.contextmenu={event.prevent_default()}
     on.mount={await run(element)}
   ></canvas>
 }
@@ -27,14 +35,22 @@ fn run(canvas: HTMLCanvasElement) {
     seconds = min(now - last_frame, 250.0) / 1000.0
     last_frame = now
     game.advance(seconds)
-    frame = game.flight.frame()
-    camera = Camera(
-      Shot { spot: frame.player.spot, height: frame.player.height, distance: 520.0 },
-      fit(canvas, pen),
-    )
-    @landscape.paint(pen, camera, frame.time)
-    paint_flock(pen, camera, game.flight.recording, frame)
+    paint_flight(pen, fit(canvas, pen), seconds)
   }
+}
+
+fn paint_flight(pen: Pen, screen: Screen, seconds: F64) {
+  now = game.flight.frame()
+
+  // On a wide screen the title is on the left, so the camera makes room for it.
+  aside = Vector { x: if game.scene == :title and screen.width > 700.0 { -200.0 } else { 0.0 } }
+  @shot.follow(
+    Shot { spot: now.player.spot + aside, height: now.player.height, distance: 520.0 },
+    seconds,
+  )
+  camera = Camera(@shot, screen)
+  @landscape.paint(pen, camera, now.time)
+  paint_flock(pen, camera, game.flight.recording, now)
 }
 
 // Gives the canvas the window's own pixels, up to two for each of the page's.

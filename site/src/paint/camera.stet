@@ -1,5 +1,6 @@
 // Perspective. The camera looks level and its picture is shifted up, like an architect's lens, so
 // that the horizon is flat and only a column that really leans is drawn leaning.
+import ../rules/blend { mix }
 import ../rules/vector { Vector, along }
 
 pub data Screen { width: F64, height: F64 }
@@ -12,6 +13,15 @@ pub data Point { spot: Vector, height: F64 = 0.0 }
 
 // What to look at, from how far, and along which heading.
 pub data Shot { spot: Vector, height: F64, distance: F64, heading: F64 = 0.0 }
+
+// The camera trails its subject, so that a circling hawk goes round and the world stays put.
+pub fn Shot.follow(edit self, wanted: Shot, seconds: F64) {
+  share = 1.0 - (-seconds * 1.1).exp()
+  @spot += (wanted.spot - @spot) * share
+  @height = mix(@height, wanted.height, share)
+  @distance = mix(@distance, wanted.distance, share)
+  @heading = mix(@heading, wanted.heading, share)
+}
 
 // The subject is this far down the screen, and is seen from above at this slope.
 const subject_line = 0.62
@@ -72,7 +82,7 @@ pub fn Camera.see_polygon(self, corners: [Point]) -> List<Dot> {
     if (depth >= nearest) != (next_depth >= nearest) {
       share = (nearest - depth) / (next_depth - depth)
       spot = corner.spot + (next.spot - corner.spot) * share
-      dots.push(@project(spot, corner.height + (next.height - corner.height) * share))
+      dots.push(@project(spot, mix(corner.height, next.height, share)))
     }
   }
 

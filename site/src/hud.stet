@@ -1,0 +1,64 @@
+// What lies over the sky during a flight.
+import icons { Icon }
+import ./game
+import ./rules/hawk { full_reserve, height_to_cross }
+import ./rules/wording { climb_rate, kilometers, meters }
+
+const gauge_top = 800.0
+
+pub view Hud() {
+  <div class="hud">
+    <Heights/>
+    <div class="corner">
+      <button class="icon" aria-label="Pause" on.click={game.pause()}>
+        <Icon name={icons.pause}/>
+      </button>
+    </div>
+    <FlapButton/>
+  </div>
+}
+
+view Heights() {
+  pose = game.player.pose
+  needed = height_to_cross(pose.spot, game.crossing)
+
+  <section class="heights glass" aria-label="Height">
+    <div class="gauge" class.enough={pose.height >= needed}>
+      <div class="level" style.height="{share_of_gauge(pose.height)}%"></div>
+      <div class="mark" style.bottom="{share_of_gauge(needed)}%"></div>
+    </div>
+    <dl>
+      <dt>"Height"</dt>
+      <dd id="height">{meters(pose.height)}</dd>
+      <dd id="climb" class.soaring={pose.is_soaring()}>
+        if game.player.status == :perched { "At roost" } else { {climb_rate(pose.climb)} }
+      </dd>
+      <dt>
+        if game.crossing.is_island_next(pose.spot) { "The island" } else { "Far shore" }
+      </dt>
+      <dd id="distance">{kilometers(pose.spot.distance_to(game.crossing.landfall(pose.spot)))}</dd>
+      <dt>"Glide needs"</dt>
+      <dd id="needed">{meters(needed)}</dd>
+    </dl>
+  </section>
+}
+
+fn share_of_gauge(height: F64) -> F64 { (min(height / gauge_top, 1.0) * 100.0).round_to(1) }
+
+view FlapButton() {
+  // A second finger makes no click, so a pointer flaps as it goes down. The click is for a
+  // keyboard.
+  <button
+    class="flap glass"
+    on.pointerdown={if event.button == 0 { game.flap() }}
+    on.click={if event.click_count == 0 { game.flap() }}
+    aria-disabled={game.player.flaps_left == 0}
+  >
+    <span class="feathers">
+      for i in 0..full_reserve {
+        <span class.spent={i >= game.player.flaps_left}><Icon name={icons.feather}/></span>
+      }
+    </span>
+    <span id="flaps">"Flap · {game.player.flaps_left} left"</span>
+  </button>
+}

@@ -1,0 +1,57 @@
+.title {
+  position: absolute;
+  inset: 0 auto 0 0;
+  display: grid;
+  align-content: safe center;
+  gap: 20px;
+  width: 560px;
+  padding: 24px 150px 24px 48px;
+  overflow-y: auto;
+  background: linear-gradient(90deg, rgb(11 26 38 / 0.92), rgb(11 26 38 / 0.78) 68%, rgb(11 26 38 / 0.3) 88%, transparent);
+}
+
+h1 { margin: 0; font-size: 4.6rem; line-height: 0.95 }
+h1 i { color: var(--gold); font-size: 0.55em; white-space: nowrap }
+.title p { margin: 0; font-size: 1.05rem; line-height: 1.5 }
+strong { color: var(--gold) }
+.title .primary { height: 48px; font-size: 1.1rem }
+
+.crossings { display: grid; gap: 6px }
+.crossings button {
+  display: grid;
+  grid-template-columns: 1fr auto;
+  gap: 0 8px;
+  height: auto;
+  padding: 9px 14px;
+  border: 1px solid rgb(255 255 255 / 0.16);
+  background: rgb(255 255 255 / 0.04);
+  color: inherit;
+  text-align: left;
+}
+.crossings button[aria-pressed="true"] { border-color: var(--gold); background: rgb(255 194 75 / 0.13) }
+.crossings b { font: 1.2rem var(--font-heading) }
+.crossings small { color: var(--mist); font-weight: 400 }
+
+.controls { display: grid; gap: 7px; padding: 0; color: var(--mist); font-size: 0.9rem; list-style: none }
+.controls li { margin: 0 }
+.keys { display: grid; grid-template-columns: 66px 1fr; align-items: center }
+.keys span { display: flex; gap: 3px }
+.keys :global(kbd) { border-color: var(--mist); color: var(--cream) }
+
+@media (hover: none) and (pointer: coarse) {
+  .keys { display: none }
+}
+
+@media (max-width: 700px) {
+  .title {
+    align-content: safe end;
+    gap: 12px;
+    width: 100%;
+    padding: 20px;
+    background: linear-gradient(0deg, rgb(11 26 38 / 0.94), rgb(11 26 38 / 0.78) 58%, transparent 80%);
+  }
+}
+
+@media (max-width: 700px), (max-height: 500px) {
+  h1 { font-size: 2.3rem }
+}

@@ -1,0 +1,61 @@
+// The title screen and the pause dialog.
+import widgets/dialog
+import widgets/shortcuts { KeyCaps }
+import ./game
+import ./rules/crossing { Crossing }
+import ./rules/hawk { full_reserve }
+import ./rules/wording { kilometers }
+
+table conditions(crossing: Crossing) -> Str {
+  :sound   => "a light wind behind"
+  :narrows => "a stiff crosswind"
+  :skerry  => "upwind, by an island"
+}
+
+pub view Title() {
+  <section class="title">
+    <h1>"Hawks " <i>"at the"</i> " Narrows"</h1>
+    <p>
+      "No air rises from the sea, so win your height over land. You can’t see the rising air. "
+      "You can see which hawks are " <strong>"climbing"</strong> "."
+    </p>
+    <div class="crossings" role="group" aria-label="Crossing">
+      for crossing in Crossing.all {
+        <button
+          id={crossing.name}
+          aria-pressed={crossing == game.crossing}
+          on.click={game.choose(crossing)}
+        >
+          <b>{crossing.title}</b>
+          <small>"{kilometers(crossing.width)}, {conditions(crossing)}"</small>
+        </button>
+      }
+    </div>
+    <button class="primary" autofocus on.click={game.start()}>"Begin"</button>
+    <Controls/>
+  </section>
+}
+
+view Controls() {
+  <ul class="controls">
+    <li class="keys">
+      <span><KeyCaps keys="left"/><KeyCaps keys="right"/></span>"Hold to bank and circle"
+    </li>
+    <li class="keys"><span><KeyCaps keys="down"/></span>"Hold as well to tighten the turn"</li>
+    <li class="keys">
+      <span><KeyCaps keys="space"/></span>"Flap, {full_reserve} times between roosts"
+    </li>
+    <li>"With a finger or a mouse, hold to one side of your hawk. Further out is tighter."</li>
+  </ul>
+}
+
+pub view PauseDialog() {
+  <dialog.Dialog aria-label="Paused" on.close={game.resume()}>
+    <h2>"Paused"</h2>
+    <Controls/>
+    <footer class="row">
+      <button class="primary" autofocus on.click={game.resume()}>"Fly on"</button>
+      <button on.click={game.abandon()}>"Give up and see the air"</button>
+    </footer>
+  </dialog.Dialog>
+}
