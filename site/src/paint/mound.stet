@@ -5,14 +5,14 @@ import ../rules/blend { pick }
 import ../rules/vector { Vector, along }
 import ./backdrop { haze, haze_at, sun_heading }
 import ./brush { Color, Pen, fill_polygon, rgb, stroke_line }
-import ./camera { Camera, Point }
+import ./camera { Camera, Dot, Point }
 
 const sides = 8
 const shade = rgb(52.0, 66.0, 92.0)
 
-data Facet { corners: List<Point>, outward: Vector, color: Color }
+data Facet { corners: List<Point>, color: Color }
 
-pub type Mound { pub readonly spot: Vector, facets: List<Facet>, cap: List<Point> }
+pub type Mound { pub readonly spot: Vector, size: F64, facets: List<Facet>, cap: List<Point> }
 
 // `taper` is the width of its top, as a share of its foot's.
 pub fn Mound.new(
@@ -41,16 +41,18 @@ pub fn Mound.new(
       cap[next],
       cap[i],
     ]
-    Facet { corners, outward, color: color.toward(shade, darkness) }
+    Facet { corners, color: color.toward(shade, darkness) }
   })
 
-  Mound { spot, facets, cap }
+  Mound { spot, size: max(radius * 2.0, height * 1.5), facets, cap }
 }
 
 pub fn Mound.paint(self, pen: Pen, camera: Camera) {
+  if camera.see_thing(@spot, 0.0, @size) is none { return }
   mist = haze_at(camera.depth_of(@spot))
-  for facet in @facets.sorted_by(facet => -facet.outward.dot(@spot - camera.eye.spot)) {
+  for facet in @facets {
     dots = camera.see_polygon(facet.corners)
+    if not faces_camera(dots) { continue }
     color = facet.color.toward(haze, mist).css()
     fill_polygon(pen, dots, color)
 
@@ -61,4 +63,10 @@ pub fn Mound.paint(self, pen: Pen, camera: Camera) {
   if camera.eye.height > @cap[0].height {
     fill_polygon(pen, camera.see_polygon(@cap), rgb(104.0, 138.0, 82.0).toward(haze, mist).css())
   }
+}
+
+// A facet's corners go clockwise on the screen only when its outside is toward the camera.
+fn faces_camera(dots: [Dot]) -> Bool {
+  [a, b, c, ..] = dots else return false
+  (b.x - a.x) * (c.y - a.y) > (b.y - a.y) * (c.x - a.x)
 }
