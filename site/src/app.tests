@@ -115,3 +115,17 @@ test "another try starts from the roost, with nothing left over from the last" {
   wait(1s)
   expect text_of(tab, "#climb") == "At roost" and text_of(tab, "#flaps") == "Flap · 12 left"
 }
+
+test "from above, the roost falls behind, and to the left after a turn to the right" {
+  tab = begin()
+  tab.press("space")
+  tab.key_down("right")
+  wait(2250ms)
+  tab.key_up("right")
+  wait(3s)
+
+  // A quarter turn and a short glide put the hawk about 260 m right of the roost and 90 m ahead.
+  // The view is centered at (136, 664), with 0.23 pixels to the meter.
+  expect tab.color_at(css("#sky"), 76.0, 690.0).r == 0x56
+  expect tab.color_at(css("#sky"), 196.0, 690.0).r == 0x1c
+}

@@ -4,11 +4,14 @@ import ./game
 import ./paint/brush { Pen }
 import ./paint/camera { Camera, Screen, Shot }
 import ./paint/flock { paint_flock }
+import ./paint/overhead { paint_overhead }
 import ./paint/scenery { Scenery }
+import ./paint/shores
 import ./rules/crossing { home_roost }
 import ./rules/vector { Vector }
 
 live landscape = Scenery(game.crossing)
+live land = shores.outlines(game.crossing, 0.0)
 var shot = Shot { spot: home_roost.spot, height: home_roost.height, distance: 520.0 }
 
 pub view Stage() {
@@ -51,6 +54,9 @@ fn paint_flight(pen: Pen, screen: Screen, seconds: F64) {
   camera = Camera(@shot, screen)
   @landscape.paint(pen, camera, now.time)
   paint_flock(pen, camera, game.flight.recording, now)
+  if game.scene != :title {
+    paint_overhead(pen, screen, game.crossing, @land, game.flight.recording, now)
+  }
 }
 
 // Gives the canvas the window's own pixels, up to two for each of the page's.

@@ -1,0 +1,82 @@
+// A round view from straight above the player. Perspective hides how far off a hawk is, and this
+// shows it. It has nothing that the player's hawk couldn't see.
+import browser
+import ../rules/crossing { Crossing }
+import ../rules/recording { Frame, Recording }
+import ../rules/vector { Vector, along }
+import ./brush { Pen, fill_oval, fill_polygon, stroke_line }
+import ./camera { Dot, Screen }
+import ./flock { trail_color }
+import ./shores { Outline }
+
+// The meters from its middle to its rim.
+const reach = 520.0
+
+// `middle` is where the player is drawn, and `over` is where they are.
+data Lens { middle: Dot, over: Vector }
+
+fn Lens.see(self, spot: Vector) -> Dot {
+  offset = (spot - @over) * @middle.scale
+  Dot { x: @middle.x + offset.x, y: @middle.y - offset.y }
+}
+
+pub fn paint_overhead(
+  pen: Pen,
+  screen: Screen,
+  crossing: Crossing,
+  land: [Outline],
+  recording: Recording,
+  now: Frame,
+) {
+  radius = min(min(screen.width, screen.height) * 0.2, 120.0)
+  middle = Dot { x: 16.0 + radius, y: screen.height - 16.0 - radius, scale: radius / reach }
+  lens = Lens { middle, over: now.player.spot }
+
+  pen.save()
+  fill_oval(pen, middle.x, middle.y, radius + 1.5, "#ffffff40")
+  fill_oval(pen, middle.x, middle.y, radius, "#10344b")
+  pen.clip()
+  for outline in land {
+    fill_polygon(pen, outline.map(point => lens.see(point.spot)), "#1c3533")
+  }
+
+  for roost in crossing.roosts() {
+    at = lens.see(roost.spot)
+    fill_oval(pen, at.x, at.y, 80.0 * middle.scale, "#56584e")
+  }
+
+  trail = recording.trail(:player, now, 45.0)
+  for i in 1..trail.size {
+    pen.global_alpha =
+      (if trail[i].is_soaring() { 1.0 } else { 0.5 }) * (1.0 - F64(i) / F64(trail.size))
+    stroke_line(
+      pen,
+      [lens.see(trail[i - 1].spot), lens.see(trail[i].spot)],
+      trail_color(trail[i]),
+      2.0,
+    )
+  }
+
+  for pose in now.flock {
+    pen.global_alpha = if pose.is_soaring() { 1.0 } else { 0.55 }
+    paint_dart(pen, lens.see(pose.spot), pose.heading, 4.0, trail_color(pose))
+  }
+
+  pen.restore()
+  paint_dart(pen, middle, now.player.heading, 9.0, "#fffaf0")
+  paint_dart(pen, middle, now.player.heading, 5.0, "#e0582a")
+  paint_wind(pen, Dot { ..middle, y: middle.y + radius - 16.0 }, crossing.breeze_heading)
+  pen.fill_text("FROM ABOVE", middle.x, middle.y - radius + 22.0)
+}
+
+fn paint_wind(pen: Pen, at: Dot, heading: F64) {
+  paint_dart(pen, Dot { ..at, x: at.x + 18.0 }, heading, 7.0, "#c3d3da")
+  pen.font = "10px system-ui, sans-serif"
+  pen.text_align = :center
+  pen.fill_text("WIND", at.x - 8.0, at.y + 3.5)
+}
+
+fn paint_dart(pen: Pen, at: Dot, heading: F64, size: F64, color: Str) {
+  corners = [along(heading), along(heading + 2.5), along(heading) * -0.4, along(heading - 2.5)]
+  fill_polygon(pen, corners.map(it => Dot { x: at.x + it.x * size, y: at.y - it.y * size }), color)
+}
