@@ -129,3 +129,11 @@ test "from above, the roost falls behind, and to the left after a turn to the ri
   expect tab.color_at(css("#sky"), 76.0, 690.0).r == 0x56
   expect tab.color_at(css("#sky"), 196.0, 690.0).r == 0x1c
 }
+
+test "the advice moves on once the hawk is in the air" {
+  tab = begin()
+  expect tab.has_text(css(".coach"), "flap to take off")
+  tab.press("space")
+  wait(500ms)
+  expect tab.has_text(css(".coach"), "Glide to hawks with gold trails")
+}

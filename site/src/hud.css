@@ -18,10 +18,21 @@ button { pointer-events: auto }
 .corner { top: 0; right: 0; display: flex; gap: 8px }
 .corner button { width: 44px; height: 44px; border: 0; border-radius: 50%; background: var(--glass) }
 
+.coach { bottom: 0; left: 50%; width: max-content; max-width: calc(100% - 520px); margin: 0; padding: 10px 18px; text-align: center; translate: -50% }
+.coach.urgent { background: var(--gold); color: #241a08; font-weight: 600 }
+
 .flap { right: 0; bottom: 0; display: grid; gap: 8px; height: auto; padding: 14px 16px; color: inherit; touch-action: none }
 .feathers { display: grid; grid-template-columns: repeat(6, auto); gap: 4px; color: var(--gold); font-size: 1.2rem; line-height: 1 }
 .feathers span { transition: opacity 0.4s, rotate 0.4s }
 .spent { color: var(--mist); opacity: 0.2; rotate: 40deg }
+
+@media (max-width: 820px) and (min-height: 501px) {
+  .coach { bottom: calc(min(40vmin, 240px) + 16px); max-width: 100% }
+}
+
+@media (max-height: 500px) {
+  .coach { max-width: calc(100% - 360px) }
+}
 
 @media (max-width: 700px), (max-height: 500px) {
   .hud { inset: 10px }
@@ -29,5 +40,6 @@ button { pointer-events: auto }
   .heights dd { font-size: 0.9rem }
   .heights dd + dt { margin-top: 4px }
   #height { font-size: 1.5rem }
+  .coach { padding: 7px 12px; font-size: 0.85rem }
   .feathers { font-size: 0.95rem }
 }

@@ -1,6 +1,7 @@
 // What lies over the sky during a flight.
 import icons { Icon }
 import ./game
+import ./rules/coach
 import ./rules/hawk { full_reserve, height_to_cross }
 import ./rules/wording { climb_rate, kilometers, meters }
 
@@ -14,6 +15,7 @@ pub view Hud() {
         <Icon name={icons.pause}/>
       </button>
     </div>
+    <Coach/>
     <FlapButton/>
   </div>
 }
@@ -44,6 +46,15 @@ view Heights() {
 }
 
 fn share_of_gauge(height: F64) -> F64 { (min(height / gauge_top, 1.0) * 100.0).round_to(1) }
+
+view Coach() {
+  live trail = game.flight.recording.trail(:player, game.flight.frame(), coach.memory_seconds)
+  live advice = coach.advise(game.player, @trail, game.crossing)
+
+  <p class="coach glass" class.urgent={@advice is :turn | :low | :set_out} role="status">
+    {@advice.words}
+  </p>
+}
 
 view FlapButton() {
   // A second finger makes no click, so a pointer flaps as it goes down. The click is for a
