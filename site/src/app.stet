@@ -5,6 +5,7 @@ import ./hud { Hud }
 import ./menus { PauseDialog, Title }
 import ./report { Report }
 import ./stage { Stage }
+import ./timeline { Legend, Timeline }
 
 type Shortcut = flap | pause
 
@@ -35,7 +36,11 @@ view Page() {
     match game.scene {
       :title => <Title/>
       :flying | :paused => <Hud/>
-      :replay => if game.flight.ending is some(ending) { <Report ending={ending}/> }
+      :replay => if game.flight.ending is some(ending) {
+        <Legend/>
+        <Report ending={ending}/>
+        <Timeline/>
+      }
     }
     if game.scene == :paused { <PauseDialog/> }
   </main>

@@ -1,9 +1,10 @@
 import test_tabs { css, open_tab, wait }
-import ./helpers { begin, text_of }
+import ./helpers { begin, fly_with_keys, give_up, text_of }
 
 with test_tabs
 
 test "the first screen has sky, sea and land" {
+  set_time_limit(120s)
   tab = open_tab("/")
   wait(100ms)
   sky = tab.color_at(css("#sky"), 900.0, 5.0)
@@ -15,6 +16,7 @@ test "the first screen has sky, sea and land" {
 const flap_button = css(".flap")
 
 test "the hawk waits at its roost, and the panel says what the crossing will take" {
+  set_time_limit(120s)
   tab = begin()
   wait(1s)
 
@@ -24,6 +26,7 @@ test "the hawk waits at its roost, and the panel says what the crossing will tak
 }
 
 test "on the Skerry, the panel measures to the island" {
+  set_time_limit(120s)
   tab = begin(crossing: "#skerry")
 
   // It's 5.88 km at 12.88 m/s over the ground.
@@ -31,6 +34,7 @@ test "on the Skerry, the panel measures to the island" {
 }
 
 test "Space spends one flap, however long it's held" {
+  set_time_limit(120s)
   tab = begin()
   tab.key_down("space")
   tab.key_repeat("space")
@@ -42,6 +46,7 @@ test "Space spends one flap, however long it's held" {
 }
 
 test "the button spends one flap, by mouse, finger, Enter or Space" {
+  set_time_limit(120s)
   tab = begin()
   tab.click(flap_button)
   tab.tap(flap_button)
@@ -52,6 +57,7 @@ test "the button spends one flap, by mouse, finger, Enter or Space" {
 }
 
 test "an arrow banks, Down tightens the turn, and letting go levels out" {
+  set_time_limit(120s)
   tab = begin()
   tab.press("space")
   wait(3s)
@@ -67,6 +73,7 @@ test "an arrow banks, Down tightens the turn, and letting go levels out" {
 }
 
 test "one finger banks while another flaps, and an interrupted touch levels out" {
+  set_time_limit(120s)
   tab = begin()
   tab.press("space")
   wait(3s)
@@ -81,6 +88,7 @@ test "one finger banks while another flaps, and an interrupted touch levels out"
 }
 
 test "a pause stops the hawk, and a key that's let go meanwhile doesn't stick" {
+  set_time_limit(120s)
   tab = begin()
   tab.press("space")
   wait(3s)
@@ -97,6 +105,7 @@ test "a pause stops the hawk, and a key that's let go meanwhile doesn't stick" {
 }
 
 test "leaving the tab pauses the flight" {
+  set_time_limit(120s)
   tab = begin()
   tab.hide()
   tab.show()
@@ -104,12 +113,12 @@ test "leaving the tab pauses the flight" {
 }
 
 test "another try starts from the roost, with nothing left over from the last" {
+  set_time_limit(120s)
   tab = begin()
   tab.press("space")
   wait(1s)
   tab.press("space")
-  tab.click("Pause")
-  tab.click("Give up and see the air")
+  give_up(tab)
   expect text_of(tab, "h1") == "Flight given up"
   tab.click("Same sky again")
   wait(1s)
@@ -117,6 +126,7 @@ test "another try starts from the roost, with nothing left over from the last" {
 }
 
 test "from above, the roost falls behind, and to the left after a turn to the right" {
+  set_time_limit(120s)
   tab = begin()
   tab.press("space")
   tab.key_down("right")
@@ -131,9 +141,19 @@ test "from above, the roost falls behind, and to the left after a turn to the ri
 }
 
 test "the advice moves on once the hawk is in the air" {
+  set_time_limit(120s)
   tab = begin()
   expect tab.has_text(css(".coach"), "flap to take off")
   tab.press("space")
   wait(500ms)
   expect tab.has_text(css(".coach"), "Glide to hawks with gold trails")
+}
+
+test "the Sound can be crossed with the arrow keys" {
+  set_time_limit(10m)
+  tab = begin()
+  tab.resize(360, 640)
+  fly_with_keys(tab, 300)
+  wait(2s)
+  expect text_of(tab, "h1") == "Across!"
 }

@@ -56,7 +56,7 @@ task pause_when_away {
 }
 
 pub fn advance(seconds: F64) {
-  if @scene is :paused | :replay { return }
+  if @scene == :paused { return }
   @flight.advance(seconds, @stick.bank())
   if @flight.ending is none { return }
 
@@ -72,7 +72,11 @@ pub fn hold_key(event: KeyEvent) {
 }
 
 pub fn release_key(event: KeyEvent) { @stick.release_key(event.code) }
-pub fn press(event: PointerEvent) { @stick.press(event.id, offset_of(event), event.width) }
+
+pub fn press(event: PointerEvent) {
+  if event.button == 0 { @stick.press(event.id, offset_of(event), event.width) }
+}
+
 pub fn slide(event: PointerEvent) { @stick.slide(event.id, offset_of(event), event.width) }
 pub fn lift(event: PointerEvent) { @stick.lift(event.id) }
 fn offset_of(event: PointerEvent) -> F64 { event.x - event.width / 2.0 }

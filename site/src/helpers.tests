@@ -1,4 +1,7 @@
 import test_tabs { BrowserTab, css, open_tab, wait }
+import ./rules/flight { Flight }
+import ./rules/instinct { Instinct, Senses, Temper }
+import ./rules/sky { in_sight }
 
 // Starts a flight on day 1. Frames are costly in a test, so there are only four a second.
 pub fn begin(crossing: Str = "#sound") -> BrowserTab {
@@ -11,3 +14,49 @@ pub fn begin(crossing: Str = "#sound") -> BrowserTab {
 }
 
 pub fn text_of(tab: BrowserTab, selector: Str) -> Text { tab.texts(css(selector)).join(" | ") }
+
+pub fn give_up(tab: BrowserTab) {
+  tab.click("Pause")
+  tab.click("Give up and see the air")
+}
+
+// Flies the Sound with the arrow keys. A hawk's instinct flies a twin of the page's flight, and
+// the page is given the same keys.
+pub fn fly_with_keys(tab: BrowserTab, seconds: Int) {
+  var twin = Flight(:sound, 1), held = List<Text>()
+  var pilot = Instinct(
+    Temper { hand: -1.0, circle_radius: 46.0, patience: 20.0, credulity: 1.5, caution: 50.0 },
+    1,
+  )
+  tab.press("space")
+  twin.flap()
+  for _ in 0..seconds * 4 {
+    pose = twin.player().pose
+    lift = if pose.is_flapping() { 0.0 } else { pose.climb + 1.4 + 0.8 * pose.bank * pose.bank }
+    senses = Senses { pose, lift, others: in_sight(pose, twin.frame().flock), crossing: :sound }
+    wanted = if twin.player().status == :flying { pilot.decide(senses).bank } else { 0.0 }
+    bank = (wanted.clamp(-1.0, 1.0) * 2.0).round() / 2.0
+    hold_only(tab, keys_for(bank), edit held)
+    twin.advance(0.25, bank)
+    wait(250ms)
+    if twin.ending is not none { break }
+  }
+}
+
+fn keys_for(bank: F64) -> List<Text> {
+  if bank == 0.0 { return [] }
+  side = if bank < 0.0 { "left" } else { "right" }
+  if bank.abs() == 1.0 { [side, "down"] } else { [side] }
+}
+
+fn hold_only(tab: BrowserTab, keys: [Text], edit held: List<Text>) {
+  for key in held {
+    if not keys.has(key) { tab.key_up(key) }
+  }
+
+  for key in keys {
+    if not held.has(key) { tab.key_down(key) }
+  }
+
+  held = keys
+}

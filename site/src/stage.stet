@@ -1,17 +1,23 @@
 // The canvas that fills the window, and the loop that moves the game and paints it.
 import browser
+import extra/gestures
 import ./game
 import ./paint/brush { Pen }
 import ./paint/camera { Camera, Screen, Shot }
+import ./paint/columns { paint_air, paint_mistake }
 import ./paint/flock { paint_flock }
 import ./paint/overhead { paint_overhead }
 import ./paint/scenery { Scenery }
 import ./paint/shores
+import ./replay
 import ./rules/crossing { home_roost }
+import ./rules/hindsight { mistaken_hawks }
 import ./rules/vector { Vector }
 
 live landscape = Scenery(game.crossing)
 live land = shores.outlines(game.crossing, 0.0)
+live air = game.flight.revealed_air()
+live is_replay = game.scene == :replay
 var shot = Shot { spot: home_roost.spot, height: home_roost.height, distance: 520.0 }
 
 pub view Stage() {
@@ -19,13 +25,24 @@ pub view Stage() {
     id="sky"
     role="img"
     aria-label="Hawks over a cape, with the strait beyond"
-    on.pointerdown={if event.button == 0 { game.press(event) }}
-    on.pointermove={game.slide(event)}
-    on.pointerup={game.lift(event)}
-    on.pointercancel={game.lift(event)}
+    on.pointerdown={if @is_replay { replay.press(event) } else { game.press(event) }}
+    on.pointermove={if @is_replay { replay.slide(event) } else { game.slide(event) }}
+    on.pointerup={lift(event)}
+    on.pointercancel={lift(event)}
+    on.wheel={zoom(event)}
     on.contextmenu={event.prevent_default()}
     on.mount={await run(element)}
   ></canvas>
+}
+
+fn lift(event: PointerEvent) {
+  if @is_replay { replay.lift(event) } else { game.lift(event) }
+}
+
+fn zoom(event: PointerEvent) {
+  if not @is_replay { return }
+  event.prevent_default()
+  replay.look(gestures.wheel(event, always_zooms: true))
 }
 
 fn run(canvas: HTMLCanvasElement) {
@@ -37,8 +54,14 @@ fn run(canvas: HTMLCanvasElement) {
     // A hidden tab gets no frames, so a long gap counts as a short one.
     seconds = min(now - last_frame, 250.0) / 1000.0
     last_frame = now
-    game.advance(seconds)
-    paint_flight(pen, fit(canvas, pen), seconds)
+    screen = fit(canvas, pen)
+    if @is_replay {
+      replay.advance(seconds)
+      paint_replay(pen, screen, seconds)
+    } else {
+      game.advance(seconds)
+      paint_flight(pen, screen, seconds)
+    }
   }
 }
 
@@ -57,6 +80,20 @@ fn paint_flight(pen: Pen, screen: Screen, seconds: F64) {
   if game.scene != :title {
     paint_overhead(pen, screen, game.crossing, @land, game.flight.recording, now)
   }
+}
+
+fn paint_replay(pen: Pen, screen: Screen, seconds: F64) {
+  revealed = @air else return
+  recording = game.flight.recording
+  now = recording.frame_at(replay.time)
+
+  // The camera is quicker here, to keep up with the faster clock.
+  @shot.follow(replay.shot_of(now.player), seconds * 2.5)
+  camera = Camera(@shot, screen)
+  @landscape.paint(pen, camera, now.time)
+  paint_air(pen, camera, revealed, now.time)
+  paint_flock(pen, camera, recording, now, is_replay: true)
+  for pose in mistaken_hawks(recording, revealed, now) { paint_mistake(pen, camera, pose) }
 }
 
 // Gives the canvas the window's own pixels, up to two for each of the page's.

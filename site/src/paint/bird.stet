@@ -26,7 +26,7 @@ const head: Half = [(0.0, 0.44), (0.07, 0.36), (0.08, 0.22), (0.0, 0.12)]
 
 const wing_length = 16.0
 
-pub fn paint_migrant(pen: Pen, camera: Camera, pose: Pose) {
+pub fn paint_migrant(pen: Pen, camera: Camera, pose: Pose, is_pale: Bool = false) {
   at = camera.see_thing(pose.spot, pose.height, wing_length) else return
   size = max(wing_length * at.scale, 2.5)
   outline = posed(silhouette, pose, camera, Dot { ..at, scale: size })
@@ -34,8 +34,8 @@ pub fn paint_migrant(pen: Pen, camera: Camera, pose: Pose) {
   // One that's about to pass the camera fades, so that it doesn't fill the screen.
   pen.global_alpha = ((camera.depth_of(pose.spot) - 120.0) / 160.0).clamp(0.0, 1.0)
   stroke_line(pen, outline, "#f6eedb66", min(size * 0.14, 2.0))
-  fill_polygon(pen, outline, "#2b2422")
-  if size > 12.0 {
+  fill_polygon(pen, outline, if is_pale { "#dbe6f5" } else { "#2b2422" })
+  if size > 12.0 and not is_pale {
     fill_polygon(pen, posed(shoulders, pose, camera, Dot { ..at, scale: size }), "#54402f")
   }
 

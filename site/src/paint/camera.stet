@@ -1,7 +1,7 @@
 // Perspective. The camera looks level and its picture is shifted up, like an architect's lens, so
 // that the horizon is flat and only a column that really leans is drawn leaning.
 import ../rules/blend { mix }
-import ../rules/vector { Vector, along }
+import ../rules/vector { Vector, along, turn_between }
 
 pub data Screen { width: F64, height: F64 }
 
@@ -19,8 +19,11 @@ pub fn Shot.follow(edit self, wanted: Shot, seconds: F64) {
   share = 1.0 - (-seconds * 1.1).exp()
   @spot += (wanted.spot - @spot) * share
   @height = mix(@height, wanted.height, share)
-  @distance = mix(@distance, wanted.distance, share)
-  @heading = mix(@heading, wanted.heading, share)
+
+  // Turning and zooming follow a hand, so they're quicker.
+  quick_share = 1.0 - (-seconds * 4.0).exp()
+  @distance = mix(@distance, wanted.distance, quick_share)
+  @heading += turn_between(@heading, wanted.heading) * quick_share
 }
 
 // The subject is this far down the screen, and is seen from above at this slope.

@@ -11,7 +11,14 @@ pub fn trail_color(pose: Pose) -> Str {
   if not pose.is_soaring() { "#d5ecff" } else if pose.climb < 2.0 { "#ffe07a" } else { "#ffab1f" }
 }
 
-pub fn paint_flock(pen: Pen, camera: Camera, recording: Recording, now: Frame) {
+// In a replay the sky is dark, so the hawks are pale, and the player's whole track shows.
+pub fn paint_flock(
+  pen: Pen,
+  camera: Camera,
+  recording: Recording,
+  now: Frame,
+  is_replay: Bool = false,
+) {
   for i, pose in now.flock {
     if camera.see_thing(pose.spot, pose.height, 200.0) is none { continue }
     seconds = if pose.is_circling() { 17.0 } else { 8.0 }
@@ -19,9 +26,14 @@ pub fn paint_flock(pen: Pen, camera: Camera, recording: Recording, now: Frame) {
   }
 
   paint_shadow(pen, camera, now)
-  paint_trail(pen, camera, recording.trail(:player, now, 40.0), 3.6)
+  if is_replay {
+    paint_track(pen, camera, recording.trail(:player, now, now.time))
+  } else {
+    paint_trail(pen, camera, recording.trail(:player, now, 40.0), 3.4)
+  }
+
   for pose in now.flock.sorted_by(pose => -camera.depth_of(pose.spot)) {
-    bird.paint_migrant(pen, camera, pose)
+    bird.paint_migrant(pen, camera, pose, is_pale: is_replay)
   }
 
   if now.status is :flying | :across {
@@ -34,8 +46,8 @@ pub fn paint_flock(pen: Pen, camera: Camera, recording: Recording, now: Frame) {
 // `width` is in meters.
 fn paint_trail(pen: Pen, camera: Camera, trail: [Pose], width: F64) {
   for i in 1..trail.size {
-    from = camera.see(trail[i - 1].spot, trail[i - 1].height) else break
-    to = camera.see(trail[i].spot, trail[i].height) else break
+    from = camera.see(trail[i - 1].spot, trail[i - 1].height) else continue
+    to = camera.see(trail[i].spot, trail[i].height) else continue
     weight = if trail[i].is_soaring() { 1.0 } else { 0.45 }
     pen.global_alpha = weight * (1.0 - F64(i) / F64(trail.size)).sqrt()
     stroke_line(
@@ -47,6 +59,25 @@ fn paint_trail(pen: Pen, camera: Camera, trail: [Pose], width: F64) {
   }
 
   pen.global_alpha = 1
+}
+
+fn paint_track(pen: Pen, camera: Camera, track: [Pose]) {
+  pen.begin_path()
+  var was_seen = false
+  for pose in track {
+    seen = camera.see(pose.spot, pose.height)
+    if seen is some(at) {
+      if was_seen { pen.line_to(at.x, at.y) } else { pen.move_to(at.x, at.y) }
+    }
+
+    was_seen = seen is not none
+  }
+
+  for (color, width) in [("#0a163880", 4.0), ("#8ff0ff", 1.8)] {
+    pen.stroke_style = color
+    pen.line_width = width
+    pen.stroke()
+  }
 }
 
 // A plumb line and a shadow show what the player is over.

@@ -49,6 +49,10 @@ pub fn Recording.new(take first: Frame) -> Recording { Recording { frames: [firs
 pub fn Recording.add(edit self, take frame: Frame) { @frames.push(frame) }
 pub fn Recording.duration(self) -> F64 { @frames[@frames.size - 1].time }
 
+pub fn Recording.greatest_height(self) -> F64 {
+  @frames.map(frame => frame.player.height).max() else panic("a recording is never empty")
+}
+
 // The position of the last frame that isn't after this time.
 fn Recording.index_at(self, time: F64) -> Int {
   max(@frames.partition_point(frame => frame.time <= time) - 1, 0)
