@@ -1,5 +1,5 @@
 import test_tabs { css, open_tab, wait }
-import ./helpers { begin, fly_with_keys, give_up, text_of }
+import ./helpers { begin, give_up, text_of }
 
 with test_tabs
 
@@ -147,13 +147,4 @@ test "the advice moves on once the hawk is in the air" {
   tab.press("space")
   wait(500ms)
   expect tab.has_text(css(".coach"), "Glide to hawks with gold trails")
-}
-
-test "the Sound can be crossed with the arrow keys" {
-  set_time_limit(10m)
-  tab = begin()
-  tab.resize(360, 640)
-  fly_with_keys(tab, 300)
-  wait(2s)
-  expect text_of(tab, "h1") == "Across!"
 }

@@ -24,8 +24,8 @@ pub fn Scenery.new(crossing: Crossing) -> Scenery {
     + countryside(far_side + Vector { y: 200.0 }, 1300.0, 40, edit rng)
     + countryside(crossing.island_center(), 550.0, 8, edit rng)
   props.retain(prop => crossing.is_inland(prop.spot, 60.0))
-  for spot in [cape - Vector { y: 50.0 }, far_side + Vector { y: 50.0 }] {
-    props.push(Prop { kind: :lighthouse, spot, size: 24.0 })
+  for spot in [cape - Vector { y: 100.0 }, crossing.landfall(cape), far_side] {
+    props.push(Prop { kind: :lighthouse, spot: spot + Vector { y: 50.0 }, size: 34.0 })
   }
 
   var landmarks = mountains(crossing, edit rng)

@@ -11,19 +11,22 @@ pub table Advice | words: Str {
   stay           | "Climbing. The column leans, so drift with it."
   leave          | "This circle isn’t paying. Look for hawks that are climbing."
   low            | "You’re low! Flap, find lift, or fly into a crag to roost."
-  set_out        | "You have the height. Make for the land across the water."
-  glide          | "Hold your line, and save your flaps."
-  short          | "You’re short of height for this glide. Each flap buys 15 m."
+  set_out        | "You have the height. Make for the lighthouse across the water."
+  glide          | "Aim for the lighthouse ahead, and save your flaps."
+  short          | "You’re too low for this glide. Turn back, or buy 15 m with each flap."
 }
 
-// Advice goes by about one circle's worth of flying, so that it doesn't flicker.
-pub const memory_seconds = 20.0
+// Most advice goes by the last circle's worth of poses, so that it doesn't flicker. It takes a few
+// circles to tell that a climb has stopped.
+const poses_per_circle = 26
+pub const memory_seconds = 55.0
 
-// `trail` is the hawk's latest poses.
+// `trail` is the hawk's latest poses, newest first.
 pub fn advise(hawk: Hawk, trail: [Pose], crossing: Crossing) -> Advice {
   pose = hawk.pose
   spare_height = pose.height - height_to_cross(pose.spot, crossing)
-  soaring = share_of(trail, it => it.is_soaring())
+  last_circle = trail[..min(trail.size, poses_per_circle)]
+  soaring = share_of(last_circle, it => it.is_soaring())
   if hawk.status == :perched { return :take_off }
   if crossing.ground_at(pose.spot) == :water and soaring == 0.0 {
     return if spare_height >= 0.0 { :glide } else { :short }
@@ -35,11 +38,13 @@ pub fn advise(hawk: Hawk, trail: [Pose], crossing: Crossing) -> Advice {
   }
 
   if pose.height < 60.0 and soaring == 0.0 { return :low }
-  if share_of(trail, it => it.is_circling()) < 0.6 {
+  if share_of(last_circle, it => it.is_circling()) < 0.6 {
     return if pose.is_soaring() { :turn } else { :search }
   }
 
-  if soaring < 0.1 { return :leave }
+  gain = pose.height - (trail.last()?.height else pose.height)
+  is_stuck = share_of(trail, it => it.is_circling()) > 0.9 and gain < 10.0
+  if soaring < 0.1 or is_stuck { return :leave }
   if soaring < 0.85 { return :recenter }
   if pose.bank.abs() < 0.75 { :tighten } else { :stay }
 }

@@ -1,8 +1,14 @@
 import ./vector { Vector }
 
-// The advice at the end of a trail with these climbs, of which the first is the latest.
+// The advice at the end of a trail with 20 seconds of each climb, newest first.
 fn advice_at(y: F64, height: F64, bank: F64, climbs: [F64]) -> Advice {
-  trail = climbs.map(climb => Pose { spot: Vector { y }, height, bank, climb })
+  trail = List.filled_by(climbs.size, i => Pose {
+    spot: Vector { y },
+    height: height - climbs[..i].sum() * 20.0,
+    bank,
+    climb: climbs[i],
+  })
+
   advise(Hawk.arriving(trail[0]), trail, :sound)
 }
 
@@ -12,6 +18,7 @@ expect advice_at(500.0, 200.0, 0.5, [1.0, 1.0]) == :tighten
 expect advice_at(500.0, 200.0, -1.0, [1.0, 1.0]) == :stay
 expect advice_at(500.0, 200.0, 1.0, [1.0, -1.0]) == :recenter
 expect advice_at(500.0, 200.0, 1.0, [-2.2, -2.2]) == :leave
+expect advice_at(500.0, 400.0, 1.0, [0.3, -0.3, 0.3]) == :leave
 expect advice_at(500.0, 50.0, 0.0, [-1.4]) == :low
 expect advice_at(500.0, 600.0, 1.0, [2.0]) == :set_out
 

@@ -12,7 +12,7 @@ pub data Senses { pose: Pose, lift: F64, others: List<Pose>, crossing: Crossing 
 
 // A hawk turns into air that rises this fast, and stays for air that beats its own sinking.
 const tempting_lift = 1.2
-const useful_lift = 2.8
+const useful_lift = 3.0
 
 // `center` is the hawk's guess at where the core is, and `usual_lift` is what it has felt lately.
 data Circle { center: Vector, usual_lift: F64 = 0.0, seconds_unrewarded: F64 = 0.0 }
@@ -105,13 +105,20 @@ fn Instinct.keep_circling(edit self, circle: Circle, senses: Senses) -> Plan {
     return :undecided
   }
 
-  // Scraps of lift keep its hopes up, so its patience lasts longer.
-  waited = circle.seconds_unrewarded + (if senses.lift > tempting_lift { tick * 0.5 } else { tick })
+  // Good lift restores its patience, and scraps of lift make it last longer.
+  wear = if senses.lift > useful_lift {
+    -1.0
+  } else if senses.lift > tempting_lift {
+    0.6
+  } else {
+    1.0
+  }
+
   pull = (senses.pose.spot - circle.center) * ((senses.lift - circle.usual_lift) * 0.035)
   :circling(Circle {
     center: circle.center + (pull + senses.crossing.wind() * 0.7) * tick,
     usual_lift: mix(circle.usual_lift, senses.lift, tick / 10.0),
-    seconds_unrewarded: if circle.usual_lift > useful_lift { 0.0 } else { waited },
+    seconds_unrewarded: max(circle.seconds_unrewarded + wear * tick, 0.0),
   })
 }
 
