@@ -135,9 +135,9 @@ test "from above, the roost falls behind, and to the left after a turn to the ri
   wait(3s)
 
   // A quarter turn and a short glide put the hawk about 260 m right of the roost and 90 m ahead.
-  // The view is centered at (136, 664), with 0.23 pixels to the meter.
-  expect tab.color_at(css("#sky"), 76.0, 690.0).r == 0x56
-  expect tab.color_at(css("#sky"), 196.0, 690.0).r == 0x1c
+  // The view is centered at (136, 664), with 3 m to the pixel.
+  expect tab.color_at(css("#sky"), 50.0, 694.0).r == 0x56
+  expect tab.color_at(css("#sky"), 222.0, 694.0).r == 0x1c
 }
 
 test "the advice moves on once the hawk is in the air" {

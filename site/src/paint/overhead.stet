@@ -2,7 +2,9 @@
 // shows it. It has nothing that the player's hawk couldn't see.
 import browser
 import ../rules/crossing { Crossing }
+import ../rules/hawk { Pose }
 import ../rules/recording { Frame, Recording }
+import ../rules/sky { in_sight }
 import ../rules/vector { Vector, along }
 import ./brush { Pen, fill_oval, fill_polygon, stroke_line }
 import ./camera { Dot, Screen }
@@ -10,7 +12,7 @@ import ./flock { trail_color }
 import ./shores { Outline }
 
 // The meters from its middle to its rim.
-const reach = 520.0
+const reach = 360.0
 
 // `middle` is where the player is drawn, and `over` is where they are.
 data Lens { middle: Dot, over: Vector }
@@ -57,16 +59,21 @@ pub fn paint_overhead(
     )
   }
 
-  for pose in now.flock {
-    pen.global_alpha = if pose.is_soaring() { 1.0 } else { 0.55 }
-    paint_dart(pen, lens.see(pose.spot), pose.heading, 4.0, trail_color(pose))
-  }
+  for pose in in_sight(now.player, now.flock) { paint_sighting(pen, lens, pose) }
 
   pen.restore()
   paint_dart(pen, middle, now.player.heading, 9.0, "#fffaf0")
   paint_dart(pen, middle, now.player.heading, 5.0, "#e0582a")
-  paint_wind(pen, Dot { ..middle, y: middle.y + radius - 16.0 }, crossing.breeze_heading)
-  pen.fill_text("FROM ABOVE", middle.x, middle.y - radius + 22.0)
+  paint_wind(pen, Dot { ..middle, y: middle.y + radius - 22.0 }, crossing.breeze_heading)
+  pen.fill_text("FROM ABOVE", middle.x, middle.y - radius + 28.0)
+}
+
+// A circling hawk that's beyond the rim is drawn on it, to show which way it lies.
+fn paint_sighting(pen: Pen, lens: Lens, pose: Pose) {
+  offset = pose.spot - lens.over
+  pulled_in = if pose.is_circling() { min(reach * 0.94 / offset.length(), 1.0) } else { 1.0 }
+  pen.global_alpha = if pose.is_soaring() { 1.0 } else { 0.55 }
+  paint_dart(pen, lens.see(lens.over + offset * pulled_in), pose.heading, 2.0 + 3.0 * pulled_in, trail_color(pose))
 }
 
 fn paint_wind(pen: Pen, at: Dot, heading: F64) {
