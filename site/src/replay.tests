@@ -50,3 +50,27 @@ test "the air glows in the replay and not before, and a drag turns the view of i
   wait(1s)
   expect warm_spots(tab) != before
 }
+
+test "the report gives the flight's time, flaps and greatest height" {
+  set_time_limit(120s)
+  expect text_of(short_replay(), ".report dd") == "0:16 | 1 | 221 m"
+}
+
+test "a hawk that circles down into a field is told so, and can jump to that moment" {
+  set_time_limit(5m)
+  tab = begin()
+  tab.press("space")
+
+  // It turns about, and flies behind the roost, where there are no columns.
+  tab.key_down("left")
+  wait(4500ms)
+  tab.key_up("left")
+  wait(8s)
+  tab.key_down("left")
+  tab.key_down("down")
+  wait(20s)
+  expect text_of(tab, "h1") == "Down in the fields"
+  expect text_of(tab, ".report li") == "0:51 Circled with no good lift nearby"
+  tab.click(css(".report li button"))
+  expect text_of(tab, "#moment").starts_with("0:51")
+}

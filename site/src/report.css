@@ -5,7 +5,7 @@
   display: flex;
   flex-direction: column;
   gap: 10px;
-  width: 320px;
+  width: 340px;
   max-height: calc(100% - 170px);
   padding: 18px;
   overflow-y: auto;
@@ -16,3 +16,31 @@
 h1 { font-size: 2.1rem; line-height: 1 }
 footer { display: grid; grid-template-columns: 1fr 1fr; gap: 6px }
 footer .primary { grid-column: span 2 }
+
+dl { display: flex; justify-content: space-between }
+dl div { display: block }
+dd { font: 1.45rem var(--font-heading) }
+
+ol { min-height: 60px; padding: 4px 0; overflow-y: auto; border-top: 1px solid rgb(255 255 255 / 0.14); list-style: none }
+ol:not(:has(li)) { display: none }
+li { margin: 0 }
+li button { display: grid; grid-template-columns: 38px 1fr; align-items: baseline; gap: 4px; width: 100%; padding: 5px 2px; font-size: 0.82rem; text-align: left }
+li button:hover { background: rgb(255 255 255 / 0.1) }
+time { color: var(--mist) }
+.climb { color: var(--gold) }
+
+@media (max-width: 700px) and (min-height: 501px) {
+  .report { inset: auto 10px 88px; width: auto; max-height: 38% }
+}
+
+@media (max-height: 500px) {
+  .report { top: 10px; left: 10px; max-height: calc(100% - 98px) }
+}
+
+@media (max-width: 700px), (max-height: 500px) {
+  .report { gap: 6px; padding: 12px }
+  h1 { font-size: 1.5rem }
+  dd { font-size: 1.1rem }
+  footer { display: flex }
+  footer button { flex: auto; padding-inline: 6px; font-size: 0.8rem }
+}

@@ -14,6 +14,7 @@ const level_sink = 1.4
 const banking_sink = 0.8
 const flap_lift = 5.0
 const ticks_per_flap = 15
+pub const height_per_flap = flap_lift * tick * F64(ticks_per_flap)
 
 // The radians a second at full bank, and how much the bank can change in a tick.
 pub const fastest_turn = 0.35

@@ -1,7 +1,8 @@
 // What a finished flight looks like once the air is known.
-import ./air { Air }
-import ./hawk { Pose }
+import ./air { Air, Column }
+import ./hawk { Pose, height_per_flap, height_to_cross }
 import ./recording { Frame, Recording }
+import ./wording { meters }
 
 // The hawks that have been circling for a while with no lift under them.
 pub fn mistaken_hawks(recording: Recording, air: Air, now: Frame) -> List<Pose> {
@@ -13,4 +14,115 @@ pub fn mistaken_hawks(recording: Recording, air: Air, now: Frame) -> List<Pose> 
   }
 
   mistaken
+}
+
+pub type Event =
+  // `share` is how much of the core's lift the hawk had, from 0 to 1.
+  | climbed(gain: F64, share: F64)
+  | circled_beside(distance: F64)
+  | circled_in_nothing
+  | flew_past(distance: F64)
+  | left_land(height: F64, needed: F64)
+
+pub fn Event.words(self) -> Text {
+  match self {
+    :climbed(gain, share) =>
+      "Climbed {meters(gain)}, on {(share * 100.0).to_fixed(0)}% of the core’s lift"
+    :circled_beside(distance) => "Circled in vain, {meters(distance)} from a core"
+    :circled_in_nothing => "Circled with no good lift nearby"
+    :flew_past(distance) => "Flew past a core, {meters(distance)} away"
+    :left_land(height, needed) => "Left land at {meters(height)}, needing {meters(needed)}"
+  }
+}
+
+pub data Highlight { time: F64, event: Event }
+
+// A core counts as near within this many meters, if it rises fast enough to climb in.
+const near = 320.0
+const worthwhile_lift = 2.5
+
+pub fn highlights(recording: Recording, air: Air) -> List<Highlight> {
+  frames = recording.frames
+  circles = spells_of_circling(frames).map(((from, to)) => Highlight {
+    time: frames[from].time,
+    event: judge_circling(frames[from..=to], air),
+  })
+
+  misses = air.columns.filter_map(column => missed(column, frames, air))
+  (circles + misses + departure(frames, air)).sorted_by(highlight => highlight.time)
+}
+
+// The first and last frames of each spell. A short straight to shift the circle doesn't end one,
+// and a brief turn doesn't count as one.
+fn spells_of_circling(frames: [Frame]) -> List<(Int, Int)> {
+  var spells = List<(Int, Int)>(), has_roosted = false
+  for i, frame in frames {
+    if frame.status == :perched { has_roosted = true }
+    if not frame.player.is_circling() { continue }
+    if not has_roosted
+        and spells.last() is some((from, to))
+        and frame.time - frames[to].time < 12.0 {
+      spells[spells.size - 1] = (from, i)
+    } else {
+      spells.push((i, i))
+    }
+
+    has_roosted = false
+  }
+
+  spells.filter(((from, to)) => frames[to].time - frames[from].time >= 20.0)
+}
+
+fn judge_circling(frames: [Frame], air: Air) -> Event {
+  (first, last) = (frames[0], frames[frames.size - 1])
+  by_flapping = F64(first.flaps_left - last.flaps_left) * height_per_flap
+  gain = last.player.height - first.player.height - by_flapping
+  felt = frames.sum(frame => air.lift_at(frame.player.spot, frame.player.height, frame.time))
+  if gain >= 1.0 and felt > 0.0 {
+    return :climbed(gain, felt / frames.sum(frame => best_lift_near(frame, air)))
+  }
+
+  middle = frames[frames.size / 2]
+  nearest = air.columns.filter_map(column => distance_to_core(column, middle, air)).min()
+  if nearest is some(distance) { :circled_beside(distance) } else { :circled_in_nothing }
+}
+
+fn best_lift_near(frame: Frame, air: Air) -> F64 {
+  (spot, height) = (frame.player.spot, frame.player.height)
+  close = air.columns.filter(column => spot.distance_to(column.core_at(height, air.wind)) < near)
+  close.map(column => column.strength_at(height, frame.time)).max() else 0.0
+}
+
+// This is none unless the core was near the player, and worth climbing in.
+fn distance_to_core(column: Column, frame: Frame, air: Air) -> F64? {
+  pose = frame.player
+  if frame.status != :flying or column.strength_at(pose.height, frame.time) < worthwhile_lift {
+    return none
+  }
+
+  distance = pose.spot.distance_to(column.core_at(pose.height, air.wind))
+  if distance < near { distance } else { none }
+}
+
+// The closest pass to a column that the player came near, and never turned for.
+fn missed(column: Column, frames: [Frame], air: Air) -> Highlight? {
+  var passes = List<(F64, F64)>()
+  for frame in frames {
+    distance = distance_to_core(column, frame, air) else continue
+    if frame.player.is_circling() { return none }
+    passes.push((distance, frame.time))
+  }
+
+  (closest, time) = try passes.min_by(pass => pass.0)
+  Highlight { time, event: :flew_past(closest) }
+}
+
+// The last time that the player left land behind, if they did.
+fn departure(frames: [Frame], air: Air) -> List<Highlight> {
+  last_over_land = frames.find_last_where(
+    frame => air.crossing.ground_at(frame.player.spot) is :mainland | :island
+  ) else return []
+  frame = frames.get(last_over_land + 1) else return []
+  needed = height_to_cross(frame.player.spot, air.crossing)
+  [Highlight { time: frame.time, event: :left_land(frame.player.height, needed) }]
 }

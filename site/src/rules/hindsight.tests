@@ -1,0 +1,84 @@
+import ./vector { Vector }
+
+const sample = Column {
+  source: Vector { y: 1000.0 },
+  radius: 100.0,
+  strength: 5.0,
+  top: 800.0,
+  start: -300.0,
+  life: 900.0,
+}
+
+fn one_column() -> Air {
+  var day = Air.still(:sound)
+  _ = day.add(sample)
+  day
+}
+
+// Forty seconds in which the player, and one other hawk, have the poses given.
+fn flown(pose_at: fn(F64) -> Pose, flaps: Int = 0) -> Recording {
+  frames = List.filled_by(41, i => {
+    pose = pose_at(F64(i))
+    Frame {
+      time: F64(i),
+      player: pose,
+      status: :flying,
+      flaps_left: if i < 10 { 12 } else { 12 - flaps },
+      flock: [pose],
+    }
+  })
+
+  var whole = Recording(frames[0])
+  for frame in frames[1..] { whole.add(frame) }
+  whole
+}
+
+fn circling(aside: F64, height: F64) -> Pose {
+  Pose { spot: sample.core_at(height, one_column().wind) + Vector { x: aside }, height, bank: 1.0 }
+}
+
+fn story(flight: Recording) -> List<Text> {
+  highlights(flight, one_column()).map(highlight => "{highlight.time}: {highlight.event.words()}")
+}
+
+test "a climb is measured against the core, and flaps don't count toward it" {
+  expect story(flown(time => circling(0.0, 100.0 + time * 2.0)))
+    == ["0: Climbed 80 m, on 100% of the core’s lift"]
+
+  // Halfway to the edge, the lift is 9/16 of the core's.
+  halfway = flown(time => circling(sample.radius_at(time * 2.0) / 2.0, time * 2.0), flaps: 2)
+  expect story(halfway) == ["0: Climbed 50 m, on 56% of the core’s lift"]
+}
+
+test "circling beside a column is told from circling in nothing" {
+  expect story(flown(time => circling(200.0, 200.0 - time)))
+    == ["0: Circled in vain, 200 m from a core"]
+  expect story(flown(time => circling(600.0, 200.0 - time)))
+    == ["0: Circled with no good lift nearby"]
+}
+
+test "a column that was flown past is reported at the closest point" {
+  straight = flown(time => Pose {
+    spot: circling(150.0, 200.0).spot + Vector { y: (time - 25.0) * 14.0 },
+    height: 200.0,
+  })
+
+  expect story(straight) == ["25: Flew past a core, 150 m away"]
+}
+
+test "leaving the land is reported with the height that the glide needed" {
+  outward = flown(time => Pose { spot: Vector { y: 2661.0 + time * 14.0 }, height: 260.0 - time })
+
+  // 3,199 m at 14.9 m/s, sinking at 1.4 m/s, takes 300.6 m.
+  expect story(outward) == ["10: Left land at 250 m, needing 301 m"]
+}
+
+test "a hawk is mistaken only if it circles where there's no lift" {
+  (pose, count) = each(
+    (circling(600.0, 200.0), 1),
+    (circling(0.0, 200.0), 0),
+    (Pose { ..circling(600.0, 200.0), bank: 0.0 }, 0),
+  )
+  flight = flown(_ => pose)
+  expect mistaken_hawks(flight, one_column(), flight.frame_at(30.0)).size == count
+}
