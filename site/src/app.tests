@@ -148,3 +148,15 @@ test "the advice moves on once the hawk is in the air" {
   wait(500ms)
   expect tab.has_text(css(".coach"), "Glide to hawks with gold trails")
 }
+
+test "a new day is another day, and a flight that's given up sets no best" {
+  set_time_limit(120s)
+  tab = begin(crossing: "#narrows")
+  give_up(tab)
+  expect text_of(tab, ".eyebrow") == "The Narrows · day 1"
+  tab.click("New day")
+  give_up(tab)
+  expect text_of(tab, ".eyebrow") != "The Narrows · day 1"
+  tab.click("Crossings")
+  expect tab.is_visible("Begin") and tab.count(css(".best")) == 0
+}

@@ -1,7 +1,9 @@
 // The state of the game, and what the player can do to it.
 import router
+import storage
 import ./rules/crossing { Crossing }
 import ./rules/flight { Flight }
+import ./rules/logbook { Logbook, Score }
 import ./rules/stick { Stick }
 
 pub type Scene = title | flying | paused | replay
@@ -11,6 +13,8 @@ pub var flight = Flight(:sound, first_day())
 pub live crossing = @flight.crossing()
 pub live player = @flight.player()
 var stick = Stick()
+live saved = storage.slot("logbook", Logbook {})
+pub live bests = @saved.value
 
 // A day's number decides its air, so a friend can be sent the same sky with "?day=12".
 fn first_day() -> Int { router.query("day")?.to_int() else random_day() }
@@ -60,8 +64,20 @@ pub fn advance(seconds: F64) {
   @flight.advance(seconds, @stick.bank())
   if @flight.ending is none { return }
 
+  if @flight.ending == some(:across) { save_score() }
+
   // The flock flies on behind the title, where nightfall just starts the day again.
   if @scene == :title { choose(@crossing) } else { show(:replay) }
+}
+
+fn save_score() {
+  flown = @crossing
+  score = Score {
+    flaps: @player.flaps_spent,
+    seconds: @flight.recording.duration().to_int_clamped(),
+  }
+
+  @saved.change(it => it.enter(flown, score))
 }
 
 pub fn flap() { @flight.flap() }

@@ -31,6 +31,7 @@ strong { color: var(--gold) }
 .crossings button[aria-pressed="true"] { border-color: var(--gold); background: rgb(255 194 75 / 0.13) }
 .crossings b { font: 1.2rem var(--font-heading) }
 .crossings small { color: var(--mist); font-weight: 400 }
+.crossings .best { grid-column: span 2; color: var(--gold) }
 
 .controls { display: grid; gap: 7px; padding: 0; color: var(--mist); font-size: 0.9rem; list-style: none }
 .controls li { margin: 0 }

@@ -4,7 +4,7 @@ import widgets/shortcuts { KeyCaps }
 import ./game
 import ./rules/crossing { Crossing }
 import ./rules/hawk { full_reserve }
-import ./rules/wording { kilometers }
+import ./rules/wording { clock, kilometers }
 
 table conditions(crossing: Crossing) -> Str {
   :sound   => "a light wind behind"
@@ -28,6 +28,11 @@ pub view Title() {
         >
           <b>{crossing.title}</b>
           <small>"{kilometers(crossing.width)}, {conditions(crossing)}"</small>
+          if game.bests.best(crossing) is some(best) {
+            <small class="best">
+              "Your best: {best.flaps.with_noun("flap", "flaps")}, in {clock(F64(best.seconds))}"
+            </small>
+          }
         </button>
       }
     </div>

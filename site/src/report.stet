@@ -41,7 +41,11 @@ view Highlights() {
   <ol aria-label="Moments to replay">
     for i, highlight in highlights(game.flight.recording, air) key i {
       <li>
-        <button class="plain" class.climb={highlight.event is :climbed(_, _)} on.click={replay.seek(highlight.time, plays: true)}>
+        <button
+          class="plain"
+          class.climb={highlight.event is :climbed(_, _)}
+          on.click={replay.seek(highlight.time, plays: true)}
+        >
           <time>{clock(highlight.time)}</time>
           <span>{highlight.event.words()}</span>
         </button>

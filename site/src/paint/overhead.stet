@@ -73,7 +73,13 @@ fn paint_sighting(pen: Pen, lens: Lens, pose: Pose) {
   offset = pose.spot - lens.over
   pulled_in = if pose.is_circling() { min(reach * 0.94 / offset.length(), 1.0) } else { 1.0 }
   pen.global_alpha = if pose.is_soaring() { 1.0 } else { 0.55 }
-  paint_dart(pen, lens.see(lens.over + offset * pulled_in), pose.heading, 2.0 + 3.0 * pulled_in, trail_color(pose))
+  paint_dart(
+    pen,
+    lens.see(lens.over + offset * pulled_in),
+    pose.heading,
+    2.0 + 3.0 * pulled_in,
+    trail_color(pose),
+  )
 }
 
 fn paint_wind(pen: Pen, at: Dot, heading: F64) {
