@@ -4,15 +4,17 @@ import ./game
 import ./hud { Hud }
 import ./menus { PauseDialog, Title }
 import ./report { Report }
+import ./sound
 import ./stage { Stage }
 import ./timeline { Legend, Timeline }
 
-type Shortcut = flap | pause
+type Shortcut = flap | pause | mute
 
 const in_flight: List<Command<Shortcut>> = [
   Command { id: :flap, label: "Flap", keys: "space" },
   Command { id: :pause, label: "Pause", keys: "escape" },
   Command { id: :pause, label: "Pause", keys: "p" },
+  Command { id: :mute, label: "Mute", keys: "m" },
 ]
 
 var listener = shortcuts.Listener()
@@ -27,6 +29,7 @@ fn press_key(event: KeyEvent) {
   match shortcut {
     :flap => game.flap()
     :pause => game.pause()
+    :mute => sound.toggle()
   }
 }
 

@@ -160,3 +160,13 @@ test "a new day is another day, and a flight that's given up sets no best" {
   tab.click("Crossings")
   expect tab.is_visible("Begin") and tab.count(css(".best")) == 0
 }
+
+test "M mutes the sound, and that's remembered" {
+  set_time_limit(120s)
+  tab = begin()
+  expect tab.is_visible("Mute")
+  tab.press("m")
+  tab.reload()
+  tab.click("Begin")
+  expect tab.is_visible("Unmute")
+}

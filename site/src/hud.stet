@@ -4,6 +4,7 @@ import ./game
 import ./rules/coach
 import ./rules/hawk { full_reserve, height_to_cross }
 import ./rules/wording { climb_rate, kilometers, meters }
+import ./sound
 
 const gauge_top = 800.0
 
@@ -11,6 +12,9 @@ pub view Hud() {
   <div class="hud">
     <Heights/>
     <div class="corner">
+      <button class="icon" aria-label={if sound.is_on { "Mute" } else { "Unmute" }} on.click={sound.toggle()}>
+        <Icon name={if sound.is_on { icons.volume_2 } else { icons.volume_x }}/>
+      </button>
       <button class="icon" aria-label="Pause" on.click={game.pause()}>
         <Icon name={icons.pause}/>
       </button>
