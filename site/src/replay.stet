@@ -14,6 +14,11 @@ pub var is_playing = true
 pub var speed = 4
 pub live duration = game.flight.recording.duration()
 
+// The last moment of the flight is held while the light goes, and then the replay begins.
+const fade_seconds = 1.5
+var seconds_shown = 0.0
+pub live darkness = min(@seconds_shown / fade_seconds, 1.0)
+
 var heading = 0.0
 var distance = usual_distance
 var pointers = gestures.Pointers.new()
@@ -22,6 +27,7 @@ task rewind {
   restart on game.scene
 
   @time = 0.0
+  @seconds_shown = 0.0
   @is_playing = true
   @distance = usual_distance
   @pointers = gestures.Pointers.new()
@@ -31,7 +37,9 @@ task rewind {
 }
 
 pub fn advance(seconds: F64) {
-  if not @is_playing { return }
+  is_fading = @darkness < 1.0
+  @seconds_shown += seconds
+  if is_fading or not @is_playing { return }
   @time = min(@time + seconds * usual_pace * F64(@speed), @duration)
   @is_playing = @time < @duration
 }

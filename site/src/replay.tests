@@ -15,7 +15,7 @@ fn short_replay() -> BrowserTab {
 test "a replay plays to its end, can be scrubbed, and plays again from the start" {
   set_time_limit(120s)
   tab = short_replay()
-  wait(1500ms)
+  wait(3s)
   expect text_of(tab, "#moment") == "0:16 · 203 m"
   tab.click("1×")
   tab.click("Play replay")
@@ -40,7 +40,7 @@ test "the air glows in the replay and not before, and a drag turns the view of i
   wait(500ms)
   expect not warm_spots(tab).has(true)
   give_up(tab)
-  wait(3s)
+  wait(4500ms)
   before = warm_spots(tab)
   expect before.has(true)
   tab.point_at(css("#sky"), 600.0, 300.0)

@@ -2,6 +2,7 @@
 import browser
 import extra/gestures
 import ./game
+import ./paint/backdrop { paint_night }
 import ./paint/brush { Pen }
 import ./paint/camera { Camera, Screen, Shot }
 import ./paint/columns { paint_air, paint_mistake }
@@ -55,11 +56,10 @@ fn run(canvas: HTMLCanvasElement) {
     seconds = min(now - last_frame, 250.0) / 1000.0
     last_frame = now
     screen = fit(canvas, pen)
-    if @is_replay {
-      replay.advance(seconds)
+    if @is_replay { replay.advance(seconds) } else { game.advance(seconds) }
+    if @is_replay and replay.darkness == 1.0 {
       paint_replay(pen, screen, seconds)
     } else {
-      game.advance(seconds)
       paint_flight(pen, screen, seconds)
     }
   }
@@ -76,8 +76,9 @@ fn paint_flight(pen: Pen, screen: Screen, seconds: F64) {
   )
   camera = Camera(@shot, screen)
   @landscape.paint(pen, camera, now.time)
+  paint_night(pen, camera, max(game.flight.darkness(), replay.darkness))
   paint_flock(pen, camera, game.flight.recording, now)
-  if game.scene != :title {
+  if game.scene is :flying | :paused {
     paint_overhead(pen, screen, game.crossing, @land, game.flight.recording, now)
   }
 }
@@ -91,6 +92,7 @@ fn paint_replay(pen: Pen, screen: Screen, seconds: F64) {
   @shot.follow(replay.shot_of(now.player), seconds * 2.5)
   camera = Camera(@shot, screen)
   @landscape.paint(pen, camera, now.time)
+  paint_night(pen, camera, 1.0)
   paint_air(pen, camera, revealed, now.time)
   paint_flock(pen, camera, recording, now, is_replay: true)
   for pose in mistaken_hawks(recording, revealed, now) { paint_mistake(pen, camera, pose) }

@@ -81,3 +81,10 @@ pub fn paint_haze(pen: Pen, camera: Camera) {
   pen.fill_style = veil
   pen.fill_rect(0, camera.horizon - 1.0, camera.screen.width, drop + 1.0)
 }
+
+// `darkness` is from 0 to 1.
+pub fn paint_night(pen: Pen, camera: Camera, darkness: F64) {
+  if darkness == 0.0 { return }
+  pen.fill_style = rgb(10.0, 22.0, 56.0).css(opacity: darkness * 0.66)
+  pen.fill_rect(0, 0, camera.screen.width, camera.screen.height)
+}

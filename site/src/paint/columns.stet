@@ -14,10 +14,6 @@ const ring_gap = 36.0
 const brightest_lift = 6.6
 
 pub fn paint_air(pen: Pen, camera: Camera, air: Air, time: F64) {
-  // The land is dimmed, so that the air can shine.
-  pen.fill_style = "#0a1638a8"
-  pen.fill_rect(0, 0, camera.screen.width, camera.screen.height)
-
   pen.save()
   pen.global_composite_operation = :lighter
   for column in air.columns {

@@ -44,6 +44,9 @@ fn frame_of(sky: Sky) -> Frame {
 pub fn Flight.crossing(self) -> Crossing { @sky.crossing() }
 pub fn Flight.player(self) -> Hawk { @sky.player }
 
+// This goes from 0 to 1 as night comes on.
+pub fn Flight.darkness(self) -> F64 { ramp(@sky.time(), dusk - 600.0, dusk) }
+
 // The sky as it should be drawn now, which is between two ticks.
 pub fn Flight.frame(self) -> Frame {
   Frame {

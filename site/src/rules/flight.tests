@@ -32,7 +32,9 @@ test "a hawk that never circles comes down, and only then is the air revealed" {
 test "night ends a flight, and nothing changes that ending" {
   set_time_limit(120s)
   var flight = Flight(:sound, 1)
+  expect flight.darkness() == 0.0
   flight.advance(1000.0, 0.0)
+  expect flight.darkness() == 1.0
   flight.abandon()
   expect flight.ending == some(:benighted) and flight.recording.duration() == 3600.0
 }
