@@ -1,4 +1,4 @@
-import test_tabs { css, open_tab, wait }
+import test_tabs { BoundingBox, css, open_tab, wait }
 import ./helpers { begin, give_up, text_of }
 
 with test_tabs
@@ -169,4 +169,21 @@ test "M mutes the sound, and that's remembered" {
   tab.reload()
   tab.click("Begin")
   expect tab.is_visible("Unmute")
+}
+
+test "on a phone, the panels fit and keep clear of each other" {
+  set_time_limit(120s)
+  (width, height) = each((360, 640), (740, 360))
+  tab = begin()
+  tab.resize(width, height)
+  expect are_apart(tab.bounding_boxes(css(".hud > *")), F64(width), F64(height))
+  give_up(tab)
+  expect are_apart(tab.bounding_boxes(css("section")), F64(width), F64(height))
+}
+
+fn are_apart(boxes: [BoundingBox], width: F64, height: F64) -> Bool {
+  boxes.all(box => {
+    fits = 0.0 <= box.x <= width - box.width and 0.0 <= box.y <= height - box.height
+    fits and boxes.count(other => other.overlaps(box)) == 1
+  })
 }

@@ -39,6 +39,9 @@ strong { color: var(--gold) }
 .keys span { display: flex; gap: 3px }
 .keys :global(kbd) { border-color: var(--mist); color: var(--cream) }
 
+dialog { background: #0d1d2a }
+dialog h2 { font-size: 1.8rem }
+
 @media (hover: none) and (pointer: coarse) {
   .keys { display: none }
 }
@@ -49,10 +52,17 @@ strong { color: var(--gold) }
     gap: 12px;
     width: 100%;
     padding: 20px;
-    background: linear-gradient(0deg, rgb(11 26 38 / 0.94), rgb(11 26 38 / 0.78) 58%, transparent 80%);
+    background: linear-gradient(0deg, rgb(11 26 38 / 0.94), rgb(11 26 38 / 0.78) 52%, transparent 68%);
   }
 }
 
 @media (max-width: 700px), (max-height: 500px) {
   h1 { font-size: 2.3rem }
+}
+
+@media (max-height: 500px) {
+  .title { gap: 7px; padding: 10px 130px 10px 24px }
+  .title p, .controls { margin: 0; font-size: 0.85rem; line-height: 1.3 }
+  .title .primary { height: 40px }
+  .crossings button { padding-block: 4px }
 }

@@ -21,7 +21,7 @@ dl { display: flex; justify-content: space-between }
 dl div { display: block }
 dd { font: 1.45rem var(--font-heading) }
 
-ol { min-height: 60px; padding: 4px 0; overflow-y: auto; border-top: 1px solid rgb(255 255 255 / 0.14); list-style: none }
+ol { min-height: 36px; padding: 4px 0; overflow-y: auto; border-top: 1px solid rgb(255 255 255 / 0.14); list-style: none }
 ol:not(:has(li)) { display: none }
 li { margin: 0 }
 li button { display: grid; grid-template-columns: 38px 1fr; align-items: baseline; gap: 4px; width: 100%; padding: 5px 2px; font-size: 0.82rem; text-align: left }

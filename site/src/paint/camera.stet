@@ -26,8 +26,8 @@ pub fn Shot.follow(edit self, wanted: Shot, seconds: F64) {
   @heading += turn_between(@heading, wanted.heading) * quick_share
 }
 
-// The subject is this far down the screen, and is seen from above at this slope.
-const subject_line = 0.62
+// The horizon is this far down the screen, and the subject is seen from above at this slope.
+const horizon_line = 0.221
 const slope = 0.42
 
 // Nothing closer than this many meters is drawn.
@@ -46,7 +46,7 @@ pub fn Camera.new(shot: Shot, screen: Screen) -> Camera {
     },
     forward,
     focal_length,
-    horizon: screen.height * subject_line - focal_length * slope,
+    horizon: screen.height * horizon_line,
   }
 }
 
