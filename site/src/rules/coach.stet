@@ -1,6 +1,7 @@
 // A line of advice for the player. Like the other hawks, it goes only by what can be felt and seen.
 import ./crossing { Crossing }
 import ./hawk { Hawk, Pose, height_to_cross }
+import ./vector { Vector }
 
 pub table Advice | words: Str {
   take_off       | "Hawks with gold trails are climbing. Pick some out, then flap to take off."
@@ -28,7 +29,7 @@ pub fn advise(hawk: Hawk, trail: [Pose], crossing: Crossing) -> Advice {
   last_circle = trail[..min(trail.size, poses_per_circle)]
   soaring = share_of(last_circle, it => it.is_soaring())
   if hawk.status == :perched { return :take_off }
-  if crossing.ground_at(pose.spot) == :water and soaring == 0.0 {
+  if is_at_sea(pose.spot, crossing) and soaring == 0.0 {
     return if spare_height >= 0.0 { :glide } else { :short }
   }
 
@@ -47,6 +48,14 @@ pub fn advise(hawk: Hawk, trail: [Pose], crossing: Crossing) -> Advice {
   if soaring < 0.1 or is_stuck { return :leave }
   if soaring < 0.85 { return :recenter }
   if pose.bank.abs() < 0.75 { :tighten } else { :stay }
+}
+
+// The water round the island doesn't count, since a hawk there should be looking for lift.
+fn is_at_sea(spot: Vector, crossing: Crossing) -> Bool {
+  is_by_island = crossing.has_island
+    and not crossing.is_island_next(spot)
+    and spot.distance_to(crossing.island_center()) < 1100.0
+  crossing.ground_at(spot) == :water and not is_by_island
 }
 
 fn share_of(trail: [Pose], is_counted: fn(Pose) -> Bool) -> F64 {

@@ -25,3 +25,8 @@ expect advice_at(500.0, 600.0, 1.0, [2.0]) == :set_out
 // From here it's 2 km, which takes 188 m.
 expect advice_at(4000.0, 190.0, 0.0, [-1.4]) == :glide
 expect advice_at(4000.0, 185.0, 0.0, [-1.4]) == :short
+
+test "a hawk that arrives beside the island is told to find lift, and not to turn back" {
+  pose = Pose { spot: Vector { x: 500.0, y: 5950.0 }, height: 150.0, climb: -1.4 }
+  expect advise(Hawk.arriving(pose), [pose], :skerry) == :search
+}
