@@ -88,6 +88,6 @@ fn posed(half: Half, pose: Pose, camera: Camera, at: Dot) -> List<Dot> {
     rise = across.abs() * wing_rise
     (side, up) = (across * roll.y + rise * roll.x, rise * roll.y - across * roll.x)
     (right, away) = (side * facing.y + ahead * facing.x, ahead * facing.y - side * facing.x)
-    Dot { x: at.x + right * at.scale, y: at.y - (away * 0.76 + up * 0.62) * at.scale }
+    Dot { x: at.x + right * at.scale, y: at.y - (away * 0.84 + up * 0.42) * at.scale }
   })
 }
