@@ -187,3 +187,8 @@ fn are_apart(boxes: [BoundingBox], width: F64, height: F64) -> Bool {
     fits and boxes.count(other => other.overlaps(box)) == 1
   })
 }
+
+test "random clicks and keys break nothing" {
+  set_time_limit(5m)
+  begin().run_random_steps(30)
+}

@@ -32,9 +32,13 @@ pub fn fly_with_keys(tab: BrowserTab, seconds: Int) {
   twin.flap()
   for _ in 0..seconds * 4 {
     pose = twin.player().pose
-    lift = if pose.is_flapping() { 0.0 } else { pose.climb + 1.4 + 0.8 * pose.bank * pose.bank }
+    is_gliding = twin.player().status == :flying and not pose.is_flapping()
+    lift = if is_gliding { pose.climb + 1.4 + 0.8 * pose.bank * pose.bank } else { 0.0 }
     senses = Senses { pose, lift, others: in_sight(pose, twin.frame().flock), crossing: :sound }
-    wanted = if twin.player().status == :flying { pilot.decide(senses).bank } else { 0.0 }
+
+    // An instinct expects to be asked at every tick, and a frame has five.
+    var wanted = 0.0
+    for _ in 0..5 { wanted = pilot.decide(senses).bank }
     bank = (wanted.clamp(-1.0, 1.0) * 2.0).round() / 2.0
     hold_only(tab, keys_for(bank), edit held)
     twin.advance(0.25, bank)

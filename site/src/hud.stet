@@ -12,7 +12,11 @@ pub view Hud() {
   <div class="hud">
     <Heights/>
     <div class="corner">
-      <button class="icon" aria-label={if sound.is_on { "Mute" } else { "Unmute" }} on.click={sound.toggle()}>
+      <button
+        class="icon"
+        aria-label={if sound.is_on { "Mute" } else { "Unmute" }}
+        on.click={sound.toggle()}
+      >
         <Icon name={if sound.is_on { icons.volume_2 } else { icons.volume_x }}/>
       </button>
       <button class="icon" aria-label="Pause" on.click={game.pause()}>

@@ -34,3 +34,13 @@ fn coast(shore: fn(F64) -> F64, inland: F64) -> Outline {
   points.push(Point { spot: Vector { x: -150_000.0, y: inland } })
   points
 }
+
+test "the shore that's drawn is where the rules' land meets their water" {
+  crossing = each(Crossing.all)
+  (margin, is_water) = each((-1.0, false), (1.0, true))
+  for outline in outlines(crossing, margin) {
+    for point in outline.filter(point => point.spot.x.abs() < 30_000.0) {
+      expect (crossing.ground_at(point.spot) == :water) == is_water
+    }
+  }
+}
