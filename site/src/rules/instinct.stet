@@ -105,21 +105,20 @@ fn Instinct.keep_circling(edit self, circle: Circle, senses: Senses) -> Plan {
     return :undecided
   }
 
-  // Good lift restores its patience, and scraps of lift make it last longer.
-  wear = if senses.lift > useful_lift {
-    -1.0
-  } else if senses.lift > tempting_lift {
-    0.6
-  } else {
-    1.0
-  }
-
   pull = (senses.pose.spot - circle.center) * ((senses.lift - circle.usual_lift) * 0.035)
   :circling(Circle {
     center: circle.center + (pull + senses.crossing.wind() * 0.7) * tick,
     usual_lift: mix(circle.usual_lift, senses.lift, tick / 10.0),
-    seconds_unrewarded: max(circle.seconds_unrewarded + wear * tick, 0.0),
+    seconds_unrewarded: max(circle.seconds_unrewarded + wear_on_patience(senses) * tick, 0.0),
   })
+}
+
+// Good lift restores a hawk's patience, and scraps make it last. A high hawk can afford to be
+// choosy.
+fn wear_on_patience(senses: Senses) -> F64 {
+  if senses.lift > useful_lift { return -1.0 }
+  choosiness = max(senses.pose.height / 200.0, 1.0).powi(2)
+  if senses.lift > tempting_lift { choosiness * 0.6 } else { choosiness }
 }
 
 fn Instinct.is_tired_of(self, spot: Vector) -> Bool {
