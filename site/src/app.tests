@@ -23,6 +23,11 @@ test "the hawk waits at its roost, and the panel says what the crossing will tak
   // It's 6 km at 14.9 m/s over the ground, sinking at 1.4 m/s.
   expect tab.texts(css(".heights dd")) == ["210 m", "At roost", "6.0 km", "564 m"]
   expect text_of(tab, "#flaps") == "Flap · 12 left"
+
+  // The gauge reaches 800 m.
+  [gauge, level, mark] = tab.bounding_boxes(css(".gauge, .gauge div")) else panic("no gauge")
+  expect (level.height / gauge.height * 800.0).is_near(210.0, 5.0)
+  expect (800.0 - (mark.y + mark.height - gauge.y) / gauge.height * 800.0).is_near(564.0, 5.0)
 }
 
 test "on the Skerry, the panel measures to the island" {
@@ -129,9 +134,11 @@ test "from above, the roost falls behind, and to the left after a turn to the ri
   set_time_limit(120s)
   tab = begin()
   tab.press("space")
-  tab.key_down("right")
+  uses_mouse = each(false, true)
+  tab.point_at(css("#sky"), 790.0, 400.0)
+  if uses_mouse { tab.pointer_down() } else { tab.key_down("right") }
   wait(2250ms)
-  tab.key_up("right")
+  if uses_mouse { tab.pointer_up() } else { tab.key_up("right") }
   wait(3s)
 
   // A quarter turn and a short glide put the hawk about 260 m right of the roost and 90 m ahead.

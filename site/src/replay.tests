@@ -1,5 +1,8 @@
 import test_tabs { BrowserTab, css, wait }
 import ./helpers { begin, give_up, text_of }
+import ./paint/camera { Camera, Screen, Shot }
+import ./rules/sky { Sky }
+import ./rules/vector { Vector }
 
 with test_tabs
 
@@ -51,9 +54,14 @@ test "the air glows in the replay and not before, and a drag turns the view of i
   expect warm_spots(tab) != before
 }
 
-test "the report gives the flight's time, flaps and greatest height" {
+test "the report gives the flight's figures, and the chart shows a glide over land" {
   set_time_limit(120s)
-  expect text_of(short_replay(), ".report dd") == "0:16 | 1 | 221 m"
+  tab = short_replay()
+  expect text_of(tab, ".report dd") == "0:16 | 1 | 221 m"
+  drawn = ["land", "water", "soaring", "sinking"].filter(
+    part => tab.attribute(css("path.{part}"), "d") != ""
+  )
+  expect drawn == ["land", "sinking"]
 }
 
 test "a hawk that circles down into a field is told so, and can jump to that moment" {
@@ -73,4 +81,27 @@ test "a hawk that circles down into a field is told so, and can jump to that mom
   expect text_of(tab, ".report li") == "0:51 Circled with no good lift nearby"
   tab.click(css(".report li button"))
   expect text_of(tab, "#moment").starts_with("0:51")
+}
+
+test "the replay draws each column where the wind has carried its head" {
+  set_time_limit(120s)
+  tab = begin(crossing: "#narrows")
+  give_up(tab)
+  wait(5s)
+
+  shot = Shot { spot: Vector {}, height: 126.0, distance: 1250.0, heading: 0.0708 }
+  lens = Camera(shot, Screen { width: 1280.0, height: 800.0 })
+  air = Sky(:narrows, 1).air
+  strong = air.columns.filter(column => column.strength_at(column.top * 0.7, 0.0) > 4.5)
+  expect strong.size >= 3
+  for column in strong {
+    height = column.top * 0.7
+    head = lens.see(column.core_at(height, air.wind), height) else panic("it's behind the camera")
+
+    // A hawk may be drawn over the very middle, so this looks 25 m to each side too.
+    colors = [-25.0, 0.0, 25.0].map(
+      aside => tab.color_at(css("#sky"), head.x + aside * head.scale, head.y)
+    )
+    expect colors.any(color => color.r > color.g + 15)
+  }
 }
