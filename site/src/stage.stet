@@ -15,11 +15,14 @@ import ./rules/crossing { home_roost }
 import ./rules/hindsight { mistaken_hawks }
 import ./rules/vector { Vector }
 
+// The meters from the camera to the hawk during a flight.
+const flying_distance = 520.0
+
 live landscape = Scenery(game.crossing)
 live land = shores.outlines(game.crossing, 0.0)
 live air = game.flight.revealed_air()
 live is_replay = game.scene == :replay
-var shot = Shot { spot: home_roost.spot, height: home_roost.height, distance: 520.0 }
+var shot = Shot { spot: home_roost.spot, height: home_roost.height, distance: flying_distance }
 
 pub view Stage() {
   <canvas
@@ -71,7 +74,7 @@ fn paint_flight(pen: Pen, screen: Screen, seconds: F64) {
   // On a wide screen the title is on the left, so the camera makes room for it.
   aside = Vector { x: if game.scene == :title and screen.width > 700.0 { -200.0 } else { 0.0 } }
   @shot.follow(
-    Shot { spot: now.player.spot + aside, height: now.player.height, distance: 520.0 },
+    Shot { spot: now.player.spot + aside, height: now.player.height, distance: flying_distance },
     seconds,
   )
   camera = Camera(@shot, screen)
