@@ -12,8 +12,14 @@ pub const flock_size = 72
 // The meters within which one hawk can tell what another is doing.
 pub const eyesight = 1100.0
 
+// What the README says that a hawk sees. It has its own figure, so that it can judge `eyesight`.
+spec fn seen_from(own: Pose, others: [Pose]) -> [Pose] {
+  others.filter(other => 0.0 < own.spot.distance_to(other.spot) <= 1100.0)
+}
+
 pub fn in_sight(own: Pose, others: [Pose]) -> List<Pose> {
   claim every other in result { own.spot.distance_to(other.spot) <= eyesight }
+  claim identical(result, seen_from(own, others))
 
   others.filter(other => 0.0 < own.spot.distance_to(other.spot) <= eyesight)
 }
@@ -51,6 +57,14 @@ pub proof fn hidden_lift_is_ignored(migrant: Migrant, a: Air, b: Air, time: F64,
   claim identical(migrant.after_tick(a, time, others), migrant.after_tick(b, time, others))
 }
 
+// Hawks that are out of sight make no difference to a move, however many there are and whatever
+// they're doing.
+pub proof fn unseen_hawks_are_ignored(migrant: Migrant, air: Air, time: F64, a: [Pose], b: [Pose]) {
+  require identical(seen_from(migrant.hawk.pose, a), seen_from(migrant.hawk.pose, b))
+
+  claim identical(migrant.after_tick(air, time, a), migrant.after_tick(air, time, b))
+}
+
 pub type Sky {
   pub readonly player: Hawk,
   pub readonly air: Air,
@@ -86,7 +100,17 @@ pub fn Sky.felt_lift(self) -> F64 {
   @air.lift_at(@player.pose.spot, @player.pose.height, @time())
 }
 
+// Every hawk that's there to be seen.
+spec fn Sky.poses(self) -> [Pose] { @migrants.map(migrant => migrant.hawk.pose) + [@player.pose] }
+
 pub fn Sky.step(edit self, command: Command) {
+  // Each migrant makes its own move, from the air and the poses as they were before any hawk moved.
+  claim @migrants.size == old @migrants.size
+  claim every i, migrant in old @migrants {
+    moved = migrant.after_tick(old @air, old @time(), old @poses())
+    if moved.hawk.status == :flying { identical(@migrants[i], moved) }
+  }
+
   // The others watch the player too, and may follow.
   aloft = @flock() + [@player.pose]
   time = @time()

@@ -1,4 +1,5 @@
 import ./air { Column, dusk }
+import ./vector { along }
 
 const careful = Temper {
   hand: 1.0,
@@ -56,6 +57,28 @@ test "a hawk sees those within its eyesight, and not itself" {
 }
 
 fn pose_at(y: F64) -> Pose { Pose { spot: Vector { y }, height: 100.0 } }
+
+fn migrant_at(pose: Pose) -> Migrant {
+  Migrant { hawk: Hawk.arriving(pose), instinct: Instinct(careful, 1) }
+}
+
+// It climbs so fast that any hawk which knew of it would follow, even from far away.
+fn climber_at(spot: Vector) -> Pose { Pose { spot, height: 100.0, bank: 0.9, climb: 50.0 } }
+
+test "a climber draws a hawk from the edge of its sight, and not from beyond" {
+  (distance, is_followed) = each((1099.0, true), (1101.0, false), (1499.0, false), (4000.0, false))
+  own = pose_at(1000.0)
+  climber = climber_at(own.spot + along(each(0.0, 0.8, 1.6, 3.1, -2.4)) * distance)
+  expect (after_glimpse(own, [climber]) != after_glimpse(own, [])) == is_followed
+}
+
+// A hawk in still air, ten seconds after these others were there for one tick.
+fn after_glimpse(own: Pose, others: [Pose]) -> Hawk {
+  air = Air.still(:sound)
+  var migrant = migrant_at(own).after_tick(air, 0.0, others)
+  for i in 1..50 { migrant = migrant.after_tick(air, F64(i) * tick, []) }
+  migrant.hawk
+}
 
 test "a day opens with hawks that climb and hawks that circle in nothing" {
   sky = Sky(:narrows, 1)
