@@ -73,20 +73,19 @@ pub type Sky {
   arrivals: Rng,
 }
 
-// The sky at time 0, when the flock is already up and the player is on the first roost.
-pub fn Sky.new(crossing: Crossing, day: Int) -> Sky {
-  var weather = random.stream(day, Int(crossing)), arrivals = random.new(day)
+fn Sky.at_dawn(take air: Air, day: Int) -> Sky {
+  var arrivals = random.new(day)
   migrants = List.filled_by(
     flock_size,
     _ => Migrant.arriving(pick(edit arrivals, -5500.0, 2200.0), edit arrivals),
   )
-  var sky = Sky {
-    player: Hawk.perched_on(home_roost),
-    air: Air.of_day(crossing, edit weather),
-    migrants,
-    arrivals,
-  }
+  Sky { player: Hawk.perched_on(home_roost), air, migrants, arrivals }
+}
 
+// The sky at time 0, when the flock is already up and the player is on the first roost.
+pub fn Sky.new(crossing: Crossing, day: Int) -> Sky {
+  var weather = random.stream(day, Int(crossing))
+  var sky = Sky.at_dawn(Air.of_day(crossing, edit weather), day)
   while sky.time() < 0.0 { sky.step(Command {}) }
   sky
 }
@@ -103,6 +102,10 @@ pub fn Sky.felt_lift(self) -> F64 {
 // Every hawk that's there to be seen.
 spec fn Sky.poses(self) -> [Pose] { @migrants.map(migrant => migrant.hawk.pose) + [@player.pose] }
 
+spec fn Sky.lift_under(self, hawk: Hawk) -> F64 {
+  @air.lift_at(hawk.pose.spot, hawk.pose.height, @time())
+}
+
 pub fn Sky.step(edit self, command: Command) {
   // Each migrant makes its own move, from the air and the poses as they were before any hawk moved.
   claim @migrants.size == old @migrants.size
@@ -114,13 +117,42 @@ pub fn Sky.step(edit self, command: Command) {
   // The others watch the player too, and may follow.
   aloft = @flock() + [@player.pose]
   time = @time()
-  for edit migrant in @migrants {
-    migrant = migrant.after_tick(@air, time, aloft)
-
-    // As one hawk leaves the sky, another comes in from behind.
-    if migrant.hawk.status != :flying { migrant = Migrant.arriving(-1200.0, edit @arrivals) }
-  }
-
+  @migrants = @migrants.map(migrant => migrant.after_tick(@air, time, aloft))
+  replace_leavers(edit @migrants, edit @arrivals)
   @player.step(command, @felt_lift(), @crossing())
   @ticks += 1
+}
+
+// As one hawk leaves the sky, another comes in from behind. This isn't given the air, so the air
+// can't decide where.
+fn replace_leavers(edit migrants: List<Migrant>, edit arrivals: Rng) {
+  for edit migrant in migrants {
+    if migrant.hawk.status != :flying { migrant = Migrant.arriving(-1200.0, edit arrivals) }
+  }
+}
+
+fn Sky.after_step(take self, command: Command) -> Sky {
+  @step(command)
+  self
+}
+
+// The same holds for the whole sky. Swap its air for any other that feels the same to each hawk,
+// and a tick later nothing but the air is different.
+pub proof fn hidden_lift_moves_no_hawk(sky: Sky, other_air: Air, command: Command) {
+  spec other = Sky { ..sky, air: other_air }
+
+  require other_air.crossing == sky.air.crossing and sky.ticks < Int.max_value()
+  require identical(sky.lift_under(sky.player), other.lift_under(sky.player))
+  require every migrant in sky.migrants {
+    identical(sky.lift_under(migrant.hawk), other.lift_under(migrant.hawk))
+  }
+
+  claim identical(other.after_step(command), Sky { ..sky.after_step(command), air: other_air })
+}
+
+// Nor does the air decide where the flock begins.
+pub proof fn hidden_lift_places_no_hawk(a: Air, b: Air, day: Int) {
+  require a.crossing == b.crossing
+
+  claim identical(Sky.at_dawn(b, day), Sky { ..Sky.at_dawn(a, day), air: b })
 }

@@ -80,6 +80,59 @@ fn after_glimpse(own: Pose, others: [Pose]) -> Hawk {
   migrant.hawk
 }
 
+// The first rule, written out plainly. It shares no code with the sky.
+fn plain_move(migrant: Migrant, sky: Sky) -> Hawk {
+  var hawk = migrant.hawk, instinct = copy migrant.instinct
+  pose = migrant.hawk.pose
+  others = (sky.migrants.map(it => it.hawk.pose) + [sky.player.pose]).filter(other => {
+    0.0 < (other.spot.x - pose.spot.x).hypot(other.spot.y - pose.spot.y) <= 1100.0
+  })
+
+  lift = sky.air.lift_at(pose.spot, pose.height, -240.0 + F64(sky.ticks) * 0.2)
+  crossing = sky.air.crossing
+  hawk.step(instinct.decide(Senses { pose, lift, others, crossing }), lift, crossing)
+  hawk
+}
+
+test "each hawk moves by what it feels and sees, and is replaced only when it leaves" {
+  set_time_limit(120s)
+  var sky = Sky(each(Crossing.all), 3), newcomers = 0
+  for at in 0..1500 {
+    expected = sky.migrants.map(migrant => plain_move(migrant, sky))
+    sky.step(Command { bank: if at < 200 { 0.0 } else { 0.7 }, flaps: at % 100 == 0 })
+    for i, moved in expected {
+      hawk = sky.migrants[i].hawk
+      if moved.status == :flying {
+        expect hawk == moved
+      } else {
+        expect hawk.status == :flying and hawk.pose.spot.y == -1200.0 and hawk.flaps_spent == 0
+        newcomers += 1
+      }
+    }
+  }
+
+  expect newcomers > 0 and sky.flock().size == 72
+}
+
+test "the flock that a day opens with has flown there from dawn" {
+  opening = Sky(each(Crossing.all), 4)
+  var sky = Sky.at_dawn(opening.air, 4)
+  for _ in 0..1200 { sky.step(Command {}) }
+  expect opening.time() == 0.0 and opening.flock() == sky.flock()
+}
+
+test "a migrant follows the player as it would any other climber" {
+  side = each(-1.0, 1.0)
+  var sky = Sky {
+    ..Sky.at_dawn(Air.still(:sound), 1),
+    player: Hawk.arriving(climber_at(Vector { x: side * 500.0, y: 1000.0 })),
+    migrants: [migrant_at(pose_at(1000.0))],
+  }
+
+  sky.step(Command {})
+  expect sky.flock()[0].bank.sign() == side
+}
+
 test "a day opens with hawks that climb and hawks that circle in nothing" {
   sky = Sky(:narrows, 1)
   circling = sky.flock().filter(pose => pose.is_circling())
