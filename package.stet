@@ -7,4 +7,7 @@ limits site
   // The air is hidden. Only the sky, which lets each hawk feel it, and the replay may ask about it.
   only site/src/rules/sky, site/src/rules/hindsight, site/src/paint/columns may use site/src/rules/air.stet
 
+  // A new hawk has a full reserve, so only the sky may make one.
+  only site/src/rules/sky may use site/src/rules/hawk.Hawk.arriving, site/src/rules/hawk.Hawk.perched_on
+
 ui site/

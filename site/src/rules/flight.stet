@@ -24,14 +24,30 @@ pub type Flight {
   // Flaps that were asked for between ticks.
   flaps_wanted: Int = 0,
 }
+  claim @flaps_wanted >= 0
+  // However many ticks a call runs, no flap comes back unless one of them ended at a roost.
+  claim every method {
+    @sky.player.flaps_granted() == old @sky.player.flaps_granted()
+      or any Sky.step(sky, _) returned _ { sky.player.is_at_roost(sky.air.crossing) }
+  }
+  // No flap is spent that the player didn't ask for.
+  claim every method except [flap] {
+    old @sky.player.flaps_spent <= @sky.player.flaps_spent
+      and @sky.player.flaps_spent + @flaps_wanted <= old (@sky.player.flaps_spent + @flaps_wanted)
+  }
 
 pub fn Flight.new(crossing: Crossing, day: Int) -> Flight {
+  claim result.sky.player.is_at_roost(crossing) and result.sky.player.flaps_left == 12
+  claim result.sky.player.flaps_spent == 0 and result.flaps_wanted == 0
+
   sky = Sky(crossing, day)
   first = frame_of(sky)
   Flight { day, sky, recording: Recording(first), previous: first }
 }
 
 fn frame_of(sky: Sky) -> Frame {
+  claim result.flaps_left == sky.player.flaps_left
+
   Frame {
     time: sky.time(),
     player: sky.player.pose,
@@ -42,7 +58,13 @@ fn frame_of(sky: Sky) -> Frame {
 }
 
 pub fn Flight.crossing(self) -> Crossing { @sky.crossing() }
-pub fn Flight.player(self) -> Hawk { @sky.player }
+
+pub fn Flight.player(self) -> Hawk {
+  // The hawk that the page shows is the one that the claims here are about.
+  claim identical(result, @sky.player)
+
+  @sky.player
+}
 
 // This goes from 0 to 1 as night comes on.
 pub fn Flight.darkness(self) -> F64 { ramp(@sky.time(), dusk - 600.0, dusk) }
@@ -63,7 +85,12 @@ pub fn Flight.revealed_air(self) -> Air? {
   if @ending is none { none } else { @sky.air }
 }
 
-pub fn Flight.flap(edit self) { @flaps_wanted += 1 }
+pub fn Flight.flap(edit self) {
+  claim identical(self, Flight { ..old self, flaps_wanted: @flaps_wanted })
+  claim @flaps_wanted == old @flaps_wanted + 1
+
+  @flaps_wanted += 1
+}
 
 pub fn Flight.advance(edit self, real_seconds: F64, bank: F64) {
   @spare_seconds += real_seconds * pace(@sky.player.pose, @crossing())
@@ -74,6 +101,13 @@ pub fn Flight.advance(edit self, real_seconds: F64, bank: F64) {
 }
 
 fn Flight.step(edit self, bank: F64) {
+  spec was = old @sky.player
+  spec does_flap = old @flaps_wanted > 0 and was.flaps_left > 0 and not was.has_finished()
+
+  // Each tick answers one request, with a flap if there's one to spend.
+  claim @sky.player.flaps_spent == was.flaps_spent + (if does_flap { 1 } else { 0 })
+  claim @flaps_wanted == max(old @flaps_wanted - 1, 0)
+
   @previous = frame_of(@sky)
   @sky.step(Command { bank, flaps: @flaps_wanted > 0 })
   @flaps_wanted = max(@flaps_wanted - 1, 0)

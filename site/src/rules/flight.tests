@@ -1,4 +1,4 @@
-import ./vector { Vector }
+import ./vector { Vector, turn_between }
 
 test "a flight is the same at any frame rate" {
   var smooth = Flight(:sound, 1)
@@ -15,6 +15,26 @@ test "two flaps between ticks both count" {
   flight.flap()
   flight.advance(1.0, 0.0)
   expect flight.frame().flaps_left == 10
+}
+
+test "an empty reserve stays empty until the hawk is back on its roost" {
+  set_time_limit(120s)
+  var flight = Flight(:sound, 1)
+  for _ in 0..15 { flight.flap() }
+  flight.advance(1.0, 0.0)
+  while flight.player().status == :flying {
+    expect flight.player().flaps_left == 0
+    pose = flight.player().pose
+    flight.advance(0.05, turn_between(pose.heading, (Vector {} - pose.spot).heading()))
+  }
+
+  // The three presses that were refused aren't kept for later.
+  flight.advance(1.0, 0.0)
+  expect flight.player().status == :perched and flight.player().pose.spot == Vector {}
+  expect flight.player().flaps_left == 12 and flight.player().flaps_spent == 12
+  flight.flap()
+  flight.advance(1.0, 0.0)
+  expect flight.player().flaps_left == 11 and flight.player().flaps_spent == 13
 }
 
 test "a hawk that never circles comes down, and only then is the air revealed" {

@@ -58,9 +58,12 @@ pub fn Hawk.arriving(pose: Pose) -> Hawk { Hawk { pose, status: :flying } }
 
 pub fn Hawk.has_finished(self) -> Bool { @status is :across | :grounded | :ditched }
 
-spec fn Hawk.is_at_roost(self, crossing: Crossing) -> Bool {
+pub spec fn Hawk.is_at_roost(self, crossing: Crossing) -> Bool {
   @status == :perched and any roost in crossing.roosts() { identical(@pose.spot, roost.spot) }
 }
+
+// The flaps that it has ever had. Spending one leaves this as it was, and only a refill adds to it.
+pub spec fn Hawk.flaps_granted(self) -> Int { @flaps_left + @flaps_spent }
 
 // Moves on by one tick, in air that rises at `lift`. Nothing else can change a hawk.
 pub fn Hawk.step(edit self, command: Command, lift: F64, crossing: Crossing) {
@@ -84,6 +87,12 @@ pub fn Hawk.step(edit self, command: Command, lift: F64, crossing: Crossing) {
     @fly(command.bank, lift, crossing.wind())
     @alight(crossing)
   }
+}
+
+// A claim can't make a call that edits, so it uses this.
+pub fn Hawk.after_step(take self, command: Command, lift: F64, crossing: Crossing) -> Hawk {
+  @step(command, lift, crossing)
+  self
 }
 
 // A flap in the middle of another one follows it.

@@ -36,6 +36,10 @@ fn Migrant.arriving(y: F64, edit rng: Rng) -> Migrant {
 }
 
 pub fn Migrant.after_tick(take self, air: Air, time: F64, others: [Pose]) -> Migrant {
+  // A migrant's reserve keeps the same rule as the player's.
+  claim result.hawk.flaps_granted() == old @hawk.flaps_granted()
+    or result.hawk.is_at_roost(air.crossing)
+
   pose = @hawk.pose
   lift = air.lift_at(pose.spot, pose.height, time)
   senses = Senses { pose, lift, others: in_sight(pose, others), crossing: air.crossing }
@@ -72,6 +76,14 @@ pub type Sky {
   ticks: Int = 0,
   arrivals: Rng,
 }
+  // The replay's air is the air that was there all along.
+  claim every method { identical(@air, old @air) }
+  // Whatever is done to the sky, a flap that the player has spent stays counted, and only a roost
+  // gives it back.
+  claim every method { @player.flaps_spent >= old @player.flaps_spent }
+  claim every method {
+    @player.flaps_granted() == old @player.flaps_granted() or @player.is_at_roost(@air.crossing)
+  }
 
 fn Sky.at_dawn(take air: Air, day: Int) -> Sky {
   var arrivals = random.new(day)
@@ -84,6 +96,8 @@ fn Sky.at_dawn(take air: Air, day: Int) -> Sky {
 
 // The sky at time 0, when the flock is already up and the player is on the first roost.
 pub fn Sky.new(crossing: Crossing, day: Int) -> Sky {
+  claim identical(result.player, Hawk.perched_on(home_roost)) and result.air.crossing == crossing
+
   var weather = random.stream(day, Int(crossing))
   var sky = Sky.at_dawn(Air.of_day(crossing, edit weather), day)
   while sky.time() < 0.0 { sky.step(Command {}) }
@@ -114,6 +128,9 @@ pub fn Sky.step(edit self, command: Command) {
     if moved.hawk.status == :flying { identical(@migrants[i], moved) }
   }
 
+  // The player's hawk takes one step, in the lift that's under it, and nothing else changes it.
+  claim identical(@player, old @player.after_step(command, @lift_under(@player), @air.crossing))
+
   // The others watch the player too, and may follow.
   aloft = @flock() + [@player.pose]
   time = @time()
@@ -131,6 +148,7 @@ fn replace_leavers(edit migrants: List<Migrant>, edit arrivals: Rng) {
   }
 }
 
+// A claim can't make a call that edits, so it uses this.
 fn Sky.after_step(take self, command: Command) -> Sky {
   @step(command)
   self

@@ -133,6 +133,16 @@ test "a migrant follows the player as it would any other climber" {
   expect sky.flock()[0].bank.sign() == side
 }
 
+test "no ground refills a hawk that flies over it" {
+  // These are the home roost, the cape, the sea, the island, its roost and the far shore.
+  (x, y) =
+    each((0.0, -30.0), (0.0, 2600.0), (0.0, 4000.0), (0.0, 6500.0), (260.0, 6140.0), (0.0, 10180.0))
+  pose = Pose { spot: Vector { x, y }, height: 300.0 }
+  var sky = Sky { ..Sky.at_dawn(Air.still(:skerry), 1), player: Hawk.arriving(pose) }
+  for at in 0..30 { sky.step(Command { flaps: at < 3 }) }
+  expect sky.player.flaps_left == 9 and sky.player.flaps_spent == 3
+}
+
 test "a day opens with hawks that climb and hawks that circle in nothing" {
   sky = Sky(:narrows, 1)
   circling = sky.flock().filter(pose => pose.is_circling())
