@@ -49,6 +49,7 @@ pub type Hawk {
   beats_due: Int = 0,
 }
   claim 0 <= @beats_due <= (full_reserve - @flaps_left) * ticks_per_flap
+  claim if @status == :perched { @flaps_left == 12 }
 
 pub fn Hawk.perched_on(roost: Roost) -> Hawk {
   Hawk { pose: Pose { spot: roost.spot, height: roost.height }, status: :perched }
@@ -60,6 +61,14 @@ pub fn Hawk.has_finished(self) -> Bool { @status is :across | :grounded | :ditch
 
 pub spec fn Hawk.is_at_roost(self, crossing: Crossing) -> Bool {
   @status == :perched and any roost in crossing.roosts() { identical(@pose.spot, roost.spot) }
+}
+
+spec fn Hawk.has_landed_from(self, pose: Pose, crossing: Crossing) -> Bool {
+  any roost in crossing.roosts() {
+    identical(@pose, Pose { spot: roost.spot, height: roost.height })
+      and pose.spot.distance_to(roost.spot) <= 80.0
+      and pose.height < roost.height
+  }
 }
 
 // The flaps that it has ever had. Spending one leaves this as it was, and only a refill adds to it.
@@ -75,11 +84,29 @@ pub fn Hawk.step(edit self, command: Command, lift: F64, crossing: Crossing) {
   claim @flaps_left == old @flaps_left - cost or @is_at_roost(crossing)
   claim if old @status == :flying and @status == :perched { @flaps_left == full_reserve }
 
+  // It's only on a roost if it sat still there, or has just flown into that one's trees.
+  claim if @status == :perched and not identical(self, old self) {
+    any Hawk.fly(flown, _, _, _) returned _ { @has_landed_from(flown.pose, crossing) }
+  }
+
   // The wings never beat for free.
   claim @beats_due <= old @beats_due + cost * ticks_per_flap
   claim if @status == :flying and @pose.is_flapping() {
     @beats_due == old @beats_due + cost * ticks_per_flap - 1
   }
+
+  // Nor is height free. A hawk that climbs without flapping is in rising air.
+  claim if @status == :flying and @pose.is_soaring() { lift > 0.0 }
+  claim if @status == :flying and @pose.height > old @pose.height and old @pose.height >= 0.0 {
+    lift > 0.0 or @pose.is_flapping()
+  }
+
+  // It only gets across by reaching the far shore, and a hawk that has finished stays as it is.
+  claim if @status == :across and old @status != :across {
+    crossing.ground_at(@pose.spot) == :far_shore
+  }
+
+  claim if old @has_finished() { identical(self, old self) }
 
   if @has_finished() { return }
   if command.flaps and @flaps_left > 0 { @flap() }

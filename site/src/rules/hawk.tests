@@ -61,6 +61,30 @@ test "landing at a roost fills the reserve, and flying over one doesn't" {
   expect hawk.status == status and hawk.flaps_left == flaps_left and hawk.flaps_spent == 1
 }
 
+test "each roost takes a hawk that's within 80 m and below its top, and no other" {
+  crossing = each(Crossing.all)
+  (aside, above, lands) = each((79.0, -1.0, true), (81.0, -1.0, false), (0.0, 1.0, false))
+  expect crossing.roosts().size == if crossing == :skerry { 3 } else { 2 }
+  for roost in crossing.roosts() {
+    near = hawk_at(roost.spot.y, roost.height + above, x: roost.spot.x + aside)
+    var hawk = Hawk { ..near, flaps_left: 2, flaps_spent: 10 }
+    hawk.step(Command {}, 0.0, crossing)
+    expect (hawk.pose.spot == roost.spot) == lands and hawk.flaps_left == if lands { 12 } else { 2 }
+  }
+}
+
+test "a tick carries a hawk 2.8 m through the air, whatever it does" (
+  crossing: Crossing,
+  moves: List<(i8, Bool)>,
+) {
+  var hawk = hawk_at(4000.0, 3000.0)
+  for (bank, flaps) in moves {
+    drifted = hawk.pose.spot + crossing.wind() * 0.2
+    hawk.step(Command { bank: F64(bank) / 50.0, flaps }, 0.0, crossing)
+    expect hawk.pose.spot.distance_to(drifted).is_near(2.8, 1e-6) and hawk.pose.bank.abs() <= 1.0
+  }
+}
+
 test "a flight ends in a field, in the sea or over the far shore, and stays ended" {
   (y, status) = each((1000.0, Status.grounded), (4000.0, Status.ditched), (5950.0, Status.across))
   var hawk = hawk_at(y, 10.0)
