@@ -97,7 +97,7 @@ pub fn Hawk.step(edit self, command: Command, lift: F64, crossing: Crossing) {
 
   // Nor is height free. A hawk that climbs without flapping is in rising air.
   claim if @status == :flying and @pose.is_soaring() { lift > 0.0 }
-  claim if @status == :flying and @pose.height > old @pose.height and old @pose.height >= 0.0 {
+  claim if @status == :flying and @pose.height > old @pose.height >= 0.0 {
     lift > 0.0 or @pose.is_flapping()
   }
 
@@ -131,6 +131,10 @@ fn Hawk.flap(edit self) {
 }
 
 fn Hawk.fly(edit self, wanted_bank: F64, lift: F64, wind: Vector) {
+  // `step` claims these too, and is proved much sooner if they're settled here.
+  claim if @pose.is_soaring() { lift > 0.0 }
+  claim if @pose.height > old @pose.height >= 0.0 { lift > 0.0 or @pose.is_flapping() }
+
   is_beating = @beats_due > 0
   if is_beating { @beats_due -= 1 }
   wingbeat = if is_beating {
