@@ -16,8 +16,13 @@ const rise_speed = 3.6
 // stops.
 pub data Column { source: Vector, radius: F64, strength: F64, top: F64, start: F64, life: F64 }
 
+spec fn is_finite(vector: Vector) -> Bool { vector.x.is_finite() and vector.y.is_finite() }
+
 // The middle of the column at this height.
 pub fn Column.core_at(self, height: F64, wind: Vector) -> Vector {
+  // However it leans, it stands on its source.
+  claim if height == 0.0 and is_finite(@source) and is_finite(wind) { result == @source }
+
   @source + wind * (height / rise_speed)
 }
 
@@ -29,11 +34,19 @@ pub fn Column.strength_at(self, height: F64, time: F64) -> F64 {
     * ramp(height, @top, @top - 120.0)
 }
 
-pub fn Column.radius_at(self, height: F64) -> F64 { @radius * (1.0 + 0.25 * height / @top) }
+pub fn Column.radius_at(self, height: F64) -> F64 {
+  claim if height == 0.0 and @top > 0.0 and @radius > 0.0 { result == @radius }
+
+  @radius * (1.0 + 0.25 * height / @top)
+}
 
 // Whether any of its air is on the way up.
 pub fn Column.is_alive(self, time: F64) -> Bool {
   @start < time < @start + @life + @top / rise_speed
+}
+
+spec fn Column.misses(self, spot: Vector, height: F64, wind: Vector) -> Bool {
+  spot.distance_to(@core_at(height, wind)) / @radius_at(height) >= 1.0
 }
 
 fn Column.lift_at(self, spot: Vector, height: F64, time: F64, wind: Vector) -> F64 {
@@ -50,6 +63,10 @@ pub type Air {
 }
   // No rising column starts over water.
   claim every column in @columns { @crossing.ground_at(column.source) != :water }
+  // Nor does one start on a beach, where the edge of its foot would be wet.
+  claim every column in @columns { @crossing.is_inland(column.source, column.radius * 1.2) }
+  // The columns lean with the same wind that carries the hawks.
+  claim identical(@wind, @crossing.wind())
 
 pub fn Air.still(crossing: Crossing) -> Air { Air { crossing, wind: crossing.wind() } }
 
@@ -65,6 +82,9 @@ pub fn Air.add(edit self, column: Column) -> Bool {
 
 // How fast the air rises here, in meters a second.
 pub fn Air.lift_at(self, spot: Vector, height: F64, time: F64) -> F64 {
+  // Air rises only inside a column, so the sea has no lift of its own.
+  claim if every column in @columns { column.misses(spot, height, @wind) } { result == 0.0 }
+
   var lift = 0.0
   for column in @columns {
     if column.is_alive(time) { lift = max(lift, column.lift_at(spot, height, time, @wind)) }

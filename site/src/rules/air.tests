@@ -60,3 +60,21 @@ test "no air rises off the water, even beside a column" (crossing: Crossing, day
     }
   }
 }
+
+test "the whole rim of a foot is dry, however close to a shore it's taken" (along_shore: u8) {
+  crossing = Crossing.skerry
+  radius = each(130.0, 165.0)
+  x = F64(along_shore) * 7.0 - 900.0
+  (from, seaward) = each(
+    (Vector { x, y: 1700.0 }, Vector { y: 1.0 }),
+    (crossing.island_center(), along(F64(along_shore))),
+  )
+
+  // A column is moved toward the sea until it's refused.
+  var air = Air.still(crossing), source = from
+  while air.add(Column { ..sample, source, radius }) { source += seaward * 5.0 }
+  closest = air.columns.last() else panic("it starts well inland")
+  for i in 0..126 {
+    expect crossing.ground_at(closest.source + along(F64(i) * 0.05) * radius) != :water
+  }
+}

@@ -59,6 +59,11 @@ pub fn Crossing.ground_at(self, spot: Vector) -> Ground {
 // Whether there's land at this spot, and at sixteen points on a circle round it.
 pub fn Crossing.is_inland(self, spot: Vector, radius: F64) -> Bool {
   claim if result { @ground_at(spot) != :water }
+  claim if result {
+    every i in 0..16 {
+      @ground_at(spot + along(tau * F64(i) / 16.0) * radius) != :water
+    }
+  }
 
   for i in 0..16 {
     if @ground_at(spot + along(tau * F64(i) / 16.0) * radius) == :water { return false }
