@@ -35,10 +35,18 @@ pub type Flight {
     old @sky.player.flaps_spent <= @sky.player.flaps_spent
       and @sky.player.flaps_spent + @flaps_wanted <= old (@sky.player.flaps_spent + @flaps_wanted)
   }
+  // An ending is final, so nobody can look at the air and then fly on.
+  claim every pub method {
+    if old @ending is not none { @ending == old @ending and identical(@sky, old @sky) }
+  }
+  claim every method { identical(@sky.air, old @sky.air) }
+  // Only a hawk that got across is told so, and it always is.
+  claim (@ending == some(:across)) == (@sky.player.status == :across)
 
 pub fn Flight.new(crossing: Crossing, day: Int) -> Flight {
   claim result.sky.player.is_at_roost(crossing) and result.sky.player.flaps_left == 12
   claim result.sky.player.flaps_spent == 0 and result.flaps_wanted == 0
+  claim result.ending is none
 
   sky = Sky(crossing, day)
   first = frame_of(sky)
@@ -81,6 +89,7 @@ pub fn Flight.frame(self) -> Frame {
 // The air is a secret until the flight is over.
 pub fn Flight.revealed_air(self) -> Air? {
   claim (result is none) == (@ending is none)
+  claim if result is some(revealed) { identical(revealed, @sky.air) }
 
   if @ending is none { none } else { @sky.air }
 }

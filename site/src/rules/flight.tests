@@ -49,6 +49,18 @@ test "a hawk that never circles comes down, and only then is the air revealed" {
   expect flight.recording.frames.last()?.player.height == 0.0
 }
 
+test "a flight that's given up can't be flown on, now that its air is known" {
+  var flight = Flight(:sound, 1)
+  flight.flap()
+  flight.advance(1.0, 0.0)
+  flight.abandon()
+  (hawk, duration) = (flight.player(), flight.recording.duration())
+  flight.flap()
+  flight.advance(1.0, 1.0)
+  expect flight.ending == some(:abandoned)
+  expect flight.player() == hawk and flight.recording.duration() == duration
+}
+
 test "night ends a flight, and nothing changes that ending" {
   set_time_limit(120s)
   var flight = Flight(:sound, 1)
