@@ -47,6 +47,36 @@ test "a column grows from the ground, fades from the ground, and stops at its to
   expect sample.strength_at(760.0, 400.0) == 0.0
 }
 
+test "a hawk feels the lift that the replay draws, even after the foot has died" (
+  height: u16,
+  time: u16,
+) {
+  air = one_column()
+  (up, now) = (F64(height % 800), F64(time % 700))
+  expect air.lift_at(sample.core_at(up, air.wind), up, now) == sample.strength_at(up, now)
+}
+
+test "a column widens as it rises" {
+  air = one_column()
+
+  // Halfway up, its radius is 112.5 m.
+  spot = sample.core_at(380.0, air.wind) + Vector { y: 56.25 }
+  expect air.lift_at(spot, 380.0, 200.0).is_near(2.8125, 1e-6)
+}
+
+test "where two columns overlap, the stronger one gives the lift" {
+  (strength, lift) = each((3.0, 5.0), (6.0, 6.0))
+  var air = one_column()
+  expect air.add(Column { ..sample, strength }) and air.lift_at(field, 0.0, 200.0) == lift
+}
+
+test "a day's columns keep clear of the roosts" (crossing: Crossing, day: Int) {
+  var rng = random.new(day)
+  for column in Air.of_day(crossing, edit rng).columns {
+    expect crossing.roosts().all(roost => roost.spot.distance_to(column.source) > 240.0)
+  }
+}
+
 test "no air rises off the water, even beside a column" (crossing: Crossing, day: u16) {
   var rng = random.new(day)
   air = Air.of_day(crossing, edit rng)

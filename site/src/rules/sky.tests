@@ -154,3 +154,12 @@ test "the same day has the same sky, and another day has another" {
   flock = Sky(:sound, 7).flock()
   expect flock == Sky(:sound, 7).flock() and flock != Sky(:sound, 8).flock()
 }
+
+test "any number in the address is a day, with air of its own" {
+  set_time_limit(120s)
+  days = [Int.min_value(), -1, 0, 1, 11, 257, 9999, Int.max_value()]
+  airs = days.map(day => Sky(:skerry, day).air.columns)
+  for i, day in days {
+    expect Sky(:skerry, day).air.columns == airs[i] and airs.count(it => it == airs[i]) == 1
+  }
+}
