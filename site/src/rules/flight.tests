@@ -1,3 +1,4 @@
+import ./crossing { Ground }
 import ./vector { Vector, turn_between }
 
 test "a flight is the same at any frame rate" {
@@ -59,6 +60,34 @@ test "a flight that's given up can't be flown on, now that its air is known" {
   flight.advance(1.0, 1.0)
   expect flight.ending == some(:abandoned)
   expect flight.player() == hawk and flight.recording.duration() == duration
+}
+
+test "the ending says where the hawk came down" {
+  // On this day a straight glide passes the cape, and a wide turn comes back inland.
+  (bank, ending, ground) =
+    each((0.0, Ending.ditched, Ground.water), (0.05, Ending.grounded, Ground.mainland))
+  var flight = Flight(:sound, 1)
+  flight.flap()
+  while flight.ending is none { flight.advance(1.0, bank) }
+  expect flight.ending == some(ending)
+    and Crossing.sound.ground_at(flight.player().pose.spot) == ground
+}
+
+test "the replay shows the hawks where they were, in the air that they flew in" {
+  var flight = Flight(:narrows, 2), twin = Sky(:narrows, 2)
+  flight.flap()
+  flight.advance(5.01, 0.3)
+  flight.abandon()
+  expect flight.revealed_air()?.columns == twin.air.columns
+
+  // Every fourth tick is recorded.
+  for at in 1..=100 {
+    twin.step(Command { bank: 0.3, flaps: at == 1 })
+    if at % 4 != 0 { continue }
+    shown = flight.recording.frame_at(twin.time())
+    expect shown.player == twin.player.pose and shown.flock == twin.flock()
+    expect shown.status == :flying and shown.flaps_left == 11
+  }
 }
 
 test "night ends a flight, and nothing changes that ending" {

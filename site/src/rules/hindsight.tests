@@ -57,6 +57,22 @@ test "circling beside a column is told from circling in nothing" {
     == ["0: Circled with no good lift nearby"]
 }
 
+test "a stop at a roost ends a spell of circling" {
+  frames = flown(time => circling(600.0, 200.0 - time)).frames
+  var flight = Recording(frames[0])
+  for frame in frames[1..] { flight.add(frame) }
+  flight.add(Frame {
+    ..frames[0],
+    time: 41.0,
+    status: :perched,
+    player: Pose { spot: Vector {}, height: 210.0 },
+  })
+
+  for frame in frames { flight.add(Frame { ..frame, time: frame.time + 42.0 }) }
+  expect story(flight)
+    == ["0: Circled with no good lift nearby", "42: Circled with no good lift nearby"]
+}
+
 test "a column that was flown past is reported at the closest point" {
   straight = flown(time => Pose {
     spot: circling(150.0, 200.0).spot + Vector { y: (time - 25.0) * 14.0 },
@@ -78,6 +94,7 @@ test "a hawk is mistaken only if it circles where there's no lift" {
     (circling(600.0, 200.0), 1),
     (circling(0.0, 200.0), 0),
     (Pose { ..circling(600.0, 200.0), bank: 0.0 }, 0),
+    (Pose { ..circling(600.0, 200.0), climb: 1.0 }, 0),
   )
   flight = flown(_ => pose)
   expect mistaken_hawks(flight, one_column(), flight.frame_at(30.0)).size == count
