@@ -11,7 +11,20 @@ pub Logbook is Json
 
 pub fn Logbook.best(self, crossing: Crossing) -> Score? { @bests.get(crossing.name) }
 
+spec fn Score.beats(self, other: Score) -> Bool {
+  @flaps < other.flaps or (@flaps == other.flaps and @seconds < other.seconds)
+}
+
 pub fn Logbook.enter(edit self, crossing: Crossing, score: Score) {
+  // A best gives way to a better flight on its own crossing, and to nothing else.
+  claim if old @best(crossing) is some(best) and not score.beats(best) {
+    @best(crossing) == best
+  } else {
+    @best(crossing) == score
+  }
+
+  claim every other: Crossing { other == crossing or @best(other) == (old self).best(other) }
+
   if @best(crossing) is some(best) and best <= score { return }
   @bests[crossing.name] = score
 }
