@@ -63,7 +63,7 @@ test "a flight that's given up can't be flown on, now that its air is known" {
 }
 
 test "the ending says where the hawk came down" {
-  // On this day a straight glide passes the cape, and a wide turn comes back inland.
+  // On this day a straight glide just reaches the sea, and a wide turn comes back inland.
   (bank, ending, ground) =
     each((0.0, Ending.ditched, Ground.water), (0.05, Ending.grounded, Ground.mainland))
   var flight = Flight(:sound, 1)
