@@ -79,6 +79,8 @@ pub fn Flight.darkness(self) -> F64 { ramp(@sky.time(), dusk - 600.0, dusk) }
 
 // The sky as it should be drawn now, which is between two ticks.
 pub fn Flight.frame(self) -> Frame {
+  claim result.flaps_left == @sky.player.flaps_left and result.status == @sky.player.status
+
   Frame {
     ..@previous.toward(frame_of(@sky), @spare_seconds / tick),
     status: @sky.player.status,

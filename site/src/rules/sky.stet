@@ -154,8 +154,8 @@ fn Sky.after_step(take self, command: Command) -> Sky {
   self
 }
 
-// The same holds for the whole sky. Swap its air for any other that feels the same to each hawk,
-// and a tick later nothing but the air is different.
+// Swap a sky's air for any other that feels the same to each hawk, and a tick later nothing but the
+// air is different.
 pub proof fn hidden_lift_moves_no_hawk(sky: Sky, other_air: Air, command: Command) {
   spec other = Sky { ..sky, air: other_air }
 
