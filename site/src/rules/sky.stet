@@ -100,7 +100,13 @@ pub fn Sky.new(crossing: Crossing, day: Int) -> Sky {
 
   var weather = random.stream(day, Int(crossing))
   var sky = Sky.at_dawn(Air.of_day(crossing, edit weather), day)
-  while sky.time() < 0.0 { sky.step(Command {}) }
+  while sky.time() < 0.0 {
+    // The player waits on the roost meanwhile.
+    invariant identical(sky.player, Hawk.perched_on(home_roost)) and sky.air.crossing == crossing
+
+    sky.step(Command {})
+  }
+
   sky
 }
 
@@ -130,6 +136,7 @@ pub fn Sky.step(edit self, command: Command) {
 
   // The player's hawk takes one step, in the lift that's under it, and nothing else changes it.
   claim identical(@player, old @player.after_step(command, @lift_under(@player), @air.crossing))
+  claim if old @player.status == :perched and not command.flaps { identical(@player, old @player) }
 
   // The others watch the player too, and may follow.
   aloft = @flock() + [@player.pose]
