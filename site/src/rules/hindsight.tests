@@ -1,4 +1,6 @@
-import ./vector { Vector }
+import ./flight { Flight }
+import ./sky { Sky }
+import ./vector { Vector, turn_between }
 
 const sample = Column {
   source: Vector { y: 1000.0 },
@@ -48,6 +50,31 @@ test "a climb is measured against the core, and flaps don't count toward it" {
   // Halfway to the edge, the lift is 9/16 of the core's.
   halfway = flown(time => circling(sample.radius_at(time * 2.0) / 2.0, time * 2.0), flaps: 2)
   expect story(halfway) == ["0: Climbed 50 m, on 56% of the core’s lift"]
+}
+
+// A real flight of 80 seconds, which glides to the nearest good column and circles there. It flaps
+// at the ticks given, and also returns the hawk's pose after each tick.
+fn real_climb(flap_ticks: [Int]) -> (List<Highlight>, List<Pose>) {
+  day = Sky(:sound, 1).air
+  good = day.columns.filter(it => it.strength_at(170.0, 60.0) > 4.5)
+  column = good.min_by(it => it.source.length()) else panic("the day has no lift")
+  var flight = Flight(:sound, 1), poses = List<Pose>(), has_arrived = false
+  for at in 0..400 {
+    pose = flight.player().pose
+    to_core = column.core_at(pose.height, day.wind) - pose.spot
+    if to_core.length() < 30.0 { has_arrived = true }
+    gentle_turn = turn_between(pose.heading, to_core.heading()).clamp(-0.3, 0.3)
+    if at == 0 or flap_ticks.has(at) { flight.flap() }
+    flight.advance(0.05, if has_arrived { -1.0 } else { gentle_turn })
+    poses.push(flight.player().pose)
+  }
+
+  (highlights(flight.recording, day), poses)
+}
+
+test "flaps that are still to be beaten take nothing from a climb" {
+  (told, _) = real_climb(List.filled_by(11, i => 385 + i))
+  expect told.map(highlight => highlight.event.words()).any(words => words.starts_with("Climbed"))
 }
 
 test "circling beside a column is told from circling in nothing" {
