@@ -77,6 +77,18 @@ test "flaps that are still to be beaten take nothing from a climb" {
   expect told.map(highlight => highlight.event.words()).any(words => words.starts_with("Climbed"))
 }
 
+test "a climb is the height that the air gave, whenever the hawk flapped" {
+  set_time_limit(120s)
+  (first, count) = (each(20, 150, 210, 300, 390), each(1, 6, 11))
+  (told, poses) = real_climb(List.filled_by(count, i => first + i))
+  [circled] = told else panic("it circles once")
+
+  // Beating wings add 5 m/s, and a tick is a fifth of a second.
+  since = poses[(circled.time * 5.0).round().to_int_clamped()..]
+  from_air = since.sum(pose => (pose.climb - (if pose.is_flapping() { 5.0 } else { 0.0 })) / 5.0)
+  expect circled.event is :climbed(gain, _) and gain.is_near(from_air, 0.01)
+}
+
 test "circling beside a column is told from circling in nothing" {
   expect story(flown(time => circling(200.0, 200.0 - time)))
     == ["0: Circled in vain, 200 m from a core"]
