@@ -7,7 +7,7 @@ fn frame(time: F64, y: F64, meters: F64, climb: F64) -> Frame {
     time,
     player: Pose { spot: Vector { y }, height: meters, climb },
     status: :flying,
-    flaps_left: 5,
+    flapped_height: 0.0,
     flock: [],
   }
 }

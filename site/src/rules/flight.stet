@@ -54,13 +54,11 @@ pub fn Flight.new(crossing: Crossing, day: Int) -> Flight {
 }
 
 fn frame_of(sky: Sky) -> Frame {
-  claim result.flaps_left == sky.player.flaps_left
-
   Frame {
     time: sky.time(),
     player: sky.player.pose,
     status: sky.player.status,
-    flaps_left: sky.player.flaps_left,
+    flapped_height: sky.player.flapped_height(),
     flock: sky.flock(),
   }
 }
@@ -79,13 +77,9 @@ pub fn Flight.darkness(self) -> F64 { ramp(@sky.time(), dusk - 600.0, dusk) }
 
 // The sky as it should be drawn now, which is between two ticks.
 pub fn Flight.frame(self) -> Frame {
-  claim result.flaps_left == @sky.player.flaps_left and result.status == @sky.player.status
+  claim result.status == @sky.player.status
 
-  Frame {
-    ..@previous.toward(frame_of(@sky), @spare_seconds / tick),
-    status: @sky.player.status,
-    flaps_left: @sky.player.flaps_left,
-  }
+  Frame { ..@previous.toward(frame_of(@sky), @spare_seconds / tick), status: @sky.player.status }
 }
 
 // The air is a secret until the flight is over.

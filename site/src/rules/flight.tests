@@ -15,7 +15,7 @@ test "two flaps between ticks both count" {
   flight.flap()
   flight.flap()
   flight.advance(1.0, 0.0)
-  expect flight.frame().flaps_left == 10
+  expect flight.player().flaps_left == 10
 }
 
 test "an empty reserve stays empty until the hawk is back on its roost" {
@@ -86,7 +86,7 @@ test "the replay shows the hawks where they were, in the air that they flew in" 
     if at % 4 != 0 { continue }
     shown = flight.recording.frame_at(twin.time())
     expect shown.player == twin.player.pose and shown.flock == twin.flock()
-    expect shown.status == :flying and shown.flaps_left == 11
+    expect shown.status == :flying and shown.flapped_height == F64(min(at, 15))
   }
 }
 

@@ -14,7 +14,6 @@ const level_sink = 1.4
 const banking_sink = 0.8
 const flap_lift = 5.0
 const ticks_per_flap = 15
-pub const height_per_flap = flap_lift * tick * F64(ticks_per_flap)
 
 // The radians a second at full bank, and how much the bank can change in a tick.
 pub const fastest_turn = 0.35
@@ -45,8 +44,9 @@ pub type Hawk {
   pub readonly status: Status,
   pub readonly flaps_left: Reserve = full_reserve,
   pub readonly flaps_spent: Int = 0,
-  // How many ticks of beating have been paid for and are still to come.
+  // How many ticks of beating have been paid for and are still to come, and how many are past.
   beats_due: Int = 0,
+  beats_made: Int = 0,
 }
   claim 0 <= @beats_due <= (full_reserve - @flaps_left) * ticks_per_flap
   claim if @status == :perched { @flaps_left == 12 }
@@ -58,6 +58,9 @@ pub fn Hawk.perched_on(roost: Roost) -> Hawk {
 pub fn Hawk.arriving(pose: Pose) -> Hawk { Hawk { pose, status: :flying } }
 
 pub fn Hawk.has_finished(self) -> Bool { @status is :across | :grounded | :ditched }
+
+// The meters that its wings have won so far. Quick flaps queue, so this lags behind those spent.
+pub fn Hawk.flapped_height(self) -> F64 { F64(@beats_made) * flap_lift * tick }
 
 pub spec fn Hawk.is_at_roost(self, crossing: Crossing) -> Bool {
   @status == :perched and any roost in crossing.roosts() { identical(@pose.spot, roost.spot) }
@@ -136,7 +139,11 @@ fn Hawk.fly(edit self, wanted_bank: F64, lift: F64, wind: Vector) {
   claim if @pose.height > old @pose.height >= 0.0 { lift > 0.0 or @pose.is_flapping() }
 
   is_beating = @beats_due > 0
-  if is_beating { @beats_due -= 1 }
+  if is_beating {
+    @beats_due -= 1
+    @beats_made += 1
+  }
+
   wingbeat = if is_beating {
     1.0 - F64(@beats_due % ticks_per_flap) / F64(ticks_per_flap)
   } else {
@@ -166,7 +173,7 @@ fn Hawk.alight(edit self, crossing: Crossing) {
 
   ground = crossing.ground_at(@pose.spot)
   if crossing.roosts().first_where(roost => is_within_reach(@pose, roost)) is some(roost) {
-    self = Hawk { ..Hawk.perched_on(roost), flaps_spent: @flaps_spent }
+    self = Hawk { ..Hawk.perched_on(roost), flaps_spent: @flaps_spent, beats_made: @beats_made }
   } else if ground == :far_shore {
     @status = :across
   } else if @pose.height <= 0.0 {

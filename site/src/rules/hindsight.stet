@@ -1,6 +1,6 @@
 // What a finished flight looks like once the air is known.
 import ./air { Air, Column }
-import ./hawk { Pose, height_per_flap, height_to_cross }
+import ./hawk { Pose, height_to_cross }
 import ./recording { Frame, Recording }
 import ./wording { meters }
 
@@ -75,7 +75,7 @@ fn spells_of_circling(frames: [Frame]) -> List<(Int, Int)> {
 
 fn judge_circling(frames: [Frame], air: Air) -> Event {
   (first, last) = (frames[0], frames[frames.size - 1])
-  by_flapping = F64(first.flaps_left - last.flaps_left) * height_per_flap
+  by_flapping = last.flapped_height - first.flapped_height
   gain = last.player.height - first.player.height - by_flapping
   felt = frames.sum(frame => air.lift_at(frame.player.spot, frame.player.height, frame.time))
   if gain >= 1.0 and felt > 0.0 {

@@ -25,7 +25,7 @@ fn flown(pose_at: fn(F64) -> Pose, flaps: Int = 0) -> Recording {
       time: F64(i),
       player: pose,
       status: :flying,
-      flaps_left: if i < 10 { 12 } else { 12 - flaps },
+      flapped_height: if i < 10 { 0.0 } else { F64(flaps) * 15.0 },
       flock: [pose],
     }
   })

@@ -1,8 +1,8 @@
 // What could be seen during a flight, kept for the hawks' trails and for the replay.
 import ./blend { mix, ramp }
-import ./hawk { Pose, Reserve, Status }
+import ./hawk { Pose, Status }
 
-pub data Frame { time: F64, player: Pose, status: Status, flaps_left: Reserve, flock: List<Pose> }
+pub data Frame { time: F64, player: Pose, status: Status, flapped_height: F64, flock: List<Pose> }
 
 // A hawk's place in the flock passes to a newcomer when it leaves, which shows as a leap.
 fn is_same_hawk(a: Pose, b: Pose) -> Bool { a.spot.distance_to(b.spot) < 150.0 }
@@ -28,7 +28,7 @@ pub fn Frame.toward(self, next: Frame, share: F64) -> Frame {
     time: mix(@time, next.time, share),
     player: pose_between(@player, next.player, share),
     status: @status,
-    flaps_left: @flaps_left,
+    flapped_height: mix(@flapped_height, next.flapped_height, share),
     flock: List.filled_by(@flock.size, i => pose_between(@flock[i], next.flock[i], share)),
   }
 }

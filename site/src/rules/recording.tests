@@ -5,7 +5,7 @@ fn frame(time: F64, migrant_y: F64) -> Frame {
     time,
     player: Pose { spot: Vector { y: time * 10.0 }, height: 100.0 + time },
     status: :flying,
-    flaps_left: 5,
+    flapped_height: 0.0,
     flock: [Pose { spot: Vector { y: migrant_y }, height: 100.0 }],
   }
 }
