@@ -90,6 +90,26 @@ test "the replay shows the hawks where they were, in the air that they flew in" 
   }
 }
 
+test "the replay of a flight that's given up goes on to where the hawk was" {
+  var flight = Flight(:sound, 1)
+  flight.flap()
+  flight.advance(0.16, 0.0)
+  flight.abandon()
+  expect flight.recording.frames.last()?.player == flight.player().pose
+}
+
+test "the replay has each stop at a roost, however short" {
+  var flight = Flight(:sound, 1)
+  for _ in 0..4 {
+    flight.flap()
+    flight.advance(0.05, 1.0)
+    while flight.player().status == :flying { flight.advance(0.05, 1.0) }
+  }
+
+  expect flight.player().status == :perched
+  expect flight.recording.frames[1..].count(frame => frame.status == :perched) == 4
+}
+
 test "night ends a flight, and nothing changes that ending" {
   set_time_limit(120s)
   var flight = Flight(:sound, 1)
