@@ -42,6 +42,9 @@ pub type Flight {
   claim every method { identical(@sky.air, old @sky.air) }
   // Only a hawk that got across is told so, and it always is.
   claim (@ending == some(:across)) == (@sky.player.status == :across)
+  // The recording misses no landing or take-off, and it ends where the flight does.
+  claim @recording.latest().status == @sky.player.status
+  claim if @ending is not none { identical(@recording.latest().player, @sky.player.pose) }
 
 pub fn Flight.new(crossing: Crossing, day: Int) -> Flight {
   claim result.sky.player.is_at_roost(crossing) and result.sky.player.flaps_left == 12

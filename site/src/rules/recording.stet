@@ -47,7 +47,8 @@ pub type Recording { pub readonly frames: List<Frame> }
 
 pub fn Recording.new(take first: Frame) -> Recording { Recording { frames: [first] } }
 pub fn Recording.add(edit self, take frame: Frame) { @frames.push(frame) }
-pub fn Recording.duration(self) -> F64 { @frames[@frames.size - 1].time }
+pub fn Recording.latest(self) -> read Frame { @frames[@frames.size - 1] }
+pub fn Recording.duration(self) -> F64 { @latest().time }
 
 pub fn Recording.greatest_height(self) -> F64 {
   @frames.map(frame => frame.player.height).max() else panic("a recording is never empty")
