@@ -121,10 +121,15 @@ fn Flight.step(edit self, bank: F64) {
   @flaps_wanted = max(@flaps_wanted - 1, 0)
   @ticks += 1
   @ending = ending_of(@sky.player.status, @sky.time() >= dusk)
-  if @ticks % ticks_per_frame == 0 or @ending is not none { @recording.add(frame_of(@sky)) }
+  is_notable = @sky.player.status != @previous.status or @ending is not none
+  if @ticks % ticks_per_frame == 0 or is_notable { @recording.add(frame_of(@sky)) }
 }
 
-pub fn Flight.abandon(edit self) { @ending = @ending else :abandoned }
+pub fn Flight.abandon(edit self) {
+  if @ending is not none { return }
+  @ending = some(:abandoned)
+  @recording.add(frame_of(@sky))
+}
 
 table ending_of(status: hawk.Status, is_dark: Bool) -> Ending? {
   :across   | _     => some(:across)

@@ -46,7 +46,12 @@ pub type Recording { pub readonly frames: List<Frame> }
   claim @frames.size > 0
 
 pub fn Recording.new(take first: Frame) -> Recording { Recording { frames: [first] } }
-pub fn Recording.add(edit self, take frame: Frame) { @frames.push(frame) }
+
+// There's one frame for each time, since `frame_at` divides by the gap between two.
+pub fn Recording.add(edit self, take frame: Frame) {
+  if frame.time == @duration() { @frames[@frames.size - 1] = frame } else { @frames.push(frame) }
+}
+
 pub fn Recording.latest(self) -> read Frame { @frames[@frames.size - 1] }
 pub fn Recording.duration(self) -> F64 { @latest().time }
 

@@ -20,6 +20,12 @@ test "a time between two frames is blended, and one beyond the ends is held" {
   expect sample().frame_at(time).player.height == height
 }
 
+test "a second frame for the same time takes the place of the first" {
+  var recording = Recording(frame(0.0, 900.0))
+  recording.add(frame(0.0, 910.0))
+  expect recording.frames == [frame(0.0, 910.0)]
+}
+
 test "a trail goes back as far as it's asked to, and never forward" {
   recording = sample()
   trail = recording.trail(:player, recording.frame_at(5.0), 3.5)
