@@ -121,6 +121,17 @@ test "the flock that a day opens with has flown there from dawn" {
   expect opening.time() == 0.0 and opening.flock() == sky.flock()
 }
 
+test "where a hawk is at dawn doesn't tell where the first column is" {
+  set_time_limit(120s)
+  crossing = each(Crossing.all)
+  skies = List.filled_by(10, day => Sky.at_dawn(Sky(crossing, day).air, day))
+  left_to_right = skies.sorted_by(sky => sky.air.columns[0].source.x)
+  for i in 0..flock_size {
+    places = left_to_right.map(sky => sky.flock()[i].spot.x)
+    expect places != places.sorted()
+  }
+}
+
 test "a migrant follows the player as it would any other climber" {
   side = each(-1.0, 1.0)
   var sky = Sky {
