@@ -85,8 +85,15 @@ pub type Sky {
     @player.flaps_granted() == old @player.flaps_granted() or @player.is_at_roost(@air.crossing)
   }
 
+// Which of a day's streams of random numbers the columns and the flock are drawn from.
+fn air_stream(crossing: Crossing) -> Int { Int(crossing) }
+fn flock_stream(_crossing: Crossing) -> Int { 0 }
+
+// If they shared one, a hawk's place and temper would tell of the hidden columns.
+claim every crossing: Crossing { flock_stream(crossing) != air_stream(crossing) }
+
 fn Sky.at_dawn(take air: Air, day: Int) -> Sky {
-  var arrivals = random.new(day)
+  var arrivals = random.stream(day, flock_stream(air.crossing))
   migrants = List.filled_by(
     flock_size,
     _ => Migrant.arriving(pick(edit arrivals, -5500.0, 2200.0), edit arrivals),
@@ -98,7 +105,7 @@ fn Sky.at_dawn(take air: Air, day: Int) -> Sky {
 pub fn Sky.new(crossing: Crossing, day: Int) -> Sky {
   claim identical(result.player, Hawk.perched_on(home_roost)) and result.air.crossing == crossing
 
-  var weather = random.stream(day, Int(crossing))
+  var weather = random.stream(day, air_stream(crossing))
   var sky = Sky.at_dawn(Air.of_day(crossing, edit weather), day)
   while sky.time() < 0.0 {
     // The player waits on the roost meanwhile.
