@@ -142,9 +142,10 @@ test "from above, the roost falls behind, and to the left after a turn to the ri
   wait(3s)
 
   // A quarter turn and a short glide put the hawk about 260 m right of the roost and 90 m ahead.
-  // The view is centered at (136, 664), with 3 m to the pixel.
-  expect tab.color_at(css("#sky"), 50.0, 694.0).r == 0x56
-  expect tab.color_at(css("#sky"), 222.0, 694.0).r == 0x1c
+  // The view is centered at (136, 664), with 3 m to the pixel. The trail begins at the roost's
+  // middle, so this looks just behind that.
+  expect tab.color_at(css("#sky"), 50.0, 700.0).r == 0x56
+  expect tab.color_at(css("#sky"), 222.0, 700.0).r == 0x1c
 }
 
 test "the advice moves on once the hawk is in the air" {
