@@ -85,9 +85,13 @@ pub type Sky {
     @player.flaps_granted() == old @player.flaps_granted() or @player.is_at_roost(@air.crossing)
   }
 
-// Which of a day's streams of random numbers the columns and the flock are drawn from.
+// Which of a day's streams of random numbers the columns and the flock are drawn from. To change
+// one is to change the days that people have shared.
 fn air_stream(crossing: Crossing) -> Int { Int(crossing) }
-fn flock_stream(_crossing: Crossing) -> Int { 0 }
+
+fn flock_stream(crossing: Crossing) -> Int {
+  if crossing == :sound { -1 } else { 0 }
+}
 
 // If they shared one, a hawk's place and temper would tell of the hidden columns.
 claim every crossing: Crossing { flock_stream(crossing) != air_stream(crossing) }
