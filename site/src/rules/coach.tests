@@ -1,3 +1,4 @@
+import ./hawk { Command }
 import ./vector { Vector }
 
 // The advice at the end of a trail with 20 seconds of each climb, newest first.
@@ -29,4 +30,14 @@ expect advice_at(4000.0, 185.0, 0.0, [-1.4]) == :short
 test "a hawk that arrives beside the island is told to find lift, and not to turn back" {
   pose = Pose { spot: Vector { x: 500.0, y: 5950.0 }, height: 150.0, climb: -1.4 }
   expect advise(Hawk.arriving(pose), [pose], :skerry) == :search
+}
+
+test "a hawk that the wind has carried wide of the lighthouse isn't told to turn back" {
+  var hawk = Hawk.arriving(Pose { spot: Vector { y: 2810.0 }, height: 470.0 })
+  while not hawk.has_finished() {
+    expect advise(hawk, [hawk.pose], :narrows) != :short
+    hawk.step(Command {}, 0.0, :narrows)
+  }
+
+  expect hawk.status == :across
 }
