@@ -41,3 +41,20 @@ test "a hawk that the wind has carried wide of the lighthouse isn't told to turn
 
   expect hawk.status == :across
 }
+
+test "what the advice says of a glide is what happens if it's flown" (
+  crossing: Crossing,
+  aside: i8,
+  back: u8,
+  height: u8,
+  heading: i8,
+) {
+  spot = crossing.landfall(Vector {}) + Vector { x: F64(aside) * 10.0, y: -1.0 - F64(back) * 4.0 }
+  var hawk = Hawk.arriving(Pose { spot, height: F64(height) + 0.01, heading: F64(heading) / 100.0 })
+  advice = advise(hawk, [hawk.pose], crossing)
+  while not hawk.has_finished() and crossing.ground_at(hawk.pose.spot) == :water {
+    hawk.step(Command {}, 0.0, crossing)
+  }
+
+  if advice == :short { expect hawk.status == :ditched }
+}
