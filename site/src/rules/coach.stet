@@ -1,6 +1,6 @@
 // A line of advice for the player. Like the other hawks, it goes only by what can be felt and seen.
 import ./crossing { Crossing }
-import ./hawk { Hawk, Pose, height_to_cross }
+import ./hawk { Hawk, Pose, glides_across, height_to_cross }
 import ./vector { Vector }
 
 pub table Advice | words: Str {
@@ -14,6 +14,7 @@ pub table Advice | words: Str {
   low            | "You’re low! Flap, find lift, or fly into a crag to roost."
   set_out        | "You have the height. Make for the lighthouse across the water."
   glide          | "Aim for the lighthouse ahead, and save your flaps."
+  hold_course    | "You’ll reach land on this heading. Hold it, and save your flaps."
   short          | "You’re too low for this glide. Turn back, or buy 15 m with each flap."
 }
 
@@ -30,7 +31,8 @@ pub fn advise(hawk: Hawk, trail: [Pose], crossing: Crossing) -> Advice {
   soaring = share_of(last_circle, it => it.is_soaring())
   if hawk.status == :perched { return :take_off }
   if is_at_sea(pose.spot, crossing) and soaring == 0.0 {
-    return if spare_height >= 0.0 { :glide } else { :short }
+    if spare_height >= 0.0 { return :glide }
+    return if glides_across(pose, crossing) { :hold_course } else { :short }
   }
 
   // A hawk that's bound for the island needs height to search with when it gets there.

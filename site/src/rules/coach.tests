@@ -57,4 +57,5 @@ test "what the advice says of a glide is what happens if it's flown" (
   }
 
   if advice == :short { expect hawk.status == :ditched }
+  if advice == :hold_course { expect hawk.status != :ditched }
 }

@@ -195,6 +195,19 @@ pub fn height_to_cross(from: Vector, crossing: Crossing) -> F64 {
   course.length() / ground_speed * level_sink
 }
 
+// Whether a level glide on this heading reaches the next land, even if that's wide of the landfall.
+pub fn glides_across(pose: Pose, crossing: Crossing) -> Bool {
+  stride = (along(pose.heading) * airspeed + crossing.wind()) * tick
+  for ticks in 1..=(pose.height / (level_sink * tick)).ceil().to_int_clamped() {
+    ground = crossing.ground_at(pose.spot + stride * F64(ticks))
+    if ground == :far_shore or (ground == :island and crossing.is_island_next(pose.spot)) {
+      return true
+    }
+  }
+
+  false
+}
+
 // The heading that carries a hawk straight to a spot, in spite of the wind.
 pub fn heading_for(from: Vector, to: Vector, wind: Vector) -> F64 {
   course = (to - from).heading()
