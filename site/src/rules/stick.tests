@@ -28,3 +28,11 @@ test "a pointer banks more the further out it is, and only while it's down" {
   stick.lift(1)
   expect stick.bank() == 0.0
 }
+
+test "a finger that's still held steers again when a second one lifts" {
+  var stick = Stick()
+  stick.press(1, -300.0, 1280.0)
+  stick.press(2, 150.0, 1280.0)
+  stick.lift(2)
+  expect stick.bank() == -1.0
+}
