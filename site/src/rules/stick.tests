@@ -36,3 +36,28 @@ test "a finger that's still held steers again when a second one lifts" {
   stick.lift(2)
   expect stick.bank() == -1.0
 }
+
+type Finger = thumb | index | middle
+type Gesture = down | along | up
+
+test "of the fingers that are down, the last to land steers" (moves: List<(Finger, Gesture, i8)>) {
+  var stick = Stick(), landed_at = [-1; 3], offsets = [0.0; 3]
+  for at, (finger, gesture, offset) in moves {
+    id = Int(finger)
+    offsets[id] = F64(offset)
+    match gesture {
+      :down => {
+        stick.press(id, offsets[id], 1280.0)
+        landed_at[id] = at
+      }
+      :along => stick.slide(id, offsets[id], 1280.0)
+      :up => {
+        stick.lift(id)
+        landed_at[id] = -1
+      }
+    }
+
+    steering = [0, 1, 2].filter(it => landed_at[it] >= 0).max_by(it => landed_at[it])
+    expect stick.bank() == (steering.map(it => offsets[it] / 300.0) else 0.0)
+  }
+}
