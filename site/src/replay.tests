@@ -54,6 +54,20 @@ test "the air glows in the replay and not before, and a drag turns the view of i
   expect warm_spots(tab) != before
 }
 
+test "the keyboard can turn the view of the air, and zoom it" {
+  set_time_limit(120s)
+  tab = begin()
+  give_up(tab)
+  wait(4500ms)
+  tab.press("shift+tab")
+  for key in ["left", "right", "-", "+"] {
+    before = warm_spots(tab)
+    for _ in 0..3 { tab.press(key) }
+    wait(1s)
+    expect warm_spots(tab) != before
+  }
+}
+
 test "the report gives the flight's figures, and the chart shows a glide over land" {
   set_time_limit(120s)
   tab = short_replay()
