@@ -26,6 +26,8 @@ main {
   touch-action: none;
 }
 
+#sky:focus-visible { outline: 3px solid var(--gold); outline-offset: -3px }
+
 h1, h2 { font-family: var(--font-heading); font-weight: 400 }
 
 .glass {

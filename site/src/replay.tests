@@ -60,11 +60,14 @@ test "the keyboard can turn the view of the air, and zoom it" {
   give_up(tab)
   wait(4500ms)
   tab.press("shift+tab")
-  for key in ["left", "right", "-", "+"] {
-    before = warm_spots(tab)
-    for _ in 0..3 { tab.press(key) }
+  before = warm_spots(tab)
+  for (key, opposite) in [("left", "right"), ("-", "+")] {
+    tab.press(key)
     wait(1s)
     expect warm_spots(tab) != before
+    tab.press(opposite)
+    wait(1s)
+    expect warm_spots(tab) == before
   }
 }
 

@@ -29,6 +29,8 @@ pub view Stage() {
     id="sky"
     role="img"
     aria-label="Hawks over a cape, with the strait beyond"
+    tabindex={if @is_replay { some(0) } else { none }}
+    on.keydown={look_by_key(event)}
     on.pointerdown={if @is_replay { replay.press(event) } else { game.press(event) }}
     on.pointermove={if @is_replay { replay.slide(event) } else { game.slide(event) }}
     on.pointerup={lift(event)}
@@ -47,6 +49,15 @@ fn zoom(event: PointerEvent) {
   if not @is_replay { return }
   event.prevent_default()
   replay.look(gestures.wheel(event, always_zooms: true))
+}
+
+fn look_by_key(event: KeyEvent) {
+  if not @is_replay { return }
+
+  // An arrow is worth a drag of 40 pixels, whatever the window's size.
+  motion = gestures.key(event, 400.0, 400.0) else return
+  event.prevent_default()
+  replay.look(motion)
 }
 
 fn run(canvas: HTMLCanvasElement) {

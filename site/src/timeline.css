@@ -25,6 +25,10 @@ input::-moz-range-thumb { width: 3px; height: 100%; border: 0; border-radius: 2p
 .lift { background: #ffa64d }
 .mistake { border: 1.5px solid #ff7fb0 }
 
+@media (hover: none) and (pointer: coarse) {
+  .keys { display: none }
+}
+
 @media (max-width: 700px), (max-height: 500px) {
   .timeline { inset: auto 10px 10px; gap: 10px; padding: 8px 10px; font-size: 0.8rem }
   .pace { gap: 2px }

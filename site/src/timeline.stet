@@ -62,5 +62,6 @@ pub view Legend() {
       "Circling in nothing"
     </p>
     <p>"Drag to look round. Scroll or pinch to zoom."</p>
+    <p class="keys">"Or Tab to the sky, and press ← → + −"</p>
   </section>
 }
