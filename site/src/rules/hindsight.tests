@@ -138,3 +138,9 @@ test "a hawk is mistaken only if it circles where there's no lift" {
   flight = flown(_ => pose)
   expect mistaken_hawks(flight, one_column(), flight.frame_at(30.0)).size == count
 }
+
+test "a hawk that's only turning as the replay opens isn't ringed as mistaken" {
+  flight =
+    flown(time => Pose { ..circling(600.0, 200.0), bank: if time < 2.0 { 0.8 } else { 0.0 } })
+  expect mistaken_hawks(flight, one_column(), flight.frame_at(0.0)).is_empty()
+}
