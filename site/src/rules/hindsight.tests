@@ -144,3 +144,13 @@ test "a hawk that's only turning as the replay opens isn't ringed as mistaken" {
     flown(time => Pose { ..circling(600.0, 200.0), bank: if time < 2.0 { 0.8 } else { 0.0 } })
   expect mistaken_hawks(flight, one_column(), flight.frame_at(0.0)).is_empty()
 }
+
+test "a hawk is ringed once it's been seen to circle for ten seconds, however that began" {
+  (began, is_newcomer) = (each(0.0, 4.0, 20.0), each(false, true))
+  circler = circling(600.0, 200.0)
+  earlier = if is_newcomer { circling(3000.0, 200.0) } else { Pose { ..circler, bank: 0.0 } }
+  flight = flown(time => if time < began { earlier } else { circler })
+  for now in flight.frames {
+    expect mistaken_hawks(flight, one_column(), now).has(circler) == (now.time >= began + 10.0)
+  }
+}
