@@ -8,8 +8,8 @@ import ./wording { meters }
 pub fn mistaken_hawks(recording: Recording, air: Air, now: Frame) -> List<Pose> {
   var mistaken = List<Pose>()
   for i, pose in now.flock {
-    is_futile =
-      recording.trail(:migrant(i), now, 10.0).all(it => it.is_circling() and not it.is_soaring())
+    trail = recording.whole_trail(:migrant(i), now, 10.0) else continue
+    is_futile = trail.all(it => it.is_circling() and not it.is_soaring())
     if is_futile and air.lift_at(pose.spot, pose.height, now.time) < 0.3 { mistaken.push(pose) }
   }
 
