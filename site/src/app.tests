@@ -109,6 +109,15 @@ test "a pause stops the hawk, and a key that's let go meanwhile doesn't stick" {
   expect text_of(tab, "#climb") == "▼ 1.4 m/s" and text_of(tab, "#flaps") == "Flap · 10 left"
 }
 
+test "Escape leaves the flight paused, however long it's held" {
+  set_time_limit(120s)
+  tab = begin()
+  tab.key_down("escape")
+  for _ in 0..4 { tab.key_repeat("escape") }
+  tab.key_up("escape")
+  expect tab.is_visible("Fly on")
+}
+
 test "leaving the tab pauses the flight" {
   set_time_limit(120s)
   tab = begin()
