@@ -118,6 +118,20 @@ test "Escape leaves the flight paused, however long it's held" {
   expect tab.is_visible("Fly on")
 }
 
+test "a pause ends for a new press, and not for a key that was already down" {
+  set_time_limit(120s)
+  tab = begin()
+  for key in ["space", "enter", "escape"] {
+    tab.key_down(key)
+    tab.press("p")
+    for _ in 0..4 { tab.key_repeat(key) }
+    tab.key_up(key)
+    expect tab.is_visible("Fly on")
+    tab.press(key)
+    expect not tab.is_visible("Fly on")
+  }
+}
+
 test "leaving the tab pauses the flight" {
   set_time_limit(120s)
   tab = begin()
