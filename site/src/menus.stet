@@ -55,7 +55,8 @@ view Controls() {
 }
 
 pub view PauseDialog() {
-  <dialog.Dialog aria-label="Paused" on.close={game.resume()}>
+  // A key that's still held from the flight mustn't end the pause.
+  <dialog.Dialog aria-label="Paused" on.close={game.resume()} on.keydown={if event.repeat and event.key is "Escape" | " " | "Enter" { event.prevent_default() }}>
     <h2>"Paused"</h2>
     <Controls/>
     <footer class="row">
