@@ -18,15 +18,18 @@ pub fn paint_air(pen: Pen, camera: Camera, air: Air, time: F64) {
   pen.global_composite_operation = :lighter
   for column in air.columns {
     if not column.is_alive(time) { continue }
-
-    // One that's close to the camera fades, or it would hide all the rest.
-    opacity = ((camera.depth_of(column.source) - 250.0) / 450.0).clamp(0.0, 1.0)
+    opacity = opacity_of(column, 0.0, air.wind, camera)
     if opacity == 0.0 { continue }
     paint_rings(pen, camera, column, air.wind, time, opacity)
     paint_sparks(pen, camera, column, air.wind, time, opacity)
   }
 
   pen.restore()
+}
+
+// Air that's close to the camera fades, or it would hide all the rest.
+fn opacity_of(column: Column, _height: F64, _wind: Vector, camera: Camera) -> F64 {
+  ((camera.depth_of(column.source) - 250.0) / 450.0).clamp(0.0, 1.0)
 }
 
 // Each ring is the edge of the lift at its height.
