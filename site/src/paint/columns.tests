@@ -19,3 +19,13 @@ fn opacity_round_hawk(crossing: Crossing, height: F64, distance: F64, heading: F
 test "the column that a hawk is high in still shows from close by, looking downwind" {
   expect opacity_round_hawk(:narrows, 450.0, 500.0, -1.5) > 0.0
 }
+
+test "the air round the hawk shows from any view that the replay allows" (
+  crossing: Crossing,
+  height: u8,
+  further: u8,
+  heading: i8,
+) {
+  distance = 500.0 + F64(further) * 11.0
+  expect opacity_round_hawk(crossing, F64(height) * 3.0, distance, F64(heading) / 40.0) > 0.5
+}
