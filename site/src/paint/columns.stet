@@ -18,28 +18,27 @@ pub fn paint_air(pen: Pen, camera: Camera, air: Air, time: F64) {
   pen.global_composite_operation = :lighter
   for column in air.columns {
     if not column.is_alive(time) { continue }
-    opacity = opacity_of(column, 0.0, air.wind, camera)
-    if opacity == 0.0 { continue }
-    paint_rings(pen, camera, column, air.wind, time, opacity)
-    paint_sparks(pen, camera, column, air.wind, time, opacity)
+    paint_rings(pen, camera, column, air.wind, time)
+    paint_sparks(pen, camera, column, air.wind, time)
   }
 
   pen.restore()
 }
 
 // Air that's close to the camera fades, or it would hide all the rest.
-fn opacity_of(column: Column, _height: F64, _wind: Vector, camera: Camera) -> F64 {
-  ((camera.depth_of(column.source) - 250.0) / 450.0).clamp(0.0, 1.0)
+fn opacity_of(column: Column, height: F64, wind: Vector, camera: Camera) -> F64 {
+  ((camera.depth_of(column.core_at(height, wind)) - 250.0) / 450.0).clamp(0.0, 1.0)
 }
 
 // Each ring is the edge of the lift at its height.
-fn paint_rings(pen: Pen, camera: Camera, column: Column, wind: Vector, time: F64, opacity: F64) {
+fn paint_rings(pen: Pen, camera: Camera, column: Column, wind: Vector, time: F64) {
   pen.stroke_style = "#ffb86134"
   pen.line_width = 1
   for ring in 0..(column.top / ring_gap).to_int_clamped() {
     height = F64(ring) * ring_gap
     strength = column.strength_at(height, time) / brightest_lift
-    if strength == 0.0 { continue }
+    opacity = opacity_of(column, height, wind, camera)
+    if strength == 0.0 or opacity == 0.0 { continue }
     core = column.core_at(height, wind)
     at = camera.see_thing(core, height, column.radius_at(height)) else continue
     radius = column.radius_at(height) * at.scale
@@ -53,7 +52,7 @@ fn paint_rings(pen: Pen, camera: Camera, column: Column, wind: Vector, time: F64
 }
 
 // Sparks ride up the column, fastest in the core.
-fn paint_sparks(pen: Pen, camera: Camera, column: Column, wind: Vector, time: F64, opacity: F64) {
+fn paint_sparks(pen: Pen, camera: Camera, column: Column, wind: Vector, time: F64) {
   for i in 0..60 {
     off_center = F64(i) / 75.0
     speed = column.strength * (1.0 - off_center * off_center).powi(2)
@@ -62,7 +61,8 @@ fn paint_sparks(pen: Pen, camera: Camera, column: Column, wind: Vector, time: F6
     tip = height + speed * 3.5
     from = camera.see_thing(column.core_at(height, wind) + aside, height, 30.0) else continue
     to = camera.see(column.core_at(tip, wind) + aside, tip) else continue
-    pen.global_alpha = column.strength_at(height, time) / brightest_lift * opacity
+    pen.global_alpha =
+      column.strength_at(height, time) / brightest_lift * opacity_of(column, height, wind, camera)
     stroke_line(pen, [from, to], "#ffdca0a0", min(2.4 * from.scale, 2.0))
   }
 }
