@@ -212,6 +212,20 @@ test "on a phone, the panels fit and keep clear of each other" {
   expect are_apart(tab.bounding_boxes(css("section")), F64(width), F64(height))
 }
 
+test "the panels keep clear on both sides of each size at which the layout changes" {
+  set_time_limit(120s)
+  tab = begin()
+  for panels in [".hud > *", "section"] {
+    if panels == "section" { give_up(tab) }
+    for width in [568, 667, 700, 701, 820, 821] {
+      for height in [320, 500, 501] {
+        tab.resize(width, height)
+        expect are_apart(tab.bounding_boxes(css(panels)), F64(width), F64(height))
+      }
+    }
+  }
+}
+
 fn are_apart(boxes: [BoundingBox], width: F64, height: F64) -> Bool {
   boxes.all(box => {
     fits = 0.0 <= box.x <= width - box.width and 0.0 <= box.y <= height - box.height
