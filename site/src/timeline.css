@@ -20,10 +20,11 @@ input::-moz-range-thumb { width: 3px; height: 100%; border: 0; border-radius: 2p
 .legend { position: absolute; top: 18px; right: 22px; text-align: right; pointer-events: none; text-shadow: 0 1px 6px #0a1638 }
 .legend h2 { margin: 0 0 6px; font-size: 1.5rem; font-style: italic }
 .legend p { margin: 0; color: var(--mist); font-size: 0.85rem }
-.legend span { display: inline-block; width: 11px; height: 11px; margin: 0 6px -1px 14px; border-radius: 50% }
-.track { background: #8ff0ff }
-.lift { background: #ffa64d }
-.mistake { border: 1.5px solid #ff7fb0 }
+.legend span { display: inline-block }
+.legend span::before { content: ""; display: inline-block; width: 11px; height: 11px; margin: 0 6px -1px 14px; border-radius: 50% }
+.track::before { background: #8ff0ff }
+.lift::before { background: #ffa64d }
+.mistake::before { border: 1.5px solid #ff7fb0 }
 
 @media (hover: none) and (pointer: coarse) {
   .keys { display: none }
@@ -35,4 +36,9 @@ input::-moz-range-thumb { width: 3px; height: 100%; border: 0; border-radius: 2p
   .chart { height: 50px }
   .legend { top: 10px; right: 12px }
   .legend h2 { font-size: 1.15rem }
+}
+
+/* The report is beside the key here. */
+@media (min-width: 520px) and (max-height: 500px) {
+  .legend { max-width: calc(100% - 370px) }
 }

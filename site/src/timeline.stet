@@ -54,12 +54,9 @@ pub view Legend() {
   <section class="legend" aria-label="Key">
     <h2>"The air that was there all along"</h2>
     <p>
-      <span class="track"></span>
-      "Your track"
-      <span class="lift"></span>
-      "Rising air"
-      <span class="mistake"></span>
-      "Circling in nothing"
+      <span class="track">"Your track"</span>
+      <span class="lift">"Rising air"</span>
+      <span class="mistake">"Circling in nothing"</span>
     </p>
     <p>"Drag to look round. Scroll or pinch to zoom."</p>
     <p class="keys">"Or Tab to the sky, and press ← → + −"</p>
