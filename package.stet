@@ -7,6 +7,10 @@ limits site
   // The air is hidden. Only the sky, which lets each hawk feel it, and the replay may ask about it.
   only site/src/rules/sky, site/src/rules/hindsight, site/src/paint/columns may use site/src/rules/air.stet
 
+  // These answer questions about the air too, so they're no way round that.
+  only site/src/stage, site/src/report may use site/src/rules/hindsight.stet, site/src/paint/columns.stet
+  only site/src/rules/sky may use site/src/rules/sky.Migrant.after_tick
+
   // Nor may anything peek, by making the day's sky for itself or by ending a copy of the flight.
   only site/src/rules/flight may use site/src/rules/sky.Sky.new
   only site/src/game may use site/src/rules/flight.Flight.abandon, site/src/rules/flight.Flight.advance

@@ -109,7 +109,7 @@ test "the replay draws each column where the wind has carried its head" {
   shot = Shot { spot: Vector {}, height: 126.0, distance: 1250.0, heading: 0.0708 }
   lens = Camera(shot, Screen { width: 1280.0, height: 800.0 })
   air = Sky(:narrows, 1).air
-  strong = air.columns.filter(column => column.strength_at(column.top * 0.7, 0.0) > 4.5)
+  strong = air.all_columns().filter(column => column.strength_at(column.top * 0.7, 0.0) > 4.5)
   expect strong.size >= 3
   for column in strong {
     height = column.top * 0.7

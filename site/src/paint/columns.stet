@@ -16,7 +16,7 @@ const brightest_lift = 6.6
 pub fn paint_air(pen: Pen, camera: Camera, air: Air, time: F64) {
   pen.save()
   pen.global_composite_operation = :lighter
-  for column in air.columns {
+  for column in air.all_columns() {
     if not column.is_alive(time) { continue }
     paint_rings(pen, camera, column, air.wind, time)
     paint_sparks(pen, camera, column, air.wind, time)

@@ -59,7 +59,8 @@ fn Column.lift_at(self, spot: Vector, height: F64, time: F64, wind: Vector) -> F
 pub type Air {
   pub readonly crossing: Crossing,
   pub readonly wind: Vector,
-  pub readonly columns: List<Column> = [],
+  // This is private because package.stet can limit a call, and not a field.
+  columns: List<Column> = [],
 }
   // No rising column starts over water.
   claim every column in @columns { @crossing.ground_at(column.source) != :water }
@@ -69,6 +70,8 @@ pub type Air {
   claim identical(@wind, @crossing.wind())
 
 pub fn Air.still(crossing: Crossing) -> Air { Air { crossing, wind: crossing.wind() } }
+
+pub fn Air.all_columns(self) -> [Column] { @columns }
 
 // Adds a column, unless its foot would touch the water.
 pub fn Air.add(edit self, column: Column) -> Bool {

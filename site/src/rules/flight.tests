@@ -78,7 +78,7 @@ test "the replay shows the hawks where they were, in the air that they flew in" 
   flight.flap()
   flight.advance(5.01, 0.3)
   flight.abandon()
-  expect flight.revealed_air()?.columns == twin.air.columns
+  expect flight.revealed_air()?.all_columns() == twin.air.all_columns()
 
   // Every fourth tick is recorded.
   for at in 1..=100 {

@@ -48,7 +48,7 @@ pub fn highlights(recording: Recording, air: Air) -> List<Highlight> {
     event: judge_circling(frames[from..=to], air),
   })
 
-  misses = air.columns.filter_map(column => missed(column, frames, air))
+  misses = air.all_columns().filter_map(column => missed(column, frames, air))
   (circles + misses + departure(frames, air)).sorted_by(highlight => highlight.time)
 }
 
@@ -83,13 +83,14 @@ fn judge_circling(frames: [Frame], air: Air) -> Event {
   }
 
   middle = frames[frames.size / 2]
-  nearest = air.columns.filter_map(column => distance_to_core(column, middle, air)).min()
+  nearest = air.all_columns().filter_map(column => distance_to_core(column, middle, air)).min()
   if nearest is some(distance) { :circled_beside(distance) } else { :circled_in_nothing }
 }
 
 fn best_lift_near(frame: Frame, air: Air) -> F64 {
   (spot, height) = (frame.player.spot, frame.player.height)
-  close = air.columns.filter(column => spot.distance_to(column.core_at(height, air.wind)) < near)
+  close =
+    air.all_columns().filter(column => spot.distance_to(column.core_at(height, air.wind)) < near)
   close.map(column => column.strength_at(height, frame.time)).max() else 0.0
 }
 

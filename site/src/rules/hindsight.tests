@@ -56,7 +56,7 @@ test "a climb is measured against the core, and flaps don't count toward it" {
 // at the ticks given, and also returns the hawk's pose after each tick.
 fn real_climb(flap_ticks: [Int]) -> (List<Highlight>, List<Pose>) {
   day = Sky(:sound, 1).air
-  good = day.columns.filter(it => it.strength_at(170.0, 60.0) > 4.5)
+  good = day.all_columns().filter(it => it.strength_at(170.0, 60.0) > 4.5)
   column = good.min_by(it => it.source.length()) else panic("the day has no lift")
   var flight = Flight(:sound, 1), poses = List<Pose>(), has_arrived = false
   for at in 0..400 {

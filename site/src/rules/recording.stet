@@ -89,6 +89,7 @@ pub fn Recording.trail(self, bird: Bird, now: Frame, seconds: F64) -> List<Pose>
 pub fn Recording.whole_trail(self, bird: Bird, now: Frame, seconds: F64) -> List<Pose>? {
   trail = @trail(bird, now, seconds)
   start = @frames[@index_at(now.time - seconds)]
-  is_whole = start.time <= now.time - seconds and is_same_hawk(start.pose_of(bird), trail[trail.size - 1])
+  is_whole =
+    start.time <= now.time - seconds and is_same_hawk(start.pose_of(bird), trail[trail.size - 1])
   if is_whole { trail } else { none }
 }

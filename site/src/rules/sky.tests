@@ -125,7 +125,7 @@ test "where a hawk is at dawn doesn't tell where the first column is" {
   set_time_limit(120s)
   crossing = each(Crossing.all)
   skies = List.filled_by(10, day => Sky.at_dawn(Sky(crossing, day).air, day))
-  left_to_right = skies.sorted_by(sky => sky.air.columns[0].source.x)
+  left_to_right = skies.sorted_by(sky => sky.air.all_columns()[0].source.x)
   for i in 0..flock_size {
     places = left_to_right.map(sky => sky.flock()[i].spot.x)
     expect places != places.sorted()
@@ -169,8 +169,8 @@ test "the same day has the same sky, and another day has another" {
 test "any number in the address is a day, with air of its own" {
   set_time_limit(120s)
   days = [Int.min_value(), -1, 0, 1, 11, 257, 9999, Int.max_value()]
-  airs = days.map(day => Sky(:skerry, day).air.columns)
+  airs = days.map(day => Sky(:skerry, day).air)
   for i, day in days {
-    expect Sky(:skerry, day).air.columns == airs[i] and airs.count(it => it == airs[i]) == 1
+    expect Sky(:skerry, day).air == airs[i] and airs.count(it => it == airs[i]) == 1
   }
 }
