@@ -15,6 +15,7 @@ const rise_speed = 3.6
 // is how fast the core rises at its best, in meters a second, and `top` is the height where it
 // stops.
 pub data Column { source: Vector, radius: F64, strength: F64, top: F64, start: F64, life: F64 }
+  where radius > 0.0 and top > 0.0
 
 spec fn is_finite(vector: Vector) -> Bool { vector.x.is_finite() and vector.y.is_finite() }
 
@@ -35,7 +36,7 @@ pub fn Column.strength_at(self, height: F64, time: F64) -> F64 {
 }
 
 pub fn Column.radius_at(self, height: F64) -> F64 {
-  claim if height == 0.0 and @top > 0.0 and @radius > 0.0 { result == @radius }
+  claim if height == 0.0 { result == @radius }
 
   @radius * (1.0 + 0.25 * height / @top)
 }
