@@ -64,19 +64,14 @@ pub fn advance(seconds: F64) {
   @flight.advance(seconds, @stick.bank())
   if @flight.ending is none { return }
 
-  if @flight.ending == some(:across) { save_score() }
+  if @flight.score() is some(score) { save_score(score) }
 
   // The flock flies on behind the title, where nightfall just starts the day again.
   if @scene == :title { choose(@crossing) } else { show(:replay) }
 }
 
-fn save_score() {
+fn save_score(score: Score) {
   flown = @crossing
-  score = Score {
-    flaps: @player.flaps_spent,
-    seconds: @flight.recording.duration().to_int_clamped(),
-  }
-
   @saved.change(it => it.enter(flown, score))
 }
 

@@ -3,6 +3,7 @@ import ./air { Air, dusk }
 import ./blend { ramp }
 import ./crossing { Crossing, cape }
 import ./hawk { Command, Hawk, Pose, tick }
+import ./logbook { Score }
 import ./recording { Frame, Recording }
 import ./sky { Sky }
 
@@ -91,6 +92,15 @@ pub fn Flight.revealed_air(self) -> Air? {
   claim if result is some(revealed) { identical(revealed, @sky.air) }
 
   if @ending is none { none } else { @sky.air }
+}
+
+pub fn Flight.score(self) -> Score? {
+  // Only a crossing scores, and it counts every flap, even one that a roost gave back.
+  claim (result is not none) == (@sky.player.status == :across)
+  claim if result is some(score) { score.flaps == @sky.player.flaps_spent }
+
+  if @ending != some(:across) { return none }
+  Score { flaps: @sky.player.flaps_spent, seconds: @recording.duration().to_int_clamped() }
 }
 
 pub fn Flight.flap(edit self) {
