@@ -106,19 +106,41 @@ test "the replay draws each column where the wind has carried its head" {
   give_up(tab)
   wait(5s)
 
-  shot = Shot { spot: Vector {}, height: 126.0, distance: 1250.0, heading: 0.0708 }
-  lens = Camera(shot, Screen { width: 1280.0, height: 800.0 })
   air = Sky(:narrows, 1).air
   strong = air.all_columns().filter(column => column.strength_at(column.top * 0.7, 0.0) > 4.5)
   expect strong.size >= 3
   for column in strong {
     height = column.top * 0.7
-    head = lens.see(column.core_at(height, air.wind), height) else panic("it's behind the camera")
-
-    // A hawk may be drawn over the very middle, so this looks 25 m to each side too.
-    colors = [-25.0, 0.0, 25.0].map(
-      aside => tab.color_at(css("#sky"), head.x + aside * head.scale, head.y)
-    )
-    expect colors.any(color => color.r > color.g + 15)
+    expect core_glows(tab, column.core_at(height, air.wind), height)
   }
+}
+
+test "a column shows only in the part of the replay for which it was there" {
+  set_time_limit(5m)
+  tab = begin(crossing: "#narrows")
+  wait(30s)
+  give_up(tab)
+  wait(2s)
+  air = Sky(:narrows, 1).air
+  latecomer = air.all_columns().first_where(
+    column => column.strength_at(70.0, 0.0) == 0.0 and column.strength_at(70.0, 120.0) > 4.5
+  ) else panic("no column grew meanwhile")
+
+  for (time, is_there) in [("120", true), ("0", false)] {
+    tab.type("Time", time)
+    wait(2s)
+    expect core_glows(tab, latecomer.core_at(70.0, air.wind), 70.0) == is_there
+  }
+}
+
+// This is for a replay of the Narrows in which the hawk is on its first roost.
+fn core_glows(tab: BrowserTab, spot: Vector, height: F64) -> Bool {
+  shot = Shot { spot: Vector {}, height: 126.0, distance: 1250.0, heading: 0.0708 }
+  lens = Camera(shot, Screen { width: 1280.0, height: 800.0 })
+  core = lens.see(spot, height) else panic("it's behind the camera")
+
+  // A hawk may be drawn over the very middle, so this looks 25 m to each side too.
+  colors =
+    [-25.0, 0.0, 25.0].map(aside => tab.color_at(css("#sky"), core.x + aside * core.scale, core.y))
+  colors.any(color => color.r > color.g + 15)
 }
