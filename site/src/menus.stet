@@ -55,8 +55,7 @@ view Controls() {
 }
 
 pub view PauseDialog() {
-  // A key that's still held from the flight mustn't end the pause.
-  <dialog.Dialog aria-label="Paused" on.close={game.resume()} on.keydown={if event.repeat and event.key is "Escape" | " " | "Enter" { event.prevent_default() }}>
+  <dialog.Dialog aria-label="Paused" on.close={game.resume()} on.keydown={ignore_held_key(event)}>
     <h2>"Paused"</h2>
     <Controls/>
     <footer class="row">
@@ -64,4 +63,9 @@ pub view PauseDialog() {
       <button on.click={game.abandon()}>"Give up and see the air"</button>
     </footer>
   </dialog.Dialog>
+}
+
+// A key that's still held from the flight mustn't end the pause.
+fn ignore_held_key(event: KeyEvent) {
+  if event.repeat and event.key is "Escape" | " " | "Enter" { event.prevent_default() }
 }
