@@ -1,8 +1,15 @@
 // The page's address, which is how a sky is shared.
-import test_tabs { BrowserTab, open_tab }
+import test_tabs { BrowserTab, css, open_tab, wait }
 import ./helpers { begin, give_up, text_of }
+import ./rules/crossing { Crossing }
 
 with test_tabs
+
+fn open(address: Str) -> BrowserTab {
+  tab = open_tab(address)
+  tab.set_frame_rate(4)
+  tab
+}
 
 // Gives up the flight, and returns the crossing and the day that its report names.
 fn reported_sky(tab: BrowserTab) -> (Text, Text) {
@@ -23,4 +30,69 @@ test "after a new day on the Narrows, a reload gives that crossing and that day"
   tab.reload()
   tab.click("Begin")
   expect reported_sky(tab) == ("The Narrows", day)
+}
+
+test "an address chooses its crossing on the title, or else the Sound" {
+  set_time_limit(120s)
+  (query, title) = each(
+    ("crossing=skerry&day=12", "The Skerry"),
+    ("day=12", "The Sound"),
+    ("crossing=atlantis&day=12", "The Sound"),
+  )
+  tab = open("/?{query}")
+  expect text_of(tab, "[aria-pressed=true] b") == title
+  tab.click("Begin")
+  expect reported_sky(tab) == (title, "12")
+}
+
+test "if the address has no day that can be read, it gets the one that was drawn" {
+  set_time_limit(120s)
+  (address, name) = each(("/", "sound"), ("/?crossing=skerry&day=soon", "skerry"))
+  tab = open(address)
+  tab.click("Begin")
+  (_, day) = reported_sky(tab)
+  expect day.to_int() is some(1..=9999) and tab.address() == "/?crossing={name}&day={day}"
+}
+
+type Restart = same_sky | new_day | chosen(Crossing)
+type Restarts = List<Restart> where it.size <= 3
+
+test "however a flight begins, its address gives a friend that crossing and day" (
+  first: Crossing,
+  day: i32,
+  restarts: Restarts,
+) {
+  set_time_limit(10m)
+  tab = open("/?day={day}")
+  tab.click(css("#{first.name}"))
+  tab.click("Begin")
+  for restart in restarts {
+    give_up(tab)
+    match restart {
+      :same_sky => tab.click("Same sky again")
+      :new_day => tab.click("New day")
+      :chosen(crossing) => {
+        tab.click("Crossings")
+        tab.click(css("#{crossing.name}"))
+        tab.click("Begin")
+      }
+    }
+  }
+
+  address = tab.address()
+  sky = reported_sky(tab)
+  friend = open(address)
+  friend.click("Begin")
+  expect reported_sky(friend) == sky
+}
+
+test "Back skips the addresses of the flights" {
+  set_time_limit(120s)
+  tab = open("/?day=5")
+  tab.visit("/?day=1")
+  tab.click("Begin")
+  give_up(tab)
+  tab.click("New day")
+  tab.back()
+  expect tab.address() == "/?day=5"
 }
