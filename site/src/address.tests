@@ -54,36 +54,25 @@ test "if the address has no day that can be read, it gets the one that was drawn
   expect day.to_int() is some(1..=9999) and tab.address() == "/?crossing={name}&day={day}"
 }
 
-type Restart = same_sky | new_day | chosen(Crossing)
-type Restarts = List<Restart> where it.size <= 3
-
-test "however a flight begins, its address gives a friend that crossing and day" (
-  first: Crossing,
-  day: i32,
-  restarts: Restarts,
-) {
-  set_time_limit(10m)
-  tab = open("/?day={day}")
-  tab.click(css("#{first.name}"))
-  tab.click("Begin")
-  for restart in restarts {
-    give_up(tab)
-    match restart {
-      :same_sky => tab.click("Same sky again")
-      :new_day => tab.click("New day")
-      :chosen(crossing) => {
-        tab.click("Crossings")
-        tab.click(css("#{crossing.name}"))
-        tab.click("Begin")
-      }
-    }
+test "however a flight begins, its address gives a friend that crossing and day" {
+  set_time_limit(5m)
+  (crossing, day) = each((Crossing.sound, 0), (Crossing.narrows, -7), (Crossing.skerry, 2147483647))
+  tab = open("/?crossing=narrows&day={day}")
+  ways: List<List<Text>> = [
+    [css("#{crossing.name}"), "Begin"],
+    ["New day"],
+    ["Same sky again"],
+    ["Crossings", css(if crossing == :sound { "#skerry" } else { "#sound" }), "Begin"],
+  ]
+  for buttons in ways {
+    for button in buttons { tab.click(button) }
+    address = tab.address()
+    sky = reported_sky(tab)
+    friend = open(address)
+    friend.click("Begin")
+    expect reported_sky(friend) == sky
+    friend.close()
   }
-
-  address = tab.address()
-  sky = reported_sky(tab)
-  friend = open(address)
-  friend.click("Begin")
-  expect reported_sky(friend) == sky
 }
 
 test "Back skips the addresses of the flights" {

@@ -9,14 +9,16 @@ import ./rules/stick { Stick }
 pub type Scene = title | flying | paused | replay
 
 pub var scene = Scene.title
-pub var flight = Flight(:sound, first_day())
+pub var flight = Flight(first_crossing(), first_day())
 pub live crossing = @flight.crossing()
 pub live player = @flight.player()
 var stick = Stick()
 live saved = storage.slot("logbook", Logbook {})
 pub live bests = @saved.value
 
-// A day's number decides its air, so a friend can be sent the same sky with "?day=12".
+// A crossing and a day's number decide the air and the flock. The address names both, so a friend
+// can be sent the same sky.
+fn first_crossing() -> Crossing { Crossing.from_name(router.query("crossing") else "") else :sound }
 fn first_day() -> Int { router.query("day")?.to_int() else random_day() }
 fn random_day() -> Int { 1 + Random.below(9999) }
 
@@ -27,6 +29,7 @@ pub fn start_new_day() { start_day(random_day()) }
 
 fn start_day(day: Int) {
   @flight = Flight(@crossing, day)
+  router.replace("?crossing={@crossing.name}&day={day}")
   show(:flying)
 }
 
