@@ -1,4 +1,5 @@
-import ./hawk { Command }
+import ./flight { Flight }
+import ./hawk { Command, hawk_with }
 import ./vector { Vector }
 
 // The advice at the end of a trail with 20 seconds of each climb, newest first.
@@ -58,4 +59,25 @@ test "what the advice says of a glide is what happens if it's flown" (
 
   if advice == :short { expect hawk.status == :ditched }
   if advice == :hold_course { expect hawk.status != :ditched }
+}
+
+fn told(hawk: Hawk, crossing: Crossing) -> Text { advise(hawk, [hawk.pose], crossing).words }
+fn mentions_flaps(words: Str) -> Bool { words.lower_ascii().contains("flap") }
+
+test "a hawk that spent every flap at take-off is told to turn back, until it's too late" {
+  var flight = Flight(:sound, 1)
+  for _ in 0..12 { flight.flap() }
+  for (height, gist) in [(149.0, "Turn back"), (44.0, "Land is out of reach")] {
+    while flight.player().pose.height > height { flight.advance(0.05, 0.0) }
+    trail = flight.recording.trail(:player, flight.frame(), memory_seconds)
+    words = advise(flight.player(), trail, :sound).words
+    expect words.contains(gist) and not mentions_flaps(words)
+  }
+}
+
+test "a hawk that's low over the fields is told to flap only if it can" {
+  pose = Pose { spot: Vector { y: 500.0 }, height: 50.0, climb: -1.4 }
+  expect told(hawk_with(pose, 1), :sound)
+    == "You’re low! Flap, find lift, or fly into a crag to roost."
+  expect told(hawk_with(pose, 0), :sound) == "You’re low! Find lift, or fly into a crag to roost."
 }

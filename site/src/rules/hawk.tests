@@ -6,6 +6,11 @@ fn hawk_at(y: F64, height: F64, x: F64 = 0.0) -> Hawk {
   Hawk.arriving(Pose { spot: Vector { x, y }, height })
 }
 
+// A hawk in mid-flight, for other files' tests. Each beat that's due is worth a meter.
+pub fn hawk_with(pose: Pose, flaps_left: Reserve, beats_due: Int = 0) -> Hawk {
+  Hawk { pose, status: :flying, flaps_left, beats_due }
+}
+
 fn glide(edit hawk: Hawk, ticks: Int, bank: F64 = 0.0) {
   for _ in 0..ticks { hawk.step(Command { bank }, 0.0, :sound) }
 }
