@@ -25,6 +25,11 @@ pub const memory_seconds = 55.0
 
 // `trail` is the hawk's latest poses, newest first.
 pub fn advise(hawk: Hawk, trail: [Pose], crossing: Crossing) -> Advice {
+  // A hawk that has no flaps left hears nothing of them.
+  claim if hawk.flaps_left == 0 {
+    not result.words.contains("flap") and not result.words.contains("Flap")
+  }
+
   pose = hawk.pose
   spare_height = pose.height - height_to_cross(pose.spot, crossing)
   last_circle = trail[..min(trail.size, poses_per_circle)]

@@ -1,6 +1,10 @@
+import math { pi, tau }
+import random
+import ./blend { pick }
+import ./crossing { Ground, near_shore }
 import ./flight { Flight }
-import ./hawk { Command, hawk_with }
-import ./vector { Vector }
+import ./hawk { Command, Reserve, hawk_with }
+import ./vector { Vector, turn_between }
 
 // The advice at the end of a trail with 20 seconds of each climb, newest first.
 fn advice_at(y: F64, height: F64, bank: F64, climbs: [F64]) -> Advice {
@@ -80,4 +84,63 @@ test "a hawk that's low over the fields is told to flap only if it can" {
   expect told(hawk_with(pose, 1), :sound)
     == "You’re low! Flap, find lift, or fly into a crag to roost."
   expect told(hawk_with(pose, 0), :sound) == "You’re low! Find lift, or fly into a crag to roost."
+}
+
+// A hawk anywhere in the strait, on any heading. It may have flaps that are still to be beaten.
+fn hawk_in_strait(crossing: Crossing, flaps_left: Reserve, seed: u16) -> Hawk {
+  var rng = random.new(seed)
+  x = pick(edit rng, -2500.0, 2500.0)
+  spot = Vector { x, y: pick(edit rng, near_shore(x), crossing.far_shore(x)) }
+  pose = Pose { spot, height: pick(edit rng, 10.0, 150.0), heading: pick(edit rng, -pi, pi) }
+  hawk_with(pose, flaps_left, beats_due: rng.below(2) * rng.between(0, (12 - flaps_left) * 15))
+}
+
+// Where a hawk comes to if it turns to this heading and spends these flaps. It's first lifted by
+// `gift` meters, to allow for an estimate's error.
+fn end_of_glide(
+  take hawk: Hawk,
+  heading: F64,
+  flaps: Int,
+  gift: F64,
+  crossing: Crossing,
+) -> Ground {
+  var ticks = 0
+  while not hawk.has_finished() and crossing.ground_at(hawk.pose.spot) == :water {
+    command = Command { bank: turn_between(hawk.pose.heading, heading) * 4.0, flaps: ticks < flaps }
+    hawk.step(command, if ticks == 0 { gift / 0.2 } else { 0.0 }, crossing)
+    ticks += 1
+  }
+
+  crossing.ground_at(hawk.pose.spot)
+}
+
+fn reachable(hawk: Hawk, gift: F64, crossing: Crossing) -> List<Ground> {
+  List
+    .filled_by(72, i => end_of_glide(hawk, tau * F64(i) / 72.0, hawk.flaps_left, gift, crossing))
+    .filter(ground => ground != :water)
+}
+
+// README.md says that the advice's estimate may be out by this many meters of height.
+const leeway = 8.0
+
+test "a hawk is told to turn back, or that it's too late, only if flying bears that out" (
+  crossing: Crossing,
+  flaps_left: Reserve,
+  seed: u16,
+) {
+  set_time_limit(120s)
+  hawk = hawk_in_strait(crossing, flaps_left, seed)
+  words = told(hawk, crossing)
+  behind: List<Ground> = if crossing.is_island_next(hawk.pose.spot) {
+    [:mainland]
+  } else {
+    [:mainland, :island]
+  }
+
+  if words.contains("Turn back") {
+    expect reachable(hawk, leeway, crossing).any(ground => behind.has(ground))
+    expect reachable(hawk, -leeway, crossing).all(ground => behind.has(ground))
+  }
+
+  if words.contains("out of reach") { expect reachable(hawk, -leeway, crossing).is_empty() }
 }
