@@ -1,4 +1,4 @@
-import test_tabs { BoundingBox, css, open_tab, wait }
+import test_tabs { BoundingBox, becomes_true, css, open_tab, wait }
 import ./helpers { begin, give_up, text_of }
 
 with test_tabs
@@ -178,6 +178,17 @@ test "the advice moves on once the hawk is in the air" {
   tab.press("space")
   wait(500ms)
   expect tab.has_text(css(".coach"), "Glide to hawks with gold trails")
+}
+
+test "with no flaps left, the page says to turn back, and then that it's too late" {
+  set_time_limit(5m)
+  tab = begin()
+  tab.resize(360, 500)
+  for _ in 0..12 { tab.press("space") }
+  expect becomes_true(60s, () => text_of(tab, "#height") == "149 m")
+  expect text_of(tab, ".coach") == "You’re too low for this glide. Turn back."
+  expect becomes_true(30s, () => text_of(tab, "#height") == "44 m")
+  expect text_of(tab, ".coach") == "You’re too low. Land is out of reach."
 }
 
 test "a new day is another day, and a flight that's given up sets no best" {

@@ -59,8 +59,8 @@ view Coach() {
   live trail = game.flight.recording.trail(:player, game.flight.frame(), coach.memory_seconds)
   live advice = coach.advise(game.player, @trail, game.crossing)
 
-  <p class="coach glass" class.urgent={@advice is :turn | :low | :set_out} role="status">
-    {@advice.words}
+  <p class="coach glass" class.urgent={@advice is :turn | :low(_) | :set_out} role="status">
+    {@advice.words()}
   </p>
 }
 

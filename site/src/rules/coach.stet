@@ -1,21 +1,58 @@
 // A line of advice for the player. Like the other hawks, it goes only by what can be felt and seen.
 import ./crossing { Crossing }
-import ./hawk { Hawk, Pose, glides_across, height_to_cross }
+import ./hawk { Hawk, Pose, height_on_heading, height_per_flap, height_to_cross, height_to_reach }
 import ./vector { Vector }
 
-pub table Advice | words: Str {
-  take_off       | "Hawks with gold trails are climbing. Pick some out, then flap to take off."
-  search         | "Glide to hawks with gold trails. Those with pale ones are sinking."
-  turn           | "The air is lifting you. Hold a turn!"
-  tighten        | "Tighten the turn, to stay in the core."
-  recenter       | "You’re half in it. Level out for a moment when you face the gold side of your trail."
-  stay           | "Climbing. The column leans, so drift with it."
-  leave          | "This circle isn’t paying. Look for hawks that are climbing."
-  low            | "You’re low! Flap, find lift, or fly into a crag to roost."
-  set_out        | "You have the height. Make for the lighthouse across the water."
-  glide          | "Aim for the lighthouse ahead, and save your flaps."
-  hold_course    | "You’ll reach land on this heading. Hold it, and save your flaps."
-  short          | "You’re too low for this glide. Turn back, or buy 15 m with each flap."
+pub type Advice =
+  | take_off
+  | search
+  | turn
+  | tighten
+  | recenter
+  | stay
+  | leave
+  | low(can_flap: Bool)
+  | set_out
+  | glide(can_flap: Bool)
+  | hold_course(can_flap: Bool)
+  | within_reach(way: Way, more_flaps: Int)
+  | turn_back
+  | out_of_reach
+
+// A way to the land ahead.
+pub table Way   | words: Str {
+  lighthouse    | "Aim for the lighthouse."
+  straight_on   | "Hold this heading."
+  nearest_shore | "Make for its nearest shore."
+}
+
+spec fn speaks_of_flaps(words: Str) -> Bool { words.contains("flap") or words.contains("Flap") }
+
+pub table Advice.words(self) -> Text {
+  // Only these speak of flaps.
+  claim if speaks_of_flaps(result) {
+    self is :take_off | :low(true) | :glide(true) | :hold_course(true)
+      or (self is :within_reach(_, flaps) and flaps != 0)
+  }
+
+  :take_off                 => "Hawks with gold trails are climbing. Pick some out, then flap to take off."
+  :search                   => "Glide to hawks with gold trails. Those with pale ones are sinking."
+  :turn                     => "The air is lifting you. Hold a turn!"
+  :tighten                  => "Tighten the turn, to stay in the core."
+  :recenter                 => "You’re half in it. Level out for a moment when you face the gold side of your trail."
+  :stay                     => "Climbing. The column leans, so drift with it."
+  :leave                    => "This circle isn’t paying. Look for hawks that are climbing."
+  :low(true)                => "You’re low! Flap, find lift, or fly into a crag to roost."
+  :low(false)               => "You’re low! Find lift, or fly into a crag to roost."
+  :set_out                  => "You have the height. Make for the lighthouse across the water."
+  :glide(true)              => "Aim for the lighthouse ahead, and save your flaps."
+  :glide(false)             => "Aim for the lighthouse ahead."
+  :hold_course(true)        => "You’ll reach land on this heading. Hold it, and save your flaps."
+  :hold_course(false)       => "You’ll reach land on this heading. Hold it."
+  :within_reach(way, 0)     => "You’ll have the height to reach the land ahead. {way.words}"
+  :within_reach(way, flaps) => "{flaps.with_noun("more flap", "more flaps")} will get you to the land ahead. {way.words}"
+  :turn_back                => "You’re too low for this glide. Turn back."
+  :out_of_reach             => "You’re too low. Land is out of reach."
 }
 
 // Most advice goes by the last circle's worth of poses, so that it doesn't flicker. It takes a few
@@ -26,18 +63,21 @@ pub const memory_seconds = 55.0
 // `trail` is the hawk's latest poses, newest first.
 pub fn advise(hawk: Hawk, trail: [Pose], crossing: Crossing) -> Advice {
   // A hawk that has no flaps left hears nothing of them.
-  claim if hawk.flaps_left == 0 {
-    not result.words.contains("flap") and not result.words.contains("Flap")
-  }
+  claim if hawk.flaps_left == 0 { not speaks_of_flaps(result.words()) }
+
+  // Nor is any hawk asked for more than it has.
+  claim if result is :within_reach(_, flaps) { 0 <= flaps <= hawk.flaps_left }
 
   pose = hawk.pose
   spare_height = pose.height - height_to_cross(pose.spot, crossing)
   last_circle = trail[..min(trail.size, poses_per_circle)]
   soaring = share_of(last_circle, it => it.is_soaring())
+  can_flap = hawk.flaps_left > 0
   if hawk.status == :perched { return :take_off }
   if is_at_sea(pose.spot, crossing) and soaring == 0.0 {
-    if spare_height >= 0.0 { return :glide }
-    return if glides_across(pose, crossing) { :hold_course } else { :short }
+    if spare_height >= 0.0 { return :glide(can_flap) }
+    if height_on_heading(pose, pose.height, crossing) is not none { return :hold_course(can_flap) }
+    return advise_low_at_sea(hawk, crossing)
   }
 
   // A hawk that's bound for the island needs height to search with when it gets there.
@@ -45,7 +85,7 @@ pub fn advise(hawk: Hawk, trail: [Pose], crossing: Crossing) -> Advice {
     return :set_out
   }
 
-  if pose.height < 60.0 and soaring == 0.0 { return :low }
+  if pose.height < 60.0 and soaring == 0.0 { return :low(can_flap) }
   if share_of(last_circle, it => it.is_circling()) < 0.6 {
     return if pose.is_soaring() { :turn } else { :search }
   }
@@ -55,6 +95,43 @@ pub fn advise(hawk: Hawk, trail: [Pose], crossing: Crossing) -> Advice {
   if soaring < 0.1 or is_stuck { return :leave }
   if soaring < 0.85 { return :recenter }
   if pose.bank.abs() < 0.75 { :tighten } else { :stay }
+}
+
+// For a hawk that's too low to just glide on.
+fn advise_low_at_sea(hawk: Hawk, crossing: Crossing) -> Advice {
+  // `advise` relies on this, and is proved much sooner if it's settled here.
+  claim result is :turn_back | :out_of_reach
+    or (result is :within_reach(_, flaps) and 0 <= flaps <= hawk.flaps_left)
+
+  pose = hawk.pose
+  most_height = height_with(hawk, hawk.flaps_left)
+  (ahead, behind) = crossing.shores(pose.spot)
+  needs: List<(Way, F64?)> = [
+    (:lighthouse, height_to_reach(pose, crossing.landfall(pose.spot), crossing)),
+    (:straight_on, height_on_heading(pose, most_height, crossing)),
+    (:nearest_shore, ahead.map(spot => height_to_reach(pose, spot, crossing)).min()),
+  ]
+  choices = needs.filter_map(((way, height)) => (way, try flaps_for(hawk, try height)))
+
+  // Nothing marks the nearest shore, so it's only preferred if it saves three flaps or more.
+  best = choices.min_by(((way, flaps)) => if way == :nearest_shore { flaps + 2 } else { flaps })
+  if best is some((way, flaps)) { return :within_reach(way, flaps) }
+  can_return = behind.any(spot => height_to_reach(pose, spot, crossing) <= most_height)
+  if can_return { :turn_back } else { :out_of_reach }
+}
+
+// The height that a hawk can count on if it flaps this many more times.
+fn height_with(hawk: Hawk, flaps: Int) -> F64 {
+  hawk.pose.height + hawk.height_to_come() + F64(flaps) * height_per_flap
+}
+
+// This is none if the hawk hasn't enough left.
+fn flaps_for(hawk: Hawk, height: F64) -> Int? {
+  for flaps in 0..=hawk.flaps_left {
+    if height_with(hawk, flaps) >= height { return flaps }
+  }
+
+  none
 }
 
 // The water round the island doesn't count, since a hawk there should be looking for lift.

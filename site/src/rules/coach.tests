@@ -3,8 +3,8 @@ import random
 import ./blend { pick }
 import ./crossing { Ground, near_shore }
 import ./flight { Flight }
-import ./hawk { Command, Reserve, hawk_with }
-import ./vector { Vector, turn_between }
+import ./hawk { Command, Reserve, airspeed, hawk_with, heading_for, tick }
+import ./vector { Vector, along, turn_between }
 
 // The advice at the end of a trail with 20 seconds of each climb, newest first.
 fn advice_at(y: F64, height: F64, bank: F64, climbs: [F64]) -> Advice {
@@ -25,12 +25,12 @@ expect advice_at(500.0, 200.0, -1.0, [1.0, 1.0]) == :stay
 expect advice_at(500.0, 200.0, 1.0, [1.0, -1.0]) == :recenter
 expect advice_at(500.0, 200.0, 1.0, [-2.2, -2.2]) == :leave
 expect advice_at(500.0, 400.0, 1.0, [0.3, -0.3, 0.3]) == :leave
-expect advice_at(500.0, 50.0, 0.0, [-1.4]) == :low
+expect advice_at(500.0, 50.0, 0.0, [-1.4]) == :low(true)
 expect advice_at(500.0, 600.0, 1.0, [2.0]) == :set_out
 
 // From here it's 2 km, which takes 188 m.
-expect advice_at(4000.0, 190.0, 0.0, [-1.4]) == :glide
-expect advice_at(4000.0, 185.0, 0.0, [-1.4]) == :short
+expect advice_at(4000.0, 190.0, 0.0, [-1.4]) == :glide(true)
+expect advice_at(4000.0, 185.0, 0.0, [-1.4]) == :within_reach(:lighthouse, 1)
 
 test "a hawk that arrives beside the island is told to find lift, and not to turn back" {
   pose = Pose { spot: Vector { x: 500.0, y: 5950.0 }, height: 150.0, climb: -1.4 }
@@ -40,7 +40,7 @@ test "a hawk that arrives beside the island is told to find lift, and not to tur
 test "a hawk that the wind has carried wide of the lighthouse isn't told to turn back" {
   var hawk = Hawk.arriving(Pose { spot: Vector { y: 2810.0 }, height: 470.0 })
   while not hawk.has_finished() {
-    expect advise(hawk, [hawk.pose], :narrows) != :short
+    expect advise(hawk, [hawk.pose], :narrows) is :glide(_) | :hold_course(_)
     hawk.step(Command {}, 0.0, :narrows)
   }
 
@@ -61,11 +61,11 @@ test "what the advice says of a glide is what happens if it's flown" (
     hawk.step(Command {}, 0.0, crossing)
   }
 
-  if advice == :short { expect hawk.status == :ditched }
-  if advice == :hold_course { expect hawk.status != :ditched }
+  if advice is :within_reach(_, _) | :turn_back | :out_of_reach { expect hawk.status == :ditched }
+  if advice is :hold_course(_) { expect hawk.status != :ditched }
 }
 
-fn told(hawk: Hawk, crossing: Crossing) -> Text { advise(hawk, [hawk.pose], crossing).words }
+fn told(hawk: Hawk, crossing: Crossing) -> Text { advise(hawk, [hawk.pose], crossing).words() }
 fn mentions_flaps(words: Str) -> Bool { words.lower_ascii().contains("flap") }
 
 test "a hawk that spent every flap at take-off is told to turn back, until it's too late" {
@@ -74,7 +74,7 @@ test "a hawk that spent every flap at take-off is told to turn back, until it's 
   for (height, gist) in [(149.0, "Turn back"), (44.0, "Land is out of reach")] {
     while flight.player().pose.height > height { flight.advance(0.05, 0.0) }
     trail = flight.recording.trail(:player, flight.frame(), memory_seconds)
-    words = advise(flight.player(), trail, :sound).words
+    words = advise(flight.player(), trail, :sound).words()
     expect words.contains(gist) and not mentions_flaps(words)
   }
 }
@@ -86,6 +86,69 @@ test "a hawk that's low over the fields is told to flap only if it can" {
   expect told(hawk_with(pose, 0), :sound) == "You’re low! Find lift, or fly into a crag to roost."
 }
 
+// A hawk that's heading for the lighthouse from 2 km, 40 m below what the glide needs.
+fn short_of_lighthouse(crossing: Crossing) -> Pose {
+  spot = crossing.landfall(Vector {}) - Vector { y: 2000.0 }
+  Pose { spot, height: height_to_cross(spot, crossing) - 40.0 }
+}
+
+test "a hawk that's 40 m short is told that three flaps will do, if it has them" {
+  crossing = each(Crossing.all)
+  pose = short_of_lighthouse(crossing)
+  for flaps_left in [3, 5] {
+    expect told(hawk_with(pose, flaps_left), crossing)
+      == "3 more flaps will get you to the land ahead. Aim for the lighthouse."
+  }
+
+  expect not mentions_flaps(told(hawk_with(pose, 2), crossing))
+}
+
+test "each flap counts as soon as it's spent, however long its beats have to wait" {
+  ticks_between = each(1, 7, 20)
+  var hawk = hawk_with(short_of_lighthouse(:sound), 3)
+  for words in [
+    "2 more flaps will get you to the land ahead. Aim for the lighthouse.",
+    "1 more flap will get you to the land ahead. Aim for the lighthouse.",
+  ] {
+    for at in 0..ticks_between {
+      hawk.step(Command { flaps: at == 0 }, 0.0, :sound)
+      expect told(hawk, :sound) == words
+    }
+  }
+
+  hawk.step(Command { flaps: true }, 0.0, :sound)
+  expect told(hawk, :sound)
+    == "You’ll have the height to reach the land ahead. Aim for the lighthouse."
+}
+
+test "a hawk that's wide of the lighthouse is sent to the shore that it can reach" {
+  // The shore is about 300 m off, and the lighthouse is 1,500 m.
+  pose = Pose { spot: Vector { x: -1500.0, y: 6980.0 }, height: 20.0 }
+  expect advise(hawk_with(pose, 12), [pose], :narrows) == :within_reach(:straight_on, 1)
+  alongshore = Pose { ..pose, heading: pi / 2.0 }
+  for flaps_left in [2, 12] {
+    expect advise(hawk_with(alongshore, flaps_left), [alongshore], :narrows)
+      == :within_reach(:nearest_shore, 2)
+  }
+}
+
+test "the way back allows for the wind, and for the turn" {
+  // The cape is 1 km behind. That takes 107 m into the Sound's wind, 94 m with the Skerry's, and
+  // 20 m more to turn about.
+  (crossing, heading, needed) =
+    each((Crossing.sound, pi, 107.0), (Crossing.skerry, pi, 94.0), (Crossing.sound, 0.0, 127.0))
+  for (spare, advice) in [(2.0, Advice.turn_back), (-2.0, Advice.out_of_reach)] {
+    pose = Pose { spot: Vector { y: 3800.0 }, height: needed + spare, heading }
+    expect advise(hawk_with(pose, 0), [pose], crossing) == advice
+  }
+}
+
+test "a hawk that has passed the island can turn back to it, if it has the flaps" {
+  pose = Pose { spot: Vector { y: 7800.0 }, height: 60.0 }
+  expect advise(hawk_with(pose, 3), [pose], :skerry) == :turn_back
+  expect advise(hawk_with(pose, 0), [pose], :skerry) == :out_of_reach
+}
+
 // A hawk anywhere in the strait, on any heading. It may have flaps that are still to be beaten.
 fn hawk_in_strait(crossing: Crossing, flaps_left: Reserve, seed: u16) -> Hawk {
   var rng = random.new(seed)
@@ -95,52 +158,57 @@ fn hawk_in_strait(crossing: Crossing, flaps_left: Reserve, seed: u16) -> Hawk {
   hawk_with(pose, flaps_left, beats_due: rng.below(2) * rng.between(0, (12 - flaps_left) * 15))
 }
 
-// Where a hawk comes to if it turns to this heading and spends these flaps. It's first lifted by
+// Where a hawk comes to if it spends these flaps, and keeps aiming at a spot. It's first lifted by
 // `gift` meters, to allow for an estimate's error.
-fn end_of_glide(
-  take hawk: Hawk,
-  heading: F64,
-  flaps: Int,
-  gift: F64,
-  crossing: Crossing,
-) -> Ground {
+fn end_of_glide(take hawk: Hawk, aim: Vector, flaps: Int, gift: F64, crossing: Crossing) -> Ground {
   var ticks = 0
   while not hawk.has_finished() and crossing.ground_at(hawk.pose.spot) == :water {
-    command = Command { bank: turn_between(hawk.pose.heading, heading) * 4.0, flaps: ticks < flaps }
-    hawk.step(command, if ticks == 0 { gift / 0.2 } else { 0.0 }, crossing)
+    turn = turn_between(hawk.pose.heading, heading_for(hawk.pose.spot, aim, crossing.wind()))
+    lift = if ticks == 0 { gift / tick } else { 0.0 }
+    hawk.step(Command { bank: turn * 4.0, flaps: ticks < flaps }, lift, crossing)
     ticks += 1
   }
 
   crossing.ground_at(hawk.pose.spot)
 }
 
-fn reachable(hawk: Hawk, gift: F64, crossing: Crossing) -> List<Ground> {
-  List
-    .filled_by(72, i => end_of_glide(hawk, tau * F64(i) / 72.0, hawk.flaps_left, gift, crossing))
-    .filter(ground => ground != :water)
+// The land that's found by trying every fifth degree of the compass.
+fn land_in_reach(hawk: Hawk, flaps: Int, gift: F64, crossing: Crossing) -> List<Ground> {
+  aims = List.filled_by(72, i => hawk.pose.spot + along(tau * F64(i) / 72.0) * 1e6)
+  aims.map(aim => end_of_glide(hawk, aim, flaps, gift, crossing)).filter(it => it != :water)
 }
 
 // README.md says that the advice's estimate may be out by this many meters of height.
 const leeway = 8.0
 
-test "a hawk is told to turn back, or that it's too late, only if flying bears that out" (
+test "what a low hawk at sea is told is borne out by flying every way" (
   crossing: Crossing,
-  flaps_left: Reserve,
+  left: Reserve,
   seed: u16,
 ) {
   set_time_limit(120s)
-  hawk = hawk_in_strait(crossing, flaps_left, seed)
-  words = told(hawk, crossing)
-  behind: List<Ground> = if crossing.is_island_next(hawk.pose.spot) {
-    [:mainland]
+  hawk = hawk_in_strait(crossing, left, seed)
+  pose = hawk.pose
+  ahead: List<Ground> = if crossing.is_island_next(pose.spot) {
+    [:island, :far_shore]
   } else {
-    [:mainland, :island]
+    [:far_shore]
   }
 
-  if words.contains("Turn back") {
-    expect reachable(hawk, leeway, crossing).any(ground => behind.has(ground))
-    expect reachable(hawk, -leeway, crossing).all(ground => behind.has(ground))
+  match advise(hawk, [pose], crossing) {
+    :within_reach(:lighthouse, flaps) =>
+      expect ahead.has(end_of_glide(hawk, crossing.landfall(pose.spot), flaps, leeway, crossing))
+    :within_reach(:straight_on, flaps) => {
+      aim = pose.spot + (along(pose.heading) * airspeed + crossing.wind()) * 1e6
+      expect ahead.has(end_of_glide(hawk, aim, flaps, 0.0, crossing))
+    }
+    :within_reach(:nearest_shore, flaps) =>
+      expect land_in_reach(hawk, flaps, leeway, crossing).any(it => ahead.has(it))
+    :turn_back => {
+      expect land_in_reach(hawk, left, leeway, crossing).any(it => not ahead.has(it))
+      expect not land_in_reach(hawk, left, -leeway, crossing).any(it => ahead.has(it))
+    }
+    :out_of_reach => expect land_in_reach(hawk, left, -leeway, crossing).is_empty()
+    else => {}
   }
-
-  if words.contains("out of reach") { expect reachable(hawk, -leeway, crossing).is_empty() }
 }

@@ -1,6 +1,6 @@
 // A hawk's body. The player's hawk and all the others fly by these same rules.
 import ./crossing { Crossing, Roost }
-import ./vector { Vector, along }
+import ./vector { Vector, along, turn_between }
 
 // Time moves in ticks of this many seconds.
 pub const tick = 0.2
@@ -14,6 +14,7 @@ const level_sink = 1.4
 const banking_sink = 0.8
 const flap_lift = 5.0
 const ticks_per_flap = 15
+pub const height_per_flap = F64(ticks_per_flap) * flap_lift * tick
 
 // The radians a second at full bank, and how much the bank can change in a tick.
 pub const fastest_turn = 0.35
@@ -61,6 +62,9 @@ pub fn Hawk.has_finished(self) -> Bool { @status is :across | :grounded | :ditch
 
 // The meters that its wings have won so far. Quick flaps queue, so this lags behind those spent.
 pub fn Hawk.flapped_height(self) -> F64 { F64(@beats_made) * flap_lift * tick }
+
+// The meters that are still to come from flaps that it has already spent.
+pub fn Hawk.height_to_come(self) -> F64 { F64(@beats_due) * flap_lift * tick }
 
 pub spec fn Hawk.is_at_roost(self, crossing: Crossing) -> Bool {
   @status == :perched and any roost in crossing.roosts() { identical(@pose.spot, roost.spot) }
@@ -188,24 +192,37 @@ fn is_within_reach(pose: Pose, roost: Roost) -> Bool {
 
 // The height that a straight glide from here to the next landfall uses up, allowing for the wind.
 pub fn height_to_cross(from: Vector, crossing: Crossing) -> F64 {
-  course = crossing.landfall(from) - from
+  height_to_glide(crossing.landfall(from) - from, crossing)
+}
+
+fn height_to_glide(course: Vector, crossing: Crossing) -> F64 {
   tailwind = crossing.wind().dot(along(course.heading()))
   crosswind_squared = crossing.breeze * crossing.breeze - tailwind * tailwind
   ground_speed = (airspeed * airspeed - crosswind_squared).sqrt() + tailwind
   course.length() / ground_speed * level_sink
 }
 
-// Whether a level glide on this heading reaches the next land, even if that's wide of the landfall.
-pub fn glides_across(pose: Pose, crossing: Crossing) -> Bool {
+// About how much height it takes to turn hard for a spot, and then glide straight there.
+pub fn height_to_reach(pose: Pose, to: Vector, crossing: Crossing) -> F64 {
+  turn = turn_between(pose.heading, heading_for(pose.spot, to, crossing.wind())).abs()
+
+  // A turn sinks faster than a glide, but it does cover some of the way.
+  for_turn = (turn * (level_sink + banking_sink) - turn.sin() * level_sink) / fastest_turn
+  for_turn + height_to_glide(to - pose.spot, crossing)
+}
+
+// The height that a level glide on this heading takes to reach the next land, even if that's wide
+// of the landfall. It's none if a glide from `most_height` would end in the sea.
+pub fn height_on_heading(pose: Pose, most_height: F64, crossing: Crossing) -> F64? {
   stride = (along(pose.heading) * airspeed + crossing.wind()) * tick
-  for ticks in 1..=(pose.height / (level_sink * tick)).ceil().to_int_clamped() {
+  for ticks in 1..=(most_height / (level_sink * tick)).ceil().to_int_clamped() {
     ground = crossing.ground_at(pose.spot + stride * F64(ticks))
     if ground == :far_shore or (ground == :island and crossing.is_island_next(pose.spot)) {
-      return true
+      return F64(ticks) * level_sink * tick
     }
   }
 
-  false
+  none
 }
 
 // The heading that carries a hawk straight to a spot, in spite of the wind.
