@@ -30,12 +30,19 @@ test "the hawk waits at its roost, and the panel says what the crossing will tak
   expect (800.0 - (mark.y + mark.height - gauge.y) / gauge.height * 800.0).is_near(564.0, 5.0)
 }
 
+test "on the Narrows, the panel says that it measures to the lighthouse" {
+  set_time_limit(120s)
+  tab = begin(crossing: "#narrows")
+  expect text_of(tab, "dt:has(+ #distance), #distance") == "Lighthouse | 7.0 km"
+}
+
 test "on the Skerry, the panel measures to the island" {
   set_time_limit(120s)
   tab = begin(crossing: "#skerry")
 
   // It's 5.88 km at 12.88 m/s over the ground.
   expect tab.texts(css(".heights dd")) == ["210 m", "At roost", "5.9 km", "639 m"]
+  expect text_of(tab, "dt:has(+ #distance)") == "The island"
 }
 
 test "Space spends one flap, however long it's held" {

@@ -44,7 +44,7 @@ view Heights() {
         if game.player.status == :perched { "At roost" } else { {climb_rate(pose.climb)} }
       </dd>
       <dt>
-        if game.crossing.is_island_next(pose.spot) { "The island" } else { "Far shore" }
+        if game.crossing.is_island_next(pose.spot) { "The island" } else { "Lighthouse" }
       </dt>
       <dd id="distance">{kilometers(pose.spot.distance_to(game.crossing.landfall(pose.spot)))}</dd>
       <dt>"Glide needs"</dt>
