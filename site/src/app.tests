@@ -1,4 +1,4 @@
-import test_tabs { BoundingBox, becomes_true, css, open_tab, wait }
+import test_tabs { BoundingBox, BrowserTab, becomes_true, css, open_tab, wait }
 import ./helpers { begin, give_up, text_of }
 
 with test_tabs
@@ -176,6 +176,28 @@ test "from above, the roost falls behind, and to the left after a turn to the ri
   // middle, so this looks just behind that.
   expect tab.color_at(css("#sky"), 50.0, 700.0).r == 0x56
   expect tab.color_at(css("#sky"), 222.0, 700.0).r == 0x1c
+}
+
+// Whether the red band of the mark's lighthouse is near this place in the window.
+fn is_marked(tab: BrowserTab, x: F64, y: F64) -> Bool {
+  [-2.0, 0.0, 2.0].any(aside => tab.color_at(css("#sky"), x + aside, y + 1.0).r == 0xc2)
+}
+
+test "from above, the landfall is marked at the top of the rim, and moves left as the hawk goes right" {
+  set_time_limit(120s)
+  (crossing, distance) = each(("#narrows", 7000.0), ("#skerry", 5880.0))
+  tab = begin(crossing: crossing)
+  wait(250ms)
+  expect is_marked(tab, 136.0, 544.0)
+  tab.press("space")
+  tab.key_down("right")
+  wait(2250ms)
+  tab.key_up("right")
+  wait(7s)
+
+  // That's about 480 m to the right, give or take the wind.
+  expect is_marked(tab, 136.0 - 120.0 * 480.0 / distance, 544.0)
+    and not is_marked(tab, 136.0, 544.0)
 }
 
 test "the advice moves on once the hawk is in the air" {

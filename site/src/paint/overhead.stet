@@ -1,6 +1,7 @@
 // A round view from straight above the player. Perspective hides how far off a hawk is, and this
 // shows it. It has nothing that the player's hawk couldn't see.
 import browser
+import math { tau }
 import ../rules/crossing { Crossing }
 import ../rules/hawk { Pose }
 import ../rules/recording { Frame, Recording }
@@ -9,6 +10,7 @@ import ../rules/vector { Vector, along }
 import ./brush { Pen, fill_oval, fill_polygon, stroke_line }
 import ./camera { Dot, Screen }
 import ./flock { trail_color }
+import ./props { paint_lighthouse }
 import ./shores { Outline }
 
 // The meters from its middle to its rim.
@@ -20,6 +22,12 @@ data Lens { middle: Dot, over: Vector }
 fn Lens.see(self, spot: Vector) -> Dot {
   offset = (spot - @over) * @middle.scale
   Dot { x: @middle.x + offset.x, y: @middle.y - offset.y }
+}
+
+// A spot that's out of range is put on the rim, to show which way it lies.
+fn Lens.see_within_rim(self, spot: Vector) -> Dot {
+  offset = spot - @over
+  @see(@over + offset * (reach / max(offset.length(), reach)))
 }
 
 pub fn paint_overhead(
@@ -59,6 +67,13 @@ pub fn paint_overhead(
     )
   }
 
+  // The mark overhangs the rim, so it isn't clipped. The hawks come after it, so that it hides none.
+  pen.restore()
+  paint_landfall(pen, lens.see_within_rim(crossing.landfall(now.player.spot)))
+  pen.save()
+  pen.begin_path()
+  pen.arc(middle.x, middle.y, radius, 0, tau)
+  pen.clip()
   for pose in in_sight(now.player, now.flock) { paint_sighting(pen, lens, pose) }
 
   pen.restore()
@@ -66,6 +81,13 @@ pub fn paint_overhead(
   paint_dart(pen, middle, now.player.heading, 5.0, "#e0582a")
   paint_wind(pen, Dot { ..middle, y: middle.y + radius - 22.0 }, crossing.breeze_heading)
   pen.fill_text("FROM ABOVE", middle.x, middle.y - radius + 28.0)
+}
+
+// The place that the panel measures to is marked by a lighthouse in a ring.
+fn paint_landfall(pen: Pen, at: Dot) {
+  fill_oval(pen, at.x, at.y, 10.0, "#8fe3a8")
+  fill_oval(pen, at.x, at.y, 8.5, "#0d1d2a")
+  paint_lighthouse(pen, Dot { x: at.x, y: at.y + 7.5, scale: 4.2 })
 }
 
 // A circling hawk that's beyond the rim is drawn on it, to show which way it lies.

@@ -23,17 +23,19 @@ pub fn Prop.paint(self, pen: Pen, camera: Camera) {
       shape(pen, at, [(-0.2, 0.0), (-0.2, 1.0), (1.3, 1.0), (1.3, 0.0)], "#c9cbc6")
       shape(pen, at, [(-0.2, 0.9), (-0.7, 1.6), (0.9, 1.6), (1.45, 0.9)], "#b05e44")
     }
-    :lighthouse => {
-      shape(pen, at, [(-0.5, 0.0), (-0.28, 3.0), (0.28, 3.0), (0.5, 0.0)], "#fbf7ec")
-      shape(pen, at, [(-0.41, 1.2), (-0.36, 1.9), (0.36, 1.9), (0.41, 1.2)], "#c2483b")
-      shape(pen, at, [(-0.45, 3.0), (0.0, 3.7), (0.45, 3.0)], "#c2483b")
-    }
+    :lighthouse => paint_lighthouse(pen, at)
     :boat => {
       shape(pen, at, [(-1.1, 0.35), (1.2, 0.35), (0.8, 0.0), (-0.9, 0.0)], "#3b2f30")
       shape(pen, at, [(-0.9, 0.5), (0.1, 2.5), (0.1, 0.5)], "#fbf7ec")
       shape(pen, at, [(0.25, 0.5), (0.25, 2.1), (1.1, 0.5)], "#dcd8cc")
     }
   }
+}
+
+pub fn paint_lighthouse(pen: Pen, at: Dot) {
+  shape(pen, at, [(-0.5, 0.0), (-0.28, 3.0), (0.28, 3.0), (0.5, 0.0)], "#fbf7ec")
+  shape(pen, at, [(-0.41, 1.2), (-0.36, 1.9), (0.36, 1.9), (0.41, 1.2)], "#c2483b")
+  shape(pen, at, [(-0.45, 3.0), (0.0, 3.7), (0.45, 3.0)], "#c2483b")
 }
 
 fn paint_tree(pen: Pen, at: Dot, dark: Str, light: Str) {
