@@ -18,7 +18,10 @@ pub live bests = @saved.value
 
 // A crossing and a day's number decide the air and the flock. The address names both, so a friend
 // can be sent the same sky.
-fn first_crossing() -> Crossing { Crossing.from_name(router.query("crossing") else "") else :sound }
+fn first_crossing() -> Crossing {
+  Crossing.from_name(router.query("crossing") else "") else :sound
+}
+
 fn first_day() -> Int { router.query("day")?.to_int() else random_day() }
 fn random_day() -> Int { 1 + Random.below(9999) }
 

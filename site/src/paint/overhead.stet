@@ -67,7 +67,8 @@ pub fn paint_overhead(
     )
   }
 
-  // The mark overhangs the rim, so it isn't clipped. The hawks come after it, so that it hides none.
+  // The mark overhangs the rim, so it isn't clipped. The hawks come after it, so that it hides
+  // none.
   pen.restore()
   paint_landfall(pen, lens.see_within_rim(crossing.landfall(now.player.spot)))
   pen.save()
