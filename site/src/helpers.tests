@@ -3,9 +3,9 @@ import ./rules/flight { Flight }
 import ./rules/instinct { Instinct, Senses, Temper }
 import ./rules/sky { in_sight }
 
-// Starts a flight on day 1. Frames are costly in a test, so there are only four a second.
-pub fn begin(crossing: Str = "#sound") -> BrowserTab {
-  tab = open_tab("/?day=1")
+// Starts a flight. Frames are costly in a test, so there are only four a second.
+pub fn begin(crossing: Str = "#sound", day: Int = 1) -> BrowserTab {
+  tab = open_tab("/?day={day}")
   tab.set_frame_rate(4)
   wait(500ms)
   tab.click(css(crossing))

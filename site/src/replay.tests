@@ -100,6 +100,20 @@ test "a hawk that circles down into a field is told so, and can jump to that mom
   expect text_of(tab, "#moment").starts_with("0:51")
 }
 
+test "the report colors a real climb, and not one that barely held height" {
+  set_time_limit(5m)
+  (glide, words, climbs) =
+    each((8s, "Climbed 19 m, on 47% of the core’s lift", 1), (9s, "Barely held height", 0))
+  tab = begin(day: 3)
+  tab.press("space")
+  wait(glide)
+  tab.key_down("left")
+  tab.key_down("down")
+  wait(6s)
+  give_up(tab)
+  expect tab.is_visible(words) and tab.count(css(".report .climb")) == climbs
+}
+
 test "the replay draws each column where the wind has carried its head" {
   set_time_limit(120s)
   tab = begin(crossing: "#narrows")

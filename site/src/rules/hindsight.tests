@@ -52,6 +52,21 @@ test "a climb is measured against the core, and flaps don't count toward it" {
   expect story(halfway) == ["0: Climbed 50 m, on 56% of the core’s lift"]
 }
 
+test "a spell that gains under 15 m from the air barely held height" {
+  flaps = each(0, 2)
+  (gain, words) = each(
+    (0.5, "Circled in vain, 0 m from a core"),
+    (1.0, "Barely held height"),
+    (4.0, "Barely held height"),
+    (14.75, "Barely held height"),
+    (15.0, "Climbed 15 m, on 100% of the core’s lift"),
+    (16.0, "Climbed 16 m, on 100% of the core’s lift"),
+  )
+  rise = gain + F64(flaps) * 15.0
+  expect story(flown(time => circling(0.0, 100.0 + rise * time / 40.0), flaps: flaps))
+    == ["0: {words}"]
+}
+
 // A real flight of 80 seconds, which glides to the nearest good column and circles there. It flaps
 // at the ticks given, and also returns the hawk's pose after each tick.
 fn real_climb(flap_ticks: [Int]) -> (List<Highlight>, List<Pose>) {
