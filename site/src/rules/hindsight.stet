@@ -16,9 +16,12 @@ pub fn mistaken_hawks(recording: Recording, air: Air, now: Frame) -> List<Pose> 
   mistaken
 }
 
+// The meters that the air gave in a spell that's worth calling a climb.
+pub type Climb = F64 where it >= 15.0
+
 pub type Event =
   // `share` is how much of the core's lift the hawk had, from 0 to 1.
-  | climbed(gain: F64, share: F64)
+  | climbed(gain: Climb, share: F64)
   | circled_beside(distance: F64)
   | circled_in_nothing
   | flew_past(distance: F64)
