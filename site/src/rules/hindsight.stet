@@ -22,6 +22,7 @@ pub type Climb = F64 where it >= 15.0
 pub type Event =
   // `share` is how much of the core's lift the hawk had, from 0 to 1.
   | climbed(gain: Climb, share: F64)
+  | held_height
   | circled_beside(distance: F64)
   | circled_in_nothing
   | flew_past(distance: F64)
@@ -31,6 +32,7 @@ pub fn Event.words(self) -> Text {
   match self {
     :climbed(gain, share) =>
       "Climbed {meters(gain)}, on {(share * 100.0).to_fixed(0)}% of the core’s lift"
+    :held_height => "Barely held height"
     :circled_beside(distance) => "Circled in vain, {meters(distance)} from a core"
     :circled_in_nothing => "Circled with no good lift nearby"
     :flew_past(distance) => "Flew past a core, {meters(distance)} away"
@@ -82,7 +84,8 @@ fn judge_circling(frames: [Frame], air: Air) -> Event {
   gain = last.player.height - first.player.height - by_flapping
   felt = frames.sum(frame => air.lift_at(frame.player.spot, frame.player.height, frame.time))
   if gain >= 1.0 and felt > 0.0 {
-    return :climbed(gain, felt / frames.sum(frame => best_lift_near(frame, air)))
+    climb = Climb.of(gain) else return :held_height
+    return :climbed(climb, felt / frames.sum(frame => best_lift_near(frame, air)))
   }
 
   middle = frames[frames.size / 2]
