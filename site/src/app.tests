@@ -244,7 +244,7 @@ test "M mutes the sound, and that's remembered" {
 
 test "on a phone, the panels fit and keep clear of each other" {
   set_time_limit(120s)
-  (width, height) = each((360, 640), (740, 360), (568, 320))
+  (width, height) = each((360, 640), (740, 360), (568, 320), (360, 500), (320, 454), (375, 553))
   tab = begin()
   tab.resize(width, height)
   expect are_apart(tab.bounding_boxes(css(".hud > *")), F64(width), F64(height))
