@@ -1,4 +1,4 @@
-import test_tabs { BoundingBox, BrowserTab, becomes_true, css, open_tab, wait }
+import test_tabs { BrowserTab, becomes_true, css, open_tab, wait }
 import ./helpers { begin, give_up, text_of }
 
 with test_tabs
@@ -240,37 +240,6 @@ test "M mutes the sound, and that's remembered" {
   tab.reload()
   tab.click("Begin")
   expect tab.is_visible("Unmute")
-}
-
-test "on a phone, the panels fit and keep clear of each other" {
-  set_time_limit(120s)
-  (width, height) = each((360, 640), (740, 360), (568, 320), (360, 500), (320, 454), (375, 553))
-  tab = begin()
-  tab.resize(width, height)
-  expect are_apart(tab.bounding_boxes(css(".hud > *")), F64(width), F64(height))
-  give_up(tab)
-  expect are_apart(tab.bounding_boxes(css("section")), F64(width), F64(height))
-}
-
-test "the panels keep clear on both sides of each size at which the layout changes" {
-  set_time_limit(120s)
-  tab = begin()
-  for panels in [".hud > *", "section"] {
-    if panels == "section" { give_up(tab) }
-    for width in [568, 667, 700, 701, 820, 821] {
-      for height in [320, 500, 501] {
-        tab.resize(width, height)
-        expect are_apart(tab.bounding_boxes(css(panels)), F64(width), F64(height))
-      }
-    }
-  }
-}
-
-fn are_apart(boxes: [BoundingBox], width: F64, height: F64) -> Bool {
-  boxes.all(box => {
-    fits = 0.0 <= box.x <= width - box.width and 0.0 <= box.y <= height - box.height
-    fits and boxes.count(other => other.overlaps(box)) == 1
-  })
 }
 
 test "random clicks and keys break nothing" {

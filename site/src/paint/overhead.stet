@@ -30,6 +30,12 @@ fn Lens.see_within_rim(self, spot: Vector) -> Dot {
   @see(@over + offset * (reach / max(offset.length(), reach)))
 }
 
+// Its middle and its radius on the screen.
+pub fn place_overhead(screen: Screen) -> (Dot, F64) {
+  radius = min(min(screen.width, screen.height) * 0.2, 120.0)
+  (Dot { x: 16.0 + radius, y: screen.height - 16.0 - radius, scale: radius / reach }, radius)
+}
+
 pub fn paint_overhead(
   pen: Pen,
   screen: Screen,
@@ -38,8 +44,7 @@ pub fn paint_overhead(
   recording: Recording,
   now: Frame,
 ) {
-  radius = min(min(screen.width, screen.height) * 0.2, 120.0)
-  middle = Dot { x: 16.0 + radius, y: screen.height - 16.0 - radius, scale: radius / reach }
+  (middle, radius) = place_overhead(screen)
   lens = Lens { middle, over: now.player.spot }
 
   pen.save()
@@ -67,8 +72,7 @@ pub fn paint_overhead(
     )
   }
 
-  // The mark overhangs the rim, so it isn't clipped. The hawks come after it, so that it hides
-  // none.
+  // The mark overhangs the rim, so it isn't clipped. The hawks are drawn over it.
   pen.restore()
   paint_landfall(pen, lens.see_within_rim(crossing.landfall(now.player.spot)))
   pen.save()

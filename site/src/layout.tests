@@ -1,0 +1,140 @@
+// The panels, in every window from 320 by 450 up, and from 568 by 320 up.
+import math { tau }
+import test_tabs { BoundingBox, BrowserTab, becomes_true, css, open_tab, wait }
+import ./helpers { begin, give_up }
+import ./paint/camera { Camera, Dot, Screen, Shot }
+import ./paint/overhead { place_overhead }
+import ./rules/crossing { Crossing }
+import ./rules/vector { Vector, along }
+
+with test_tabs
+
+// The smallest windows, some phones, and both sides of each size at which the layout changes.
+fn screens() -> List<Screen> {
+  var sizes: List<(Int, Int)> = [(360, 640), (740, 360), (360, 500), (320, 454), (375, 553)]
+  for width in [320, 390, 567, 568, 667, 700, 701, 820, 821, 1280] {
+    for height in [320, 450, 500, 501, 600, 601, 630, 631, 844] {
+      if width >= 568 or height >= 450 { sizes.push((width, height)) }
+    }
+  }
+
+  sizes.map(((width, height)) => Screen { width: F64(width), height: F64(height) })
+}
+
+fn screens_that_fail(tab: BrowserTab, is_right: fn(Screen) -> Bool) -> List<Screen> {
+  screens().filter(screen => {
+    tab.resize(screen.width.to_int_clamped(), screen.height.to_int_clamped())
+    not is_right(screen)
+  })
+}
+
+fn is_inside(box: BoundingBox, outer: BoundingBox) -> Bool {
+  0.0 <= box.x - outer.x <= outer.width - box.width
+    and 0.0 <= box.y - outer.y <= outer.height - box.height
+}
+
+fn are_apart(boxes: [BoundingBox], screen: Screen) -> Bool {
+  whole = BoundingBox { x: 0.0, y: 0.0, width: screen.width, height: screen.height }
+  boxes.all(box => is_inside(box, whole) and boxes.count(other => other.overlaps(box)) == 1)
+}
+
+// Whether these parts all show without scrolling the panel.
+fn shows_parts(tab: BrowserTab, panel: Str, parts: Str) -> Bool {
+  boxes = tab.bounding_boxes(css("{panel}, {panel} :is({parts})"))
+  boxes.all(box => is_inside(box, boxes[0])) and not tab.overflows_horizontally(css(panel))
+}
+
+fn square_round(at: Dot, reach: F64) -> BoundingBox {
+  BoundingBox { x: at.x - reach, y: at.y - reach, width: reach * 2.0, height: reach * 2.0 }
+}
+
+// The camera trails the hawk, by up to eight of its seconds over open water. These are the places
+// where that can put it, on any heading, gliding or flapping.
+fn places_of_hawk(screen: Screen) -> List<BoundingBox> {
+  lens = Camera(Shot { spot: Vector {}, height: 0.0, distance: 520.0 }, screen)
+  var places = List<BoundingBox>()
+  for crossing in Crossing.all {
+    for i in 0..24 {
+      velocity = along(tau * F64(i) / 24.0) * 14.0 + crossing.wind()
+      for (seconds, climb) in [(0.0, 0.0), (4.0, -1.4), (8.0, -1.4), (8.0, 3.6)] {
+        at = lens.see(velocity * seconds, climb * seconds) else panic("it's behind the camera")
+        places.push(square_round(at, max(21.6 * at.scale, 17.0)))
+      }
+    }
+  }
+
+  places
+}
+
+test "in flight, the panels keep clear of each other, the view from above and the hawk" {
+  set_time_limit(5m)
+  tab = begin(day: 3)
+
+  // This is tried at the roost, and with the longest advice that there is.
+  if each(false, true) {
+    tab.press("space")
+    wait(9s)
+    tab.key_down("left")
+    tab.key_down("down")
+    expect becomes_true(10s, () => tab.has_text(css(".coach"), "You’re half in it"))
+    tab.press("p")
+  }
+
+  failing = screens_that_fail(tab, screen => {
+    panels = tab.bounding_boxes(css(".hud > *"))
+
+    // The landfall's mark can overhang the rim by 10 pixels.
+    (middle, radius) = place_overhead(screen)
+    are_apart(panels + [square_round(middle, radius + 10.0)], screen)
+      and places_of_hawk(screen).all(hawk => not panels.any(panel => panel.overlaps(hawk)))
+      and tab.bounding_box(css(".coach")).width >= 250.0
+      and shows_parts(tab, ".heights", "dt, dd")
+  })
+
+  expect failing == []
+}
+
+test "in the replay, the panels keep clear of each other, and a long report shows its buttons" {
+  set_time_limit(5m)
+  tab = begin()
+  if each(false, true) {
+    tab.resize(320, 450)
+    for _ in 0..12 { tab.press("space") }
+    wait(50s)
+  }
+
+  give_up(tab)
+  expect tab.count(css(".report li")) is 0 | 5..=20
+  failing = screens_that_fail(tab, screen => {
+    are_apart(tab.bounding_boxes(css("section")), screen)
+      and shows_parts(tab, ".report", "h1, dl, footer button")
+      and shows_parts(tab, ".timeline", "button")
+  })
+
+  expect failing == []
+}
+
+test "the title fits" {
+  set_time_limit(5m)
+  tab = open_tab("/?day=1")
+  tab.set_frame_rate(4)
+  failing = screens_that_fail(tab, screen => {
+    are_apart(tab.bounding_boxes(css(".title > *")), screen)
+      and shows_parts(tab, ".title", "button")
+  })
+
+  expect failing == []
+}
+
+test "the pause dialog fits" {
+  set_time_limit(5m)
+  tab = begin()
+  tab.press("p")
+  wait(1s)
+  failing = screens_that_fail(tab, screen => {
+    are_apart(tab.bounding_boxes(css("dialog")), screen)
+      and shows_parts(tab, "dialog", "h2, button")
+  })
+
+  expect failing == []
+}
