@@ -1,8 +1,8 @@
-.hud { position: absolute; inset: 16px; pointer-events: none; user-select: none; -webkit-user-select: none }
+.hud { --heights-width: 164px; position: absolute; inset: 16px; pointer-events: none; user-select: none; -webkit-user-select: none }
 .hud > * { position: absolute }
 button { pointer-events: auto }
 
-.heights { top: 0; left: 0; display: flex; gap: 14px; width: 164px; padding: 14px }
+.heights { top: 0; left: 0; display: flex; gap: 14px; width: var(--heights-width); padding: 14px }
 .heights dl { display: block; white-space: nowrap }
 .heights dd + dt { margin-top: 10px }
 .heights dd { font-size: 1.05rem; line-height: 1.25 }
@@ -26,20 +26,27 @@ button { pointer-events: auto }
 .feathers span { transition: opacity 0.4s, rotate 0.4s }
 .spent { color: var(--mist); opacity: 0.2; rotate: 40deg }
 
-@media (max-width: 820px) and (min-height: 501px) {
-  .coach { bottom: calc(min(40vmin, 240px) + 16px); max-width: 100% }
-}
-
-@media (max-height: 500px) {
-  .coach { max-width: calc(100% - 360px) }
+/* There's no room for the advice below the hawk, so it goes between the panels at the top. */
+@media (max-width: 820px), (max-height: 600px) {
+  .coach { inset: 0 104px auto calc(var(--heights-width) + 8px); width: fit-content; max-width: none; margin-inline: auto; translate: none }
 }
 
 @media (max-width: 700px), (max-height: 500px) {
-  .hud { inset: 10px }
-  .heights { width: 138px; gap: 11px; padding: 10px 12px }
+  .hud { --heights-width: 138px; inset: 10px }
+  .heights { gap: 11px; padding: 7px 12px; line-height: 1.2 }
   .heights dd { font-size: 0.9rem }
   .heights dd + dt { margin-top: 4px }
   #height { font-size: 1.5rem }
-  .coach { padding: 7px 12px; font-size: 0.85rem }
-  .feathers { font-size: 0.95rem }
+  .coach { padding: 5px 10px; font-size: 0.85rem; line-height: 1.25 }
+  .flap { gap: 2px; padding: 6px 10px }
+  .feathers { gap: 2px; font-size: 0.95rem }
+}
+
+/* Nor is there room between those, so it has a row above them. That's two lines high even for one
+   line, so that they don't jump. */
+@media (max-width: 567px) {
+  .hud { display: grid; grid-template: "coach coach" minmax(46px, auto) "heights corner" 1fr / 1fr auto; align-items: start; gap: 6px }
+  .coach { position: static; grid-area: coach }
+  .heights { position: static; grid-area: heights }
+  .corner { position: static; grid-area: corner }
 }

@@ -48,21 +48,29 @@ dialog h2 { font-size: 1.8rem }
 
 @media (max-width: 700px) {
   .title {
-    align-content: safe end;
-    gap: 12px;
+    top: auto;
     width: 100%;
-    padding: 20px;
-    background: linear-gradient(0deg, rgb(11 26 38 / 0.94), rgb(11 26 38 / 0.78) 52%, transparent 68%);
+    max-height: 100%;
+    padding: 20px 14px;
+    background: linear-gradient(0deg, rgb(11 26 38 / 0.94), rgb(11 26 38 / 0.78));
+    box-shadow: 0 0 60px 40px rgb(11 26 38 / 0.85);
   }
 }
 
-@media (max-width: 700px), (max-height: 500px) {
+@media (max-width: 700px), (max-height: 630px) {
+  .title { gap: 12px }
   h1 { font-size: 2.3rem }
 }
 
-@media (max-height: 500px) {
-  .title { gap: 7px; padding: 10px 130px 10px 24px }
+@media (max-height: 500px), (max-width: 700px) and (max-height: 630px) {
+  .title { gap: 5px; padding-block: 6px }
   .title p, .controls { margin: 0; font-size: 0.85rem; line-height: 1.3 }
-  .title .primary { height: 40px }
+  .title .primary { height: 36px }
+  .title .controls { display: flex; flex-wrap: wrap; gap: 1px 14px }
+  .title .keys { grid-template-columns: auto auto; gap: 6px }
   .crossings button { padding-block: 4px }
+}
+
+@media (width > 700px) and (max-height: 500px) {
+  .title { padding-inline: 24px 110px }
 }

@@ -29,11 +29,11 @@ li button:hover { background: rgb(255 255 255 / 0.1) }
 time { color: var(--mist) }
 .climb { color: var(--gold) }
 
-@media (max-width: 700px) and (min-height: 501px) {
-  .report { inset: auto 10px 88px; width: auto; max-height: 38% }
+@media (max-width: 567px), (max-width: 700px) and (min-height: 501px) {
+  .report { inset: auto 10px 88px; width: auto; max-height: max(38%, 222px) }
 }
 
-@media (max-height: 500px) {
+@media (width > 567px) and (max-height: 500px) {
   .report { top: 10px; left: 10px; max-height: calc(100% - 98px) }
 }
 

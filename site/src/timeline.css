@@ -39,6 +39,6 @@ input::-moz-range-thumb { width: 3px; height: 100%; border: 0; border-radius: 2p
 }
 
 /* The report is beside the key here. */
-@media (min-width: 520px) and (max-height: 500px) {
+@media (width > 567px) and (max-height: 500px) {
   .legend { max-width: calc(100% - 370px) }
 }
