@@ -94,6 +94,27 @@ test "in flight, the panels keep clear of each other, the view from above and th
   expect failing == []
 }
 
+test "a hawk that outruns the camera shows in front of the view from above" {
+  set_time_limit(5m)
+  tab = begin(crossing: "#narrows", day: 3)
+  tab.resize(450, 450)
+  for _ in 0..12 { tab.press("space") }
+
+  // It flies out to sea, where the clock is quicker, and turns back downwind.
+  wait(55s)
+  tab.key_down("left")
+  tab.key_down("down")
+  wait(1s)
+  tab.key_up("left")
+  wait(2500ms)
+
+  // Nothing else is brown on this arc, which is just inside the rim.
+  (middle, radius) = place_overhead(Screen { width: 450.0, height: 450.0 })
+  arc = List.filled_by(20, i => along(0.6 + F64(i) * 0.03) * (radius - 6.0))
+  colors = arc.map(it => tab.color_at(css("#sky"), middle.x + it.x, middle.y - it.y))
+  expect colors.any(color => color.r > color.g + 30)
+}
+
 test "in the replay, the panels keep clear of each other, and a long report shows its buttons" {
   set_time_limit(5m)
   tab = begin()
