@@ -6,7 +6,7 @@ import ./paint/backdrop { paint_night }
 import ./paint/brush { Pen }
 import ./paint/camera { Camera, Screen, Shot }
 import ./paint/columns { paint_air, paint_mistake }
-import ./paint/flock { paint_flock }
+import ./paint/flock { paint_flock, paint_own_hawk }
 import ./paint/overhead { paint_overhead }
 import ./paint/scenery { Scenery }
 import ./paint/shores
@@ -95,6 +95,8 @@ fn paint_flight(pen: Pen, screen: Screen, seconds: F64) {
   if game.scene is :flying | :paused {
     paint_overhead(pen, screen, game.crossing, @land, game.flight.recording, now)
   }
+
+  paint_own_hawk(pen, camera, now)
 }
 
 fn paint_replay(pen: Pen, screen: Screen, seconds: F64) {
@@ -109,6 +111,7 @@ fn paint_replay(pen: Pen, screen: Screen, seconds: F64) {
   paint_night(pen, camera, 1.0)
   paint_air(pen, camera, revealed, now.time)
   paint_flock(pen, camera, recording, now, is_replay: true)
+  paint_own_hawk(pen, camera, now)
   for pose in mistaken_hawks(recording, revealed, now) { paint_mistake(pen, camera, pose) }
 }
 

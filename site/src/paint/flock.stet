@@ -35,7 +35,10 @@ pub fn paint_flock(
   for pose in now.flock.sorted_by(pose => -camera.depth_of(pose.spot)) {
     bird.paint_migrant(pen, camera, pose, is_pale: is_replay)
   }
+}
 
+// This is painted after the flock and the view from above, so that neither can hide it.
+pub fn paint_own_hawk(pen: Pen, camera: Camera, now: Frame) {
   if now.status is :flying | :across {
     bird.paint_player(pen, camera, now.player)
   } else {
