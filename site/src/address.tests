@@ -75,6 +75,30 @@ test "however a flight begins, its address gives a friend that crossing and day"
   }
 }
 
+// A row of pixels through the Narrows' flock on day 1, after another second of flying in its air.
+fn flock_soon(tab: BrowserTab) -> List<Int> {
+  wait(1s)
+  List.filled_by(60, i => tab.color_at(css("#sky"), 50.0 + F64(i) * 10.0, 195.0).r)
+}
+
+test "the flock is the same after a reload, however long the title was left showing" {
+  set_time_limit(120s)
+
+  // In a wider window the title moves the camera aside, which would shift the picture.
+  tab = open("/?day=1")
+  tab.resize(700, 800)
+  wait(500ms)
+  tab.click(css("#narrows"))
+  tab.click("Begin")
+  flock = flock_soon(tab)
+  expect flock_soon(tab) != flock
+  tab.reload()
+  tab.set_frame_rate(4)
+  wait(3s)
+  tab.click("Begin")
+  expect flock_soon(tab) == flock
+}
+
 test "Back skips the addresses of the flights" {
   set_time_limit(120s)
   tab = open("/?day=5")
