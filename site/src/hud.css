@@ -38,7 +38,7 @@ button { pointer-events: auto }
   .heights dd + dt { margin-top: 4px }
   #height { font-size: 1.5rem }
   .coach { padding: 5px 10px; font-size: 0.85rem; line-height: 1.25 }
-  .flap { gap: 2px; padding: 6px 10px }
+  .flap { gap: 2px; padding: 5px 8px; line-height: 1.1 }
   .feathers { gap: 2px; font-size: 0.95rem }
 }
 

@@ -12,7 +12,7 @@ with test_tabs
 // The smallest windows, some phones, and both sides of each size at which the layout changes.
 fn screens() -> List<Screen> {
   var sizes: List<(Int, Int)> = [(360, 640), (740, 360), (360, 500), (320, 454), (375, 553)]
-  for width in [320, 390, 567, 568, 667, 700, 701, 820, 821, 1280] {
+  for width in [320, 345, 390, 567, 568, 667, 700, 701, 820, 821, 1280] {
     for height in [320, 450, 500, 501, 600, 601, 630, 631, 844] {
       if width >= 568 or height >= 450 { sizes.push((width, height)) }
     }
