@@ -174,3 +174,16 @@ test "any number in the address is a day, with air of its own" {
     expect Sky(:skerry, day).air == airs[i] and airs.count(it => it == airs[i]) == 1
   }
 }
+
+test "a day that has been shared keeps its air and its flock" {
+  (crossing, of_air, of_flock) = each(
+    (Crossing.sound, 270293.523, 36947.973),
+    (Crossing.narrows, 275448.355, 38267.641),
+    (Crossing.skerry, 421853.498, 55549.707),
+  )
+  sky = Sky(crossing, 100)
+  figures = sky.air.all_columns()
+    .map(it => it.source.x + it.source.y + it.radius + it.strength + it.top + it.start + it.life)
+  expect figures.sum().is_near(of_air, 0.001)
+  expect sky.flock().sum(pose => pose.spot.x + pose.spot.y + pose.height).is_near(of_flock, 0.001)
+}
