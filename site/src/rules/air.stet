@@ -1,11 +1,12 @@
 // The rising air, which nobody can see. package.stet lists the few modules that may read it.
 import random { Rng }
-import ./blend { pick, ramp }
+import ./blend { mix, pick, ramp }
 import ./crossing { Crossing }
 import ./vector { Vector }
 
 // Times are in the hawks' seconds. The flock sets out before the player does, at `dawn`.
 pub const dawn = -240.0
+const afternoon = 1200.0
 pub const dusk = 3600.0
 
 // The meters a second at which a column's head goes up. The wind has that long to push it over.
@@ -82,6 +83,26 @@ pub fn Air.add(edit self, column: Column) -> Bool {
   if not @crossing.is_inland(column.source, column.radius * 1.2) { return false }
   @columns.push(column)
   true
+}
+
+// A migration's air, in which the columns that start after 20:00 are weaker.
+pub fn Air.weakening(self) -> Air {
+  // Each column keeps its place, its size and its life, and an early one keeps its strength too.
+  claim result.crossing == @crossing and result.columns.size == @columns.size
+  claim every i, column in @columns {
+    identical(Column { ..result.columns[i], strength: column.strength }, column)
+      and (column.start > 1200.0 or identical(result.columns[i], column))
+  }
+
+  Air { ..self, columns: @columns.map(column => column.weakened()) }
+}
+
+fn Column.weakened(self) -> Column {
+  if @start > afternoon {
+    Column { ..self, strength: @strength * mix(1.0, 0.6, ramp(@start, afternoon, dusk)) }
+  } else {
+    self
+  }
 }
 
 // How fast the air rises here, in meters a second.

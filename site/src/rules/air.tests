@@ -108,3 +108,14 @@ test "the whole rim of a foot is dry, however close to a shore it's taken" (alon
     expect crossing.ground_at(closest.source + along(F64(i) * 0.05) * radius) != :water
   }
 }
+
+test "in a migration, a column is weaker the later it starts after 20:00" {
+  (minutes, strength) =
+    each((-5.0, 6.0), (20.0, 6.0), (21.0, 5.94), (40.0, 4.8), (50.0, 4.2), (60.0, 3.6))
+  column = Column { ..sample, strength: 6.0, start: minutes * 60.0 }
+  var air = Air.still(:narrows)
+  expect air.add(column)
+  weaker = air.weakening()
+  expect weaker.lift_at(field, 0.0, column.start + 200.0).is_near(strength, 1e-9)
+  expect weaker.columns.map(it => Column { ..it, strength: 6.0 }) == [column]
+}
