@@ -12,7 +12,8 @@ const usual_distance = 1250.0
 pub var time = 0.0
 pub var is_playing = true
 pub var speed = 4
-pub live duration = game.flight.recording.duration()
+pub live start = game.flight.recording.start()
+pub live end = game.flight.recording.end()
 
 // The last moment of the flight is held while the light goes, and then the replay begins.
 const fade_seconds = 1.5
@@ -26,7 +27,7 @@ var pointers = gestures.Pointers.new()
 task rewind {
   restart on game.scene
 
-  @time = 0.0
+  @time = @start
   @seconds_shown = 0.0
   @is_playing = true
   @distance = usual_distance
@@ -40,19 +41,19 @@ pub fn advance(seconds: F64) {
   is_fading = @darkness < 1.0
   @seconds_shown += seconds
   if is_fading or not @is_playing { return }
-  @time = min(@time + seconds * usual_pace * F64(@speed), @duration)
-  @is_playing = @time < @duration
+  @time = min(@time + seconds * usual_pace * F64(@speed), @end)
+  @is_playing = @time < @end
 }
 
 pub fn play_or_pause() {
-  if not @is_playing and @time >= @duration { @time = 0.0 }
+  if not @is_playing and @time >= @end { @time = @start }
   @is_playing = not @is_playing
 }
 
 pub fn set_speed(chosen: Int) { @speed = chosen }
 
 pub fn seek(to: F64, plays: Bool = false) {
-  @time = to.clamp(0.0, @duration)
+  @time = to.clamp(@start, @end)
   @is_playing = plays
 }
 

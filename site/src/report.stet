@@ -29,7 +29,7 @@ pub view Report(ending: Ending) {
 
 view Figures() {
   <dl>
-    <div><dt>"Time"</dt><dd>{clock(replay.duration)}</dd></div>
+    <div><dt>"Time"</dt><dd>{clock(replay.end)}</dd></div>
     <div><dt>"Flaps"</dt><dd>"{game.player.flaps_spent}"</dd></div>
     <div><dt>"Highest"</dt><dd>{meters(game.flight.recording.greatest_height())}</dd></div>
   </dl>

@@ -27,8 +27,8 @@ pub view Timeline() {
       <input
         type="range"
         aria-label="Time"
-        min="0"
-        max={replay.duration.ceil()}
+        min={replay.start.floor()}
+        max={replay.end.ceil()}
         value={replay.time.ceil()}
         on.input={replay.seek(value)}
       />

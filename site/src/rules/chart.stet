@@ -15,10 +15,11 @@ pub data Chart {
 
 pub fn of(recording: Recording, crossing: Crossing) -> Chart {
   across = width / max(recording.duration(), 1.0)
-  up = height / recording.greatest_height()
-  points = recording.frames.map(
-    frame => ((frame.time * across).round_to(1), (height - frame.player.height * up).round_to(1))
-  )
+  up = height / max(recording.greatest_height(), 1.0)
+  points = recording.frames.map(frame => {
+    x = (frame.time - recording.start()) * across
+    (x.round_to(1), (height - frame.player.height * up).round_to(1))
+  })
 
   var chart = Chart {}
   for i in 1..points.size {

@@ -49,11 +49,13 @@ pub fn Recording.new(take first: Frame) -> Recording { Recording { frames: [firs
 
 // There's one frame for each time, since `frame_at` divides by the gap between two.
 pub fn Recording.add(edit self, take frame: Frame) {
-  if frame.time == @duration() { @frames[@frames.size - 1] = frame } else { @frames.push(frame) }
+  if frame.time == @end() { @frames[@frames.size - 1] = frame } else { @frames.push(frame) }
 }
 
 pub fn Recording.latest(self) -> read Frame { @frames[@frames.size - 1] }
-pub fn Recording.duration(self) -> F64 { @latest().time }
+pub fn Recording.start(self) -> F64 { @frames[0].time }
+pub fn Recording.end(self) -> F64 { @latest().time }
+pub fn Recording.duration(self) -> F64 { @end() - @start() }
 
 pub fn Recording.greatest_height(self) -> F64 {
   @frames.map(frame => frame.player.height).max() else panic("a recording is never empty")
