@@ -12,10 +12,12 @@ limits site
   only site/src/rules/sky may use site/src/rules/sky.Migrant.after_tick
 
   // Nor may anything peek, by making the day's sky for itself or by ending a copy of the flight.
-  only site/src/rules/flight may use site/src/rules/sky.Sky.new
+  only site/src/rules/flight may use site/src/rules/sky.Sky.new, site/src/rules/sky.Sky.migrating
   only site/src/game may use site/src/rules/flight.Flight.abandon, site/src/rules/flight.Flight.advance
+  only site/src/game may use site/src/rules/flight.Flight.migrating
 
   // A new hawk has a full reserve, so only the sky may make one.
   only site/src/rules/sky may use site/src/rules/hawk.Hawk.arriving, site/src/rules/hawk.Hawk.perched_on
+  only site/src/rules/sky may use site/src/rules/hawk.Hawk.flying_on
 
 ui site/

@@ -21,6 +21,9 @@ pub const home_roost = Roost { spot: Vector {}, height: 210.0 }
 const cape_roost = Roost { spot: Vector { x: -330.0, y: 2150.0 }, height: 120.0 }
 pub const island_radius = 620.0
 
+// Where a hawk comes in when it flies on from the crossing before.
+pub const onward_spot = Vector { y: 200.0 }
+
 // The y of the mainland's shore, which falls back on both sides of the cape.
 pub fn near_shore(x: F64) -> F64 { cape.y - sweep(x, 900.0) * 1.5 - coves(x) }
 

@@ -2,19 +2,33 @@
 import ./air { Air, dusk }
 import ./blend { ramp }
 import ./crossing { Crossing, cape }
-import ./hawk { Command, Hawk, Pose, tick }
+import ./hawk { Command, Condition, Hawk, Pose, tick }
 import ./logbook { Score }
 import ./recording { Frame, Recording }
-import ./sky { Sky }
+import ./sky { Sky, Start }
+import ./vector { Vector }
 
 // This many of the hawks' seconds pass in one of the player's.
 pub const usual_pace = 4.0
 const ticks_per_frame = 4
 
-pub type Ending = across | grounded | ditched | benighted | abandoned
+pub type Ending = across | grounded | ditched | benighted | abandoned | roosted
+
+// One of a migration's flights, before it's flown.
+pub data Leg { crossing: Crossing, day: Int, start: Start }
+
+// How far a flight has got, `ticks` after 0:00. `ending` is none if it hadn't ended.
+pub data Progress {
+  crossing: Crossing,
+  ending: Ending? = none,
+  spot: Vector,
+  condition: Condition,
+  ticks: Size = 0,
+}
 
 pub type Flight {
   pub readonly day: Int,
+  pub readonly is_migrating: Bool,
   pub readonly recording: Recording,
   pub readonly ending: Ending? = none,
   sky: Sky,
@@ -52,9 +66,16 @@ pub fn Flight.new(crossing: Crossing, day: Int) -> Flight {
   claim result.sky.player.flaps_spent == 0 and result.flaps_wanted == 0
   claim result.ending is none
 
-  sky = Sky(crossing, day)
+  Flight.under(Sky(crossing, day), day)
+}
+
+pub fn Flight.migrating(leg: Leg) -> Flight {
+  Flight.under(Sky.migrating(leg.crossing, leg.day, leg.start), leg.day, is_migrating: true)
+}
+
+fn Flight.under(take sky: Sky, day: Int, is_migrating: Bool = false) -> Flight {
   first = frame_of(sky)
-  Flight { day, sky, recording: Recording(first), previous: first }
+  Flight { day, is_migrating, sky, recording: Recording(first), previous: first }
 }
 
 fn frame_of(sky: Sky) -> Frame {
@@ -76,6 +97,16 @@ pub fn Flight.player(self) -> Hawk {
   @sky.player
 }
 
+pub fn Flight.progress(self) -> Progress {
+  Progress {
+    crossing: @crossing(),
+    ending: @ending,
+    spot: @sky.player.pose.spot,
+    condition: @sky.player.condition(),
+    ticks: @sky.ticks_of_day(),
+  }
+}
+
 // This goes from 0 to 1 as night comes on.
 pub fn Flight.darkness(self) -> F64 { ramp(@sky.time(), dusk - 600.0, dusk) }
 
@@ -95,11 +126,11 @@ pub fn Flight.revealed_air(self) -> Air? {
 }
 
 pub fn Flight.score(self) -> Score? {
-  // Only a crossing scores, and it counts every flap, even one that a roost gave back.
-  claim (result is not none) == (@sky.player.status == :across)
+  // Only a single crossing scores, and it counts every flap, even one that a roost gave back.
+  claim (result is not none) == (@sky.player.status == :across and not @is_migrating)
   claim if result is some(score) { score.flaps == @sky.player.flaps_spent }
 
-  if @ending != some(:across) { return none }
+  if @ending != some(:across) or @is_migrating { return none }
   Score { flaps: @sky.player.flaps_spent, seconds: @recording.duration().to_int_clamped() }
 }
 
@@ -130,7 +161,8 @@ fn Flight.step(edit self, bank: F64) {
   @sky.step(Command { bank, flaps: @flaps_wanted > 0 })
   @flaps_wanted = max(@flaps_wanted - 1, 0)
   @ticks += 1
-  @ending = ending_of(@sky.player.status, @sky.time() >= dusk)
+  ends_at_roost = @is_migrating and @previous.status == :flying
+  @ending = ending_of(@sky.player.status, ends_at_roost, @sky.time() >= dusk)
   is_notable = @sky.player.status != @previous.status or @ending is not none
   if @ticks % ticks_per_frame == 0 or is_notable { @recording.add(frame_of(@sky)) }
 }
@@ -141,12 +173,13 @@ pub fn Flight.abandon(edit self) {
   @recording.add(frame_of(@sky))
 }
 
-table ending_of(status: hawk.Status, is_dark: Bool) -> Ending? {
-  :across   | _     => some(:across)
-  :grounded | _     => some(:grounded)
-  :ditched  | _     => some(:ditched)
-  _         | true  => some(:benighted)
-  _         | false => none
+table ending_of(status: hawk.Status, ends_at_roost: Bool, is_dark: Bool) -> Ending? {
+  :across   | _    | _     => some(:across)
+  :grounded | _    | _     => some(:grounded)
+  :ditched  | _    | _     => some(:ditched)
+  :perched  | true | _     => some(:roosted)
+  _         | _    | true  => some(:benighted)
+  _         | _    | false => none
 }
 
 // Time runs faster high over open water, where there's little to decide.

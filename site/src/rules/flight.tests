@@ -1,5 +1,6 @@
 import ./crossing { Ground }
-import ./vector { Vector, turn_between }
+import ./hawk { height_to_cross }
+import ./vector { turn_between }
 
 test "a flight is the same at any frame rate" {
   var smooth = Flight(:sound, 1)
@@ -124,4 +125,60 @@ test "time only hurries far from land and well above the sea" {
   (y, height, expected) =
     each((2000.0, 400.0, 4.0), (4400.0, 400.0, 8.8), (4400.0, 40.0, 4.0), (5900.0, 400.0, 4.0))
   expect pace(Pose { spot: Vector { y }, height }, :sound) == expected
+}
+
+fn flying_on(condition: Condition, ticks: Size) -> Flight {
+  Flight.migrating(Leg { crossing: :narrows, day: 100, start: :aloft(condition, ticks) })
+}
+
+test "a hawk flies on as it was, at the same time of day, among a flock that's already up" {
+  condition = Condition { height: 96.0, flaps_left: 7, flaps_spent: 5 }
+  flight = flying_on(condition, 2850)
+  spot = Vector { y: 200.0 }
+  expect flight.progress() == Progress { crossing: :narrows, spot, condition, ticks: 2850 }
+  expect flight.player().pose == Pose { spot, height: 96.0 } and flight.player().status == :flying
+  expect flight.frame().time == 570.0 and flight.recording.duration() == 0.0
+  expect height_to_cross(spot, :narrows).round() == 681.0
+  expect flight.frame().flock.count(pose => pose.is_circling() and pose.is_soaring()) >= 5
+}
+
+test "a hawk that flies on gets the height that was still to come, and no more" {
+  var flight = flying_on(Condition { height: 20.0, flaps_left: 0, beats_due: 10 }, 2850)
+  flight.flap()
+  flight.advance(1.01, 0.0)
+
+  // It sinks 5.6 m in those four seconds.
+  expect flight.player().pose.height.is_near(24.4, 1e-6) and flight.player().flaps_left == 0
+}
+
+test "a migration's air is that crossing's on that day, weakened, and the replay has it" {
+  var flight = flying_on(Condition { height: 96.0 }, each(0, 15000))
+  flight.abandon()
+  usual = Sky(:narrows, 100).air
+  expect flight.revealed_air() == usual.weakening() and usual.weakening() != usual
+}
+
+test "night falls at 60:00 on a hawk that flew on, even one that got across just then" {
+  (ticks, seconds) = each((17950, 10.0), (18000, 0.2))
+  var flight = flying_on(Condition { height: 96.0 }, ticks)
+  flight.advance(5.0, 0.0)
+  expect flight.ending == some(:benighted) and flight.recording.duration().is_near(seconds, 1e-6)
+}
+
+test "in a migration, a hawk can wait on any roost, but landing there ends its flight" {
+  roost = each(Crossing.skerry.roosts())
+  var flight = Flight.migrating(Leg { crossing: :skerry, day: 1, start: :roost(roost) })
+  flight.advance(1.0, 0.0)
+  expect flight.ending is none and flight.player().pose.height == roost.height
+  flight.flap()
+  flight.advance(10.0, 1.0)
+  expect flight.ending == some(:roosted) and flight.progress().spot == roost.spot
+  expect flight.progress().condition.flaps_spent == 1
+}
+
+test "a migrating hawk that gets across has no score for that crossing" {
+  set_time_limit(120s)
+  var flight = flying_on(Condition { height: 900.0 }, 0)
+  while flight.ending is none { flight.advance(1.0, 0.0) }
+  expect flight.ending == some(:across) and flight.score() is none
 }

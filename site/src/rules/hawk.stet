@@ -1,5 +1,5 @@
 // A hawk's body. The player's hawk and all the others fly by these same rules.
-import ./crossing { Crossing, Roost }
+import ./crossing { Crossing, Roost, onward_spot }
 import ./vector { Vector, along, turn_between }
 
 // Time moves in ticks of this many seconds.
@@ -40,6 +40,15 @@ pub fn Pose.is_soaring(self) -> Bool { @climb > 0.0 and not @is_flapping() }
 
 pub type Status = perched | flying | across | grounded | ditched
 
+// What a hawk takes with it from one crossing to the next.
+pub data Condition {
+  height: F64,
+  flaps_left: Reserve = full_reserve,
+  flaps_spent: Int = 0,
+  beats_due: Int = 0,
+}
+  where 0 <= beats_due <= (full_reserve - flaps_left) * ticks_per_flap
+
 pub type Hawk {
   pub readonly pose: Pose,
   pub readonly status: Status,
@@ -57,6 +66,21 @@ pub fn Hawk.perched_on(roost: Roost) -> Hawk {
 }
 
 pub fn Hawk.arriving(pose: Pose) -> Hawk { Hawk { pose, status: :flying } }
+
+// It's gliding level, and heading for the cape.
+pub fn Hawk.flying_on(condition: Condition) -> Hawk {
+  Condition { height, flaps_left, flaps_spent, beats_due } = condition
+  Hawk { pose: Pose { spot: onward_spot, height }, status: :flying, flaps_left, flaps_spent, beats_due }
+}
+
+pub fn Hawk.condition(self) -> Condition {
+  Condition {
+    height: @pose.height,
+    flaps_left: @flaps_left,
+    flaps_spent: @flaps_spent,
+    beats_due: @beats_due,
+  }
+}
 
 pub fn Hawk.has_finished(self) -> Bool { @status is :across | :grounded | :ditched }
 

@@ -2,12 +2,16 @@
 import random { Rng }
 import ./air { Air, dawn }
 import ./blend { pick }
-import ./crossing { Crossing, home_roost }
-import ./hawk { Command, Hawk, Pose, tick }
+import ./crossing { Crossing, Roost, home_roost }
+import ./hawk { Command, Condition, Hawk, Pose, tick }
 import ./instinct { Instinct, Senses, Temper }
 import ./vector { Vector }
 
 pub const flock_size = 72
+
+// The ticks from dawn to 0:00.
+const head_start = 1200
+expect dawn + F64(head_start) * tick == 0.0
 
 // The meters within which one hawk can tell what another is doing.
 pub const eyesight = 1100.0
@@ -109,11 +113,38 @@ fn Sky.at_dawn(take air: Air, day: Int) -> Sky {
 pub fn Sky.new(crossing: Crossing, day: Int) -> Sky {
   claim identical(result.player, Hawk.perched_on(home_roost)) and result.air.crossing == crossing
 
+  Sky.opening(air_of(crossing, day), day, 0)
+}
+
+// One of a migration's flights starts on a roost at 0:00, or in the air so many ticks later.
+pub type Start = roost(Roost) | aloft(condition: Condition, ticks: Size)
+
+pub fn Sky.migrating(crossing: Crossing, day: Int, start: Start) -> Sky {
+  (player, ticks) = match start {
+    :roost(roost) => (Hawk.perched_on(roost), 0)
+    :aloft(condition, ticks) => (Hawk.flying_on(condition), ticks)
+  }
+
+  Sky { ..Sky.opening(air_of(crossing, day).weakening(), day, ticks), player }
+}
+
+fn air_of(crossing: Crossing, day: Int) -> Air {
   var weather = random.stream(day, air_stream(crossing))
-  var sky = Sky.at_dawn(Air.of_day(crossing, edit weather), day)
-  while sky.time() < 0.0 {
+  Air.of_day(crossing, edit weather)
+}
+
+// The sky so many ticks after 0:00. However late that is, the flock has the same head start.
+fn Sky.opening(take air: Air, day: Int, ticks: Size) -> Sky {
+  spec crossing = old air.crossing
+
+  claim identical(result.player, Hawk.perched_on(home_roost)) and result.air.crossing == crossing
+  claim result.ticks_of_day() == ticks
+
+  var sky = Sky { ..Sky.at_dawn(air, day), ticks }
+  while sky.ticks_of_day() < ticks {
     // The player waits on the roost meanwhile.
     invariant identical(sky.player, Hawk.perched_on(home_roost)) and sky.air.crossing == crossing
+    invariant sky.ticks_of_day() <= ticks
 
     sky.step(Command {})
   }
@@ -121,6 +152,7 @@ pub fn Sky.new(crossing: Crossing, day: Int) -> Sky {
   sky
 }
 
+pub fn Sky.ticks_of_day(self) -> Int { @ticks - head_start }
 pub fn Sky.time(self) -> F64 { dawn + F64(@ticks) * tick }
 pub fn Sky.crossing(self) -> Crossing { @air.crossing }
 pub fn Sky.flock(self) -> List<Pose> { @migrants.map(migrant => migrant.hawk.pose) }
