@@ -1,4 +1,5 @@
 // One attempt at a crossing. It runs the sky by the player's clock, and records it.
+import json { Json }
 import ./air { Air, dusk }
 import ./blend { ramp }
 import ./crossing { Crossing, cape }
@@ -11,8 +12,11 @@ import ./vector { Vector }
 // This many of the hawks' seconds pass in one of the player's.
 pub const usual_pace = 4.0
 const ticks_per_frame = 4
+const ticks_per_second = 5
+expect F64(ticks_per_second) * tick == 1.0
 
 pub type Ending = across | grounded | ditched | benighted | abandoned | roosted
+pub Ending is Json
 
 // One of a migration's flights, before it's flown.
 pub data Leg { crossing: Crossing, day: Int, start: Start }
@@ -25,6 +29,10 @@ pub data Progress {
   condition: Condition,
   ticks: Size = 0,
 }
+pub Progress is Json
+
+// The whole seconds since 0:00.
+pub fn Progress.seconds(self) -> Int { @ticks / ticks_per_second }
 
 pub type Flight {
   pub readonly day: Int,

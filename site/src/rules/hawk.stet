@@ -1,4 +1,5 @@
 // A hawk's body. The player's hawk and all the others fly by these same rules.
+import json { Json }
 import ./crossing { Crossing, Roost, onward_spot }
 import ./vector { Vector, along, turn_between }
 
@@ -48,6 +49,7 @@ pub data Condition {
   beats_due: Int = 0,
 }
   where 0 <= beats_due <= (full_reserve - flaps_left) * ticks_per_flap
+pub Condition is Json
 
 pub type Hawk {
   pub readonly pose: Pose,

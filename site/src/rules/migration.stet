@@ -1,5 +1,6 @@
 // The three crossings in order, within five days. This is all that passes from one flight to the
 // next.
+import json { Json }
 import ./crossing { Crossing, Roost, onward_spot }
 import ./flight { Leg, Progress }
 import ./hawk { Condition }
@@ -8,10 +9,12 @@ pub const day_limit = 5
 
 // These are in the order of a crossing's roosts.
 pub type Crag = first | cape | island
+pub Crag is Json
 
 // One of the roosts along the way.
 pub data Perch { crossing: Crossing, crag: Crag = :first }
   where crag != :island or crossing.has_island
+pub Perch is Json
 
 pub fn Perch.roost(self) -> Roost { @crossing.roosts()[Int(@crag)] }
 
@@ -26,6 +29,7 @@ table crossing_after(crossing: Crossing) -> Crossing? {
 pub data Day { began: Perch, progress: Progress }
   where progress.ending != some(:roosted)
     or progress.crossing.roosts().any(roost => roost.spot == progress.spot)
+pub Day is Json
 
 fn Day.new(began: Perch) -> Day {
   Roost { spot, height } = began.roost()
@@ -63,6 +67,7 @@ pub type Migration {
   pub readonly today: Day,
 }
   claim @past.size < day_limit
+pub Migration is Json
 
 // A new migration, and its first flight.
 pub fn begin(first_day: Int) -> (Migration, Leg) {
@@ -70,6 +75,7 @@ pub fn begin(first_day: Int) -> (Migration, Leg) {
   (migration, migration.morning())
 }
 
+pub fn Migration.days(self) -> List<Day> { @past + [@today] }
 pub fn Migration.days_used(self) -> Int { @past.size + 1 }
 pub fn Migration.is_last_day(self) -> Bool { @days_used() == day_limit }
 

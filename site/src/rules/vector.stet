@@ -1,8 +1,10 @@
+import json { Json }
 import math { pi, tau }
 
 // A place on the map in meters, or a velocity. The migration runs along y, and x is to its right.
 pub data Vector { x: F64 = 0.0, y: F64 = 0.0 }
 pub Vector is vector
+pub Vector is Json
 
 // A heading is in radians, clockwise from the way of the migration.
 pub fn along(heading: F64) -> Vector { Vector { x: heading.sin(), y: heading.cos() } }

@@ -1,0 +1,78 @@
+import ./flight { Ending }
+import ./migration { after, begin, end_flight }
+
+// Roosts after 9 flaps and 25:00, loses a day, and gets across after 5 flaps and 31:10.
+pub fn three_days() -> Migration {
+  var flown = after([:across])
+  _ = flown.choose(:fly_on)
+  end_flight(edit flown, :roosted, flaps: 9, time: 25m + 800ms)
+  _ = flown.choose(:next_morning)
+  end_flight(edit flown, :ditched, flaps: 12, time: 8m)
+  _ = flown.choose(:next_morning)
+  end_flight(edit flown, :across, flaps: 2, time: 10m)
+  _ = flown.choose(:fly_on)
+  end_flight(edit flown, :across, flaps: 5, time: 31m + 10s + 800ms)
+  flown
+}
+
+const score = Tally { days: 3, flaps: 14, seconds: 56 * 60 + 10 }
+
+test "a lost day counts as a day, but adds no flaps or time" {
+  expect score_of(three_days()) == score
+}
+
+test "a day that ends with Roost here counts its flaps and time" {
+  var flown = after([:across])
+  for _ in 0..2 {
+    _ = flown.choose(:roost_here)
+    end_flight(edit flown, :across, flaps: 1, time: 10m)
+  }
+
+  expect score_of(flown) == Tally { days: 3, flaps: 7, seconds: 570 + 1200 }
+}
+
+test "the best has the fewest days, then the fewest flaps, and then the least time" {
+  (days, flaps, minutes, is_beaten) = each(
+    (3, 15, 40, true),
+    (2, 24, 90, false),
+    (4, 3, 30, true),
+    (3, 13, 90, false),
+    (3, 14, 57, true),
+    (3, 14, 56, false),
+  )
+  best = Tally { days, flaps, seconds: minutes * 60 }
+  var journal = Journal { best }
+  expect journal.update(none, three_days()) and journal.best == if is_beaten { score } else { best }
+}
+
+test "a migration that's unfinished, or that winter ended, sets no best" {
+  endings: List<Ending> =
+    each([:across, :across], [:roosted, :ditched, :ditched, :ditched, :roosted])
+  var journal = Journal {}
+  expect journal.update(none, after(endings)) and journal.best is none
+}
+
+test "of two tabs that saw the same migration, only the first can move it on" {
+  seen = after([:across])
+  var journal = Journal { latest: seen }
+  expect journal.update(seen, after([:across, :ditched]))
+  expect not journal.update(seen, after([:across, :across]))
+  expect journal.latest == after([:across, :ditched])
+}
+
+test "a journal reads back as it was saved" {
+  latest = each(three_days(), after([:across]), begin(Int.max_value()).0)
+  journal = Journal { latest, best: score }
+  expect json.try_decode<Journal>(json.encode(journal)) == journal
+}
+
+test "a journal that breaks the rules isn't read" {
+  saved = json.encode(Journal { latest: three_days() })
+  (right, wrong) = each(
+    (`"flaps_left":7`, `"flaps_left":13`),
+    (`"beats_due":0`, `"beats_due":500`),
+    (`"crag":"cape"`, `"crag":"island"`),
+    (`"x":-330`, `"x":-331`),
+  )
+  expect saved.contains(right) and json.try_decode<Journal>(saved.replace(right, wrong)) is none
+}
