@@ -59,7 +59,7 @@ view Coach() {
   live trail = game.flight.recording.trail(:player, game.flight.frame(), coach.memory_seconds)
   live advice = coach.advise(game.player, @trail, game.crossing)
 
-  <p class="coach glass" class.urgent={@advice is :turn | :low(_) | :set_out} role="status">
+  <p class="coach glass" class.urgent={@advice is :turn | :low(_, _) | :set_out} role="status">
     {@advice.words()}
   </p>
 }

@@ -11,7 +11,7 @@ table headline(ending: Ending) -> Str {
   :ditched   => "Down in the sea"
   :benighted => "Night fell"
   :abandoned => "Flight given up"
-  :roosted => "Roosted for the night"
+  :roosted   => "Roosted for the night"
 }
 
 pub view Report(ending: Ending) {

@@ -3,7 +3,12 @@ import ./crossing { Crossing }
 import ./hawk { Hawk, Pose, height_on_heading, height_per_flap, height_to_cross, height_to_reach }
 import ./vector { Vector }
 
+// What landing at a roost would do. In a migration it ends the day, and on the fifth that's the
+// end.
+pub type Roosting = refills | ends_day | too_late
+
 pub type Advice =
+  | waiting(can_flap: Bool)
   | take_off
   | search
   | turn
@@ -11,7 +16,7 @@ pub type Advice =
   | recenter
   | stay
   | leave
-  | low(can_flap: Bool)
+  | low(can_flap: Bool, roosting: Roosting)
   | set_out
   | glide(can_flap: Bool)
   | hold_course(can_flap: Bool)
@@ -31,10 +36,12 @@ spec fn speaks_of_flaps(words: Str) -> Bool { words.contains("flap") or words.co
 pub table Advice.words(self) -> Text {
   // Only these speak of flaps.
   claim if speaks_of_flaps(result) {
-    self is :take_off | :low(true) | :glide(true) | :hold_course(true)
+    self is :waiting(true) | :take_off | :low(true, _) | :glide(true) | :hold_course(true)
       or (self is :within_reach(_, flaps) and flaps != 0)
   }
 
+  :waiting(true)            => "The sky waits for you. Steer or flap to fly on."
+  :waiting(false)           => "The sky waits for you. Steer to fly on."
   :take_off                 => "Hawks with gold trails are climbing. Pick some out, then flap to take off."
   :search                   => "Glide to hawks with gold trails. Those with pale ones are sinking."
   :turn                     => "The air is lifting you. Hold a turn!"
@@ -42,8 +49,12 @@ pub table Advice.words(self) -> Text {
   :recenter                 => "You’re half in it. Level out for a moment when you face the gold side of your trail."
   :stay                     => "Climbing. The column leans, so drift with it."
   :leave                    => "This circle isn’t paying. Look for hawks that are climbing."
-  :low(true)                => "You’re low! Flap, find lift, or fly into a crag to roost."
-  :low(false)               => "You’re low! Find lift, or fly into a crag to roost."
+  :low(true, :refills)      => "You’re low! Flap, find lift, or fly into a crag to roost."
+  :low(false, :refills)     => "You’re low! Find lift, or fly into a crag to roost."
+  :low(true, :ends_day)     => "You’re low! Flap, find lift, or fly into a crag to roost, which ends the day."
+  :low(false, :ends_day)    => "You’re low! Find lift, or fly into a crag to roost, which ends the day."
+  :low(true, :too_late)     => "You’re low! Flap, or find lift."
+  :low(false, :too_late)    => "You’re low! Find lift."
   :set_out                  => "You have the height. Make for the lighthouse across the water."
   :glide(true)              => "Aim for the lighthouse ahead, and save your flaps."
   :glide(false)             => "Aim for the lighthouse ahead."
@@ -61,7 +72,13 @@ const poses_per_circle = 26
 pub const memory_seconds = 55.0
 
 // `trail` is the hawk's latest poses, newest first.
-pub fn advise(hawk: Hawk, trail: [Pose], crossing: Crossing) -> Advice {
+pub fn advise(
+  hawk: Hawk,
+  trail: [Pose],
+  crossing: Crossing,
+  roosting: Roosting = :refills,
+  is_waiting: Bool = false,
+) -> Advice {
   // A hawk that has no flaps left hears nothing of them.
   claim if hawk.flaps_left == 0 { not speaks_of_flaps(result.words()) }
 
@@ -73,6 +90,7 @@ pub fn advise(hawk: Hawk, trail: [Pose], crossing: Crossing) -> Advice {
   last_circle = trail[..min(trail.size, poses_per_circle)]
   soaring = share_of(last_circle, it => it.is_soaring())
   can_flap = hawk.flaps_left > 0
+  if is_waiting { return :waiting(can_flap) }
   if hawk.status == :perched { return :take_off }
   if is_at_sea(pose.spot, crossing) and soaring == 0.0 {
     if spare_height >= 0.0 { return :glide(can_flap) }
@@ -85,7 +103,7 @@ pub fn advise(hawk: Hawk, trail: [Pose], crossing: Crossing) -> Advice {
     return :set_out
   }
 
-  if pose.height < 60.0 and soaring == 0.0 { return :low(can_flap) }
+  if pose.height < 60.0 and soaring == 0.0 { return :low(can_flap, roosting) }
   if share_of(last_circle, it => it.is_circling()) < 0.6 {
     return if pose.is_soaring() { :turn } else { :search }
   }

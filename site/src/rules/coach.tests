@@ -25,7 +25,7 @@ expect advice_at(500.0, 200.0, -1.0, [1.0, 1.0]) == :stay
 expect advice_at(500.0, 200.0, 1.0, [1.0, -1.0]) == :recenter
 expect advice_at(500.0, 200.0, 1.0, [-2.2, -2.2]) == :leave
 expect advice_at(500.0, 400.0, 1.0, [0.3, -0.3, 0.3]) == :leave
-expect advice_at(500.0, 50.0, 0.0, [-1.4]) == :low(true)
+expect advice_at(500.0, 50.0, 0.0, [-1.4]) == :low(true, :refills)
 expect advice_at(500.0, 600.0, 1.0, [2.0]) == :set_out
 
 // From here it's 2 km, which takes 188 m.
@@ -84,6 +84,25 @@ test "a hawk that's low over the fields is told to flap only if it can" {
   expect told(hawk_with(pose, 1), :sound)
     == "You’re low! Flap, find lift, or fly into a crag to roost."
   expect told(hawk_with(pose, 0), :sound) == "You’re low! Find lift, or fly into a crag to roost."
+}
+
+test "a migrating hawk is told that a roost ends the day, and on the last day hears of none" {
+  pose = Pose { spot: Vector { y: 500.0 }, height: 50.0, climb: -1.4 }
+  (flaps_left, roosting, words) = each(
+    (1, Roosting.ends_day, "Flap, find lift, or fly into a crag to roost, which ends the day."),
+    (0, Roosting.ends_day, "Find lift, or fly into a crag to roost, which ends the day."),
+    (1, Roosting.too_late, "Flap, or find lift."),
+    (0, Roosting.too_late, "Find lift."),
+  )
+  expect advise(hawk_with(pose, flaps_left), [pose], :sound, roosting: roosting).words()
+    == "You’re low! {words}"
+}
+
+test "a hawk that's waiting to fly on is told so, however low it is" {
+  pose = Pose { spot: Vector { y: 200.0 }, height: 20.0 }
+  (flaps_left, way) = each((7, "Steer or flap"), (0, "Steer"))
+  expect advise(hawk_with(pose, flaps_left), [pose], :narrows, is_waiting: true).words()
+    == "The sky waits for you. {way} to fly on."
 }
 
 // A hawk that's heading for the lighthouse from 2 km, 40 m below what the glide needs.

@@ -11,6 +11,7 @@ pub table Crossing | title: Str | width: F64 | breeze: F64 | breeze_heading: F64
   narrows | "The Narrows" | 4200.0 | 2.2 | -1.5 | false
   skerry  | "The Skerry"  | 7400.0 | 2.0 | 2.1  | true
 }
+
 pub Crossing is Json
 
 pub type Ground = mainland | island | far_shore | water

@@ -29,6 +29,7 @@ pub data Progress {
   condition: Condition,
   ticks: Size = 0,
 }
+
 pub Progress is Json
 
 // The whole seconds since 0:00.

@@ -47,8 +47,8 @@ pub data Condition {
   flaps_left: Reserve = full_reserve,
   flaps_spent: Int = 0,
   beats_due: Int = 0,
-}
-  where 0 <= beats_due <= (full_reserve - flaps_left) * ticks_per_flap
+} where 0 <= beats_due <= (full_reserve - flaps_left) * ticks_per_flap
+
 pub Condition is Json
 
 pub type Hawk {
@@ -72,7 +72,13 @@ pub fn Hawk.arriving(pose: Pose) -> Hawk { Hawk { pose, status: :flying } }
 // It's gliding level, and heading for the cape.
 pub fn Hawk.flying_on(condition: Condition) -> Hawk {
   Condition { height, flaps_left, flaps_spent, beats_due } = condition
-  Hawk { pose: Pose { spot: onward_spot, height }, status: :flying, flaps_left, flaps_spent, beats_due }
+  Hawk {
+    pose: Pose { spot: onward_spot, height },
+    status: :flying,
+    flaps_left,
+    flaps_spent,
+    beats_due,
+  }
 }
 
 pub fn Hawk.condition(self) -> Condition {

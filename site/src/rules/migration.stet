@@ -14,6 +14,7 @@ pub Crag is Json
 // One of the roosts along the way.
 pub data Perch { crossing: Crossing, crag: Crag = :first }
   where crag != :island or crossing.has_island
+
 pub Perch is Json
 
 pub fn Perch.roost(self) -> Roost { @crossing.roosts()[Int(@crag)] }
@@ -29,6 +30,7 @@ table crossing_after(crossing: Crossing) -> Crossing? {
 pub data Day { began: Perch, progress: Progress }
   where progress.ending != some(:roosted)
     or progress.crossing.roosts().any(roost => roost.spot == progress.spot)
+
 pub Day is Json
 
 fn Day.new(began: Perch) -> Day {
@@ -67,6 +69,7 @@ pub type Migration {
   pub readonly today: Day,
 }
   claim @past.size < day_limit
+
 pub Migration is Json
 
 // A new migration, and its first flight.
