@@ -1,15 +1,9 @@
 // The page's address, which is how a sky is shared.
-import test_tabs { BrowserTab, css, open_tab, wait }
-import ./helpers { begin, give_up, text_of }
+import test_tabs { BrowserTab, css, wait }
+import ./helpers { begin, give_up, open, text_of }
 import ./rules/crossing { Crossing }
 
 with test_tabs
-
-fn open(address: Str) -> BrowserTab {
-  tab = open_tab(address)
-  tab.set_frame_rate(4)
-  tab
-}
 
 // Gives up the flight, and returns the crossing and the day that its report names.
 fn reported_sky(tab: BrowserTab) -> (Text, Text) {

@@ -3,7 +3,7 @@ import widgets/shortcuts { Command }
 import ./game
 import ./hud { Hud }
 import ./menus { PauseDialog, Title }
-import ./report { Report }
+import ./report { MigrationReport, Report }
 import ./sound
 import ./stage { Stage }
 import ./timeline { Legend, Timeline }
@@ -41,7 +41,7 @@ view Page() {
       :flying | :paused => <Hud/>
       :replay => if game.flight.ending is some(ending) {
         <Legend/>
-        <Report ending={ending}/>
+        if game.journey is some(journey) { <MigrationReport journey={journey}/> } else { <Report ending={ending}/> }
         <Timeline/>
       }
     }

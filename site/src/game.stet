@@ -2,8 +2,10 @@
 import router
 import storage
 import ./rules/crossing { Crossing }
-import ./rules/flight { Flight }
+import ./rules/flight { Flight, Leg }
+import ./rules/journal { Journal }
 import ./rules/logbook { Logbook, Score }
+import ./rules/migration { Choice, Migration, begin }
 import ./rules/stick { Stick }
 
 pub type Scene = title | flying | paused | replay
@@ -16,6 +18,15 @@ var stick = Stick()
 live saved = storage.slot("logbook", Logbook {})
 pub live bests = @saved.value
 
+pub var is_migration_chosen = router.query("crossing") == "migration"
+live migrations = storage.slot("migration", Journal {})
+
+// The migration that this tab is flying or reporting on, as it was last saved.
+pub var journey: Migration? = none
+
+// A hawk that flies on hangs in the air until the player is ready.
+pub var is_waiting = false
+
 // A crossing and a day's number decide the air and the flock. The address names both, so a friend
 // can be sent the same sky.
 fn first_crossing() -> Crossing {
@@ -25,7 +36,15 @@ fn first_crossing() -> Crossing {
 fn first_day() -> Int { router.query("day")?.to_int() else random_day() }
 fn random_day() -> Int { 1 + Random.below(9999) }
 
-pub fn choose(chosen: Crossing) { @flight = Flight(chosen, @flight.day) }
+pub fn choose(chosen: Crossing) {
+  @is_migration_chosen = false
+  @flight = Flight(chosen, @flight.day)
+}
+
+pub fn choose_migration() {
+  choose(:sound)
+  @is_migration_chosen = true
+}
 
 pub fn start() { start_day(@flight.day) }
 pub fn start_new_day() { start_day(random_day()) }
@@ -36,8 +55,36 @@ fn start_day(day: Int) {
   show(:flying)
 }
 
+pub fn begin_migration() {
+  (begun, leg) = begin(@flight.day)
+  if not save_journey(@migrations.value.latest, begun) { return }
+  router.replace("?crossing=migration&day={begun.first_day}")
+  fly(leg)
+}
+
+pub fn go_on(choice: Choice) {
+  var next = @journey else return
+  leg = next.choose(choice)
+  if save_journey(@journey, next) { fly(leg) }
+}
+
+fn fly(leg: Leg) {
+  @flight = Flight.migrating(leg)
+  @is_waiting = leg.start is :aloft(_, _)
+  show(:flying)
+}
+
+// If another tab has moved the migration on, this one saves nothing and goes back to the title.
+fn save_journey(take seen: Migration?, take next: Migration) -> Bool {
+  is_saved = @migrations.change(it => it.update(seen, next))
+  if is_saved { @journey = next } else { go_to_title() }
+  is_saved
+}
+
 pub fn go_to_title() {
-  choose(@crossing)
+  @flight = if @journey is some(left) { Flight(:sound, left.first_day) } else { Flight(@crossing, @flight.day) }
+  @journey = none
+  @is_waiting = false
   show(:title)
 }
 
@@ -55,7 +102,19 @@ pub fn resume() { show(:flying) }
 
 pub fn abandon() {
   @flight.abandon()
-  show(:replay)
+  finish()
+}
+
+// A migration's flight is saved before its air is shown.
+fn finish() {
+  if @flight.score() is some(score) { save_score(score) }
+  if save_progress() { show(:replay) }
+}
+
+fn save_progress() -> Bool {
+  var next = @journey else return true
+  next.record(@flight.progress())
+  save_journey(@journey, next)
 }
 
 task pause_when_away {
@@ -66,14 +125,12 @@ task pause_when_away {
 }
 
 pub fn advance(seconds: F64) {
-  if @scene == :paused { return }
+  if @scene == :paused or @is_waiting { return }
   @flight.advance(seconds, @stick.bank())
   if @flight.ending is none { return }
 
-  if @flight.score() is some(score) { save_score(score) }
-
   // The flock flies on behind the title, where nightfall just starts the day again.
-  if @scene == :title { choose(@crossing) } else { show(:replay) }
+  if @scene == :title { @flight = Flight(@crossing, @flight.day) } else { finish() }
 }
 
 fn save_score(score: Score) {
@@ -81,17 +138,24 @@ fn save_score(score: Score) {
   @saved.change(it => it.enter(flown, score))
 }
 
-pub fn flap() { @flight.flap() }
+pub fn flap() {
+  @is_waiting = false
+  @flight.flap()
+}
 
 pub fn hold_key(event: KeyEvent) {
   if @scene != :flying or event.ctrl or event.meta or event.alt { return }
-  if @stick.hold_key(event.code) { event.prevent_default() }
+  if not @stick.hold_key(event.code) { return }
+  @is_waiting = false
+  event.prevent_default()
 }
 
 pub fn release_key(event: KeyEvent) { @stick.release_key(event.code) }
 
 pub fn press(event: PointerEvent) {
-  if event.button == 0 { @stick.press(event.id, offset_of(event), event.width) }
+  if event.button != 0 { return }
+  @is_waiting = false
+  @stick.press(event.id, offset_of(event), event.width)
 }
 
 pub fn slide(event: PointerEvent) { @stick.slide(event.id, offset_of(event), event.width) }

@@ -64,3 +64,12 @@ fn hold_only(tab: BrowserTab, keys: [Text], edit held: List<Text>) {
 
   held = keys
 }
+
+pub fn open(address: Str) -> BrowserTab {
+  tab = open_tab(address)
+  tab.set_frame_rate(4)
+  tab
+}
+
+// The height, the day, the light and the flaps that a migrating hawk is shown to have.
+pub fn standing(tab: BrowserTab) -> Text { text_of(tab, "#height, #day, #light, #flaps") }

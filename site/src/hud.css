@@ -18,6 +18,11 @@ button { pointer-events: auto }
 .corner { top: 0; right: 0; display: flex; gap: 8px }
 .corner button { width: 44px; height: 44px; border: 0; border-radius: 50%; background: var(--glass) }
 
+.daylight { top: 52px; right: 0; width: 96px; padding: 8px 9px; line-height: 1.25; white-space: nowrap }
+.daylight p { margin: 0; font-size: 0.9rem }
+.daylight dl { display: flex; align-items: baseline; justify-content: space-between; gap: 0 }
+#light { font-size: 0.85rem }
+
 .coach { bottom: 0; left: 50%; width: max-content; max-width: calc(100% - 520px); margin: 0; padding: 10px 18px; text-align: center; translate: -50% }
 .coach.urgent { background: var(--gold); color: #241a08; font-weight: 600 }
 
@@ -37,6 +42,7 @@ button { pointer-events: auto }
   .heights dd { font-size: 0.9rem }
   .heights dd + dt { margin-top: 4px }
   #height { font-size: 1.5rem }
+  .daylight { padding-block: 5px }
   .coach { padding: 5px 10px; font-size: 0.85rem; line-height: 1.25 }
   .flap { gap: 2px; padding: 5px 8px; line-height: 1.1 }
   .feathers { gap: 2px; font-size: 0.95rem }
@@ -49,4 +55,5 @@ button { pointer-events: auto }
   .coach { position: static; grid-area: coach }
   .heights { position: static; grid-area: heights }
   .corner { position: static; grid-area: corner }
+  .daylight { position: relative; grid-area: corner }
 }

@@ -1,9 +1,11 @@
 // What lies over the sky during a flight.
 import icons { Icon }
 import ./game
-import ./rules/coach
+import ./rules/coach { Roosting }
 import ./rules/hawk { full_reserve, height_to_cross }
-import ./rules/wording { climb_rate, kilometers, meters }
+import ./rules/migration { Migration }
+import ./rules/telling { day_words }
+import ./rules/wording { climb_rate, clock, kilometers, meters }
 import ./sound
 
 const gauge_top = 800.0
@@ -23,6 +25,7 @@ pub view Hud() {
         <Icon name={icons.pause}/>
       </button>
     </div>
+    if game.journey is some(journey) { <Daylight journey={journey}/> }
     <Coach/>
     <FlapButton/>
   </div>
@@ -55,11 +58,23 @@ view Heights() {
 
 fn share_of_gauge(height: F64) -> F64 { (min(height / gauge_top, 1.0) * 100.0).round_to(1) }
 
+view Daylight(journey: Migration) {
+  <section class="daylight glass" aria-label="Day and light">
+    <p id="day">{day_words(journey.days_used())}</p>
+    <dl><dt>"Light"</dt><dd id="light">{clock(game.flight.progress().light_left())}</dd></dl>
+  </section>
+}
+
+fn roosting_in(journey: Migration?) -> Roosting {
+  migration = journey else return :refills
+  if migration.is_last_day() { :too_late } else { :ends_day }
+}
+
 view Coach() {
   live trail = game.flight.recording.trail(:player, game.flight.frame(), coach.memory_seconds)
-  live advice = coach.advise(game.player, @trail, game.crossing)
+  live advice = coach.advise(game.player, @trail, game.crossing, roosting: roosting_in(game.journey), is_waiting: game.is_waiting)
 
-  <p class="coach glass" class.urgent={@advice is :turn | :low(_, _) | :set_out} role="status">
+  <p class="coach glass" class.urgent={@advice is :waiting(_) | :turn | :low(_, _) | :set_out} role="status">
     {@advice.words()}
   </p>
 }

@@ -41,6 +41,7 @@ strong { color: var(--gold) }
 
 dialog { background: #0d1d2a }
 dialog h2 { font-size: 1.8rem }
+.stakes { margin: 0; color: var(--gold); font-size: 0.9rem }
 
 @media (hover: none) and (pointer: coarse) {
   .keys { display: none }

@@ -4,6 +4,7 @@ import widgets/shortcuts { KeyCaps }
 import ./game
 import ./rules/crossing { Crossing }
 import ./rules/hawk { full_reserve }
+import ./rules/telling { warning }
 import ./rules/wording { clock, kilometers }
 
 table conditions(crossing: Crossing) -> Str {
@@ -23,7 +24,7 @@ pub view Title() {
       for crossing in Crossing.all {
         <button
           id={crossing.name}
-          aria-pressed={crossing == game.crossing}
+          aria-pressed={crossing == game.crossing and not game.is_migration_chosen}
           on.click={game.choose(crossing)}
         >
           <b>{crossing.title}</b>
@@ -35,10 +36,18 @@ pub view Title() {
           }
         </button>
       }
+      <button id="migration" aria-pressed={game.is_migration_chosen} on.click={game.choose_migration()}>
+        <b>"The Migration"</b>
+        <small>"all three, in five days"</small>
+      </button>
     </div>
-    <button class="primary" autofocus on.click={game.start()}>"Begin"</button>
+    <button class="primary" autofocus on.click={begin()}>"Begin"</button>
     <Controls/>
   </section>
+}
+
+fn begin() {
+  if game.is_migration_chosen { game.begin_migration() } else { game.start() }
 }
 
 view Controls() {
@@ -58,6 +67,7 @@ pub view PauseDialog() {
   <dialog.Dialog aria-label="Paused" on.close={game.resume()} on.keydown={ignore_held_key(event)}>
     <h2>"Paused"</h2>
     <Controls/>
+    if game.journey is some(journey) { <p class="stakes">{warning(journey)}</p> }
     <footer class="row">
       <button class="primary" autofocus on.click={game.resume()}>"Fly on"</button>
       <button on.click={game.abandon()}>"Give up and see the air"</button>

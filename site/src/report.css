@@ -29,6 +29,14 @@ li button:hover { background: rgb(255 255 255 / 0.1) }
 time { color: var(--mist) }
 .climb { color: var(--gold) }
 
+/* A migration's report has more to say, so all of it scrolls but the heading and the buttons. */
+.story { display: grid; gap: inherit; min-height: 0; overflow-y: auto }
+.story > * { margin: 0 }
+.story ol { overflow-y: visible }
+#outlook { font-size: 0.85rem; line-height: 1.3 }
+.migration footer { display: flex }
+.migration footer button { flex: auto; padding-inline: 6px }
+
 @media (max-width: 567px), (max-width: 700px) and (min-height: 501px) {
   .report { inset: auto 10px 88px; width: auto; max-height: max(38%, 222px) }
 }

@@ -1,23 +1,16 @@
 // How the flight went.
 import ./game
 import ./replay
-import ./rules/flight { Ending }
+import ./rules/flight { Ending, Progress }
 import ./rules/hindsight { highlights }
+import ./rules/migration { Choice, Migration }
+import ./rules/telling { ending_words, headline, outlook }
 import ./rules/wording { clock, meters }
-
-table headline(ending: Ending) -> Str {
-  :across    => "Across!"
-  :grounded  => "Down in the fields"
-  :ditched   => "Down in the sea"
-  :benighted => "Night fell"
-  :abandoned => "Flight given up"
-  :roosted   => "Roosted for the night"
-}
 
 pub view Report(ending: Ending) {
   <section class="report glass" tabindex="-1" autofocus aria-label="Your flight">
     <p class="eyebrow">"{game.crossing.title} · day {game.flight.day}"</p>
-    <h1>{headline(ending)}</h1>
+    <h1>{ending_words(ending)}</h1>
     <Figures/>
     <Highlights/>
     <footer>
@@ -26,6 +19,33 @@ pub view Report(ending: Ending) {
       <button on.click={game.go_to_title()}>"Crossings"</button>
     </footer>
   </section>
+}
+
+pub view MigrationReport(journey: Migration) {
+  <section class="report migration glass" tabindex="-1" autofocus aria-label="Your migration">
+    <p class="eyebrow">"{journey.today.progress.crossing.title} · day {journey.date()}"</p>
+    <h1>{headline(journey)}</h1>
+    <div class="story">
+      if journey.today.onward() is not none { <Remaining progress={journey.today.progress}/> }
+      <p id="outlook">{outlook(journey)}</p>
+      <Figures/>
+      <Highlights/>
+    </div>
+    <footer>
+      for choice in Choice.all.filter(it => journey.offers(it)) {
+        <button class.primary={choice != :roost_here} on.click={game.go_on(choice)}>{choice.label}</button>
+      }
+      <button on.click={game.go_to_title()}>"Crossings"</button>
+    </footer>
+  </section>
+}
+
+view Remaining(progress: Progress) {
+  <dl id="remaining">
+    <div><dt>"Height"</dt><dd>{meters(progress.condition.height)}</dd></div>
+    <div><dt>"Flaps left"</dt><dd>"{progress.condition.flaps_left}"</dd></div>
+    <div><dt>"Light left"</dt><dd>{clock(progress.light_left())}</dd></div>
+  </dl>
 }
 
 view Figures() {

@@ -34,6 +34,7 @@ pub Progress is Json
 
 // The whole seconds since 0:00.
 pub fn Progress.seconds(self) -> Int { @ticks / ticks_per_second }
+pub fn Progress.light_left(self) -> F64 { dusk - F64(@seconds()) }
 
 pub type Flight {
   pub readonly day: Int,

@@ -1,0 +1,73 @@
+// A migration's days, on the page.
+import test_tabs { css, wait }
+import ./helpers { begin, give_up, open, standing, text_of }
+
+with test_tabs
+
+test "a migration begins on the Sound's first roost, and its light runs while the hawk sits" {
+  set_time_limit(120s)
+  tab = open("/?crossing=migration&day=100")
+  expect text_of(tab, "[aria-pressed=true] b") == "The Migration"
+  tab.click("Begin")
+  expect standing(tab) == "210 m | Day 1 of 5 | 60:00 | Flap · 12 left"
+  expect text_of(tab, "#climb, #distance") == "At roost | 6.0 km"
+  wait(2s)
+  expect text_of(tab, "#light") == "59:52"
+  expect tab.address() == "/?crossing=migration&day=100"
+}
+
+test "landing at a roost ends the day, and the next starts there with twelve flaps" {
+  set_time_limit(120s)
+  tab = begin(crossing: "#migration", day: 100)
+  tab.press("space")
+  tab.key_down("left")
+  tab.key_down("down")
+  wait(5s)
+  expect text_of(tab, "h1, .report footer button")
+    == "Roosted for the night | Next morning | Crossings"
+  expect tab.is_visible("The air that was there all along")
+  tab.click("Next morning")
+  expect standing(tab) == "210 m | Day 2 of 5 | 60:00 | Flap · 12 left"
+  expect tab.address() == "/?crossing=migration&day=100"
+}
+
+test "giving up on five mornings brings winter" {
+  set_time_limit(5m)
+  tab = begin(crossing: "#migration", day: 100)
+  for day in 1..=4 {
+    tab.click("Pause")
+    expect tab.has_text(css("dialog"), "Giving up loses the day, and so does closing or reloading")
+    tab.click("Give up and see the air")
+    expect text_of(tab, ".eyebrow, h1") == "The Sound · day {99 + day} | Flight given up"
+    expect text_of(tab, "#outlook")
+      == "This day is lost. The next morning starts on the Sound’s first roost."
+    tab.click("Next morning")
+    expect text_of(tab, "#day") == "Day {day + 1} of 5"
+  }
+
+  give_up(tab)
+  expect text_of(tab, "h1, .report footer button") == "Winter came | Crossings"
+  tab.click("Crossings")
+  expect text_of(tab, "[aria-pressed=true] b") == "The Migration" and tab.count(css(".best")) == 0
+}
+
+test "a single crossing after a migration is on the first day, and has no day count" {
+  set_time_limit(120s)
+  tab = begin(crossing: "#migration", day: 100)
+  give_up(tab)
+  tab.click("Next morning")
+  give_up(tab)
+  tab.click("Crossings")
+  tab.click(css("#narrows"))
+  tab.click("Begin")
+  expect tab.address() == "/?crossing=narrows&day=100" and tab.count(css("#day")) == 0
+
+  // It lands again, and the flight goes on.
+  tab.press("space")
+  tab.key_down("left")
+  tab.key_down("down")
+  wait(500ms)
+  expect text_of(tab, "#flaps") == "Flap · 11 left"
+  wait(5s)
+  expect text_of(tab, "#climb, #flaps") == "At roost | Flap · 12 left"
+}
