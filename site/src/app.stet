@@ -1,4 +1,5 @@
 // Hawks at the Narrows: a soaring game in which the flock is the only map of the air.
+import widgets/dialog
 import widgets/shortcuts { Command }
 import ./game
 import ./hud { Hud }
@@ -44,7 +45,9 @@ view Page() {
         if game.journey is some(journey) { <MigrationReport journey={journey}/> } else { <Report ending={ending}/> }
         <Timeline/>
       }
+      :recap => if game.journey is some(journey) { <MigrationReport journey={journey}/> }
     }
     if game.scene == :paused { <PauseDialog/> }
+    <dialog.ConfirmDialog/>
   </main>
 }

@@ -8,7 +8,8 @@ import ./rules/logbook { Logbook, Score }
 import ./rules/migration { Choice, Migration, begin }
 import ./rules/stick { Stick }
 
-pub type Scene = title | flying | paused | replay
+// `recap` is a kept migration's last report, which has no replay.
+pub type Scene = title | flying | paused | replay | recap
 
 pub var scene = Scene.title
 pub var flight = Flight(first_crossing(), first_day())
@@ -20,6 +21,7 @@ pub live bests = @saved.value
 
 pub var is_migration_chosen = router.query("crossing") == "migration"
 live migrations = storage.slot("migration", Journal {})
+pub live journal = @migrations.value
 
 // The migration that this tab is flying or reporting on, as it was last saved.
 pub var journey: Migration? = none
@@ -57,10 +59,19 @@ fn start_day(day: Int) {
 
 pub fn begin_migration() {
   (begun, leg) = begin(@flight.day)
-  if not save_journey(@migrations.value.latest, begun) { return }
-  router.replace("?crossing=migration&day={begun.first_day}")
+  if not save_journey(@journal.latest, begun) { return }
+  name_in_address(begun)
   fly(leg)
 }
+
+pub fn continue_migration() {
+  latest = @journal.latest else return
+  @journey = latest
+  name_in_address(latest)
+  show(:recap)
+}
+
+fn name_in_address(named: Migration) { router.replace("?crossing=migration&day={named.first_day}") }
 
 pub fn go_on(choice: Choice) {
   var next = @journey else return
@@ -81,6 +92,12 @@ fn save_journey(take seen: Migration?, take next: Migration) -> Bool {
   is_saved
 }
 
+task give_way_to_another_tab {
+  run while @journey is not none and @journey != @journal.latest
+
+  go_to_title()
+}
+
 pub fn go_to_title() {
   @flight = if @journey is some(left) { Flight(:sound, left.first_day) } else { Flight(@crossing, @flight.day) }
   @journey = none
@@ -94,8 +111,9 @@ fn show(next: Scene) {
   @stick = Stick()
 }
 
+// Leaving the page pauses it, so a day that's cut short is listed with its flaps and its time.
 pub fn pause() {
-  if @scene == :flying { show(:paused) }
+  if @scene == :flying and save_progress() { show(:paused) }
 }
 
 pub fn resume() { show(:flying) }
@@ -119,7 +137,7 @@ fn save_progress() -> Bool {
 
 task pause_when_away {
   loop {
-    await Window.wait_for(["blur", "visibilitychange"])
+    await Window.wait_for(["blur", "visibilitychange", "pagehide"])
     pause()
   }
 }
@@ -130,7 +148,7 @@ pub fn advance(seconds: F64) {
   if @flight.ending is none { return }
 
   // The flock flies on behind the title, where nightfall just starts the day again.
-  if @scene == :title { @flight = Flight(@crossing, @flight.day) } else { finish() }
+  if @scene != :flying { @flight = Flight(@crossing, @flight.day) } else { finish() }
 }
 
 fn save_score(score: Score) {

@@ -1,6 +1,8 @@
-import test_tabs { BrowserTab, css, open_tab, wait }
+import json
+import test_tabs { BrowserTab, css, open_blank_tab, open_tab, wait }
 import ./rules/flight { Flight }
 import ./rules/instinct { Instinct, Senses, Temper }
+import ./rules/journal { Journal }
 import ./rules/sky { in_sight }
 
 // Starts a flight. Frames are costly in a test, so there are only four a second.
@@ -69,6 +71,20 @@ pub fn open(address: Str) -> BrowserTab {
   tab = open_tab(address)
   tab.set_frame_rate(4)
   tab
+}
+
+// The title, in a browser that has kept this journal.
+pub fn open_with(journal: Journal, address: Str = "/?crossing=migration&day=100") -> BrowserTab {
+  tab = open_blank_tab()
+  tab.store(:local, "migration", json.encode(journal))
+  tab.visit(address)
+  tab.set_frame_rate(4)
+  tab
+}
+
+pub fn reload(tab: BrowserTab) {
+  tab.reload()
+  tab.set_frame_rate(4)
 }
 
 // The height, the day, the light and the flaps that a migrating hawk is shown to have.

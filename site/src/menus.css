@@ -14,7 +14,9 @@ h1 { margin: 0; font-size: 4.6rem; line-height: 0.95 }
 h1 i { color: var(--gold); font-size: 0.55em; white-space: nowrap }
 .title p { margin: 0; font-size: 1.05rem; line-height: 1.5 }
 strong { color: var(--gold) }
-.title .primary { height: 48px; font-size: 1.1rem }
+.starts { display: flex; flex-wrap: wrap; gap: 2px 6px }
+.starts p { width: 100%; color: var(--gold) }
+.starts button { flex: 1; height: 48px; font-size: 1.1rem }
 
 .crossings { display: grid; gap: 6px }
 .crossings button {
@@ -66,7 +68,7 @@ dialog h2 { font-size: 1.8rem }
 @media (max-height: 500px), (max-width: 700px) and (max-height: 630px) {
   .title { gap: 5px; padding-block: 6px }
   .title p, .controls { margin: 0; font-size: 0.85rem; line-height: 1.3 }
-  .title .primary { height: 36px }
+  .starts button { height: 36px }
   .title .controls { display: flex; flex-wrap: wrap; gap: 1px 14px }
   .title .keys { grid-template-columns: auto auto; gap: 6px }
   .crossings button { padding-block: 4px }

@@ -4,7 +4,8 @@ import widgets/shortcuts { KeyCaps }
 import ./game
 import ./rules/crossing { Crossing }
 import ./rules/hawk { full_reserve }
-import ./rules/telling { warning }
+import ./rules/migration { Migration }
+import ./rules/telling { warning, whereabouts }
 import ./rules/wording { clock, kilometers }
 
 table conditions(crossing: Crossing) -> Str {
@@ -12,6 +13,9 @@ table conditions(crossing: Crossing) -> Str {
   :narrows => "a stiff crosswind"
   :skerry  => "upwind, by an island"
 }
+
+// The migration that "Begin" would replace.
+live unfinished = if game.is_migration_chosen { game.journal.unfinished() } else { none }
 
 pub view Title() {
   <section class="title">
@@ -39,15 +43,47 @@ pub view Title() {
       <button id="migration" aria-pressed={game.is_migration_chosen} on.click={game.choose_migration()}>
         <b>"The Migration"</b>
         <small>"all three, in five days"</small>
+        if game.journal.best is some(best) {
+          <small class="best">
+            "Your best: {best.days.with_noun("day", "days")}, {best.flaps.with_noun("flap", "flaps")}, "
+            "in {clock(F64(best.seconds))}"
+          </small>
+        }
       </button>
     </div>
-    <button class="primary" autofocus on.click={begin()}>"Begin"</button>
+    <div class="starts">
+      if game.is_migration_chosen and game.journal.latest is some(latest) { <Kept kept={latest}/> }
+      <button class.primary={@unfinished is none} autofocus on.click={await begin()}>"Begin"</button>
+    </div>
     <Controls/>
   </section>
 }
 
+view Kept(kept: Migration) {
+  if not kept.is_over() {
+    <p id="kept">{whereabouts(kept)}</p>
+    <button class="primary" aria-describedby="kept" on.click={game.continue_migration()}>"Continue"</button>
+  } else if kept.today.progress.ending is none {
+    // The page was closed on the fifth day, so no report has said that it's over.
+    <p id="kept">"Winter came when the fifth day was cut short"</p>
+    <button aria-describedby="kept" on.click={game.continue_migration()}>"Last report"</button>
+  }
+}
+
 fn begin() {
-  if game.is_migration_chosen { game.begin_migration() } else { game.start() }
+  if not game.is_migration_chosen { return game.start() }
+  if @unfinished is some(kept) {
+    is_agreed = await dialog.confirm(
+      "Replace your unfinished migration?",
+      detail: "{whereabouts(kept)}.",
+      accept: "Replace it",
+      decline: "Keep it",
+      is_destructive: true,
+    )
+    if not is_agreed { return }
+  }
+
+  game.begin_migration()
 }
 
 view Controls() {

@@ -48,7 +48,7 @@ test "giving up on five mornings brings winter" {
   give_up(tab)
   expect text_of(tab, "h1, .report footer button") == "Winter came | Crossings"
   tab.click("Crossings")
-  expect text_of(tab, "[aria-pressed=true] b") == "The Migration" and tab.count(css(".best")) == 0
+  expect text_of(tab, "[aria-pressed=true] b, .best, .starts > *") == "The Migration | Begin"
 }
 
 test "a single crossing after a migration is on the first day, and has no day count" {

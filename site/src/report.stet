@@ -28,8 +28,10 @@ pub view MigrationReport(journey: Migration) {
     <div class="story">
       if journey.today.onward() is not none { <Remaining progress={journey.today.progress}/> }
       <p id="outlook">{outlook(journey)}</p>
-      <Figures/>
-      <Highlights/>
+      if game.scene == :replay {
+        <Figures/>
+        <Highlights/>
+      }
     </div>
     <footer>
       for choice in Choice.all.filter(it => journey.offers(it)) {

@@ -20,6 +20,10 @@ pub fn score_of(migration: Migration) -> Tally? {
 pub data Journal { latest: Migration? = none, best: Tally? = none }
 pub Journal is Json
 
+pub fn Journal.unfinished(self) -> Migration? {
+  if @latest is some(latest) and not latest.is_over() { latest } else { none }
+}
+
 // Moves the latest migration on from `seen` to `next`. It returns false if the latest isn't `seen`,
 // which is when another tab has got there first.
 pub fn Journal.update(edit self, seen: Migration?, next: Migration) -> Bool {

@@ -35,6 +35,16 @@ pub fn headline(migration: Migration) -> Str {
   if migration.is_over() { "Winter came" } else { ending_words(migration.today.progress.ending) }
 }
 
+// Where and on which day a migration that isn't over would be continued.
+pub fn whereabouts(migration: Migration) -> Text {
+  today = migration.today
+  if today.is_across() {
+    return "{day_words(migration.days_used())}, across {name_of(today.progress.crossing)}"
+  }
+
+  "{day_words(migration.days_used() + 1)}, on {perch_words(today.next_perch())}"
+}
+
 // What a report says of the way ahead.
 pub fn outlook(migration: Migration) -> Text {
   today = migration.today

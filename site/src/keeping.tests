@@ -1,0 +1,146 @@
+// The migration that the browser keeps, through reloads and other tabs.
+import json
+import test_tabs { BrowserTab, css, wait }
+import ./helpers { give_up, open, open_with, reload, standing, text_of }
+import ./rules/journal { Journal }
+import ./rules/migration { after }
+
+with test_tabs
+
+// Across the Sound at 9:30 on day 100, at 96 m and with 7 flaps left.
+fn across_the_sound() -> BrowserTab { open_with(Journal { latest: after([:across]) }) }
+
+fn click_each(tab: BrowserTab, buttons: [Text]) {
+  for button in buttons { tab.click(button) }
+}
+
+test "the title, a single crossing and a reload gain a hawk nothing, and a reload in flight loses the day" {
+  set_time_limit(5m)
+  tab = across_the_sound()
+  click_each(tab, ["Continue", "Crossings", css("#skerry")])
+  expect text_of(tab, ".starts > *") == "Begin"
+  tab.click("Begin")
+  reload(tab)
+  tab.click(css("#migration"))
+  expect text_of(tab, ".starts > *") == "Day 1 of 5, across the Sound | Continue | Begin"
+  tab.click("Continue")
+  expect text_of(tab, "#remaining dd") == "96 m | 7 | 50:30"
+  expect text_of(tab, "h1, .report footer button") == "Across! | Fly on | Roost here | Crossings"
+  tab.click("Fly on")
+  expect standing(tab) == "96 m | Day 1 of 5 | 50:30 | Flap · 7 left"
+  expect tab.address() == "/?crossing=migration&day=100"
+
+  tab.press("left")
+  wait(1s)
+  for _ in 0..2 {
+    reload(tab)
+    expect text_of(tab, "#kept") == "Day 2 of 5, on the Sound’s first roost"
+    tab.click("Continue")
+    expect text_of(tab, "h1, .report footer button")
+      == "Flight cut short | Next morning | Crossings"
+  }
+
+  tab.click("Next morning")
+  expect standing(tab) == "210 m | Day 2 of 5 | 60:00 | Flap · 12 left"
+  give_up(tab)
+  expect text_of(tab, ".eyebrow") == "The Sound · day 101"
+}
+
+test "closing the page loses the day, even if the hawk is perched or waiting" {
+  set_time_limit(120s)
+  (choice, kept) = each(
+    ("Fly on", "Day 2 of 5, on the Sound’s first roost"),
+    ("Roost here", "Day 3 of 5, on the Narrows’ first roost"),
+  )
+  tab = across_the_sound()
+  click_each(tab, ["Continue", choice])
+  tab.close()
+  expect text_of(open("/?crossing=migration"), "#kept") == kept
+}
+
+test "a reload on the fifth day brings winter" {
+  set_time_limit(120s)
+  tab = open_with(Journal { latest: after([:ditched, :ditched, :ditched, :ditched]) })
+  click_each(tab, ["Continue", "Next morning"])
+  reload(tab)
+  expect text_of(tab, ".starts button") == "Last report | Begin"
+  tab.click("Last report")
+  expect text_of(tab, "h1, .report footer button") == "Winter came | Crossings"
+  click_each(tab, ["Crossings", "Begin"])
+  expect text_of(tab, "#day") == "Day 1 of 5"
+}
+
+test "another day's address discards nothing, and Begin asks first" {
+  set_time_limit(120s)
+  third_day = Journal { latest: after([:ditched, :across, :roosted]) }
+  tab = open_with(third_day, address: "/?crossing=migration&day=7")
+  click_each(tab, ["Begin", "Keep it"])
+  expect text_of(tab, ".starts > *") == "Day 3 of 5, on the Narrows’ cape crag | Continue | Begin"
+  expect tab.stored(:local, "migration") == json.encode(third_day)
+  click_each(tab, ["Begin", "Replace it"])
+  expect text_of(tab, "#day") == "Day 1 of 5" and tab.address() == "/?crossing=migration&day=7"
+  give_up(tab)
+  expect text_of(tab, ".eyebrow") == "The Sound · day 7"
+}
+
+test "Continue puts the kept migration's first day in the address" {
+  set_time_limit(120s)
+  tab = open_with(Journal { latest: after([:ditched]) }, address: "/?crossing=migration&day=7")
+  click_each(tab, ["Continue", "Next morning"])
+  expect tab.address() == "/?crossing=migration&day=100"
+}
+
+test "a browser that has only the crossings' bests shows them all, and nothing to continue" {
+  set_time_limit(120s)
+  tab = open("/?crossing=migration&day=7")
+  tab.store(
+    :local,
+    "logbook",
+    `{"bests":{"sound":{"flaps":1,"seconds":570},"narrows":{"flaps":2,"seconds":700},"skerry":{"flaps":3,"seconds":1300}}}`,
+  )
+  reload(tab)
+  expect tab.texts(css(".best")) == [
+    "Your best: 1 flap, in 9:30",
+    "Your best: 2 flaps, in 11:40",
+    "Your best: 3 flaps, in 21:40",
+  ]
+  expect text_of(tab, ".starts > *") == "Begin"
+}
+
+test "of two tabs at the same report, only one can fly on" {
+  set_time_limit(120s)
+  first = across_the_sound()
+  second = open("/?crossing=migration&day=100")
+  for tab in [first, second] { tab.click("Continue") }
+  first.click("Fly on")
+  wait(250ms)
+  expect text_of(second, "#kept") == "Day 2 of 5, on the Sound’s first roost"
+
+  // The second takes the first's flight for lost, and that ends it.
+  click_each(second, ["Continue", "Next morning"])
+  wait(250ms)
+  expect first.is_visible("Begin") and text_of(second, "#day") == "Day 2 of 5"
+}
+
+test "a tab that hasn't heard of another's flight can't fly in that air, or save over it" {
+  set_time_limit(120s)
+  tab = across_the_sound()
+  tab.click("Continue")
+  is_flying = each(false, true)
+  if is_flying { tab.click("Fly on") }
+  elsewhere = json.encode(Journal { latest: after([:across, :ditched, :roosted]) })
+  tab.store(:local, "migration", elsewhere, is_heard: false)
+  tab.click(if is_flying { "Pause" } else { "Fly on" })
+  expect text_of(tab, "#kept") == "Day 3 of 5, on the Sound’s cape crag"
+  expect tab.stored(:local, "migration") == elsewhere
+}
+
+test "a migration goes on in its tab when the browser can't save it" {
+  set_time_limit(120s)
+  tab = across_the_sound()
+  tab.set_storage_full(true)
+  click_each(tab, ["Continue", "Fly on"])
+  give_up(tab)
+  tab.click("Next morning")
+  expect text_of(tab, "#day") == "Day 2 of 5"
+}
