@@ -1,6 +1,9 @@
 // A migration's days, on the page.
-import test_tabs { css, wait }
-import ./helpers { begin, give_up, open, standing, text_of }
+import test_tabs { BrowserTab, css, wait }
+import ./helpers { begin, give_up, open, open_with, standing, text_of }
+import ./rules/flight { Ending }
+import ./rules/journal { Journal }
+import ./rules/migration { after }
 
 with test_tabs
 
@@ -70,4 +73,24 @@ test "a single crossing after a migration is on the first day, and has no day co
   expect text_of(tab, "#flaps") == "Flap · 11 left"
   wait(5s)
   expect text_of(tab, "#climb, #flaps") == "At roost | Flap · 12 left"
+}
+
+// How far along the route a mark on the map is, in kilometers. The whole map is 25.6 km long.
+fn marked_at(tab: BrowserTab, mark: Str) -> F64 {
+  (map, box) = (tab.bounding_box(css(".route svg")), tab.bounding_box(css(mark)))
+  (box.x + box.width / 2.0 - map.x) / map.width * 25.6
+}
+
+test "the map shows the hawk, the roost that it would fall back to and the days used" {
+  set_time_limit(120s)
+
+  // The crossings' first roosts are at 0.6, 7.2 and 14.8 km.
+  (endings, hawk, roost, days): (List<Ending>, F64, F64, Int) = each(
+    ([:across, :across], 14.2, 0.6, 1),
+    ([:across, :roosted, :across, :ditched], 18.6, 9.35, 2),
+  )
+  tab = open_with(Journal { latest: after(endings) })
+  tab.click("Continue")
+  expect marked_at(tab, "#hawk").is_near(hawk, 0.1) and marked_at(tab, "#roost").is_near(roost, 0.1)
+  expect text_of(tab, "#days-used") == "{days} of 5 days used"
 }

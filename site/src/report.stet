@@ -1,6 +1,7 @@
 // How the flight went.
 import ./game
 import ./replay
+import ./route_map { RouteMap }
 import ./rules/flight { Ending, Progress }
 import ./rules/hindsight { highlights }
 import ./rules/migration { Choice, Migration }
@@ -28,6 +29,7 @@ pub view MigrationReport(journey: Migration) {
     <div class="story">
       if journey.today.onward() is not none { <Remaining progress={journey.today.progress}/> }
       <p id="outlook">{outlook(journey)}</p>
+      <RouteMap journey={journey}/>
       if game.scene == :replay {
         <Figures/>
         <Highlights/>

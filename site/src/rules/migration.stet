@@ -51,7 +51,11 @@ pub fn Day.onward(self) -> Crossing? {
 
 // Where the next morning would start if this day went no further.
 pub fn Day.next_perch(self) -> Perch {
-  if @onward() is some(crossing) { return Perch { crossing } }
+  if @onward() is some(crossing) { Perch { crossing } } else { @fallback() }
+}
+
+// The last roost that the hawk was on, which is where a lost day puts it.
+pub fn Day.fallback(self) -> Perch {
   if @progress.ending != some(:roosted) { return @began }
   at = @progress.crossing.roosts().find_where(roost => roost.spot == @progress.spot)
   Perch { crossing: @progress.crossing, crag: Crag.all[at else panic("it roosted on a roost")] }
