@@ -1,6 +1,6 @@
 // A migration's days, on the page.
 import test_tabs { BrowserTab, css, wait }
-import ./helpers { begin, give_up, open, open_with, standing, text_of }
+import ./helpers { begin, give_up, open, open_with, reload, standing, text_of }
 import ./rules/flight { Ending }
 import ./rules/journal { Journal }
 import ./rules/migration { after }
@@ -50,6 +50,8 @@ test "giving up on five mornings brings winter" {
 
   give_up(tab)
   expect text_of(tab, "h1, .report footer button") == "Winter came | Crossings"
+  expect tab.texts(css(".days .lost p"))
+    == List.filled(5, "From the Sound’s first roost. Lost on the Sound: flight given up.")
   tab.click("Crossings")
   expect text_of(tab, "[aria-pressed=true] b, .best, .starts > *") == "The Migration | Begin"
 }
@@ -93,4 +95,16 @@ test "the map shows the hawk, the roost that it would fall back to and the days 
   tab.click("Continue")
   expect marked_at(tab, "#hawk").is_near(hawk, 0.1) and marked_at(tab, "#roost").is_near(roost, 0.1)
   expect text_of(tab, "#days-used") == "{days} of 5 days used"
+}
+
+test "the last report gives the flaps and the time of a day that a reload cut short" {
+  set_time_limit(120s)
+  tab = open_with(Journal { latest: after([:ditched, :ditched, :ditched, :ditched]) })
+  tab.click("Continue")
+  tab.click("Next morning")
+  for _ in 0..3 { tab.press("space") }
+  wait(2s)
+  reload(tab)
+  tab.click("Last report")
+  expect tab.texts(css(".days b"))[3..] == ["Day 4 · 5 flaps · 9:30", "Day 5 · 3 flaps · 0:08"]
 }

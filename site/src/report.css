@@ -34,6 +34,10 @@ time { color: var(--mist) }
 .story > * { margin: 0 }
 .story ol { overflow-y: visible }
 #outlook { font-size: 0.85rem; line-height: 1.3 }
+.days { display: grid; gap: 5px; padding-top: 8px; font-size: 0.82rem; line-height: 1.3 }
+.days b { color: var(--gold) }
+.days .lost b { color: var(--mist) }
+.days p { margin: 0 }
 .migration footer { display: flex }
 .migration footer button { flex: auto; padding-inline: 6px }
 

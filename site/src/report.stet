@@ -4,8 +4,9 @@ import ./replay
 import ./route_map { RouteMap }
 import ./rules/flight { Ending, Progress }
 import ./rules/hindsight { highlights }
+import ./rules/journal { Tally, score_of }
 import ./rules/migration { Choice, Migration }
-import ./rules/telling { ending_words, headline, outlook }
+import ./rules/telling { day_story, ending_words, headline, outlook }
 import ./rules/wording { clock, meters }
 
 pub view Report(ending: Ending) {
@@ -28,10 +29,12 @@ pub view MigrationReport(journey: Migration) {
     <h1>{headline(journey)}</h1>
     <div class="story">
       if journey.today.onward() is not none { <Remaining progress={journey.today.progress}/> }
+      if score_of(journey) is some(score) { <Totals score={score}/> }
       <p id="outlook">{outlook(journey)}</p>
       <RouteMap journey={journey}/>
+      if journey.is_over() { <Days journey={journey}/> }
       if game.scene == :replay {
-        <Figures/>
+        if not journey.is_over() { <Figures/> }
         <Highlights/>
       }
     </div>
@@ -50,6 +53,26 @@ view Remaining(progress: Progress) {
     <div><dt>"Flaps left"</dt><dd>"{progress.condition.flaps_left}"</dd></div>
     <div><dt>"Light left"</dt><dd>{clock(progress.light_left())}</dd></div>
   </dl>
+}
+
+view Totals(score: Tally) {
+  <dl id="totals">
+    <div><dt>"Days"</dt><dd>"{score.days}"</dd></div>
+    <div><dt>"Flaps"</dt><dd>"{score.flaps}"</dd></div>
+    <div><dt>"Time"</dt><dd>{clock(F64(score.seconds))}</dd></div>
+  </dl>
+}
+
+view Days(journey: Migration) {
+  <ol class="days" aria-label="The days">
+    for i, day in journey.days() key i {
+      flaps = day.progress.condition.flaps_spent.with_noun("flap", "flaps")
+      <li class.lost={day.is_lost()}>
+        <b>"Day {i + 1} · {flaps} · {clock(F64(day.progress.seconds()))}"</b>
+        <p>{day_story(day)}</p>
+      </li>
+    }
+  </ol>
 }
 
 view Figures() {

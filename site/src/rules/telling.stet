@@ -1,7 +1,7 @@
 // How flights and migrations are put into words.
 import ./crossing { Crossing }
 import ./flight { Ending }
-import ./migration { Crag, Migration, Perch, day_limit }
+import ./migration { Crag, Day, Migration, Perch, day_limit }
 
 // A flight has no ending if the page was closed in the middle of it.
 pub table ending_words(ending: Ending?) -> Str {
@@ -60,6 +60,18 @@ pub fn outlook(migration: Migration) -> Text {
 
   morning = "The next morning starts on {perch_words(today.next_perch())}."
   if today.is_lost() { "This day is lost. {morning}" } else { morning }
+}
+
+// How a day went, for the last report.
+pub fn day_story(day: Day) -> Text {
+  name = name_of(day.progress.crossing)
+  ending = match day.progress.ending {
+    some(:across) if day.onward() is none => "Across {name}"
+    some(:across | :roosted) => "Roosted on {perch_words(day.next_perch())}"
+    else => "Lost on {name}: {ending_words(day.progress.ending).lower_ascii()}"
+  }
+
+  "From {perch_words(day.began)}. {ending}."
 }
 
 // What the pause dialog says.

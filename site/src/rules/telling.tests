@@ -25,3 +25,13 @@ test "nothing that's said on the fifth day offers a roost" {
   expect not words.lower_ascii().contains("roost")
   expect (headline(migration) == "Winter came") == not migration.today.is_across()
 }
+
+test "a day's story says where it began and how it ended" {
+  var migration = after([:across])
+  _ = migration.choose(:roost_here)
+  _ = migration.choose(:next_morning)
+  expect migration.past.map(day => day_story(day)) == [
+    "From the Sound’s first roost. Roosted on the Narrows’ first roost.",
+    "From the Narrows’ first roost. Lost on the Narrows: flight cut short.",
+  ]
+}
