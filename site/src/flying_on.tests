@@ -1,0 +1,163 @@
+// A migration's later crossings, on the page. Each test starts from a migration that was kept.
+import test_tabs { BrowserTab, becomes_true, css, wait }
+import ./helpers { give_up, open_with, reload, standing, text_of }
+import ./rules/flight { Ending }
+import ./rules/journal { Journal, Tally }
+import ./rules/migration { Migration, after, begin, end_flight }
+
+with test_tabs
+
+// A small window, which is quick to draw, at this migration's last report.
+fn continued(latest: Migration, best: Tally? = none) -> BrowserTab {
+  tab = open_with(Journal { latest, best })
+  tab.resize(360, 500)
+  tab.click("Continue")
+  tab
+}
+
+fn across_the_sound(height: F64, flaps: Int = 5, beats_due: Int = 0) -> Migration {
+  var flown = begin(100).0
+  end_flight(edit flown, :across, flaps: flaps, height: height, beats_due: beats_due)
+  flown
+}
+
+// The report's heading and buttons, once the hawk has glided as far as it's going to.
+fn glide_to_report(tab: BrowserTab) -> Text {
+  tab.press("down")
+  expect becomes_true(3m, () => tab.count(css(".report")) == 1)
+  text_of(tab, "h1, .report footer button")
+}
+
+fn flock_row(tab: BrowserTab) -> List<Int> {
+  List.filled_by(35, i => tab.color_at(css("#sky"), 5.0 + F64(i) * 10.0, 122.0).r)
+}
+
+test "a hawk that flies on is as it was, and nothing changes until it's steered or flaps" {
+  set_time_limit(5m)
+  tab = continued(across_the_sound(96.0))
+  tab.click("Fly on")
+  wait(500ms)
+  picture = flock_row(tab)
+  tab.press("p")
+  tab.click("Fly on")
+  wait(2s)
+  expect standing(tab) == "96 m | Day 1 of 5 | 50:30 | Flap · 7 left" and flock_row(tab) == picture
+  expect text_of(tab, "dt:has(+ #distance), #distance, #needed") == "Lighthouse | 6.8 km | 681 m"
+  expect text_of(tab, ".coach") == "The sky waits for you. Steer or flap to fly on."
+
+  match each("right", "space", "finger") {
+    "finger" => tab.tap(css("#sky"))
+    key => tab.press(key)
+  }
+
+  wait(1s)
+  expect text_of(tab, "#light") == "50:26" and flock_row(tab) != picture
+  expect tab.has_text(css(".coach"), "Glide to hawks")
+}
+
+test "the replay of a hawk that flew on runs from that time of day" {
+  set_time_limit(120s)
+  tab = continued(across_the_sound(96.0))
+  tab.click("Fly on")
+  tab.press("down")
+  wait(2500ms)
+  give_up(tab)
+  expect text_of(tab, ".eyebrow") == "The Narrows · day 100"
+  expect text_of(tab, "#moment") == "9:30 · 96 m"
+  wait(3s)
+  expect text_of(tab, "#moment") == "9:40 · 82 m"
+  tab.click("Play replay")
+  expect text_of(tab, "#moment") == "9:30 · 96 m"
+}
+
+test "a hawk with no flaps left gets the height that's still to come, or else can roost" {
+  set_time_limit(120s)
+  tab = continued(across_the_sound(20.0, flaps: 12, beats_due: 10))
+  if each(false, true) {
+    tab.click("Roost here")
+    expect standing(tab) == "210 m | Day 2 of 5 | 60:00 | Flap · 12 left"
+    expect text_of(tab, "#climb, #distance") == "At roost | 7.0 km"
+    return
+  }
+
+  tab.click("Fly on")
+  expect standing(tab) == "20 m | Day 1 of 5 | 50:30 | Flap · 0 left"
+  tab.press("down")
+
+  // It gains 10 m and sinks 2.8 m.
+  wait(500ms)
+  expect text_of(tab, "#height") == "27 m"
+}
+
+test "a hawk that flies into the cape's crag starts the next morning there" {
+  set_time_limit(5m)
+  tab = continued(across_the_sound(230.0, flaps: 10))
+  tab.click("Fly on")
+
+  // The crosswind carries a straight glide onto that crag.
+  expect glide_to_report(tab) == "Roosted for the night | Next morning | Crossings"
+  tab.click("Next morning")
+  expect standing(tab) == "120 m | Day 2 of 5 | 60:00 | Flap · 12 left"
+  give_up(tab)
+  expect text_of(tab, ".eyebrow") == "The Narrows · day 101"
+  expect text_of(tab, "#outlook")
+    == "This day is lost. The next morning starts on the Narrows’ cape crag."
+}
+
+test "on the fifth day, a hawk that gets across the Narrows can only fly on" {
+  set_time_limit(5m)
+  var flown = after([:ditched, :ditched, :ditched, :ditched])
+  _ = flown.choose(:next_morning)
+  end_flight(edit flown, :across, height: 780.0)
+  tab = continued(flown)
+  tab.click("Fly on")
+  expect glide_to_report(tab) == "Across! | Fly on | Crossings"
+
+  // What the report says is left is what the hawk has, even after a reload.
+  [height, flaps, light] = tab.texts(css("#remaining dd")) else panic("three things are left")
+  expect flaps == "7" and light.starts_with("42:")
+  reload(tab)
+  tab.click("Continue")
+  tab.click("Fly on")
+  expect standing(tab) == "{height} | Day 5 of 5 | {light} | Flap · 7 left"
+  expect text_of(tab, "dt:has(+ #distance)") == "The island"
+    and tab.stored(:local, "logbook") is none
+}
+
+test "a low hawk hears that a roost ends the day, and on the fifth day hears of none" {
+  set_time_limit(120s)
+  (lost_days, advice) = each(
+    (3, "You’re low! Flap, find lift, or fly into a crag to roost, which ends the day."),
+    (4, "You’re low! Flap, or find lift."),
+  )
+  var flown = after(List.filled(lost_days, Ending.ditched))
+  _ = flown.choose(:next_morning)
+  end_flight(edit flown, :across, height: 40.0)
+  tab = continued(flown)
+  tab.click("Fly on")
+  tab.press("down")
+  wait(500ms)
+  expect text_of(tab, ".coach") == advice
+}
+
+test "getting across the Skerry completes the migration, and sets its best and no other" {
+  set_time_limit(10m)
+  var flown = after([:across, :roosted, :ditched])
+  _ = flown.choose(:next_morning)
+  end_flight(edit flown, :across, flaps: 4, height: 1300.0)
+  tab = continued(flown, best: Tally { days: 3, flaps: 15, seconds: 600 })
+  tab.click("Fly on")
+  expect glide_to_report(tab) == "Migration complete | Crossings"
+  expect tab.texts(css(".days p")) == [
+    "From the Sound’s first roost. Roosted on the Narrows’ cape crag.",
+    "From the Narrows’ cape crag. Lost on the Narrows: down in the sea.",
+    "From the Narrows’ cape crag. Across the Skerry.",
+  ]
+
+  // The wind sets it wide of the lighthouse, so the glide is 10.24 km at 12.99 m/s, or 13:08.
+  expect text_of(tab, ".days b")
+    == "Day 1 · 5 flaps · 9:30 | Day 2 · 5 flaps · 9:30 | Day 3 · 4 flaps · 22:38"
+  expect text_of(tab, "#totals dd") == "3 | 9 | 32:08"
+  reload(tab)
+  expect text_of(tab, ".best, .starts > *") == "Your best: 3 days, 9 flaps, in 32:08 | Begin"
+}
