@@ -1,10 +1,13 @@
 // The panels, in every window from 320 by 450 up, and from 568 by 320 up.
 import math { tau }
-import test_tabs { BoundingBox, BrowserTab, becomes_true, css, open_tab, wait }
-import ./helpers { begin, give_up }
+import test_tabs { BoundingBox, BrowserTab, becomes_true, css, wait }
+import ./helpers { begin, give_up, open_with }
 import ./paint/camera { Camera, Dot, Screen, Shot }
 import ./paint/overhead { place_overhead }
 import ./rules/crossing { Crossing }
+import ./rules/flight { Ending }
+import ./rules/journal { Journal, Tally }
+import ./rules/migration { after, end_flight }
 import ./rules/vector { Vector, along }
 
 with test_tabs
@@ -13,7 +16,7 @@ with test_tabs
 fn screens() -> List<Screen> {
   var sizes: List<(Int, Int)> = [(360, 640), (740, 360), (360, 500), (320, 454), (375, 553)]
   for width in [320, 345, 390, 567, 568, 667, 700, 701, 820, 821, 1280] {
-    for height in [320, 450, 500, 501, 600, 601, 630, 631, 844] {
+    for height in [320, 400, 401, 450, 500, 501, 600, 601, 630, 631, 730, 731, 844] {
       if width >= 568 or height >= 450 { sizes.push((width, height)) }
     }
   }
@@ -68,7 +71,7 @@ fn places_of_hawk(screen: Screen) -> List<BoundingBox> {
 
 test "in flight, the panels keep clear of each other, the view from above and the hawk" {
   set_time_limit(5m)
-  tab = begin(day: 3)
+  tab = begin(crossing: each("#sound", "#migration"), day: 3)
 
   // This is tried at the roost, and with the longest advice that there is.
   if each(false, true) {
@@ -80,7 +83,28 @@ test "in flight, the panels keep clear of each other, the view from above and th
     tab.press("p")
   }
 
-  failing = screens_that_fail(tab, screen => {
+  expect screens_that_fail_in_flight(tab) == []
+}
+
+test "so they do for a hawk that's waiting to fly on, and one that's advised to roost" {
+  set_time_limit(5m)
+  var flown = after([:ditched])
+  _ = flown.choose(:next_morning)
+  end_flight(edit flown, :across, height: 50.0)
+  tab = open_with(Journal { latest: flown })
+  tab.click("Continue")
+  tab.click("Fly on")
+  if each(false, true) {
+    tab.press("down")
+    expect becomes_true(1s, () => tab.has_text(css(".coach"), "ends the day"))
+    tab.press("p")
+  }
+
+  expect screens_that_fail_in_flight(tab) == []
+}
+
+fn screens_that_fail_in_flight(tab: BrowserTab) -> List<Screen> {
+  screens_that_fail(tab, screen => {
     panels = tab.bounding_boxes(css(".hud > *"))
 
     // The landfall's mark can overhang the rim by 10 pixels.
@@ -89,9 +113,8 @@ test "in flight, the panels keep clear of each other, the view from above and th
       and places_of_hawk(screen).all(hawk => not panels.any(panel => panel.overlaps(hawk)))
       and tab.bounding_box(css(".coach")).width >= 250.0
       and shows_parts(tab, ".heights", "dt, dd")
+      and (tab.count(css(".daylight")) == 0 or shows_parts(tab, ".daylight", "p, dt, dd"))
   })
-
-  expect failing == []
 }
 
 test "a hawk that outruns the camera shows in front of the view from above" {
@@ -135,10 +158,51 @@ test "in the replay, the panels keep clear of each other, and a long report show
   expect failing == []
 }
 
+test "a migration's report shows its figures, its map and its buttons" {
+  set_time_limit(5m)
+  (endings, choice): (List<Ending>, Text?) = each(
+    ([:across], none),
+    ([:across, :roosted], some("Next morning")),
+    ([:ditched, :ditched, :ditched, :ditched], some("Next morning")),
+  )
+  tab = open_with(Journal { latest: after(endings) })
+  tab.click("Continue")
+  if choice is some(button) {
+    tab.click(button)
+    give_up(tab)
+  }
+
+  failing = screens_that_fail(tab, screen => {
+    are_apart(tab.bounding_boxes(css("section")), screen)
+      and shows_parts(tab, ".report", "h1, footer button")
+      and shows_parts(tab, ".story", "#remaining, #totals, .route")
+  })
+
+  expect failing == []
+}
+
+test "with every best listed, the title's buttons can be scrolled to" {
+  set_time_limit(120s)
+  tab = open_with(Journal {
+    latest: after([:roosted]),
+    best: Tally { days: 5, flaps: 60, seconds: 18000 },
+  })
+
+  best = `{"flaps":12,"seconds":3000}`
+  tab.store(:local, "logbook", `{"bests":{"sound":B,"narrows":B,"skerry":B}}`.replace("B", best))
+  expect becomes_true(1s, () => tab.count(css(".best")) == 4)
+  for (width, height) in [(320, 450), (568, 320)] {
+    tab.resize(width, height)
+    for button in [css("#sound"), css("#migration"), "Continue", "Begin"] {
+      tab.focus(button)
+      expect is_inside(tab.bounding_box(button), tab.bounding_box(css(".title")))
+    }
+  }
+}
+
 test "the title fits" {
   set_time_limit(5m)
-  tab = open_tab("/?day=1")
-  tab.set_frame_rate(4)
+  tab = open_with(Journal { latest: each(none, some(after([:across, :roosted]))) })
   failing = screens_that_fail(tab, screen => {
     are_apart(tab.bounding_boxes(css(".title > *")), screen)
       and shows_parts(tab, ".title", "button")
@@ -149,7 +213,7 @@ test "the title fits" {
 
 test "the pause dialog fits" {
   set_time_limit(5m)
-  tab = begin()
+  tab = begin(crossing: each("#sound", "#migration"))
   tab.press("p")
   wait(1s)
   failing = screens_that_fail(tab, screen => {

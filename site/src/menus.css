@@ -7,6 +7,7 @@
   width: 560px;
   padding: 24px 150px 24px 48px;
   overflow-y: auto;
+  scroll-padding-block: 6px;
   background: linear-gradient(90deg, rgb(11 26 38 / 0.92), rgb(11 26 38 / 0.78) 68%, rgb(11 26 38 / 0.3) 88%, transparent);
 }
 
@@ -14,7 +15,7 @@ h1 { margin: 0; font-size: 4.6rem; line-height: 0.95 }
 h1 i { color: var(--gold); font-size: 0.55em; white-space: nowrap }
 .title p { margin: 0; font-size: 1.05rem; line-height: 1.5 }
 strong { color: var(--gold) }
-.starts { display: flex; flex-wrap: wrap; gap: 2px 6px }
+.starts { display: flex; flex-wrap: wrap; gap: 4px 8px }
 .starts p { width: 100%; color: var(--gold) }
 .starts button { flex: 1; height: 48px; font-size: 1.1rem }
 
@@ -60,20 +61,36 @@ dialog h2 { font-size: 1.8rem }
   }
 }
 
-@media (max-width: 700px), (max-height: 630px) {
+@media (max-width: 700px), (max-height: 730px) {
   .title { gap: 12px }
   h1 { font-size: 2.3rem }
 }
 
-@media (max-height: 500px), (max-width: 700px) and (max-height: 630px) {
+@media (max-height: 630px) {
   .title { gap: 5px; padding-block: 6px }
   .title p, .controls { margin: 0; font-size: 0.85rem; line-height: 1.3 }
   .starts button { height: 36px }
   .title .controls { display: flex; flex-wrap: wrap; gap: 1px 14px }
   .title .keys { grid-template-columns: auto auto; gap: 6px }
   .crossings button { padding-block: 4px }
+  .stakes { margin-top: 6px; font-size: 0.85rem; line-height: 1.3 }
+  dialog:has(.stakes) { padding: 14px }
+  dialog:has(.stakes) footer { margin-top: 10px }
 }
 
-@media (width > 700px) and (max-height: 500px) {
+@media (max-height: 400px) {
+  .title { gap: 3px; padding-block: 4px }
+  h1 { font-size: 1.6rem }
+  .crossings { gap: 3px }
+  .crossings b { font-size: 1.05rem }
+  .crossings button { min-height: 28px; padding-block: 2px }
+  .starts button { height: 32px }
+}
+
+@media (width > 700px) and (max-height: 630px) {
   .title { padding-inline: 24px 110px }
+}
+
+@media (width > 700px) and (max-height: 400px) {
+  .title { width: 680px }
 }

@@ -55,4 +55,8 @@ time { color: var(--mist) }
   dd { font-size: 1.1rem }
   footer { display: flex }
   footer button { flex: auto; padding-inline: 6px; font-size: 0.8rem }
+  .migration { gap: 4px; padding-block: 7px; line-height: 1.2 }
+  .migration h1 { font-size: 1.3rem }
+  #outlook { font-size: 0.8rem; line-height: 1.2 }
+  #outlook:has(~ .days) { display: none }
 }

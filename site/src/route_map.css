@@ -1,4 +1,4 @@
-.route { display: grid; gap: 2px; margin: 0 }
+.route { display: grid; gap: 2px; width: 100%; max-width: 320px; justify-self: center }
 svg { display: block; width: 100%; overflow: visible }
 .land { fill: #41603f }
 .water { fill: #1f5680; fill-rule: evenodd }
