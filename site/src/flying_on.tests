@@ -55,6 +55,15 @@ test "a hawk that flies on is as it was, and nothing changes until it's steered 
   expect tab.has_text(css(".coach"), "Glide to hawks")
 }
 
+test "the fields show through the crag that's behind a hawk that flies on" {
+  set_time_limit(120s)
+  tab = continued(across_the_sound(20.0))
+  tab.click("Fly on")
+  wait(500ms)
+  color = tab.color_at(css("#sky"), 180.0, 230.0)
+  expect color.g > color.r
+}
+
 test "the replay of a hawk that flew on runs from that time of day" {
   set_time_limit(120s)
   tab = continued(across_the_sound(96.0))

@@ -89,7 +89,10 @@ fn paint_flight(pen: Pen, screen: Screen, seconds: F64) {
   // A hawk that flies on may be low, so it can't be left to wait for the camera.
   if game.is_waiting { @shot = wanted } else { @shot.follow(wanted, seconds) }
   camera = Camera(@shot, screen)
-  @landscape.paint(pen, camera, now.time)
+
+  // A hawk that flies on has a crag between it and the camera, and would seem about to hit it.
+  clear_depth = if game.flight.is_migrating { some(flying_distance - 100.0) } else { none }
+  @landscape.paint(pen, camera, now.time, clear_depth: clear_depth)
   paint_night(pen, camera, max(game.flight.darkness(), replay.darkness))
   paint_flock(pen, camera, game.flight.recording, now)
   if game.scene is :flying | :paused {

@@ -1,6 +1,7 @@
 // Everything that doesn't move. It's the same every day, so none of it is a clue to the air.
+import browser
 import random { Rng }
-import ../rules/blend { pick }
+import ../rules/blend { mix, pick, ramp }
 import ../rules/crossing { Crossing, Roost, cape }
 import ../rules/vector { Vector, along }
 import ./backdrop
@@ -103,14 +104,21 @@ fn crag(roost: Roost, edit rng: Rng) -> List<Landmark> {
   rocks
 }
 
-pub fn Scenery.paint(self, pen: Pen, camera: Camera, time: F64) {
+// A crag fades if it's nearer to the camera than `clear_depth` meters.
+pub fn Scenery.paint(self, pen: Pen, camera: Camera, time: F64, clear_depth: F64? = none) {
   backdrop.paint_sky(pen, camera)
   backdrop.paint_sea(pen, camera, time)
   @land.paint(pen, camera)
   for prop in @props { prop.paint(pen, camera) }
   backdrop.paint_haze(pen, camera)
   for landmark in @landmarks.sorted_by(it => -camera.depth_of(it.mound.spot)) {
+    if clear_depth is some(clear) {
+      pen.global_alpha = mix(0.2, 1.0, ramp(camera.depth_of(landmark.mound.spot), clear - 50.0, clear))
+    }
+
     landmark.mound.paint(pen, camera)
     for tree in landmark.trees { tree.paint(pen, camera) }
   }
+
+  pen.global_alpha = 1
 }
