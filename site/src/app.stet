@@ -42,7 +42,11 @@ view Page() {
       :flying | :paused => <Hud/>
       :replay => if game.flight.ending is some(ending) {
         <Legend/>
-        if game.journey is some(journey) { <MigrationReport journey={journey}/> } else { <Report ending={ending}/> }
+        if game.journey is some(journey) {
+          <MigrationReport journey={journey}/>
+        } else {
+          <Report ending={ending}/>
+        }
         <Timeline/>
       }
       :recap => if game.journey is some(journey) { <MigrationReport journey={journey}/> }

@@ -99,7 +99,12 @@ task give_way_to_another_tab {
 }
 
 pub fn go_to_title() {
-  @flight = if @journey is some(left) { Flight(:sound, left.first_day) } else { Flight(@crossing, @flight.day) }
+  @flight = if @journey is some(left) {
+    Flight(:sound, left.first_day)
+  } else {
+    Flight(@crossing, @flight.day)
+  }
+
   @journey = none
   @is_waiting = false
   show(:title)

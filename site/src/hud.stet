@@ -72,9 +72,19 @@ fn roosting_in(journey: Migration?) -> Roosting {
 
 view Coach() {
   live trail = game.flight.recording.trail(:player, game.flight.frame(), coach.memory_seconds)
-  live advice = coach.advise(game.player, @trail, game.crossing, roosting: roosting_in(game.journey), is_waiting: game.is_waiting)
+  live advice = coach.advise(
+    game.player,
+    @trail,
+    game.crossing,
+    roosting: roosting_in(game.journey),
+    is_waiting: game.is_waiting,
+  )
 
-  <p class="coach glass" class.urgent={@advice is :waiting(_) | :turn | :low(_, _) | :set_out} role="status">
+  <p
+    class="coach glass"
+    class.urgent={@advice is :waiting(_) | :turn | :low(_, _) | :set_out}
+    role="status"
+  >
     {@advice.words()}
   </p>
 }

@@ -40,7 +40,11 @@ pub view Title() {
           }
         </button>
       }
-      <button id="migration" aria-pressed={game.is_migration_chosen} on.click={game.choose_migration()}>
+      <button
+        id="migration"
+        aria-pressed={game.is_migration_chosen}
+        on.click={game.choose_migration()}
+      >
         <b>"The Migration"</b>
         <small>"all three, in five days"</small>
         if game.journal.best is some(best) {
@@ -53,7 +57,9 @@ pub view Title() {
     </div>
     <div class="starts">
       if game.is_migration_chosen and game.journal.latest is some(latest) { <Kept kept={latest}/> }
-      <button class.primary={@unfinished is none} autofocus on.click={await begin()}>"Begin"</button>
+      <button class.primary={@unfinished is none} autofocus on.click={await begin()}>
+        "Begin"
+      </button>
     </div>
     <Controls/>
   </section>
@@ -62,7 +68,9 @@ pub view Title() {
 view Kept(kept: Migration) {
   if not kept.is_over() {
     <p id="kept">{whereabouts(kept)}</p>
-    <button class="primary" aria-describedby="kept" on.click={game.continue_migration()}>"Continue"</button>
+    <button class="primary" aria-describedby="kept" on.click={game.continue_migration()}>
+      "Continue"
+    </button>
   } else if kept.today.progress.ending is none {
     // The page was closed on the fifth day, so no report has said that it's over.
     <p id="kept">"Winter came when the fifth day was cut short"</p>

@@ -40,7 +40,9 @@ pub view MigrationReport(journey: Migration) {
     </div>
     <footer>
       for choice in Choice.all.filter(it => journey.offers(it)) {
-        <button class.primary={choice != :roost_here} on.click={game.go_on(choice)}>{choice.label}</button>
+        <button class.primary={choice != :roost_here} on.click={game.go_on(choice)}>
+          {choice.label}
+        </button>
       }
       <button on.click={game.go_to_title()}>"Crossings"</button>
     </footer>

@@ -84,7 +84,11 @@ fn paint_flight(pen: Pen, screen: Screen, seconds: F64) {
 
   // On a wide screen the title is on the left, so the camera makes room for it.
   aside = Vector { x: if game.scene == :title and screen.width > 700.0 { -200.0 } else { 0.0 } }
-  wanted = Shot { spot: now.player.spot + aside, height: now.player.height, distance: flying_distance }
+  wanted = Shot {
+    spot: now.player.spot + aside,
+    height: now.player.height,
+    distance: flying_distance,
+  }
 
   // A hawk that flies on may be low, so it can't be left to wait for the camera.
   if game.is_waiting { @shot = wanted } else { @shot.follow(wanted, seconds) }

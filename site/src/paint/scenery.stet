@@ -113,7 +113,8 @@ pub fn Scenery.paint(self, pen: Pen, camera: Camera, time: F64, clear_depth: F64
   backdrop.paint_haze(pen, camera)
   for landmark in @landmarks.sorted_by(it => -camera.depth_of(it.mound.spot)) {
     if clear_depth is some(clear) {
-      pen.global_alpha = mix(0.2, 1.0, ramp(camera.depth_of(landmark.mound.spot), clear - 50.0, clear))
+      pen.global_alpha =
+        mix(0.2, 1.0, ramp(camera.depth_of(landmark.mound.spot), clear - 50.0, clear))
     }
 
     landmark.mound.paint(pen, camera)

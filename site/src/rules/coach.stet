@@ -33,11 +33,17 @@ pub table Way   | words: Str {
 
 spec fn speaks_of_flaps(words: Str) -> Bool { words.contains("flap") or words.contains("Flap") }
 
+spec fn speaks_of_roosts(words: Str) -> Bool { words.contains("roost") or words.contains("crag") }
+
 pub table Advice.words(self) -> Text {
   // Only these speak of flaps.
   claim if speaks_of_flaps(result) {
     self is :waiting(true) | :take_off | :low(true, _) | :glide(true) | :hold_course(true)
       or (self is :within_reach(_, flaps) and flaps != 0)
+  }
+
+  claim if speaks_of_roosts(result) {
+    self is :low(_, :refills) or (self is :low(_, :ends_day) and result.contains("ends the day"))
   }
 
   :waiting(true)            => "The sky waits for you. Steer or flap to fly on."
@@ -82,7 +88,12 @@ pub fn advise(
   // A hawk that has no flaps left hears nothing of them.
   claim if hawk.flaps_left == 0 { not speaks_of_flaps(result.words()) }
 
-  // Nor is any hawk asked for more than it has.
+  // A migrating hawk hears of a roost only with its cost, and on the last day not at all.
+  claim if roosting != :refills and speaks_of_roosts(result.words()) {
+    roosting == :ends_day and result.words().contains("ends the day")
+  }
+
+  // No hawk is asked for more than it has.
   claim if result is :within_reach(_, flaps) { 0 <= flaps <= hawk.flaps_left }
 
   pose = hawk.pose

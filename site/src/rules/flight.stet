@@ -55,6 +55,15 @@ pub type Flight {
     @sky.player.flaps_granted() == old @sky.player.flaps_granted()
       or any Sky.step(sky, _) returned _ { sky.player.is_at_roost(sky.air.crossing) }
   }
+  // A migrating hawk gets no flap back without ending its flight at a roost, and no light at all.
+  claim every method { @is_migrating == old @is_migrating }
+  claim every method {
+    if @is_migrating and @sky.player.flaps_left > old @sky.player.flaps_left {
+      @ending == some(:roosted)
+    }
+  }
+  claim every method { @sky.ticks_of_day() >= old @sky.ticks_of_day() }
+  claim if @ending == some(:roosted) { @is_migrating and @sky.player.status == :perched }
   // No flap is spent that the player didn't ask for.
   claim every method except [flap] {
     old @sky.player.flaps_spent <= @sky.player.flaps_spent
@@ -74,16 +83,21 @@ pub type Flight {
 pub fn Flight.new(crossing: Crossing, day: Int) -> Flight {
   claim result.sky.player.is_at_roost(crossing) and result.sky.player.flaps_left == 12
   claim result.sky.player.flaps_spent == 0 and result.flaps_wanted == 0
-  claim result.ending is none
+  claim result.ending is none and not result.is_migrating
 
   Flight.under(Sky(crossing, day), day)
 }
 
 pub fn Flight.migrating(leg: Leg) -> Flight {
+  claim result.is_migrating and result.ending is none and result.flaps_wanted == 0
+  claim result.crossing() == leg.crossing and result.sky.starts_at(leg.start)
+
   Flight.under(Sky.migrating(leg.crossing, leg.day, leg.start), leg.day, is_migrating: true)
 }
 
 fn Flight.under(take sky: Sky, day: Int, is_migrating: Bool = false) -> Flight {
+  proved require not sky.player.has_finished()
+
   first = frame_of(sky)
   Flight { day, is_migrating, sky, recording: Recording(first), previous: first }
 }
@@ -108,6 +122,10 @@ pub fn Flight.player(self) -> Hawk {
 }
 
 pub fn Flight.progress(self) -> Progress {
+  // What's kept between flights is what the hawk really had.
+  claim identical(result.condition, @sky.player.condition()) and result.ticks == @sky.ticks_of_day()
+  claim result.ending == @ending and result.crossing == @sky.air.crossing
+
   Progress {
     crossing: @crossing(),
     ending: @ending,

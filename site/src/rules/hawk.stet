@@ -82,6 +82,9 @@ pub fn Hawk.flying_on(condition: Condition) -> Hawk {
 }
 
 pub fn Hawk.condition(self) -> Condition {
+  claim identical(result.height, @pose.height) and result.beats_due == @beats_due
+  claim result.flaps_left == @flaps_left and result.flaps_spent == @flaps_spent
+
   Condition {
     height: @pose.height,
     flaps_left: @flaps_left,

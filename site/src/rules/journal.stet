@@ -7,7 +7,15 @@ pub data Tally { days: Int, flaps: Int, seconds: Int }
 pub Tally is Json
 pub Tally is Ordered
 
+spec fn Tally.beats(self, other: Tally) -> Bool {
+  if @days != other.days { return @days < other.days }
+  @flaps < other.flaps or (@flaps == other.flaps and @seconds < other.seconds)
+}
+
 pub fn score_of(migration: Migration) -> Tally? {
+  claim (result is not none) == migration.is_complete()
+  claim if result is some(score) { score.days == migration.past.size + 1 }
+
   if not migration.is_complete() { return none }
   counted = migration.days().filter(day => not day.is_lost())
   Tally {
@@ -27,6 +35,16 @@ pub fn Journal.unfinished(self) -> Migration? {
 // Moves the latest migration on from `seen` to `next`. It returns false if the latest isn't `seen`,
 // which is when another tab has got there first.
 pub fn Journal.update(edit self, seen: Migration?, next: Migration) -> Bool {
+  claim result == (old @latest == seen)
+  claim if result { identical(@latest, some(next)) } else { identical(self, old self) }
+
+  // The best gives way to a better completed migration, and to nothing else.
+  claim if result and score_of(next) is some(score) {
+    @best == if old @best is some(best) and not score.beats(best) { best } else { score }
+  } else {
+    @best == old @best
+  }
+
   if @latest != seen { return false }
   @latest = next
   if score_of(next) is some(score) { @best = min(@best else score, score) }

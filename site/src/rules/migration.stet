@@ -72,12 +72,31 @@ pub type Migration {
   pub readonly past: List<Day> = [],
   pub readonly today: Day,
 }
-  claim @past.size < day_limit
+  claim @past.size < 5
+  claim every method { @first_day == old @first_day and @stage() >= old @stage() }
 
 pub Migration is Json
 
+// This counts the crossings of each day in turn. A flight is at the stage that it takes the
+// migration to.
+spec fn Migration.stage(self) -> Int { @past.size * 3 + Int(@today.progress.crossing) }
+
+spec fn Migration.is_flying(self, leg: Leg) -> Bool {
+  leg.crossing == @today.progress.crossing and leg.day == @date() and @today.progress.ending is none
+}
+
+// Each flight is at a later stage than the last, so it's never in air that a replay has shown.
+pub proof fn no_air_is_flown_twice(earlier: Migration, later: Migration, a: Leg, b: Leg) {
+  require earlier.first_day == later.first_day and earlier.stage() < later.stage()
+  require earlier.is_flying(a) and later.is_flying(b)
+
+  claim a.crossing != b.crossing or a.day != b.day
+}
+
 // A new migration, and its first flight.
 pub fn begin(first_day: Int) -> (Migration, Leg) {
+  claim result.0.is_flying(result.1) and result.0.first_day == first_day and result.0.stage() == 0
+
   migration = Migration { first_day, today: Day(Perch { crossing: :sound }) }
   (migration, migration.morning())
 }
@@ -94,6 +113,9 @@ fn Migration.morning(self) -> Leg {
 }
 
 pub fn Migration.offers(self, choice: Choice) -> Bool {
+  // No roost is offered on the fifth day.
+  claim if result and @past.size == 4 { choice == :fly_on }
+
   match choice {
     :fly_on => @today.onward() is not none
     :roost_here => @today.onward() is not none and not @is_last_day()
@@ -101,12 +123,43 @@ pub fn Migration.offers(self, choice: Choice) -> Bool {
   }
 }
 
-pub fn Migration.is_over(self) -> Bool { not Choice.all.any(choice => @offers(choice)) }
-pub fn Migration.is_complete(self) -> Bool { @today.is_across() and @today.onward() is none }
+pub fn Migration.is_over(self) -> Bool {
+  claim result == (@is_complete() or (@past.size == 4 and @today.progress.ending != some(:across)))
+
+  not Choice.all.any(choice => @offers(choice))
+}
+
+pub fn Migration.is_complete(self) -> Bool {
+  claim result == (@today.progress.crossing == :skerry and @today.progress.ending == some(:across))
+
+  @today.is_across() and @today.onward() is none
+}
 
 // Returns the flight that the choice leads to.
 pub fn Migration.choose(edit self, choice: Choice) -> Leg {
+  spec was = old @today
+
   require @offers(choice)
+
+  claim @stage() > old @stage() and @is_flying(result)
+
+  // Flying on gains nothing, and anything else costs a day and starts on a roost.
+  claim if choice == :fly_on {
+    identical(result.start, :aloft(was.progress.condition, was.progress.ticks))
+      and identical(@past, old @past)
+      and @today.began == was.began
+  } else {
+    identical(result.start, :roost(@today.began.roost())) and @past.size == old @past.size + 1
+  }
+
+  // The only way to the next crossing is across this one, and a lost day gains no ground.
+  claim if was.progress.ending == some(:across) {
+    Int(result.crossing) == Int(was.progress.crossing) + 1
+  } else if was.progress.ending == some(:roosted) {
+    result.crossing == was.progress.crossing
+  } else {
+    @today.began == was.began and result.crossing == was.began.crossing
+  }
 
   if choice == :fly_on and @today.onward() is some(crossing) {
     @today.progress = Progress { ..@today.progress, crossing, ending: none, spot: onward_spot }
@@ -122,6 +175,8 @@ pub fn Migration.choose(edit self, choice: Choice) -> Leg {
 // Notes how the flight that's under way stands, or how it ended.
 pub fn Migration.record(edit self, progress: Progress) {
   require @today.progress.ending is none and progress.crossing == @today.progress.crossing
+
+  claim identical(self, Migration { ..old self, today: Day { began: old @today.began, progress } })
 
   @today.progress = progress
 }

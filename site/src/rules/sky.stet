@@ -82,6 +82,7 @@ pub type Sky {
 }
   // The replay's air is the air that was there all along.
   claim every method { identical(@air, old @air) }
+  claim every method { @ticks >= old @ticks }
   // Whatever is done to the sky, a flap that the player has spent stays counted, and only a roost
   // gives it back.
   claim every method { @player.flaps_spent >= old @player.flaps_spent }
@@ -119,7 +120,18 @@ pub fn Sky.new(crossing: Crossing, day: Int) -> Sky {
 // One of a migration's flights starts on a roost at 0:00, or in the air so many ticks later.
 pub type Start = roost(Roost) | aloft(condition: Condition, ticks: Size)
 
+pub spec fn Sky.starts_at(self, start: Start) -> Bool {
+  match start {
+    :roost(roost) => identical(@player, Hawk.perched_on(roost)) and @ticks_of_day() == 0
+    :aloft(condition, ticks) => @player.status == :flying
+      and identical(@player.condition(), condition)
+      and @ticks_of_day() == ticks
+  }
+}
+
 pub fn Sky.migrating(crossing: Crossing, day: Int, start: Start) -> Sky {
+  claim result.air.crossing == crossing and result.starts_at(start)
+
   (player, ticks) = match start {
     :roost(roost) => (Hawk.perched_on(roost), 0)
     :aloft(condition, ticks) => (Hawk.flying_on(condition), ticks)
