@@ -72,9 +72,9 @@ test "the replay of a hawk that flew on runs from that time of day" {
   wait(2500ms)
   give_up(tab)
   expect text_of(tab, ".eyebrow") == "The Narrows · day 100"
-  expect text_of(tab, "#moment") == "9:30 · 96 m"
+  expect text_of(tab, "#moment") == "9:30 · 96 m" and tab.value("Time") == "570"
   wait(3s)
-  expect text_of(tab, "#moment") == "9:40 · 82 m"
+  expect text_of(tab, "#moment") == "9:40 · 82 m" and tab.value("Time") == "580"
   tab.click("Play replay")
   expect text_of(tab, "#moment") == "9:30 · 96 m"
 }

@@ -144,3 +144,10 @@ test "a migration goes on in its tab when the browser can't save it" {
   tab.click("Next morning")
   expect text_of(tab, "#day") == "Day 2 of 5"
 }
+
+test "random clicks, keys and reloads break nothing in a migration" {
+  set_time_limit(5m)
+  tab = across_the_sound()
+  tab.click("Continue")
+  tab.run_random_steps(30)
+}

@@ -1,5 +1,8 @@
 import ./crossing { Ground }
 import ./hawk { height_to_cross }
+import ./instinct { Instinct, Senses, Temper }
+import ./migration { Choice, Migration, begin }
+import ./sky { in_sight }
 import ./vector { turn_between }
 
 test "a flight is the same at any frame rate" {
@@ -181,4 +184,37 @@ test "a migrating hawk that gets across has no score for that crossing" {
   var flight = flying_on(Condition { height: 900.0 }, 0)
   while flight.ending is none { flight.advance(1.0, 0.0) }
   expect flight.ending == some(:across) and flight.score() is none
+}
+
+// Flies a leg to its end, as a careful hawk would.
+fn flown_by_instinct(leg: Leg) -> Progress {
+  temper = Temper { hand: 1.0, circle_radius: 44.0, patience: 20.0, credulity: 1.5, caution: 50.0 }
+  var flight = Flight.migrating(leg), instinct = Instinct(temper, leg.day)
+  while flight.ending is none {
+    pose = flight.player().pose
+    others = in_sight(pose, flight.sky.flock())
+    senses = Senses { pose, lift: flight.sky.felt_lift(), others, crossing: leg.crossing }
+    command = instinct.decide(senses)
+    if command.flaps or flight.player().status == :perched { flight.flap() }
+    flight.step(command.bank)
+  }
+
+  flight.progress()
+}
+
+// It flies on whenever it's high enough to look for lift.
+fn migration_by_instinct(first_day: Int) -> Migration {
+  var (journey, leg) = begin(first_day)
+  loop {
+    journey.record(flown_by_instinct(leg))
+    if journey.is_over() { return journey }
+    choices = Choice.all.filter(choice => journey.offers(choice))
+    is_high = journey.today.progress.condition.height > 40.0
+    leg = journey.choose(choices[if is_high { 0 } else { choices.size - 1 }])
+  }
+}
+
+test "a migration can be flown by feel and by watching" {
+  set_time_limit(5m)
+  expect migration_by_instinct(100).is_complete()
 }
