@@ -167,6 +167,15 @@ test "getting across the Skerry completes the migration, and sets its best and n
   expect text_of(tab, ".days b")
     == "Day 1 · 5 flaps · 9:30 | Day 2 · 5 flaps · 9:30 | Day 3 · 4 flaps · 22:38"
   expect text_of(tab, "#totals dd") == "3 | 9 | 32:08"
+
+  // The smallest windows have room for the button, and can scroll to the replay's last moment.
+  for (width, height) in [(320, 450), (568, 320)] {
+    tab.resize(width, height)
+    tab.click(css("[aria-label='Moments to replay'] li:last-child button"))
+    (panel, button) = (tab.bounding_box(css(".report")), tab.bounding_box("Crossings"))
+    expect button.y + button.height <= panel.y + panel.height
+  }
+
   reload(tab)
   expect text_of(tab, ".best, .starts > *") == "Your best: 3 days, 9 flaps, in 32:08 | Begin"
 }

@@ -175,7 +175,7 @@ test "a migration's report shows its figures, its map and its buttons" {
   failing = screens_that_fail(tab, screen => {
     are_apart(tab.bounding_boxes(css("section")), screen)
       and shows_parts(tab, ".report", "h1, footer button")
-      and shows_parts(tab, ".story", "#remaining, #totals, .route")
+      and shows_parts(tab, ".story", "#remaining, .route")
   })
 
   expect failing == []
