@@ -174,6 +174,8 @@ test "getting across the Skerry completes the migration, and sets its best and n
     tab.click(css("[aria-label='Moments to replay'] li:last-child button"))
     (panel, button) = (tab.bounding_box(css(".report")), tab.bounding_box("Crossings"))
     expect button.y + button.height <= panel.y + panel.height
+    rows = tab.bounding_boxes(css(".report li"))
+    expect rows.all(row => rows.count(other => other.overlaps(row)) == 1)
   }
 
   reload(tab)

@@ -211,9 +211,20 @@ test "the title fits" {
   expect failing == []
 }
 
+// The pause dialog's warning is longest here.
+fn on_the_island() -> BrowserTab {
+  var flown = after([:across, :across])
+  _ = flown.choose(:fly_on)
+  end_flight(edit flown, :roosted, crag: :island)
+  tab = open_with(Journal { latest: flown })
+  tab.click("Continue")
+  tab.click("Next morning")
+  tab
+}
+
 test "the pause dialog fits" {
   set_time_limit(5m)
-  tab = begin(crossing: each("#sound", "#migration"))
+  tab = if each(false, true) { on_the_island() } else { begin() }
   tab.press("p")
   wait(1s)
   failing = screens_that_fail(tab, screen => {

@@ -74,8 +74,7 @@ dialog h2 { font-size: 1.8rem }
   .title .keys { grid-template-columns: auto auto; gap: 6px }
   .crossings button { padding-block: 4px }
   .stakes { margin-top: 6px; font-size: 0.85rem; line-height: 1.3 }
-  dialog:has(.stakes) { padding: 14px }
-  dialog:has(.stakes) footer { margin-top: 10px }
+  :global(dialog):has(.stakes) { padding: 14px }
 }
 
 @media (max-height: 400px) {

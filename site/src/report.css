@@ -32,7 +32,7 @@ time { color: var(--mist) }
 /* A migration's report has more to say, so all of it scrolls but the heading and the buttons. */
 .story { display: grid; gap: inherit; min-height: 0; overflow-y: auto }
 .story > * { margin: 0 }
-.story ol { overflow-y: visible }
+.story ol { min-height: auto; overflow-y: visible }
 #outlook { font-size: 0.85rem; line-height: 1.3 }
 .days { display: grid; gap: 5px; padding-top: 8px; font-size: 0.82rem; line-height: 1.3 }
 .days b { color: var(--gold) }

@@ -1,4 +1,4 @@
-.route { display: grid; gap: 2px; width: 100%; max-width: 320px; justify-self: center }
+.route { display: grid; gap: 2px; width: 100%; max-width: 320px; margin: 0; justify-self: center }
 svg { display: block; width: 100%; overflow: visible }
 .land { fill: #41603f }
 .water { fill: #1f5680; fill-rule: evenodd }
