@@ -2,12 +2,15 @@
 import random { Rng }
 import ./blend { mix, pick, ramp }
 import ./crossing { Crossing }
-import ./vector { Vector }
+import ./vector { Vector, along }
 
 // Times are in the hawks' seconds. The flock sets out before the player does, at `dawn`.
 pub const dawn = -240.0
 const afternoon = 1200.0
 pub const dusk = 3600.0
+
+// The meters that a migration's column stands downwind, for each minute that it starts after 20:00.
+const shift_per_minute = 15.0
 
 // The meters a second at which a column's head goes up. The wind has that long to push it over.
 const rise_speed = 3.6
@@ -85,24 +88,45 @@ pub fn Air.add(edit self, column: Column) -> Bool {
   true
 }
 
-// A migration's air, in which the columns that start after 20:00 are weaker.
-pub fn Air.weakening(self) -> Air {
-  // Each column keeps its place, its size and its life, and an early one keeps its strength too.
+// A migration's air, in which the columns that start after 20:00 are weaker, and stand downwind.
+pub fn Air.for_migration(self) -> Air {
+  // Each column keeps its size and its life, and an early one keeps its place and strength too.
   claim result.crossing == @crossing and result.columns.size == @columns.size
   claim every i, column in @columns {
-    identical(Column { ..result.columns[i], strength: column.strength }, column)
-      and (column.start > 1200.0 or identical(result.columns[i], column))
+    identical(
+      Column { ..result.columns[i], source: column.source, strength: column.strength },
+      column,
+    ) and (column.start > 1200.0 or identical(result.columns[i], column))
   }
 
-  Air { ..self, columns: @columns.map(column => column.weakened()) }
+  Air { ..self, columns: @columns.map(column => column.in_migration(@crossing)) }
 }
 
-fn Column.weakened(self) -> Column {
+fn Column.in_migration(self, crossing: Crossing) -> Column {
   if @start > afternoon {
-    Column { ..self, strength: @strength * mix(1.0, 0.6, ramp(@start, afternoon, dusk)) }
+    Column {
+      ..self,
+      source: @afternoon_source(crossing),
+      strength: @strength * mix(1.0, 0.6, ramp(@start, afternoon, dusk)),
+    }
   } else {
     self
   }
+}
+
+// A column stays where it was, rather than stand beside a roost or get its foot wet.
+fn Column.afternoon_source(self, crossing: Crossing) -> Vector {
+  spot = @source + along(crossing.breeze_heading) * ((@start - afternoon) / 60.0 * shift_per_minute)
+  if is_clear_of_roosts(spot, crossing) and crossing.is_inland(spot, @radius * 1.2) {
+    spot
+  } else {
+    @source
+  }
+}
+
+// A hawk that circled low beside a crag would land on it by mistake.
+fn is_clear_of_roosts(spot: Vector, crossing: Crossing) -> Bool {
+  crossing.roosts().all(roost => roost.spot.distance_to(spot) > 240.0)
 }
 
 // How fast the air rises here, in meters a second.
@@ -158,8 +182,7 @@ fn Air.warm(edit self, district: Vector, top: F64, edit rng: Rng) {
       life: pick(edit rng, 400.0, 600.0),
     }
 
-    // A hawk that circled low beside a crag would land on it by mistake.
-    is_clear = @crossing.roosts().all(roost => roost.spot.distance_to(column.source) > 240.0)
+    is_clear = is_clear_of_roosts(column.source, @crossing)
     start += if is_clear and @add(column) { column.life + pick(edit rng, -40.0, 80.0) } else { 5.0 }
   }
 }

@@ -154,11 +154,11 @@ test "a hawk that flies on gets the height that was still to come, and no more" 
   expect flight.player().pose.height.is_near(24.4, 1e-6) and flight.player().flaps_left == 0
 }
 
-test "a migration's air is that crossing's on that day, weakened, and the replay has it" {
+test "a migration's air is that crossing's on that day, with its afternoon, and the replay has it" {
   var flight = flying_on(Condition { height: 96.0 }, each(0, 15000))
   flight.abandon()
   usual = Sky(:narrows, 100).air
-  expect flight.revealed_air() == usual.weakening() and usual.weakening() != usual
+  expect flight.revealed_air() == usual.for_migration() and usual.for_migration() != usual
 }
 
 test "night falls at 60:00 on a hawk that flew on, even one that got across just then" {

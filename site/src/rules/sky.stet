@@ -137,7 +137,7 @@ pub fn Sky.migrating(crossing: Crossing, day: Int, start: Start) -> Sky {
     :aloft(condition, ticks) => (Hawk.flying_on(condition), ticks)
   }
 
-  Sky { ..Sky.opening(air_of(crossing, day).weakening(), day, ticks), player }
+  Sky { ..Sky.opening(air_of(crossing, day).for_migration(), day, ticks), player }
 }
 
 fn air_of(crossing: Crossing, day: Int) -> Air {

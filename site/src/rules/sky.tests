@@ -187,3 +187,21 @@ test "a day that has been shared keeps its air and its flock" {
   expect figures.sum().is_near(of_air, 0.001)
   expect sky.flock().sum(pose => pose.spot.x + pose.spot.y + pose.height).is_near(of_flock, 0.001)
 }
+
+test "a migration has a single crossing's columns until 20:00, and as many after" {
+  crossing = each(Crossing.all)
+  usual = Sky(crossing, 100).air.all_columns()
+  shifted = Sky.migrating(crossing, 100, :roost(home_roost)).air.all_columns()
+  expect shifted.size == usual.size
+  expect shifted.filter(it => it.start <= 1200.0) == usual.filter(it => it.start <= 1200.0)
+  expect shifted.map(it => it.source) != usual.map(it => it.source)
+}
+
+test "a day's number gives a migration the same air, wherever and whenever its flight starts" {
+  set_time_limit(120s)
+  start: Start =
+    each(:roost(Crossing.skerry.roosts()[2]), :aloft(Condition { height: 96.0 }, 15000))
+  var sky = Sky.migrating(:skerry, 100, start)
+  for at in 0..50 { sky.step(Command { bank: 0.3, flaps: at == 0 }) }
+  expect sky.air == Sky.migrating(:skerry, 100, :roost(home_roost)).air
+}
