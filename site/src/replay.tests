@@ -1,6 +1,8 @@
 import test_tabs { BrowserTab, css, wait }
-import ./helpers { begin, give_up, text_of }
+import ./helpers { begin, give_up, open_with, text_of }
 import ./paint/camera { Camera, Screen, Shot }
+import ./rules/journal { Journal }
+import ./rules/migration { after, end_flight }
 import ./rules/sky { Sky }
 import ./rules/vector { Vector }
 
@@ -157,4 +159,30 @@ fn core_glows(tab: BrowserTab, spot: Vector, height: F64) -> Bool {
   colors =
     [-25.0, 0.0, 25.0].map(aside => tab.color_at(css("#sky"), core.x + aside * core.scale, core.y))
   colors.any(color => color.r > color.g + 15)
+}
+
+test "a migration's replay and report have a late column downwind, and not where it would have been" {
+  set_time_limit(120s)
+  var flown = after([:across])
+  _ = flown.choose(:fly_on)
+  end_flight(edit flown, :across, time: 52m)
+  tab = open_with(Journal { latest: flown })
+  tab.click("Continue")
+  tab.click("Fly on")
+  give_up(tab)
+  wait(5s)
+
+  // On day 100, the Skerry has a column at (-583, 603) that starts at 49:32, so it's 443 m
+  // downwind. At the hawk's 96 m, that takes its core from (-537, 576) to (-154, 352). The hawk is
+  // at (0, 200).
+  expect text_of(tab, ".report li") == "52:00 Flew past a core, 217 m away"
+  shot = Shot { spot: Vector { y: 200.0 }, height: 57.6, distance: 1250.0, heading: 0.5292 }
+  lens = Camera(shot, Screen { width: 1280.0, height: 800.0 })
+  for (x, y, is_there) in [(-154.0, 352.0, true), (-537.0, 576.0, false)] {
+    core = lens.see(Vector { x, y }, 96.0) else panic("it's behind the camera")
+    color = tab.color_at(css("#sky"), core.x, core.y)
+
+    // It's too weak to glow as a morning's column does, but the fields' red is only about 45.
+    expect (color.r > 75) == is_there
+  }
 }
