@@ -1,6 +1,6 @@
 // A migration's later crossings, on the page. Each test starts from a migration that was kept.
 import test_tabs { BrowserTab, becomes_true, css, wait }
-import ./helpers { give_up, open_with, reload, standing, text_of }
+import ./helpers { first_day_in_address, give_up, open_with, reload, standing, text_of }
 import ./rules/flight { Ending }
 import ./rules/journal { Journal, Tally }
 import ./rules/migration { Migration, after, begin, end_flight }
@@ -156,7 +156,7 @@ test "getting across the Skerry completes the migration, and sets its best and n
   end_flight(edit flown, :across, flaps: 4, height: 1300.0)
   tab = continued(flown, best: Tally { days: 3, flaps: 15, seconds: 600 })
   tab.click("Fly on")
-  expect glide_to_report(tab) == "Migration complete | Crossings"
+  expect glide_to_report(tab) == "Migration complete | New migration | Crossings"
   expect tab.texts(css(".days p")) == [
     "From the Sound’s first roost. Roosted on the Narrows’ cape crag.",
     "From the Narrows’ cape crag. Lost on the Narrows: down in the sea.",
@@ -168,16 +168,37 @@ test "getting across the Skerry completes the migration, and sets its best and n
     == "Day 1 · 5 flaps · 9:30 | Day 2 · 5 flaps · 9:30 | Day 3 · 4 flaps · 22:38"
   expect text_of(tab, "#totals dd") == "3 | 9 | 32:08"
 
-  // The smallest windows have room for the button, and can scroll to the replay's last moment.
+  // The smallest windows have room for the buttons, and can scroll to the replay's last moment.
   for (width, height) in [(320, 450), (568, 320)] {
     tab.resize(width, height)
     tab.click(css("[aria-label='Moments to replay'] li:last-child button"))
-    (panel, button) = (tab.bounding_box(css(".report")), tab.bounding_box("Crossings"))
-    expect button.y + button.height <= panel.y + panel.height
+    panel = tab.bounding_box(css(".report"))
+    for button in tab.bounding_boxes(css(".report footer button")) {
+      expect button.y + button.height <= panel.y + panel.height
+      expect button.x + button.width <= panel.x + panel.width
+    }
+
     rows = tab.bounding_boxes(css(".report li"))
     expect rows.all(row => rows.count(other => other.overlaps(row)) == 1)
   }
 
   reload(tab)
   expect text_of(tab, ".best, .starts > *") == "Your best: 3 days, 9 flaps, in 32:08 | Begin"
+}
+
+test "after a completed migration, New migration begins another and keeps the best that was just set" {
+  set_time_limit(10m)
+  var flown = after([:across])
+  _ = flown.choose(:fly_on)
+  end_flight(edit flown, :across, flaps: 4, height: 1300.0)
+  tab = continued(flown, best: Tally { days: 2, flaps: 0, seconds: 600 })
+  tab.click("Fly on")
+  expect glide_to_report(tab) == "Migration complete | New migration | Crossings"
+  [_, _, time] = tab.texts(css("#totals dd")) else panic("a score has three figures")
+  tab.click("New migration")
+  expect standing(tab) == "210 m | Day 1 of 5 | 60:00 | Flap · 12 left"
+  expect text_of(tab, "#climb, #distance") == "At roost | 6.0 km"
+    and first_day_in_address(tab) != 100
+  reload(tab)
+  expect text_of(tab, ".best") == "Your best: 1 day, 4 flaps, in {time}"
 }

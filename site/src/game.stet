@@ -57,8 +57,11 @@ fn start_day(day: Int) {
   show(:flying)
 }
 
-pub fn begin_migration() {
-  (begun, leg) = begin(@flight.day)
+pub fn begin_migration() { begin_migration_on(@flight.day) }
+pub fn begin_new_migration() { begin_migration_on(random_day()) }
+
+fn begin_migration_on(first_day: Int) {
+  (begun, leg) = begin(first_day)
   if not save_journey(@journal.latest, begun) { return }
   name_in_address(begun)
   fly(leg)

@@ -89,3 +89,8 @@ pub fn reload(tab: BrowserTab) {
 
 // The height, the day, the light and the flaps that a migrating hawk is shown to have.
 pub fn standing(tab: BrowserTab) -> Text { text_of(tab, "#height, #day, #light, #flaps") }
+
+pub fn first_day_in_address(tab: BrowserTab) -> Int {
+  tab.address().strip_prefix("/?crossing=migration&day=")?.to_int()
+    else panic("it names no migration")
+}

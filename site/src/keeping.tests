@@ -1,7 +1,8 @@
 // The migration that the browser keeps, through reloads and other tabs.
 import json
 import test_tabs { BrowserTab, css, wait }
-import ./helpers { give_up, open, open_with, reload, standing, text_of }
+import ./helpers { first_day_in_address, give_up, open, open_with, reload, standing, text_of }
+import ./rules/flight { Ending }
 import ./rules/journal { Journal }
 import ./rules/migration { after }
 
@@ -65,7 +66,7 @@ test "a reload on the fifth day brings winter" {
   reload(tab)
   expect text_of(tab, ".starts button") == "Last report | Begin"
   tab.click("Last report")
-  expect text_of(tab, "h1, .report footer button") == "Winter came | Crossings"
+  expect text_of(tab, "h1, .report footer button") == "Winter came | New migration | Crossings"
   click_each(tab, ["Crossings", "Begin"])
   expect text_of(tab, "#day") == "Day 1 of 5"
 }
@@ -133,6 +134,38 @@ test "a tab that hasn't heard of another's flight can't fly in that air, or save
   tab.click(if is_flying { "Pause" } else { "Fly on" })
   expect text_of(tab, "#kept") == "Day 3 of 5, on the Sound’s cape crag"
   expect tab.stored(:local, "migration") == elsewhere
+}
+
+// The last report of a migration whose fifth day was cut short.
+fn at_last_report() -> BrowserTab {
+  var flown = after(List.filled(4, Ending.ditched))
+  _ = flown.choose(:next_morning)
+  tab = open_with(Journal { latest: flown })
+  tab.click("Last report")
+  tab
+}
+
+test "a last report that has no replay can begin a new migration, which Crossings then keeps" {
+  set_time_limit(120s)
+  tab = at_last_report()
+  tab.click("New migration")
+  expect standing(tab) == "210 m | Day 1 of 5 | 60:00 | Flap · 12 left"
+  day = first_day_in_address(tab)
+  give_up(tab)
+  expect day != 100 and text_of(tab, ".eyebrow") == "The Sound · day {day}"
+  tab.click("Crossings")
+  expect text_of(tab, "#kept") == "Day 2 of 5, on the Sound’s first roost"
+}
+
+test "New migration doesn't replace one that another tab has begun" {
+  set_time_limit(120s)
+  tab = at_last_report()
+  elsewhere = json.encode(Journal { latest: after([:across]) })
+  tab.store(:local, "migration", elsewhere, is_heard: false)
+  tab.click("New migration")
+  expect text_of(tab, "#kept") == "Day 1 of 5, across the Sound"
+  expect tab.stored(:local, "migration") == elsewhere
+  expect tab.address() == "/?crossing=migration&day=100"
 }
 
 test "a migration goes on in its tab when the browser can't save it" {

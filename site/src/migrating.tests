@@ -1,6 +1,8 @@
 // A migration's days, on the page.
 import test_tabs { BrowserTab, css, wait }
-import ./helpers { begin, give_up, open, open_with, reload, standing, text_of }
+import ./helpers {
+  begin, first_day_in_address, give_up, open, open_with, reload, standing, text_of,
+}
 import ./rules/flight { Ending }
 import ./rules/journal { Journal }
 import ./rules/migration { after }
@@ -44,16 +46,42 @@ test "giving up on five mornings brings winter" {
     expect text_of(tab, ".eyebrow, h1") == "The Sound · day {99 + day} | Flight given up"
     expect text_of(tab, "#outlook")
       == "This day is lost. The next morning starts on the Sound’s first roost."
+    expect text_of(tab, ".report footer button") == "Next morning | Crossings"
     tab.click("Next morning")
     expect text_of(tab, "#day") == "Day {day + 1} of 5"
   }
 
   give_up(tab)
-  expect text_of(tab, "h1, .report footer button") == "Winter came | Crossings"
+  expect text_of(tab, "h1, .report footer button") == "Winter came | New migration | Crossings"
   expect tab.texts(css(".days .lost p"))
     == List.filled(5, "From the Sound’s first roost. Lost on the Sound: flight given up.")
   tab.click("Crossings")
   expect text_of(tab, "[aria-pressed=true] b, .best, .starts > *") == "The Migration | Begin"
+}
+
+test "after winter, New migration begins one at once on a random day, even in a small window" {
+  set_time_limit(5m)
+  (width, height) = each((320, 450), (568, 320))
+  tab = begin(crossing: "#migration", day: 100)
+  tab.resize(width, height)
+  for _ in 0..4 {
+    give_up(tab)
+    tab.click("Next morning")
+  }
+
+  give_up(tab)
+  tab.click("New migration")
+  expect standing(tab) == "210 m | Day 1 of 5 | 60:00 | Flap · 12 left"
+  expect text_of(tab, "#climb, #distance") == "At roost | 6.0 km" and tab.count(css("dialog")) == 0
+  day = first_day_in_address(tab)
+  expect 1 <= day <= 9999 and day != 100
+
+  // It's the migration that's kept now, and its days follow that first one.
+  reload(tab)
+  tab.click("Continue")
+  tab.click("Next morning")
+  give_up(tab)
+  expect text_of(tab, ".eyebrow") == "The Sound · day {day + 1}"
 }
 
 test "a single crossing after a migration is on the first day, and has no day count" {

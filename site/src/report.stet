@@ -44,6 +44,9 @@ pub view MigrationReport(journey: Migration) {
           {choice.label}
         </button>
       }
+      if journey.is_over() {
+        <button class="primary" on.click={game.begin_new_migration()}>"New migration"</button>
+      }
       <button on.click={game.go_to_title()}>"Crossings"</button>
     </footer>
   </section>
