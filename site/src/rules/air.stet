@@ -88,6 +88,11 @@ pub fn Air.add(edit self, column: Column) -> Bool {
   true
 }
 
+// This has its own figure, so that it can judge `is_clear_of_roosts`.
+spec fn is_far_from_roosts(spot: Vector, crossing: Crossing) -> Bool {
+  every roost in crossing.roosts() { roost.spot.distance_to(spot) > 240.0 }
+}
+
 // A migration's air, in which the columns that start after 20:00 are weaker, and stand downwind.
 pub fn Air.for_migration(self) -> Air {
   // Each column keeps its size and its life, and an early one keeps its place and strength too.
@@ -97,6 +102,24 @@ pub fn Air.for_migration(self) -> Air {
       Column { ..result.columns[i], source: column.source, strength: column.strength },
       column,
     ) and (column.start > 1200.0 or identical(result.columns[i], column))
+  }
+
+  // A late one is shifted, unless that would put it beside a roost or wet its foot.
+  claim every i, column in @columns {
+    spot = column.source + along(@crossing.breeze_heading) * ((column.start - 1200.0) / 60.0 * 15.0)
+    has_room =
+      is_far_from_roosts(spot, @crossing) and @crossing.is_inland(spot, column.radius * 1.2)
+    identical(
+      result.columns[i].source,
+      if column.start > 1200.0 and has_room { spot } else { column.source },
+    )
+  }
+
+  // However they're shifted, none is brought to where a circling hawk would land by mistake.
+  claim every i, column in @columns {
+    if is_far_from_roosts(column.source, @crossing) {
+      is_far_from_roosts(result.columns[i].source, @crossing)
+    }
   }
 
   Air { ..self, columns: @columns.map(column => column.in_migration(@crossing)) }

@@ -113,6 +113,7 @@ fn Sky.at_dawn(take air: Air, day: Int) -> Sky {
 // The sky at time 0, when the flock is already up and the player is on the first roost.
 pub fn Sky.new(crossing: Crossing, day: Int) -> Sky {
   claim identical(result.player, Hawk.perched_on(home_roost)) and result.air.crossing == crossing
+  claim identical(result.air, air_of(crossing, day))
 
   Sky.opening(air_of(crossing, day), day, 0)
 }
@@ -132,6 +133,9 @@ pub spec fn Sky.starts_at(self, start: Start) -> Bool {
 pub fn Sky.migrating(crossing: Crossing, day: Int, start: Start) -> Sky {
   claim result.air.crossing == crossing and result.starts_at(start)
 
+  // Its air is the single crossing's with the afternoon's changes, wherever and whenever it starts.
+  claim identical(result.air, air_of(crossing, day).for_migration())
+
   (player, ticks) = match start {
     :roost(roost) => (Hawk.perched_on(roost), 0)
     :aloft(condition, ticks) => (Hawk.flying_on(condition), ticks)
@@ -150,13 +154,13 @@ fn Sky.opening(take air: Air, day: Int, ticks: Size) -> Sky {
   spec crossing = old air.crossing
 
   claim identical(result.player, Hawk.perched_on(home_roost)) and result.air.crossing == crossing
-  claim result.ticks_of_day() == ticks
+  claim result.ticks_of_day() == ticks and identical(result.air, old air)
 
   var sky = Sky { ..Sky.at_dawn(air, day), ticks }
   while sky.ticks_of_day() < ticks {
     // The player waits on the roost meanwhile.
     invariant identical(sky.player, Hawk.perched_on(home_roost)) and sky.air.crossing == crossing
-    invariant sky.ticks_of_day() <= ticks
+    invariant sky.ticks_of_day() <= ticks and identical(sky.air, old air)
 
     sky.step(Command {})
   }
