@@ -60,3 +60,60 @@ Each of these was seen, and README.md allows it.
   rules about flaps, flying on, the hidden air and the advice's words held, no air was flown twice,
   and every save read back the same.
 - Days 1 to 40 can each be crossed from all three first roosts, the Narrows' cape and the island.
+
+## 2027-01-08, at ea26a15
+
+A second look at the same code, where the review above didn't go. One more bug, again in the report.
+The two above are still open. Seconds are the player's, and times such as 5:20 are the hawk's.
+
+### Bug
+
+**3. The report says that a hawk "Circled" when it only corrected its course.**
+- Input: open `?crossing=sound&day=1`, begin and press Space. Tap →, ←, ← and →, each for a quarter
+  of a second, with two seconds before each. Then touch nothing until the hawk comes down.
+- Right answer: no circling is listed. Each tap turns the hawk by about 20 degrees, and the next one
+  undoes or mirrors it. README.md has these lines for "a spell of circling".
+- It did: list "0:12 Circled with no good lift nearby", and drop the "Flew past a core" that the same
+  flight has at 0:45 without the taps.
+- Keep tapping like that for the whole flight, and the replay shows a nearly straight track through
+  three patches of lift. The report has no "Flew past a core" at all, where the untouched flight has
+  four. It says "Circled in vain, 231 m from a core" and "Circled with no good lift nearby" instead,
+  so a player who never turned for the lift is told the opposite.
+- It happens on a flight that gets across, too. On that day, press Space, wait 37.5 seconds, hold →
+  and ↓ for 35.75, and then tap as above to the far shore. The report has "Circled with no good lift
+  nearby" at 5:20 and at 8:32, both over the open sea. On the rules alone, that glide's heading stays
+  between 34 degrees left and 10 right. The exact lines depend on the timing, and this run had four
+  frames a second.
+- This isn't bug 1, where the hawk really does circle.
+
+### For the owner to decide
+
+Each of these was seen on the page, and README.md doesn't rule it out.
+- **A morning on the island's crag has no flock to read.** The sky is empty, while the advice says
+  "Hawks with gold trails are climbing. Pick some out". On the rules alone, for days 100 to 111, the
+  first climbing hawk comes in sight between 4:42 and 6:15, or at 13:47 on day 105. Nothing says to
+  wait, and the wait counts in the score.
+- **"Turn back" doesn't say that the way back takes flaps,** and stays up once the hawk has turned.
+  Start a morning on the Sound's cape crag on day 101, press Space, and turn hard for the land at 53 m.
+  It reads "Turn back" until the hawk is in the sea, with 11 flaps left. Four of them reach the land.
+- **The advice ignores nightfall.** In a migration on day 102, a hawk that took off at 50:00 was told
+  "You have the height. Make for the lighthouse" with 3:29 of light and 4.5 km to go, which takes about
+  5:00. Night fell at sea and the day was lost. "Fly on" is also the highlighted button with 0:10 left.
+- **Advice about the sea comes late just after lift.** Fly on to the Narrows on day 145 at 9:30, at
+  240 m with no flaps, and never steer. For its first 170 m at sea it's told "Glide to hawks with gold
+  trails". "Turn back" still came in time there, unlike in bug 2.
+- **Some presses do nothing:** Pause under a second finger while the first is steering, Space while
+  Shift is down, and the M key on a Russian layout.
+
+### Tried, and found right
+
+- 780 random steps over two tabs of the built page, with reloads, from kept migrations on days 1, 2
+  and 5. Each press spent one flap, no flap or light came back within a day but at a roost, no
+  migration went backward, the advice kept its proved rules, and the tabs never both flew.
+- The ticket's shift and weakening, worked out afresh from each column's lean, for 707 late columns
+  on days 100 to 105.
+- Letting go of the mouse over a button or outside the window, a browser that refuses storage
+  altogether, and the replay's slider by keyboard. Over 25 flights in one tab, the heap grew by 1 MB.
+- The panels in flight at 2560 by 320, 320 by 2000 and 3840 by 2160, and the question before
+  replacing a migration in the two smallest windows. At 20 sizes, "Replace it" is never where "Begin"
+  was, and "Give up" is never where Pause was.
