@@ -1,19 +1,11 @@
 // A migration's later crossings, on the page. Each test starts from a migration that was kept.
 import test_tabs { BrowserTab, becomes_true, css, wait }
-import ./helpers { first_day_in_address, give_up, open_with, reload, standing, text_of }
+import ./helpers { continued, first_day_in_address, give_up, reload, standing, text_of }
 import ./rules/flight { Ending }
-import ./rules/journal { Journal, Tally }
+import ./rules/journal { Tally }
 import ./rules/migration { Migration, after, begin, end_flight }
 
 with test_tabs
-
-// A small window, which is quick to draw, at this migration's last report.
-fn continued(latest: Migration, best: Tally? = none) -> BrowserTab {
-  tab = open_with(Journal { latest, best })
-  tab.resize(360, 500)
-  tab.click("Continue")
-  tab
-}
 
 fn across_the_sound(height: F64, flaps: Int = 5, beats_due: Int = 0) -> Migration {
   var flown = begin(100).0

@@ -2,7 +2,8 @@ import json
 import test_tabs { BrowserTab, css, open_blank_tab, open_tab, wait }
 import ./rules/flight { Flight }
 import ./rules/instinct { Instinct, Senses, Temper }
-import ./rules/journal { Journal }
+import ./rules/journal { Journal, Tally }
+import ./rules/migration { Migration }
 import ./rules/sky { in_sight }
 
 // Starts a flight. Frames are costly in a test, so there are only four a second.
@@ -16,6 +17,17 @@ pub fn begin(crossing: Str = "#sound", day: Int = 1) -> BrowserTab {
 }
 
 pub fn text_of(tab: BrowserTab, selector: Str) -> Text { tab.texts(css(selector)).join(" | ") }
+
+// Each line of advice that's given from now until the flight ends, if nothing more is pressed.
+pub fn advice_to_the_end(tab: BrowserTab) -> List<Text> {
+  var heard = List<Text>()
+  while tab.texts(css(".coach")) is [words] {
+    if heard.last() != words { heard.push(words) }
+    wait(250ms)
+  }
+
+  heard
+}
 
 pub fn give_up(tab: BrowserTab) {
   tab.click("Pause")
@@ -79,6 +91,14 @@ pub fn open_with(journal: Journal, address: Str = "/?crossing=migration&day=100"
   tab.store(:local, "migration", json.encode(journal))
   tab.visit(address)
   tab.set_frame_rate(4)
+  tab
+}
+
+// A small window, which is quick to draw, at this migration's last report.
+pub fn continued(latest: Migration, best: Tally? = none) -> BrowserTab {
+  tab = open_with(Journal { latest, best })
+  tab.resize(360, 500)
+  tab.click("Continue")
   tab
 }
 
