@@ -1,6 +1,9 @@
 // A line of advice for the player. Like the other hawks, it goes only by what can be felt and seen.
 import ./crossing { Crossing }
-import ./hawk { Hawk, Pose, height_on_heading, height_per_flap, height_to_cross, height_to_reach }
+import ./hawk {
+  Hawk, Pose, height_on_heading, height_per_flap, height_to_cross, height_to_reach,
+  seconds_to_reach,
+}
 import ./vector { Vector }
 
 // What landing at a roost would do. In a migration it ends the day, and on the fifth that's the
@@ -77,13 +80,14 @@ pub table Advice.words(self) -> Text {
 const poses_per_circle = 26
 pub const memory_seconds = 55.0
 
-// `trail` is the hawk's latest poses, newest first.
+// `trail` is the hawk's latest poses, newest first, and `light` is the seconds until night.
 pub fn advise(
   hawk: Hawk,
   trail: [Pose],
   crossing: Crossing,
   roosting: Roosting = :refills,
   is_waiting: Bool = false,
+  light: F64 = F64.infinity(),
 ) -> Advice {
   // A hawk that has no flaps left hears nothing of them.
   claim if hawk.flaps_left == 0 { not speaks_of_flaps(result.words()) }
@@ -95,6 +99,11 @@ pub fn advise(
 
   // No hawk is asked for more than it has.
   claim if result is :within_reach(_, flaps) { 0 <= flaps <= hawk.flaps_left }
+
+  // Nor is one told that it can just glide to the lighthouse, if night would fall first.
+  claim if result is :set_out | :glide(_) {
+    seconds_to_reach(hawk.pose, crossing.landfall(hawk.pose.spot), crossing) <= light
+  }
 
   pose = hawk.pose
   spare_height = pose.height - height_to_cross(pose.spot, crossing)

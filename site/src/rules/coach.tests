@@ -208,12 +208,7 @@ test "what a low hawk at sea is told is borne out by flying every way" (
   set_time_limit(120s)
   hawk = hawk_in_strait(crossing, left, seed)
   pose = hawk.pose
-  ahead: List<Ground> = if crossing.is_island_next(pose.spot) {
-    [:island, :far_shore]
-  } else {
-    [:far_shore]
-  }
-
+  ahead = land_ahead(pose.spot, crossing)
   match advise(hawk, [pose], crossing) {
     :within_reach(:lighthouse, flaps) =>
       expect ahead.has(end_of_glide(hawk, crossing.landfall(pose.spot), flaps, leeway, crossing))
@@ -229,5 +224,73 @@ test "what a low hawk at sea is told is borne out by flying every way" (
     }
     :out_of_reach => expect land_in_reach(hawk, left, -leeway, crossing).is_empty()
     else => {}
+  }
+}
+
+fn land_ahead(spot: Vector, crossing: Crossing) -> List<Ground> {
+  if crossing.is_island_next(spot) { [:island, :far_shore] } else { [:far_shore] }
+}
+
+// How long a hawk with height to spare takes to get to the land ahead. It keeps aiming at a spot,
+// or with none it flies level.
+fn seconds_to_land(pose: Pose, aim: Vector?, crossing: Crossing) -> F64 {
+  ahead = land_ahead(pose.spot, crossing)
+  var hawk = Hawk.arriving(Pose { ..pose, height: 2000.0 }), ticks = 0
+  while not ahead.has(crossing.ground_at(hawk.pose.spot)) {
+    if hawk.has_finished() { return F64.infinity() }
+    turn = aim.map(
+      it => turn_between(hawk.pose.heading, heading_for(hawk.pose.spot, it, crossing.wind()))
+    )
+    hawk.step(Command { bank: (turn else 0.0) * 4.0 }, 0.0, crossing)
+    ticks += 1
+  }
+
+  F64(ticks) * tick
+}
+
+// This flies to the five likeliest spots on the shore.
+fn seconds_to_nearest_shore(pose: Pose, crossing: Crossing) -> F64 {
+  spots = crossing.shores(pose.spot).0.sorted_by(spot => height_to_reach(pose, spot, crossing))
+  spots[..5].map(spot => seconds_to_land(pose, spot, crossing)).sorted()[0]
+}
+
+// Each hawk is tried with ever more light, from well short of what it needs.
+test "a hawk is sent on only to land that it gets to before night, and otherwise hears of the night" (
+  crossing: Crossing,
+  left: Reserve,
+  seed: u16,
+) {
+  set_time_limit(120s)
+  var rng = random.new(seed)
+  x = pick(edit rng, -2500.0, 2500.0)
+  spot = Vector { x, y: pick(edit rng, 0.0, crossing.far_shore(x) - 100.0) }
+  if land_ahead(spot, crossing).has(crossing.ground_at(spot)) { return }
+  height = max(height_to_cross(spot, crossing) + pick(edit rng, -150.0, 200.0), 10.0)
+  heading = if rng.below(2) == 0 { pick(edit rng, -0.5, 0.5) } else { pick(edit rng, -pi, pi) }
+  pose = Pose { spot, height, heading, bank: pick(edit rng, -1.0, 1.0) }
+  hawk = hawk_with(pose, left)
+  by_day = advise(hawk, [pose], crossing)
+
+  to_lighthouse = seconds_to_land(pose, crossing.landfall(spot), crossing)
+  straight_on = seconds_to_land(Pose { ..pose, bank: 0.0 }, none, crossing)
+  to_shore = seconds_to_nearest_shore(pose, crossing)
+  for spare in [-30, -10, -3, -1, 0, 1, 3, 10, 30, 100] {
+    light = max(to_shore + F64(spare), 0.0) + tick / 2.0
+    advice = advise(hawk, [pose], crossing, light: light)
+    match advice {
+      :set_out | :glide(_) | :within_reach(:lighthouse, _) => expect to_lighthouse <= light
+      :hold_course(_) | :within_reach(:straight_on, _) => expect straight_on <= light
+      :within_reach(:nearest_shore, _) => expect to_shore <= light
+      else => {}
+    }
+
+    is_warned = advice.words().starts_with("Night will fall before you reach the land ahead.")
+    if by_day is :low(_, _) | :turn_back | :out_of_reach {
+      expect advice == by_day
+    } else if spare <= -30 {
+      expect is_warned
+    } else if spare >= 10 {
+      expect not is_warned
+    }
   }
 }

@@ -231,10 +231,14 @@ pub fn height_to_cross(from: Vector, crossing: Crossing) -> F64 {
 }
 
 fn height_to_glide(course: Vector, crossing: Crossing) -> F64 {
+  seconds_to_glide(course, crossing) * level_sink
+}
+
+pub fn seconds_to_glide(course: Vector, crossing: Crossing) -> F64 {
   tailwind = crossing.wind().dot(along(course.heading()))
   crosswind_squared = crossing.breeze * crossing.breeze - tailwind * tailwind
   ground_speed = (airspeed * airspeed - crosswind_squared).sqrt() + tailwind
-  course.length() / ground_speed * level_sink
+  course.length() / ground_speed
 }
 
 // About how much height it takes to turn hard for a spot, and then glide straight there.
@@ -244,6 +248,15 @@ pub fn height_to_reach(pose: Pose, to: Vector, crossing: Crossing) -> F64 {
   // A turn sinks faster than a glide, but it does cover some of the way.
   for_turn = (turn * (level_sink + banking_sink) - turn.sin() * level_sink) / fastest_turn
   for_turn + height_to_glide(to - pose.spot, crossing)
+}
+
+// How long that takes. It errs on the long side, since no flap can make up for being late.
+pub fn seconds_to_reach(pose: Pose, to: Vector, crossing: Crossing) -> F64 {
+  turn = turn_between(pose.heading, heading_for(pose.spot, to, crossing.wind())).abs()
+
+  // The hawk may have to roll from one full bank to the other, and goes the wrong way meanwhile.
+  for_roll = 2.0 / roll_per_tick * tick * (1.0 - turn.cos())
+  for_roll + (turn - turn.sin()) / fastest_turn + seconds_to_glide(to - pose.spot, crossing)
 }
 
 // The height that a level glide on this heading takes to reach the next land, even if that's wide
