@@ -27,7 +27,7 @@ const nightfall = "Night will fall before you reach the land ahead."
 test "with 5:00 of light for a glide of 8:06, a hawk hears only that night will fall" {
   set_time_limit(10m)
   (day, advice): (Int, List<Text>) = each(
-    (1, ["{nightfall} Fly into a crag to roost, which ends the day.", nightfall]),
+    (1, ["{nightfall} Roost on a crag, which ends the day.", nightfall]),
     (5, [nightfall]),
   )
   tab = flying_on(across_the_sound(5m, day: day))

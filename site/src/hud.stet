@@ -78,6 +78,7 @@ view Coach() {
     game.crossing,
     roosting: roosting_in(game.journey),
     is_waiting: game.is_waiting,
+    light: game.flight.progress().seconds_to_night(),
   )
 
   <p

@@ -88,15 +88,21 @@ test "in flight, the panels keep clear of each other, the view from above and th
 
 test "so they do for a hawk that's waiting to fly on, and one that's advised to roost" {
   set_time_limit(5m)
+  (height, time, advice): (F64, Duration, Text?) = each(
+    (50.0, 570s, none),
+    (50.0, 570s, some("You’re low")),
+    (800.0, 55m, some("Night will fall")),
+  )
   var flown = after([:ditched])
   _ = flown.choose(:next_morning)
-  end_flight(edit flown, :across, height: 50.0)
+  end_flight(edit flown, :across, time: time, height: height)
   tab = open_with(Journal { latest: flown })
   tab.click("Continue")
   tab.click("Fly on")
-  if each(false, true) {
+  if advice is some(gist) {
     tab.press("down")
     expect becomes_true(1s, () => tab.has_text(css(".coach"), "ends the day"))
+    expect tab.has_text(css(".coach"), gist)
     tab.press("p")
   }
 

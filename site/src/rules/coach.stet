@@ -1,8 +1,7 @@
 // A line of advice for the player. Like the other hawks, it goes only by what can be felt and seen.
 import ./crossing { Crossing }
 import ./hawk {
-  Hawk, Pose, height_on_heading, height_per_flap, height_to_cross, height_to_reach,
-  seconds_to_reach,
+  Glide, Hawk, Pose, glide_on_heading, glide_to, height_per_flap, height_to_cross, seconds_to_glide,
 }
 import ./vector { Vector }
 
@@ -20,6 +19,7 @@ pub type Advice =
   | stay
   | leave
   | low(can_flap: Bool, roosting: Roosting)
+  | nightfall(names_crag: Bool)
   | set_out
   | glide(can_flap: Bool)
   | hold_course(can_flap: Bool)
@@ -46,7 +46,8 @@ pub table Advice.words(self) -> Text {
   }
 
   claim if speaks_of_roosts(result) {
-    self is :low(_, :refills) or (self is :low(_, :ends_day) and result.contains("ends the day"))
+    self is :low(_, :refills)
+      or (self is :low(_, :ends_day) | :nightfall(true) and result.contains("ends the day"))
   }
 
   :waiting(true)            => "The sky waits for you. Steer or flap to fly on."
@@ -64,6 +65,8 @@ pub table Advice.words(self) -> Text {
   :low(false, :ends_day)    => "You’re low! Find lift, or fly into a crag to roost, which ends the day."
   :low(true, :too_late)     => "You’re low! Flap, or find lift."
   :low(false, :too_late)    => "You’re low! Find lift."
+  :nightfall(true)          => "Night will fall before you reach the land ahead. Roost on a crag, which ends the day."
+  :nightfall(false)         => "Night will fall before you reach the land ahead."
   :set_out                  => "You have the height. Make for the lighthouse across the water."
   :glide(true)              => "Aim for the lighthouse ahead, and save your flaps."
   :glide(false)             => "Aim for the lighthouse ahead."
@@ -102,28 +105,30 @@ pub fn advise(
 
   // Nor is one told that it can just glide to the lighthouse, if night would fall first.
   claim if result is :set_out | :glide(_) {
-    seconds_to_reach(hawk.pose, crossing.landfall(hawk.pose.spot), crossing) <= light
+    glide_to(hawk.pose, crossing.landfall(hawk.pose.spot), crossing).seconds <= light
   }
 
   pose = hawk.pose
-  spare_height = pose.height - height_to_cross(pose.spot, crossing)
   last_circle = trail[..min(trail.size, poses_per_circle)]
   soaring = share_of(last_circle, it => it.is_soaring())
   can_flap = hawk.flaps_left > 0
   if is_waiting { return :waiting(can_flap) }
   if hawk.status == :perched { return :take_off }
+  nightfall = Advice.nightfall(roosting == :ends_day and crossing.ground_at(pose.spot) != :water)
   if is_at_sea(pose.spot, crossing) and soaring == 0.0 {
-    if spare_height >= 0.0 { return :glide(can_flap) }
-    if height_on_heading(pose, pose.height, crossing) is not none { return :hold_course(can_flap) }
-    return advise_low_at_sea(hawk, crossing)
-  }
-
-  // A hawk that's bound for the island needs height to search with when it gets there.
-  if spare_height > (if crossing.is_island_next(pose.spot) { 140.0 } else { 30.0 }) {
-    return :set_out
+    return advise_glide(hawk, crossing, light) else nightfall
   }
 
   if pose.height < 60.0 and soaring == 0.0 { return :low(can_flap, roosting) }
+  if is_too_late(pose.spot, crossing, light) { return nightfall }
+
+  // A hawk that's bound for the island needs height to search with when it gets there.
+  spare_height = pose.height - height_to_cross(pose.spot, crossing)
+  if spare_height > (if crossing.is_island_next(pose.spot) { 140.0 } else { 30.0 }) {
+    if is_lighthouse_in_time(pose, crossing, light) { return :set_out }
+    return advise_glide(hawk, crossing, light) else nightfall
+  }
+
   if share_of(last_circle, it => it.is_circling()) < 0.6 {
     return if pose.is_soaring() { :turn } else { :search }
   }
@@ -135,26 +140,57 @@ pub fn advise(
   if pose.bank.abs() < 0.75 { :tighten } else { :stay }
 }
 
-// For a hawk that's too low to just glide on.
-fn advise_low_at_sea(hawk: Hawk, crossing: Crossing) -> Advice {
+// Whether night would end every straight glide to the land ahead. The lighthouse is tried first,
+// which settles it for most of the day.
+fn is_too_late(from: Vector, crossing: Crossing, light: F64) -> Bool {
+  seconds_to_glide(crossing.landfall(from) - from, crossing) > light
+    and crossing.shores(from).0.all(spot => seconds_to_glide(spot - from, crossing) > light)
+}
+
+fn is_lighthouse_in_time(pose: Pose, crossing: Crossing, light: F64) -> Bool {
+  glide_to(pose, crossing.landfall(pose.spot), crossing).seconds <= light
+}
+
+// Which way to glide to land. It's none if the hawk could reach the land ahead but for the night.
+fn advise_glide(hawk: Hawk, crossing: Crossing, light: F64) -> Advice? {
   // `advise` relies on this, and is proved much sooner if it's settled here.
-  claim result is :turn_back | :out_of_reach
-    or (result is :within_reach(_, flaps) and 0 <= flaps <= hawk.flaps_left)
+  claim if result is some(advice) {
+    match advice {
+      :glide(can_flap) =>
+        can_flap == (hawk.flaps_left > 0) and is_lighthouse_in_time(hawk.pose, crossing, light)
+      :hold_course(can_flap) => can_flap == (hawk.flaps_left > 0)
+      :within_reach(_, flaps) => 0 <= flaps <= hawk.flaps_left
+      else => advice is :turn_back | :out_of_reach
+    }
+  }
 
   pose = hawk.pose
+  can_flap = hawk.flaps_left > 0
+  has_height = pose.height >= height_to_cross(pose.spot, crossing)
+  if has_height and is_lighthouse_in_time(pose, crossing, light) { return :glide(can_flap) }
+  if glide_on_heading(pose, pose.height, crossing) is some(glide) and glide.seconds <= light {
+    return :hold_course(can_flap)
+  }
+
   most_height = height_with(hawk, hawk.flaps_left)
   (ahead, behind) = crossing.shores(pose.spot)
-  needs: List<(Way, F64?)> = [
-    (:lighthouse, height_to_reach(pose, crossing.landfall(pose.spot), crossing)),
-    (:straight_on, height_on_heading(pose, most_height, crossing)),
-    (:nearest_shore, ahead.map(spot => height_to_reach(pose, spot, crossing)).min()),
+  var ways: List<(Way, Glide)> = [
+    (:lighthouse, glide_to(pose, crossing.landfall(pose.spot), crossing)),
   ]
-  choices = needs.filter_map(((way, height)) => (way, try flaps_for(hawk, try height)))
+  if glide_on_heading(pose, most_height, crossing) is some(glide) {
+    ways.push((:straight_on, glide))
+  }
+
+  for spot in ahead { ways.push((:nearest_shore, glide_to(pose, spot, crossing))) }
+  in_time = ways.filter(((_, glide)) => glide.seconds <= light)
+  choices = in_time.filter_map(((way, glide)) => (way, try flaps_for(hawk, glide.height)))
 
   // Nothing marks the nearest shore, so it's only preferred if it saves three flaps or more.
   best = choices.min_by(((way, flaps)) => if way == :nearest_shore { flaps + 2 } else { flaps })
   if best is some((way, flaps)) { return :within_reach(way, flaps) }
-  can_return = behind.any(spot => height_to_reach(pose, spot, crossing) <= most_height)
+  if has_height and in_time.is_empty() { return none }
+  if ways.any(((_, glide)) => glide.height <= most_height) { return none }
+  can_return = behind.any(spot => glide_to(pose, spot, crossing).height <= most_height)
   if can_return { :turn_back } else { :out_of_reach }
 }
 

@@ -1,7 +1,7 @@
 import math { pi, tau }
 import random
 import ./blend { pick }
-import ./crossing { Ground, near_shore }
+import ./crossing { Ground, home_roost, near_shore }
 import ./flight { Flight }
 import ./hawk { Command, Reserve, airspeed, hawk_with, heading_for, tick }
 import ./vector { Vector, along, turn_between }
@@ -238,6 +238,9 @@ fn seconds_to_land(pose: Pose, aim: Vector?, crossing: Crossing) -> F64 {
   var hawk = Hawk.arriving(Pose { ..pose, height: 2000.0 }), ticks = 0
   while not ahead.has(crossing.ground_at(hawk.pose.spot)) {
     if hawk.has_finished() { return F64.infinity() }
+
+    // The spot is on the waterline, so a glide along the shore can touch it between two ticks.
+    if aim is some(spot) and hawk.pose.spot.distance_to(spot) < 2.0 { break }
     turn = aim.map(
       it => turn_between(hawk.pose.heading, heading_for(hawk.pose.spot, it, crossing.wind()))
     )
@@ -250,7 +253,7 @@ fn seconds_to_land(pose: Pose, aim: Vector?, crossing: Crossing) -> F64 {
 
 // This flies to the five likeliest spots on the shore.
 fn seconds_to_nearest_shore(pose: Pose, crossing: Crossing) -> F64 {
-  spots = crossing.shores(pose.spot).0.sorted_by(spot => height_to_reach(pose, spot, crossing))
+  spots = crossing.shores(pose.spot).0.sorted_by(spot => glide_to(pose, spot, crossing).height)
   spots[..5].map(spot => seconds_to_land(pose, spot, crossing)).sorted()[0]
 }
 
@@ -293,4 +296,46 @@ test "a hawk is sent on only to land that it gets to before night, and otherwise
       expect not is_warned
     }
   }
+}
+
+test "at dusk, a crag is named only over land, and only when a roost would end the day" {
+  (y, roosting) = (each(200.0, 3400.0), each(Roosting.all))
+  pose = Pose { spot: Vector { y }, height: 800.0 }
+  expect advise(hawk_with(pose, 7), [pose], :narrows, roosting: roosting, light: 60.0)
+    == :nightfall(y == 200.0 and roosting == :ends_day)
+}
+
+test "the night isn't spoken of to a hawk that's waiting, perched or low" {
+  pose = Pose { spot: Vector { y: 200.0 }, height: 50.0 }
+  hawk = hawk_with(pose, 7)
+  expect advise(hawk, [pose], :narrows, is_waiting: true, light: 60.0) == :waiting(true)
+  expect advise(hawk, [pose], :narrows, light: 60.0) == :low(true, :refills)
+  perched = Hawk.perched_on(home_roost)
+  expect advise(perched, [perched.pose], :narrows, light: 60.0) == :take_off
+}
+
+test "a hawk that hasn't the light for the lighthouse is sent to a shore that it has the light for" {
+  // The shore is about 20 seconds off, and the lighthouse is two minutes.
+  (heading, light, advice) = each(
+    (0.0, 140.0, Advice.glide(true)),
+    (0.0, 60.0, Advice.hold_course(true)),
+    (pi / 2.0, 60.0, Advice.within_reach(:nearest_shore, 0)),
+    (0.0, 15.0, Advice.nightfall(false)),
+  )
+  pose = Pose { spot: Vector { x: -1500.0, y: 6980.0 }, height: 400.0, heading }
+  expect advise(hawk_with(pose, 12), [pose], :narrows, light: light) == advice
+}
+
+test "a hawk that has just the panel's height hears of the night, even if it's facing away" {
+  spot = Vector { y: 4000.0 }
+  pose = Pose { spot, height: height_to_cross(spot, :sound) + 1.0, heading: pi }
+  expect advise(hawk_with(pose, 0), [pose], :sound, light: 60.0) == :nightfall(false)
+}
+
+test "on the Skerry, the light has only to last to the island until that's been reached" {
+  // It's 5:01 from the first of these to the island, and 4:47 from the second to the far shore.
+  (y, light, advice) =
+    each((2000.0, 320.0, Advice.set_out), (6500.0, 270.0, Advice.nightfall(true)))
+  pose = Pose { spot: Vector { y }, height: 800.0 }
+  expect advise(hawk_with(pose, 12), [pose], :skerry, roosting: :ends_day, light: light) == advice
 }

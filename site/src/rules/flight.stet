@@ -36,6 +36,9 @@ pub Progress is Json
 pub fn Progress.seconds(self) -> Int { @ticks / ticks_per_second }
 pub fn Progress.light_left(self) -> F64 { dusk - F64(@seconds()) }
 
+// The light that's shown is rounded up, and this isn't.
+pub fn Progress.seconds_to_night(self) -> F64 { dusk - F64(@ticks) * tick }
+
 pub type Flight {
   pub readonly day: Int,
   pub readonly is_migrating: Bool,

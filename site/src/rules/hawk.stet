@@ -227,11 +227,7 @@ fn is_within_reach(pose: Pose, roost: Roost) -> Bool {
 
 // The height that a straight glide from here to the next landfall uses up, allowing for the wind.
 pub fn height_to_cross(from: Vector, crossing: Crossing) -> F64 {
-  height_to_glide(crossing.landfall(from) - from, crossing)
-}
-
-fn height_to_glide(course: Vector, crossing: Crossing) -> F64 {
-  seconds_to_glide(course, crossing) * level_sink
+  seconds_to_glide(crossing.landfall(from) - from, crossing) * level_sink
 }
 
 pub fn seconds_to_glide(course: Vector, crossing: Crossing) -> F64 {
@@ -241,32 +237,30 @@ pub fn seconds_to_glide(course: Vector, crossing: Crossing) -> F64 {
   course.length() / ground_speed
 }
 
-// About how much height it takes to turn hard for a spot, and then glide straight there.
-pub fn height_to_reach(pose: Pose, to: Vector, crossing: Crossing) -> F64 {
+// What it takes to get somewhere.
+pub data Glide { height: F64, seconds: F64 }
+
+// About what it takes to turn hard for a spot, and then glide straight there.
+pub fn glide_to(pose: Pose, to: Vector, crossing: Crossing) -> Glide {
   turn = turn_between(pose.heading, heading_for(pose.spot, to, crossing.wind())).abs()
 
   // A turn sinks faster than a glide, but it does cover some of the way.
   for_turn = (turn * (level_sink + banking_sink) - turn.sin() * level_sink) / fastest_turn
-  for_turn + height_to_glide(to - pose.spot, crossing)
+  height = for_turn + seconds_to_glide(to - pose.spot, crossing) * level_sink
+
+  // No flap can make up for being late, so the time errs on the long side. It's as if all of that
+  // height went in a level glide, after rolling over to the other bank.
+  Glide { height, seconds: height / level_sink + 2.0 * pose.bank.abs() / roll_per_tick * tick }
 }
 
-// How long that takes. It errs on the long side, since no flap can make up for being late.
-pub fn seconds_to_reach(pose: Pose, to: Vector, crossing: Crossing) -> F64 {
-  turn = turn_between(pose.heading, heading_for(pose.spot, to, crossing.wind())).abs()
-
-  // The hawk may have to roll from one full bank to the other, and goes the wrong way meanwhile.
-  for_roll = 2.0 / roll_per_tick * tick * (1.0 - turn.cos())
-  for_roll + (turn - turn.sin()) / fastest_turn + seconds_to_glide(to - pose.spot, crossing)
-}
-
-// The height that a level glide on this heading takes to reach the next land, even if that's wide
-// of the landfall. It's none if a glide from `most_height` would end in the sea.
-pub fn height_on_heading(pose: Pose, most_height: F64, crossing: Crossing) -> F64? {
+// A level glide on this heading to the next land, even if that's wide of the landfall. It's none if
+// a glide from `most_height` would end in the sea.
+pub fn glide_on_heading(pose: Pose, most_height: F64, crossing: Crossing) -> Glide? {
   stride = (along(pose.heading) * airspeed + crossing.wind()) * tick
   for ticks in 1..=(most_height / (level_sink * tick)).ceil().to_int_clamped() {
     ground = crossing.ground_at(pose.spot + stride * F64(ticks))
     if ground == :far_shore or (ground == :island and crossing.is_island_next(pose.spot)) {
-      return F64(ticks) * level_sink * tick
+      return Glide { height: F64(ticks) * level_sink * tick, seconds: F64(ticks) * tick }
     }
   }
 
