@@ -1,8 +1,7 @@
 // What the page says when the light is running out.
 import test_tabs { BrowserTab, css, wait }
-import ./helpers { advice_to_the_end, continued, text_of }
-import ./rules/flight { Ending }
-import ./rules/migration { Migration, after, begin, end_flight }
+import ./helpers { advice_to_the_end, continued, reload, text_of }
+import ./rules/migration { Migration, begin, end_flight }
 
 with test_tabs
 
@@ -26,10 +25,8 @@ const nightfall = "Night will fall before you reach the land ahead."
 
 test "with 5:00 of light for a glide of 8:06, a hawk hears only that night will fall" {
   set_time_limit(10m)
-  (day, advice): (Int, List<Text>) = each(
-    (1, ["{nightfall} Roost on a crag, which ends the day.", nightfall]),
-    (5, [nightfall]),
-  )
+  (day, advice): (Int, List<Text>) =
+    each((1, ["{nightfall} Roost on a crag, which ends the day.", nightfall]), (5, [nightfall]))
   tab = flying_on(across_the_sound(5m, day: day))
   expect advice_to_the_end(tab) == advice
   expect text_of(tab, "h1") == if day == 5 { "Winter came" } else { "Night fell" }
@@ -41,4 +38,45 @@ test "with 10:00 of light, it's told that it has the height, and gets across" {
   heard = advice_to_the_end(tab)
   expect heard[0] == "You have the height. Make for the lighthouse across the water."
   expect not heard.any(words => words.contains("Night")) and text_of(tab, "h1") == "Across!"
+
+  // That leaves under two minutes. The report is the same with its replay, and from "Continue".
+  report = "{too_late} the Skerry. {stakes} | Roost here"
+  expect way_ahead(tab) == report
+  reload(tab)
+  tab.click("Continue")
+  expect way_ahead(tab) == report
+}
+
+const too_late = "The light won’t last the glide across"
+
+const stakes =
+  "Roosting ends the day. Fly on and lose it, and you’re back on the Sound’s first roost."
+
+// What the report says of the way ahead, and then its highlighted button.
+fn way_ahead(tab: BrowserTab) -> Text { text_of(tab, "#outlook, .report .primary") }
+
+test "the report says when the light won't last the next crossing, and highlights the roost" {
+  set_time_limit(120s)
+  (crossings, light, report) = each(
+    (1, 8m, "{too_late} the Narrows. {stakes} | Roost here"),
+    (1, 8m + 15s, "{stakes} | Fly on"),
+    (2, 12m + 50s, "{too_late} the Skerry. {stakes} | Roost here"),
+    (2, 13m + 5s, "{stakes} | Fly on"),
+  )
+  var flown = begin(100).0
+  for crossed in 1..=crossings {
+    if crossed > 1 { _ = flown.choose(:fly_on) }
+    end_flight(edit flown, :across, time: 1h - light)
+  }
+
+  tab = continued(flown)
+  expect way_ahead(tab) == report
+  expect text_of(tab, ".report footer button") == "Fly on | Roost here | Crossings"
+}
+
+test "on the fifth day it says so too, and offers only to fly on" {
+  set_time_limit(120s)
+  tab = continued(across_the_sound(8m, day: 5))
+  expect way_ahead(tab) == "{too_late} the Narrows. It’s the last day. | Fly on"
+  expect text_of(tab, ".report footer button") == "Fly on | Crossings"
 }
