@@ -1,4 +1,6 @@
-import ./migration { after }
+import ./hawk { Command, Hawk, heading_for }
+import ./migration { after, begin, end_flight }
+import ./vector { Vector, turn_between }
 
 expect perch_words(Perch { crossing: :sound }) == "the Sound’s first roost"
 expect perch_words(Perch { crossing: :skerry, crag: :island }) == "the Skerry’s island crag"
@@ -34,4 +36,34 @@ test "a day's story says where it began and how it ended" {
     "From the Sound’s first roost. Roosted on the Narrows’ first roost.",
     "From the Narrows’ first roost. Lost on the Narrows: flight cut short.",
   ]
+}
+
+// Whether a hawk that flies on, and makes straight for the far lighthouse, is there before night.
+fn gets_across(migration: Migration, crossing: Crossing) -> Bool {
+  progress = migration.today.progress
+  lighthouse = Vector { y: 2800.0 + crossing.width }
+  var hawk = Hawk.flying_on(progress.condition)
+  for _ in progress.ticks..18000 {
+    turn = turn_between(hawk.pose.heading, heading_for(hawk.pose.spot, lighthouse, crossing.wind()))
+    hawk.step(Command { bank: turn * 4.0 }, 0.0, crossing)
+  }
+
+  hawk.status == :across
+}
+
+test "a report warns of the light just when a hawk that flew on would be benighted" (
+  is_across_the_narrows: Bool,
+  is_last_day: Bool,
+  light: u8,
+) {
+  var migration = begin(100).0
+  for _ in 0..if is_last_day { 4 } else { 0 } { _ = migration.choose(:next_morning) }
+  if is_across_the_narrows {
+    end_flight(edit migration, :across)
+    _ = migration.choose(:fly_on)
+  }
+
+  end_flight(edit migration, :across, time: 1h - 4s * Int(light), height: 1300.0)
+  next = if is_across_the_narrows { Crossing.skerry } else { :narrows }
+  expect outlook(migration).contains("light won’t last") == not gets_across(migration, next)
 }
