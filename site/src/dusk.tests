@@ -40,14 +40,14 @@ test "with 10:00 of light, it's told that it has the height, and gets across" {
   expect not heard.any(words => words.contains("Night")) and text_of(tab, "h1") == "Across!"
 
   // That leaves under two minutes. The report is the same with its replay, and from "Continue".
-  report = "{too_late} the Skerry. {stakes} | Roost here"
+  report = "{too_late} {stakes} | Roost here"
   expect way_ahead(tab) == report
   reload(tab)
   tab.click("Continue")
   expect way_ahead(tab) == report
 }
 
-const too_late = "The light won’t last the glide across"
+const too_late = "The light won’t last the next crossing."
 
 const stakes =
   "Roosting ends the day. Fly on and lose it, and you’re back on the Sound’s first roost."
@@ -58,9 +58,9 @@ fn way_ahead(tab: BrowserTab) -> Text { text_of(tab, "#outlook, .report .primary
 test "the report says when the light won't last the next crossing, and highlights the roost" {
   set_time_limit(120s)
   (crossings, light, report) = each(
-    (1, 8m, "{too_late} the Narrows. {stakes} | Roost here"),
+    (1, 8m, "{too_late} {stakes} | Roost here"),
     (1, 8m + 15s, "{stakes} | Fly on"),
-    (2, 12m + 50s, "{too_late} the Skerry. {stakes} | Roost here"),
+    (2, 12m + 50s, "{too_late} {stakes} | Roost here"),
     (2, 13m + 5s, "{stakes} | Fly on"),
   )
   var flown = begin(100).0
@@ -77,6 +77,6 @@ test "the report says when the light won't last the next crossing, and highlight
 test "on the fifth day it says so too, and offers only to fly on" {
   set_time_limit(120s)
   tab = continued(across_the_sound(8m, day: 5))
-  expect way_ahead(tab) == "{too_late} the Narrows. It’s the last day. | Fly on"
+  expect way_ahead(tab) == "{too_late} It’s the last day, and the Narrows is next. | Fly on"
   expect text_of(tab, ".report footer button") == "Fly on | Crossings"
 }

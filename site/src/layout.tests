@@ -5,9 +5,8 @@ import ./helpers { begin, give_up, open_with }
 import ./paint/camera { Camera, Dot, Screen, Shot }
 import ./paint/overhead { place_overhead }
 import ./rules/crossing { Crossing }
-import ./rules/flight { Ending }
 import ./rules/journal { Journal, Tally }
-import ./rules/migration { after, end_flight }
+import ./rules/migration { Migration, after, end_flight }
 import ./rules/vector { Vector, along }
 
 with test_tabs
@@ -166,12 +165,16 @@ test "in the replay, the panels keep clear of each other, and a long report show
 
 test "a migration's report shows its figures, its map and its buttons" {
   set_time_limit(5m)
-  (endings, choice): (List<Ending>, Text?) = each(
-    ([:across], none),
-    ([:across, :roosted], some("Next morning")),
-    ([:ditched, :ditched, :ditched, :ditched], some("Next morning")),
+  var at_dusk = after([:across, :roosted])
+  _ = at_dusk.choose(:next_morning)
+  end_flight(edit at_dusk, :across, time: 55m)
+  (latest, choice): (Migration, Text?) = each(
+    (after([:across]), none),
+    (at_dusk, none),
+    (after([:across, :roosted]), some("Next morning")),
+    (after([:ditched, :ditched, :ditched, :ditched]), some("Next morning")),
   )
-  tab = open_with(Journal { latest: after(endings) })
+  tab = open_with(Journal { latest })
   tab.click("Continue")
   if choice is some(button) {
     tab.click(button)

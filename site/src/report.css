@@ -59,4 +59,7 @@ time { color: var(--mist) }
   .migration h1 { font-size: 1.3rem }
   #outlook { font-size: 0.8rem; line-height: 1.2 }
   #outlook:has(~ .days) { display: none }
+
+  /* The warning about the light needs this line. */
+  .eyebrow.crowded { display: none }
 }

@@ -25,7 +25,7 @@ pub view Report(ending: Ending) {
 
 pub view MigrationReport(journey: Migration) {
   <section class="report migration glass" tabindex="-1" autofocus aria-label="Your migration">
-    <p class="eyebrow">"{journey.today.progress.crossing.title} · day {journey.date()}"</p>
+    <p class="eyebrow" class.crowded={journey.today.is_too_late()}>"{journey.today.progress.crossing.title} · day {journey.date()}"</p>
     <h1>{headline(journey)}</h1>
     <div class="story">
       if journey.today.onward() is not none { <Remaining progress={journey.today.progress}/> }
@@ -40,7 +40,7 @@ pub view MigrationReport(journey: Migration) {
     </div>
     <footer>
       for choice in Choice.all.filter(it => journey.offers(it)) {
-        <button class.primary={choice != :roost_here} on.click={game.go_on(choice)}>
+        <button class.primary={choice == journey.suggestion()} on.click={game.go_on(choice)}>
           {choice.label}
         </button>
       }

@@ -3,7 +3,7 @@
 import json { Json }
 import ./crossing { Crossing, Roost, onward_spot }
 import ./flight { Leg, Progress }
-import ./hawk { Condition }
+import ./hawk { Condition, seconds_to_glide }
 
 pub const day_limit = 5
 
@@ -47,6 +47,12 @@ pub fn Day.is_lost(self) -> Bool { not @is_across() and @progress.ending != some
 // The crossing that the hawk has got to the start of, if it has.
 pub fn Day.onward(self) -> Crossing? {
   if @is_across() { crossing_after(@progress.crossing) } else { none }
+}
+
+// Whether night would fall before a straight glide over the whole of that crossing was done.
+pub fn Day.is_too_late(self) -> Bool {
+  crossing = @onward() else return false
+  seconds_to_glide(crossing.lighthouse() - onward_spot, crossing) > @progress.seconds_to_night()
 }
 
 // Where the next morning would start if this day went no further.
@@ -121,6 +127,14 @@ pub fn Migration.offers(self, choice: Choice) -> Bool {
     :roost_here => @today.onward() is not none and not @is_last_day()
     :next_morning => not @today.is_across() and not @is_last_day()
   }
+}
+
+// The choice that a report highlights.
+pub fn Migration.suggestion(self) -> Choice {
+  claim @offers(result) or @is_over()
+
+  if @today.is_too_late() and @offers(:roost_here) { return :roost_here }
+  if @today.is_across() { :fly_on } else { :next_morning }
 }
 
 pub fn Migration.is_over(self) -> Bool {

@@ -54,8 +54,17 @@ pub fn outlook(migration: Migration) -> Text {
   }
 
   if today.onward() is some(crossing) {
-    if migration.is_last_day() { return "It’s the last day, and {name_of(crossing)} is next." }
-    return "Roosting ends the day. Fly on and lose it, and you’re back on {perch_words(today.began)}."
+    stakes = if migration.is_last_day() {
+      "It’s the last day, and {name_of(crossing)} is next."
+    } else {
+      "Roosting ends the day. Fly on and lose it, and you’re back on {perch_words(today.began)}."
+    }
+
+    return if today.is_too_late() {
+      "The light won’t last the next crossing. {stakes}"
+    } else {
+      stakes
+    }
   }
 
   morning = "The next morning starts on {perch_words(today.next_perch())}."
