@@ -162,6 +162,20 @@ test "the way back allows for the wind, and for the turn" {
   }
 }
 
+test "the way back is given with its flaps, and a hawk that's on it is told to hold its heading" {
+  // From here it takes about 84 m with the turn, and 64 m without.
+  (heading, height, flaps_left, words) = each(
+    (0.0, 45.0, 5, "You’re too low for this glide. Turn back. 3 more flaps will get you to land."),
+    (pi, 45.0, 5, "2 more flaps will get you back to land. Hold this heading."),
+    (pi, 55.0, 1, "1 more flap will get you back to land. Hold this heading."),
+    (pi, 70.0, 5, "You have the height to get back to land. Hold this heading."),
+    (0.0, 100.0, 5, "You’re too low for this glide. Turn back."),
+    (0.0, 45.0, 1, "You’re too low. Land is out of reach."),
+  )
+  pose = Pose { spot: Vector { y: 3400.0 }, height, heading }
+  expect told(hawk_with(pose, flaps_left), :sound) == words
+}
+
 test "a hawk that has passed the island can turn back to it, if it has the flaps" {
   pose = Pose { spot: Vector { y: 7800.0 }, height: 60.0 }
   expect advise(hawk_with(pose, 3), [pose], :skerry) == :turn_back
