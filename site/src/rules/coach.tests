@@ -353,3 +353,34 @@ test "on the Skerry, the light has only to last to the island until that's been 
   pose = Pose { spot: Vector { y }, height: 800.0 }
   expect advise(hawk_with(pose, 12), [pose], :skerry, roosting: :ends_day, light: light) == advice
 }
+
+// The flaps that a player would spend on reading this.
+fn flaps_asked(words: Str) -> Int {
+  (before, some(_)) = words.cut_text(" more flap") else return 0
+  before.split_text(" ").list().last()?.to_int() else panic("there's no number")
+}
+
+test "a hawk that does just what it's told gets back to land, and needs every flap that's asked for" (
+  crossing: Crossing,
+  left: Reserve,
+  seed: u16,
+) {
+  set_time_limit(120s)
+  hawk = hawk_in_strait(crossing, left, seed)
+  pose = hawk.pose
+  words = told(hawk, crossing)
+  flaps = flaps_asked(words)
+  expect flaps <= left
+
+  behind = Ground.all.filter(it => it != :water and not land_ahead(pose.spot, crossing).has(it))
+  straight_on = pose.spot + (along(pose.heading) * airspeed + crossing.wind()) * 1e6
+  if words.contains("Turn back") {
+    expect land_in_reach(hawk, flaps, leeway, crossing).any(it => behind.has(it))
+    expect flaps == 0
+      or not land_in_reach(hawk, flaps - 1, -leeway, crossing).any(it => behind.has(it))
+    expect not behind.has(end_of_glide(hawk, straight_on, left, -1.0, crossing))
+  } else if words.contains("back to land. Hold this heading") {
+    expect behind.has(end_of_glide(hawk, straight_on, flaps, 0.0, crossing))
+    expect flaps == 0 or end_of_glide(hawk, straight_on, flaps - 1, -1.0, crossing) == :water
+  }
+}
