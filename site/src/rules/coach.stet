@@ -24,7 +24,8 @@ pub type Advice =
   | glide(can_flap: Bool)
   | hold_course(can_flap: Bool)
   | within_reach(way: Way, more_flaps: Int)
-  | turn_back
+  | turn_back(more_flaps: Int)
+  | heading_back(more_flaps: Int)
   | out_of_reach
 
 // A way to the land ahead.
@@ -38,11 +39,20 @@ spec fn speaks_of_flaps(words: Str) -> Bool { words.contains("flap") or words.co
 
 spec fn speaks_of_roosts(words: Str) -> Bool { words.contains("roost") or words.contains("crag") }
 
+spec fn Advice.flaps_asked(self) -> Int {
+  match self {
+    :within_reach(_, flaps) | :turn_back(flaps) | :heading_back(flaps) => flaps
+    else => 0
+  }
+}
+
+fn more_flaps(flaps: Int) -> Text { flaps.with_noun("more flap", "more flaps") }
+
 pub table Advice.words(self) -> Text {
   // Only these speak of flaps.
   claim if speaks_of_flaps(result) {
     self is :waiting(true) | :take_off | :low(true, _) | :glide(true) | :hold_course(true)
-      or (self is :within_reach(_, flaps) and flaps != 0)
+      or @flaps_asked() != 0
   }
 
   claim if speaks_of_roosts(result) {
@@ -73,8 +83,11 @@ pub table Advice.words(self) -> Text {
   :hold_course(true)        => "You’ll reach land on this heading. Hold it, and save your flaps."
   :hold_course(false)       => "You’ll reach land on this heading. Hold it."
   :within_reach(way, 0)     => "You’ll have the height to reach the land ahead. {way.words}"
-  :within_reach(way, flaps) => "{flaps.with_noun("more flap", "more flaps")} will get you to the land ahead. {way.words}"
-  :turn_back                => "You’re too low for this glide. Turn back."
+  :within_reach(way, flaps) => "{more_flaps(flaps)} will get you to the land ahead. {way.words}"
+  :turn_back(0)             => "You’re too low for this glide. Turn back."
+  :turn_back(flaps)         => "You’re too low for this glide. Turn back. {more_flaps(flaps)} will get you to land."
+  :heading_back(0)          => "You have the height to get back to land. Hold this heading."
+  :heading_back(flaps)      => "{more_flaps(flaps)} will get you back to land. Hold this heading."
   :out_of_reach             => "You’re too low. Land is out of reach."
 }
 
@@ -100,8 +113,8 @@ pub fn advise(
     roosting == :ends_day and result.words().contains("ends the day")
   }
 
-  // No hawk is asked for more than it has.
-  claim if result is :within_reach(_, flaps) { 0 <= flaps <= hawk.flaps_left }
+  // No hawk is asked for more than it has, in either direction.
+  claim 0 <= result.flaps_asked() <= hawk.flaps_left
 
   // Nor is one told that it can just glide to the lighthouse, if night would fall first.
   claim if result is :set_out | :glide(_) {
@@ -159,8 +172,9 @@ fn advise_glide(hawk: Hawk, crossing: Crossing, light: F64) -> Advice? {
       :glide(can_flap) =>
         can_flap == (hawk.flaps_left > 0) and is_lighthouse_in_time(hawk.pose, crossing, light)
       :hold_course(can_flap) => can_flap == (hawk.flaps_left > 0)
-      :within_reach(_, flaps) => 0 <= flaps <= hawk.flaps_left
-      else => advice is :turn_back | :out_of_reach
+      :within_reach(_, flaps) | :turn_back(flaps) | :heading_back(flaps) =>
+        0 <= flaps <= hawk.flaps_left
+      else => advice == :out_of_reach
     }
   }
 
@@ -168,7 +182,8 @@ fn advise_glide(hawk: Hawk, crossing: Crossing, light: F64) -> Advice? {
   can_flap = hawk.flaps_left > 0
   has_height = pose.height >= height_to_cross(pose.spot, crossing)
   if has_height and is_lighthouse_in_time(pose, crossing, light) { return :glide(can_flap) }
-  if glide_on_heading(pose, pose.height, crossing) is some(glide) and glide.seconds <= light {
+  if glide_on_heading(pose, :ahead, pose.height, crossing) is some(glide)
+      and glide.seconds <= light {
     return :hold_course(can_flap)
   }
 
@@ -177,7 +192,7 @@ fn advise_glide(hawk: Hawk, crossing: Crossing, light: F64) -> Advice? {
   var ways: List<(Way, Glide)> = [
     (:lighthouse, glide_to(pose, crossing.landfall(pose.spot), crossing)),
   ]
-  if glide_on_heading(pose, most_height, crossing) is some(glide) {
+  if glide_on_heading(pose, :ahead, most_height, crossing) is some(glide) {
     ways.push((:straight_on, glide))
   }
 
@@ -190,8 +205,18 @@ fn advise_glide(hawk: Hawk, crossing: Crossing, light: F64) -> Advice? {
   if best is some((way, flaps)) { return :within_reach(way, flaps) }
   if has_height and in_time.is_empty() { return none }
   if ways.any(((_, glide)) => glide.height <= most_height) { return none }
-  can_return = behind.any(spot => glide_to(pose, spot, crossing).height <= most_height)
-  if can_return { :turn_back } else { :out_of_reach }
+  advise_way_back(hawk, behind, crossing)
+}
+
+fn advise_way_back(hawk: Hawk, shore: [Vector], crossing: Crossing) -> Advice {
+  straight_on = glide_on_heading(hawk.pose, :behind, height_with(hawk, hawk.flaps_left), crossing)
+  if straight_on is some(glide) and flaps_for(hawk, glide.height) is some(flaps) {
+    return :heading_back(flaps)
+  }
+
+  least = shore.map(spot => glide_to(hawk.pose, spot, crossing).height).min()
+  if least is some(height) and flaps_for(hawk, height) is some(flaps) { return :turn_back(flaps) }
+  :out_of_reach
 }
 
 // The height that a hawk can count on if it flaps this many more times.

@@ -1,7 +1,7 @@
 import math { pi, tau }
 import random
 import ./blend { pick }
-import ./crossing { Ground, home_roost, near_shore }
+import ./crossing { Ground, cape, home_roost, near_shore }
 import ./flight { Flight }
 import ./hawk { Command, Reserve, airspeed, hawk_with, heading_for, tick }
 import ./vector { Vector, along, turn_between }
@@ -61,7 +61,10 @@ test "what the advice says of a glide is what happens if it's flown" (
     hawk.step(Command {}, 0.0, crossing)
   }
 
-  if advice is :within_reach(_, _) | :turn_back | :out_of_reach { expect hawk.status == :ditched }
+  if advice is :within_reach(_, _) | :turn_back(_) | :out_of_reach {
+    expect hawk.status == :ditched
+  }
+
   if advice is :hold_course(_) { expect hawk.status != :ditched }
 }
 
@@ -154,10 +157,16 @@ test "a hawk that's wide of the lighthouse is sent to the shore that it can reac
 test "the way back allows for the wind, and for the turn" {
   // The cape is 1 km behind. That takes 107 m into the Sound's wind, 94 m with the Skerry's, and
   // 20 m more to turn about.
-  (crossing, heading, needed) =
-    each((Crossing.sound, pi, 107.0), (Crossing.skerry, pi, 94.0), (Crossing.sound, 0.0, 127.0))
-  for (spare, advice) in [(2.0, Advice.turn_back), (-2.0, Advice.out_of_reach)] {
-    pose = Pose { spot: Vector { y: 3800.0 }, height: needed + spare, heading }
+  (crossing, faces_land, needed) = each(
+    (Crossing.sound, true, 107.0),
+    (Crossing.skerry, true, 94.0),
+    (Crossing.sound, false, 127.0),
+  )
+  spot = Vector { y: 3800.0 }
+  heading = if faces_land { heading_for(spot, cape, crossing.wind()) } else { 0.0 }
+  way_back = if faces_land { Advice.heading_back(0) } else { :turn_back(0) }
+  for (spare, advice) in [(2.0, way_back), (-2.0, Advice.out_of_reach)] {
+    pose = Pose { spot, height: needed + spare, heading }
     expect advise(hawk_with(pose, 0), [pose], crossing) == advice
   }
 }
@@ -178,7 +187,7 @@ test "the way back is given with its flaps, and a hawk that's on it is told to h
 
 test "a hawk that has passed the island can turn back to it, if it has the flaps" {
   pose = Pose { spot: Vector { y: 7800.0 }, height: 60.0 }
-  expect advise(hawk_with(pose, 3), [pose], :skerry) == :turn_back
+  expect advise(hawk_with(pose, 3), [pose], :skerry) == :turn_back(2)
   expect advise(hawk_with(pose, 0), [pose], :skerry) == :out_of_reach
 }
 
@@ -232,7 +241,7 @@ test "what a low hawk at sea is told is borne out by flying every way" (
     }
     :within_reach(:nearest_shore, flaps) =>
       expect land_in_reach(hawk, flaps, leeway, crossing).any(it => ahead.has(it))
-    :turn_back => {
+    :turn_back(_) | :heading_back(_) => {
       expect land_in_reach(hawk, left, leeway, crossing).any(it => not ahead.has(it))
       expect not land_in_reach(hawk, left, -leeway, crossing).any(it => ahead.has(it))
     }
@@ -302,7 +311,7 @@ test "a hawk is sent on only to land that it gets to before night, and otherwise
     }
 
     is_warned = advice.words().starts_with("Night will fall before you reach the land ahead.")
-    if by_day is :low(_, _) | :turn_back | :out_of_reach {
+    if by_day is :low(_, _) | :turn_back(_) | :heading_back(_) | :out_of_reach {
       expect advice == by_day
     } else if spare <= -30 {
       expect is_warned

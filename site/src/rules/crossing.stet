@@ -90,6 +90,18 @@ pub fn Crossing.is_island_next(self, from: Vector) -> Bool {
   @has_island and from.y < @island_center().y - island_radius
 }
 
+pub type Side = ahead | behind
+
+// Which side of the water some land is on, for a hawk that's at `from`.
+pub fn Crossing.side_of(self, ground: Ground, from: Vector) -> Side? {
+  match ground {
+    :mainland => some(:behind)
+    :island => some(if @is_island_next(from) { :ahead } else { :behind })
+    :far_shore => some(:ahead)
+    :water => none
+  }
+}
+
 pub fn Crossing.lighthouse(self) -> Vector { Vector { y: cape.y + @width } }
 
 // The next land across the water, for a hawk that's at `from`.

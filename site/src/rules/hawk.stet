@@ -1,6 +1,6 @@
 // A hawk's body. The player's hawk and all the others fly by these same rules.
 import json { Json }
-import ./crossing { Crossing, Roost, onward_spot }
+import ./crossing { Crossing, Roost, Side, onward_spot }
 import ./vector { Vector, along, turn_between }
 
 // Time moves in ticks of this many seconds.
@@ -253,13 +253,13 @@ pub fn glide_to(pose: Pose, to: Vector, crossing: Crossing) -> Glide {
   Glide { height, seconds: height / level_sink + 2.0 * pose.bank.abs() / roll_per_tick * tick }
 }
 
-// A level glide on this heading to the next land, even if that's wide of the landfall. It's none if
-// a glide from `most_height` would end in the sea.
-pub fn glide_on_heading(pose: Pose, most_height: F64, crossing: Crossing) -> Glide? {
+// A level glide on this heading to the land on that side, even if that's wide of the landfall. It's
+// none if a glide from `most_height` would end in the sea.
+pub fn glide_on_heading(pose: Pose, side: Side, most_height: F64, crossing: Crossing) -> Glide? {
   stride = (along(pose.heading) * airspeed + crossing.wind()) * tick
   for ticks in 1..=(most_height / (level_sink * tick)).ceil().to_int_clamped() {
     ground = crossing.ground_at(pose.spot + stride * F64(ticks))
-    if ground == :far_shore or (ground == :island and crossing.is_island_next(pose.spot)) {
+    if crossing.side_of(ground, pose.spot) == side {
       return Glide { height: F64(ticks) * level_sink * tick, seconds: F64(ticks) * tick }
     }
   }

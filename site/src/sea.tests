@@ -1,0 +1,31 @@
+// What the page says to a hawk that's too low at sea. Each flight is a morning on day 101.
+import test_tabs { BrowserTab, becomes_true, css, wait }
+import ./helpers { continued, text_of }
+import ./rules/migration { after }
+
+with test_tabs
+
+test "a hawk that turns back, and spends the flaps that it's told to, gets to land" {
+  set_time_limit(5m)
+  tab = continued(after([:roosted]))
+  tab.click("Next morning")
+  tab.press("space")
+  expect becomes_true(30s, () => text_of(tab, "#height") == "54 m")
+
+  // It's about 400 m out, which takes 43 m, and 20 m more for the turn.
+  expect text_of(tab, ".coach")
+    == "You’re too low for this glide. Turn back. 1 more flap will get you to land."
+  tab.key_down("right")
+  tab.key_down("down")
+  wait(2250ms)
+  tab.key_up("right")
+  wait(500ms)
+
+  // Its heading doesn't lead to the very nearest shore, so that takes one more.
+  expect text_of(tab, ".coach") == "2 more flaps will get you back to land. Hold this heading."
+  for _ in 0..2 { tab.press("space") }
+  wait(250ms)
+  expect text_of(tab, ".coach") == "You have the height to get back to land. Hold this heading."
+  expect becomes_true(30s, () => tab.count(css(".report")) == 1)
+  expect text_of(tab, "h1") == "Down in the fields"
+}
