@@ -1,7 +1,7 @@
 // What the page says to a hawk that's too low at sea. Each flight is a morning on day 101.
 import test_tabs { BrowserTab, becomes_true, css, wait }
-import ./helpers { continued, text_of }
-import ./rules/migration { after }
+import ./helpers { advice_to_the_end, continued, text_of }
+import ./rules/migration { after, end_flight }
 
 with test_tabs
 
@@ -28,4 +28,18 @@ test "a hawk that turns back, and spends the flaps that it's told to, gets to la
   expect text_of(tab, ".coach") == "You have the height to get back to land. Hold this heading."
   expect becomes_true(30s, () => tab.count(css(".report")) == 1)
   expect text_of(tab, "h1") == "Down in the fields"
+}
+
+test "a hawk that leaves the island too low is told to turn back from the shore on" {
+  set_time_limit(5m)
+  var flown = after([:across, :across])
+  _ = flown.choose(:fly_on)
+  end_flight(edit flown, :roosted, crag: :island)
+  tab = continued(flown)
+  tab.click("Next morning")
+  for _ in 0..3 { tab.press("space") }
+  expect becomes_true(30s, () => tab.has_text(css(".coach"), "Turn back"))
+  expect text_of(tab, "#height") is "72 m" | "71 m"
+  expect advice_to_the_end(tab).all(words => words.contains("Turn back"))
+  expect tab.has_text(css(".report"), "Left land at 72 m, needing 350 m")
 }

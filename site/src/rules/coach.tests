@@ -37,6 +37,24 @@ test "a hawk that arrives beside the island is told to find lift, and not to tur
   expect advise(Hawk.arriving(pose), [pose], :skerry) == :search
 }
 
+test "one that's leaving the island is told to turn back, even with no flaps" {
+  pose = Pose { spot: Vector { y: 7300.0 }, height: 70.0, climb: -1.4 }
+  expect told(hawk_with(pose, 0), :skerry) == "You’re too low for this glide. Turn back."
+}
+
+test "one that needs a flap to get to the island is told so" {
+  // The shore is about 280 m off, which takes 29 m.
+  pose = Pose { spot: Vector { y: 7360.0 }, height: 20.0, heading: pi, climb: -1.4 }
+  expect told(hawk_with(pose, 5), :skerry)
+    == "1 more flap will get you back to land. Hold this heading."
+}
+
+test "a hawk that crossed some lift just before the shore is told to turn back from the shore on" {
+  pose = Pose { spot: Vector { y: 2810.0 }, height: 100.0, climb: -1.4 }
+  trail = [pose, Pose { ..pose, spot: Vector { y: 2700.0 }, climb: 1.0 }]
+  expect advise(hawk_with(pose, 0), trail, :narrows) == :turn_back(0)
+}
+
 test "a hawk that the wind has carried wide of the lighthouse isn't told to turn back" {
   var hawk = Hawk.arriving(Pose { spot: Vector { y: 2810.0 }, height: 470.0 })
   while not hawk.has_finished() {
