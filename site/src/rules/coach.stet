@@ -121,6 +121,12 @@ pub fn advise(
     glide_to(hawk.pose, crossing.landfall(hawk.pose.spot), crossing).seconds <= light
   }
 
+  // No rising column starts over water, so a hawk there is only sent to find one on the island.
+  claim if result is :search | :leave | :low(_, _)
+      and crossing.ground_at(hawk.pose.spot) == :water {
+    crossing.has_island and hawk.pose.spot.distance_to(crossing.island_center()) < 1100.0
+  }
+
   pose = hawk.pose
   last_circle = trail[..min(trail.size, poses_per_circle)]
   soaring = share_of(last_circle, it => it.is_soaring())

@@ -411,3 +411,42 @@ test "a hawk that does just what it's told gets back to land, and needs every fl
     expect flaps == 0 or end_of_glide(hawk, straight_on, flaps - 1, -1.0, crossing) == :water
   }
 }
+
+// `past` says whether the hawk was circling, and whether it was climbing, at each earlier pose.
+test "over water, only a hawk that's coming to the island and can glide there is told to find lift" (
+  crossing: Crossing,
+  left: Reserve,
+  past: List<(Bool, Bool)>,
+  seed: u16,
+) {
+  set_time_limit(120s)
+  var rng = random.new(seed)
+  center = crossing.island_center()
+  anywhere = hawk_in_strait(crossing, left, seed).pose
+  beside = center + along(pick(edit rng, -pi, pi)) * pick(edit rng, 550.0, 1200.0)
+  pose = Pose {
+    ..anywhere,
+    spot: if rng.below(2) == 0 { beside } else { anywhere.spot },
+    climb: -1.4,
+  }
+
+  if crossing.ground_at(pose.spot) != :water { return }
+  trail = [pose] + past.map(((circled, climbed)) => Pose {
+    ..pose,
+    bank: if circled { 1.0 } else { 0.0 },
+    climb: if climbed { 1.0 } else { -1.4 },
+  })
+
+  hawk = hawk_with(pose, left)
+  advice = advise(hawk, trail, crossing)
+  distance = pose.spot.distance_to(center)
+  moved = pose.spot + (along(pose.heading) * airspeed + crossing.wind()) * 0.001
+  is_coming = crossing.has_island
+    and not crossing.is_island_next(pose.spot)
+    and moved.distance_to(center) < distance < 1100.0
+  if advice is :search | :leave | :low(_, _) | :recenter | :tighten | :stay | :turn | :set_out {
+    expect is_coming and land_in_reach(hawk, 0, leeway, crossing).has(:island)
+  } else {
+    expect not is_coming or not land_in_reach(hawk, 0, -leeway, crossing).has(:island)
+  }
+}
