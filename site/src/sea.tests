@@ -39,7 +39,9 @@ test "a hawk that leaves the island too low is told to turn back from the shore 
   tab.click("Next morning")
   for _ in 0..3 { tab.press("space") }
   expect becomes_true(30s, () => tab.has_text(css(".coach"), "Turn back"))
-  expect text_of(tab, "#height") is "72 m" | "71 m"
+
+  // That's the shore. The report's figure is from the recording's next frame, a meter or so lower.
+  expect text_of(tab, "#height") == "74 m"
   expect advice_to_the_end(tab).all(words => words.contains("Turn back"))
-  expect tab.has_text(css(".report"), "Left land at 72 m, needing 350 m")
+  expect tab.texts(css(".report li span")).last() == "Left land at 73 m, needing 350 m"
 }

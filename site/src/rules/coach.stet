@@ -128,17 +128,21 @@ pub fn advise(
   }
 
   pose = hawk.pose
-  last_circle = trail[..min(trail.size, poses_per_circle)]
-  soaring = share_of(last_circle, it => it.is_soaring())
   can_flap = hawk.flaps_left > 0
   if is_waiting { return :waiting(can_flap) }
   if hawk.status == :perched { return :take_off }
   nightfall = Advice.nightfall(roosting == :ends_day and crossing.ground_at(pose.spot) != :water)
-  if is_at_sea(pose.spot, crossing) and soaring == 0.0 {
+  on_lift = advise_on_lift(pose, trail)
+  had_lift = last_circle(trail).any(it => it.is_soaring())
+
+  // A column's head may lean out over the water, and a hawk that's working it is left to climb.
+  is_in_lift =
+    had_lift and (pose.is_soaring() or pose.is_circling()) and on_lift is not :search | :leave
+  if is_at_sea(hawk, crossing) and not is_in_lift {
     return advise_glide(hawk, crossing, light) else nightfall
   }
 
-  if pose.height < 60.0 and soaring == 0.0 { return :low(can_flap, roosting) }
+  if pose.height < 60.0 and not had_lift { return :low(can_flap, roosting) }
   if is_too_late(pose.spot, crossing, light) { return nightfall }
 
   // A hawk that's bound for the island needs height to search with when it gets there.
@@ -148,7 +152,15 @@ pub fn advise(
     return advise_glide(hawk, crossing, light) else nightfall
   }
 
-  if share_of(last_circle, it => it.is_circling()) < 0.6 {
+  on_lift
+}
+
+fn last_circle(trail: [Pose]) -> [Pose] { trail[..min(trail.size, poses_per_circle)] }
+
+// How to find lift, or to make the most of it.
+fn advise_on_lift(pose: Pose, trail: [Pose]) -> Advice {
+  soaring = share_of(last_circle(trail), it => it.is_soaring())
+  if share_of(last_circle(trail), it => it.is_circling()) < 0.6 {
     return if pose.is_soaring() { :turn } else { :search }
   }
 
@@ -239,12 +251,21 @@ fn flaps_for(hawk: Hawk, height: F64) -> Int? {
   none
 }
 
-// The water round the island doesn't count, since a hawk there should be looking for lift.
-fn is_at_sea(spot: Vector, crossing: Crossing) -> Bool {
-  is_by_island = crossing.has_island
+// A hawk that's gliding in to the island doesn't count, since it should be looking for lift.
+fn is_at_sea(hawk: Hawk, crossing: Crossing) -> Bool {
+  crossing.ground_at(hawk.pose.spot) == :water and not is_arriving(hawk, crossing)
+}
+
+// Whether it's beside the island, is getting nearer, and can get there without another flap.
+fn is_arriving(hawk: Hawk, crossing: Crossing) -> Bool {
+  spot = hawk.pose.spot
+  center = crossing.island_center()
+  crossing.has_island
     and not crossing.is_island_next(spot)
-    and spot.distance_to(crossing.island_center()) < 1100.0
-  crossing.ground_at(spot) == :water and not is_by_island
+    and spot.distance_to(center) < 1100.0
+    and hawk.pose.velocity(crossing).dot(center - spot) > 0.0
+    and crossing.shores(spot).1
+      .any(it => glide_to(hawk.pose, it, crossing).height <= height_with(hawk, 0))
 }
 
 fn share_of(trail: [Pose], is_counted: fn(Pose) -> Bool) -> F64 {

@@ -55,6 +55,15 @@ test "a hawk that crossed some lift just before the shore is told to turn back f
   expect advise(hawk_with(pose, 0), trail, :narrows) == :turn_back(0)
 }
 
+test "a hawk that's climbing in a column that leans over the sea is left to climb" {
+  expect advice_at(2850.0, 200.0, 0.0, [1.0, -1.4]) == :turn
+  expect advice_at(2850.0, 200.0, 1.0, [1.0, 1.0]) == :stay
+  expect advice_at(2850.0, 200.0, 1.0, [-1.0, 2.0, 2.0]) == :recenter
+
+  // That's until the climb has stopped.
+  expect advice_at(2850.0, 100.0, 1.0, [0.3, -0.3, 0.3]) == :turn_back(0)
+}
+
 test "a hawk that the wind has carried wide of the lighthouse isn't told to turn back" {
   var hawk = Hawk.arriving(Pose { spot: Vector { y: 2810.0 }, height: 470.0 })
   while not hawk.has_finished() {

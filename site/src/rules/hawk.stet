@@ -39,6 +39,9 @@ pub fn Pose.is_circling(self) -> Bool { @bank.abs() > 0.35 }
 pub fn Pose.is_flapping(self) -> Bool { @wingbeat > 0.0 }
 pub fn Pose.is_soaring(self) -> Bool { @climb > 0.0 and not @is_flapping() }
 
+// This is over the ground.
+pub fn Pose.velocity(self, crossing: Crossing) -> Vector { along(@heading) * airspeed + crossing.wind() }
+
 pub type Status = perched | flying | across | grounded | ditched
 
 // What a hawk takes with it from one crossing to the next.
@@ -256,7 +259,7 @@ pub fn glide_to(pose: Pose, to: Vector, crossing: Crossing) -> Glide {
 // A level glide on this heading to the land on that side, even if that's wide of the landfall. It's
 // none if a glide from `most_height` would end in the sea.
 pub fn glide_on_heading(pose: Pose, side: Side, most_height: F64, crossing: Crossing) -> Glide? {
-  stride = (along(pose.heading) * airspeed + crossing.wind()) * tick
+  stride = pose.velocity(crossing) * tick
   for ticks in 1..=(most_height / (level_sink * tick)).ceil().to_int_clamped() {
     ground = crossing.ground_at(pose.spot + stride * F64(ticks))
     if crossing.side_of(ground, pose.spot) == side {
