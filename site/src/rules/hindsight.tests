@@ -104,6 +104,45 @@ test "a climb is the height that the air gave, whenever the hawk flapped" {
   expect circled.event is :climbed(gain, _) and gain.is_near(from_air, 0.01)
 }
 
+// The report of a real flight on the Sound. It takes off, and then holds `bank_at` each quarter of
+// the player's seconds until it comes down.
+fn report_of(day: Int, bank_at: fn(F64) -> F64) -> List<Highlight> {
+  var flight = Flight(:sound, day), seconds = 0.0
+  flight.flap()
+  while flight.ending is none {
+    flight.advance(0.25, bank_at(seconds))
+    seconds += 0.25
+  }
+
+  highlights(flight.recording, flight.revealed_air() else panic("it has ended"))
+}
+
+fn gains(told: [Highlight]) -> List<F64> {
+  told.filter_map(it => if it.event is :climbed(gain, _) { some(F64(gain)) } else { none })
+}
+
+fn speaks_of_circling(highlight: Highlight) -> Bool {
+  highlight.event is :held_height | :circled_beside(_) | :circled_in_nothing
+}
+
+test "a climb from 27 m to 721 m is listed, though the hawk circles on until it comes down" {
+  set_time_limit(120s)
+  told = report_of(1, seconds => if seconds < 37.5 { 0.0 } else { 1.0 })
+  expect gains(told) is [gain] and 685.0 <= gain <= 705.0
+  expect not told.any(speaks_of_circling)
+}
+
+test "so are two climbs in one spell" {
+  set_time_limit(120s)
+  told = report_of(14, seconds => if seconds < 21.0 { 0.0 } else { 1.0 })
+
+  // A ripple near 440 m comes to just about 15 m.
+  expect gains(told).filter(gain => gain > 17.0) is [first, second]
+    and 410.0 <= first <= 440.0
+    and 570.0 <= second <= 595.0
+  expect gains(told).size <= 3 and not told.any(speaks_of_circling)
+}
+
 test "circling beside a column is told from circling in nothing" {
   expect story(flown(time => circling(200.0, 200.0 - time)))
     == ["0: Circled in vain, 200 m from a core"]
