@@ -1,4 +1,7 @@
+import math { tau }
+import ./blend { mix }
 import ./flight { Flight }
+import ./hawk { Reserve, fastest_turn }
 import ./sky { Sky }
 import ./vector { Vector, turn_between }
 
@@ -17,18 +20,21 @@ fn one_column() -> Air {
   day
 }
 
-// Forty seconds in which the player, and one other hawk, have the poses given.
-fn flown(pose_at: fn(F64) -> Pose, flaps: Int = 0) -> Recording {
-  frames = List.filled_by(41, i => {
+// A flight in which the player, and one other hawk, have the poses given. The player's heading
+// follows its bank.
+fn flown(pose_at: fn(F64) -> Pose, flaps: Int = 0, seconds: Int = 40) -> Recording {
+  var frames = List<Frame>(), heading = 0.0
+  for i in 0..=seconds {
     pose = pose_at(F64(i))
-    Frame {
+    heading += pose.bank * fastest_turn
+    frames.push(Frame {
       time: F64(i),
-      player: pose,
+      player: Pose { ..pose, heading },
       status: :flying,
       flapped_height: if i < 10 { 0.0 } else { F64(flaps) * 15.0 },
       flock: [pose],
-    }
-  })
+    })
+  }
 
   var whole = Recording(frames[0])
   for frame in frames[1..] { whole.add(frame) }
@@ -141,6 +147,60 @@ test "so are two climbs in one spell" {
     and 410.0 <= first <= 440.0
     and 570.0 <= second <= 595.0
   expect gains(told).size <= 3 and not told.any(speaks_of_circling)
+}
+
+// Its column is there at any height and time that a test needs.
+fn endless_lift() -> Air {
+  var day = Air.still(:sound)
+  _ = day.add(Column { ..sample, top: 1e4, start: -1e4, life: 1e5 })
+  day
+}
+
+// Each climb rises, dips by less than 50 m, rises to its top and then falls by 50 m or more. Each
+// of those takes two circles, and the flaps come in the middle of the first rise.
+test "every climb in a spell is listed, from its low point to its top" (
+  drawn: [(u8, u8, u8, u8); 3],
+  flaps: Reserve,
+) {
+  var heights: List<F64> = [2000.0], expected = List<(F64, F64)>()
+  for i, (rise, dip, further, loss) in drawn {
+    low = heights[heights.size - 1]
+    ledge = low + 16.0 + F64(rise)
+    top = ledge + F64(further)
+    heights.extend([ledge, ledge - F64(min(dip % 50, rise)), top, top - 50.5 - F64(loss)])
+    expected.push((F64(i) * 144.0, top - low))
+  }
+
+  flight = flown(time => {
+    leg = min((time / 36.0).to_int_clamped(), 11)
+    height = mix(heights[leg], heights[leg + 1], time / 36.0 - F64(leg))
+    circling(0.0, height + if time < 10.0 { 0.0 } else { F64(flaps) * 15.0 })
+  }, flaps: flaps, seconds: 432)
+
+  told = highlights(flight, endless_lift()).filter(it => it.event is not :left_land(_, _))
+  expect told.size == 3
+  for i, (time, gain) in expected {
+    expect told[i].time == time
+      and told[i].event is :climbed(listed, _)
+      and listed.is_near(gain, 0.01)
+  }
+}
+
+test "a hawk that ends every circle lower hasn't climbed, however much it rises on one side" (
+  is_tight: Bool,
+  swing: u8,
+  loss: u8,
+  phase: u8,
+  seconds: u8,
+) {
+  bank = if is_tight { -1.0 } else { 0.5 }
+  flight = flown(time => {
+    angle = time * bank.abs() * fastest_turn
+    ripple = F64(swing % 30) * (angle + F64(phase)).sin()
+    Pose { ..circling(0.0, 2000.0 + ripple - F64(1 + loss % 40) * angle / tau), bank }
+  }, seconds: 36 + Int(seconds))
+
+  expect gains(highlights(flight, endless_lift())).is_empty()
 }
 
 test "circling beside a column is told from circling in nothing" {
