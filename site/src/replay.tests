@@ -1,4 +1,4 @@
-import test_tabs { BrowserTab, css, wait }
+import test_tabs { BrowserTab, becomes_true, css, wait }
 import ./helpers { begin, give_up, open_with, text_of }
 import ./paint/camera { Camera, Screen, Shot }
 import ./rules/journal { Journal }
@@ -105,7 +105,7 @@ test "a hawk that circles down into a field is told so, and can jump to that mom
 test "the report colors a real climb, and not one that barely held height" {
   set_time_limit(5m)
   (glide, words, climbs) =
-    each((8s, "Climbed 19 m, on 47% of the core’s lift", 1), (9s, "Barely held height", 0))
+    each((8s, "Climbed 22 m, on 61% of the core’s lift", 1), (9250ms, "Barely held height", 0))
   tab = begin(day: 3)
   tab.press("space")
   wait(glide)
@@ -114,6 +114,25 @@ test "the report colors a real climb, and not one that barely held height" {
   wait(6s)
   give_up(tab)
   expect tab.is_visible(words) and tab.count(css(".report .climb")) == climbs
+}
+
+test "two climbs in one spell are both listed, and each replays from its own start" {
+  set_time_limit(10m)
+  tab = begin(day: 14)
+  tab.resize(360, 500)
+  tab.press("space")
+  wait(21s)
+  tab.key_down("right")
+  tab.key_down("down")
+  expect becomes_true(10m, () => tab.count(css(".report")) == 1)
+  expect not tab.has_text(css(".report"), "Circled")
+
+  // The hawk rises from 109 m to 532 m, sinks to 74 m, and rises to 657 m.
+  expect tab.count(css(".report .climb")) == 2
+  for (gain, moment) in [("Climbed 423 m", "1:24 · 109 m"), ("Climbed 582 m", "10:26 · 74 m")] {
+    tab.click(css(".report .climb", showing: gain))
+    expect text_of(tab, "#moment") == moment
+  }
 }
 
 test "the replay draws each column where the wind has carried its head" {

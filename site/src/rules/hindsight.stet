@@ -1,5 +1,6 @@
 // What a finished flight looks like once the air is known.
 import ./air { Air, Column }
+import ./circling { Gain, air_height, climbs }
 import ./hawk { Pose, height_to_cross }
 import ./recording { Frame, Recording }
 import ./wording { meters }
@@ -16,12 +17,9 @@ pub fn mistaken_hawks(recording: Recording, air: Air, now: Frame) -> List<Pose> 
   mistaken
 }
 
-// The meters that the air gave in a spell that's worth calling a climb.
-pub type Climb = F64 where it >= 15.0
-
 pub type Event =
   // `share` is how much of the core's lift the hawk had, from 0 to 1.
-  | climbed(gain: Climb, share: F64)
+  | climbed(gain: Gain, share: F64)
   | held_height
   | circled_beside(distance: F64)
   | circled_in_nothing
@@ -48,17 +46,12 @@ const worthwhile_lift = 2.5
 
 pub fn highlights(recording: Recording, air: Air) -> List<Highlight> {
   frames = recording.frames
-  circles = spells_of_circling(frames).map(((from, to)) => Highlight {
-    time: frames[from].time,
-    event: judge_circling(frames[from..=to], air),
-  })
-
+  circles = spells_of_circling(frames).flat_map(((from, to)) => judge_spell(frames[from..=to], air))
   misses = air.all_columns().filter_map(column => missed(column, frames, air))
   (circles + misses + departure(frames, air)).sorted_by(highlight => highlight.time)
 }
 
-// The first and last frames of each spell. A short straight to shift the circle doesn't end one,
-// and a brief turn doesn't count as one.
+// The first and last frames of each spell. A short straight to shift the circle doesn't end one.
 fn spells_of_circling(frames: [Frame]) -> List<(Int, Int)> {
   var spells = List<(Int, Int)>(), has_roosted = false
   for i, frame in frames {
@@ -75,19 +68,34 @@ fn spells_of_circling(frames: [Frame]) -> List<(Int, Int)> {
     has_roosted = false
   }
 
-  spells.filter(((from, to)) => frames[to].time - frames[from].time >= 20.0)
+  spells
 }
 
-fn judge_circling(frames: [Frame], air: Air) -> Event {
-  (first, last) = (frames[0], frames[frames.size - 1])
-  by_flapping = last.flapped_height - first.flapped_height
-  gain = last.player.height - first.player.height - by_flapping
-  felt = frames.sum(frame => air.lift_at(frame.player.spot, frame.player.height, frame.time))
-  if gain >= 1.0 and felt > 0.0 {
-    climb = Climb.of(gain) else return :held_height
-    return :climbed(climb, felt / frames.sum(frame => best_lift_near(frame, air)))
+// A line for each of the spell's climbs. With none, it gets one line, unless it was brief.
+fn judge_spell(frames: [Frame], air: Air) -> List<Highlight> {
+  climbed = climbs(frames).map(climb => Highlight {
+    time: frames[climb.low].time,
+    event: :climbed(climb.gain, share_of_core(frames[climb.low..=climb.top], air)),
+  })
+
+  if not climbed.is_empty() or frames[frames.size - 1].time - frames[0].time < 20.0 {
+    return climbed
   }
 
+  [Highlight { time: frames[0].time, event: judge_without_climb(frames, air) }]
+}
+
+fn share_of_core(frames: [Frame], air: Air) -> F64 {
+  felt_lift(frames, air) / frames.sum(frame => best_lift_near(frame, air))
+}
+
+fn felt_lift(frames: [Frame], air: Air) -> F64 {
+  frames.sum(frame => air.lift_at(frame.player.spot, frame.player.height, frame.time))
+}
+
+fn judge_without_climb(frames: [Frame], air: Air) -> Event {
+  gain = air_height(frames[frames.size - 1]) - air_height(frames[0])
+  if gain >= 1.0 and felt_lift(frames, air) > 0.0 { return :held_height }
   middle = frames[frames.size / 2]
   nearest = air.all_columns().filter_map(column => distance_to_core(column, middle, air)).min()
   if nearest is some(distance) { :circled_beside(distance) } else { :circled_in_nothing }

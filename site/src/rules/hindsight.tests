@@ -21,7 +21,7 @@ fn one_column() -> Air {
 }
 
 // A flight in which the player, and one other hawk, have the poses given. The player's heading
-// follows its bank.
+// follows its bank, and the height from its flaps comes evenly.
 fn flown(pose_at: fn(F64) -> Pose, flaps: Int = 0, seconds: Int = 40) -> Recording {
   var frames = List<Frame>(), heading = 0.0
   for i in 0..=seconds {
@@ -31,7 +31,7 @@ fn flown(pose_at: fn(F64) -> Pose, flaps: Int = 0, seconds: Int = 40) -> Recordi
       time: F64(i),
       player: Pose { ..pose, heading },
       status: :flying,
-      flapped_height: if i < 10 { 0.0 } else { F64(flaps) * 15.0 },
+      flapped_height: F64(flaps) * 15.0 * F64(i) / F64(seconds),
       flock: [pose],
     })
   }
@@ -106,7 +106,10 @@ test "a climb is the height that the air gave, whenever the hawk flapped" {
 
   // Beating wings add 5 m/s, and a tick is a fifth of a second.
   since = poses[(circled.time * 5.0).round().to_int_clamped()..]
-  from_air = since.sum(pose => (pose.climb - (if pose.is_flapping() { 5.0 } else { 0.0 })) / 5.0)
+  rises = since.map(pose => (pose.climb - (if pose.is_flapping() { 5.0 } else { 0.0 })) / 5.0)
+
+  // The climb ends at its top, and every fourth tick is recorded.
+  from_air = List.filled_by(rises.size / 4 + 1, i => rises[..i * 4].sum()).sorted().reversed()[0]
   expect circled.event is :climbed(gain, _) and gain.is_near(from_air, 0.01)
 }
 
@@ -157,7 +160,7 @@ fn endless_lift() -> Air {
 }
 
 // Each climb rises, dips by less than 50 m, rises to its top and then falls by 50 m or more. Each
-// of those takes two circles, and the flaps come in the middle of the first rise.
+// of those takes two circles.
 test "every climb in a spell is listed, from its low point to its top" (
   drawn: [(u8, u8, u8, u8); 3],
   flaps: Reserve,
@@ -174,7 +177,7 @@ test "every climb in a spell is listed, from its low point to its top" (
   flight = flown(time => {
     leg = min((time / 36.0).to_int_clamped(), 11)
     height = mix(heights[leg], heights[leg + 1], time / 36.0 - F64(leg))
-    circling(0.0, height + if time < 10.0 { 0.0 } else { F64(flaps) * 15.0 })
+    circling(0.0, height + F64(flaps) * 15.0 * time / 432.0)
   }, flaps: flaps, seconds: 432)
 
   told = highlights(flight, endless_lift()).filter(it => it.event is not :left_land(_, _))
@@ -184,6 +187,28 @@ test "every climb in a spell is listed, from its low point to its top" (
       and told[i].event is :climbed(listed, _)
       and listed.is_near(gain, 0.01)
   }
+}
+
+test "a fall of 50 m ends a climb, and so does one to below its low point" {
+  (first_top, dip, lines): (F64, F64, List<Text>) = each(
+    (200.0, 151.0, ["0: Climbed 200 m"]),
+    (200.0, 150.0, ["0: Climbed 100 m", "80: Climbed 150 m"]),
+    (130.0, 90.0, ["0: Climbed 30 m", "80: Climbed 210 m"]),
+    (114.0, 90.0, ["80: Climbed 210 m"]),
+  )
+  heights = [100.0, first_top, dip, 300.0, 300.0]
+  flight = flown(time => {
+    leg = (time / 40.0).to_int_clamped()
+    circling(0.0, mix(heights[leg], heights[leg + 1], time / 40.0 - F64(leg)))
+  }, seconds: 120)
+
+  expect story(flight) == lines.map(line => "{line}, on 100% of the core’s lift")
+}
+
+test "a climb is listed even in a spell that's too brief for any other line" {
+  expect story(flown(time => circling(0.0, 100.0 + time * 2.0), seconds: 12))
+    == ["0: Climbed 24 m, on 100% of the core’s lift"]
+  expect story(flown(time => circling(0.0, 100.0 + time), seconds: 12)) == []
 }
 
 test "a hawk that ends every circle lower hasn't climbed, however much it rises on one side" (
