@@ -152,6 +152,28 @@ test "so are two climbs in one spell" {
   expect gains(told).size <= 3 and not told.any(speaks_of_circling)
 }
 
+// Right, left, left and right, each for half a second, with two seconds before each.
+fn tapping(seconds: F64) -> F64 {
+  if seconds % 2.5 < 2.0 {
+    0.0
+  } else {
+    [0.5, -0.5, -0.5, 0.5][(seconds / 2.5).to_int_clamped() % 4]
+  }
+}
+
+fn passes(told: [Highlight]) -> List<F64> {
+  told.filter(it => it.event is :flew_past(_)).map(it => it.time)
+}
+
+test "correcting the course isn't circling, and keeps the cores that were flown past" {
+  set_time_limit(120s)
+  stops_at = each(0.0, 10.0, F64.infinity())
+  told = report_of(1, seconds => if seconds < stops_at { tapping(seconds) } else { 0.0 })
+  expect not told.any(speaks_of_circling) and gains(told).is_empty()
+  expect passes(told).size == 4
+  for i, time in [44.0, 72.0, 110.0, 153.0] { expect passes(told)[i].is_near(time, 4.0) }
+}
+
 // Its column is there at any height and time that a test needs.
 fn endless_lift() -> Air {
   var day = Air.still(:sound)
