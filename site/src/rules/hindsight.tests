@@ -250,6 +250,55 @@ test "a hawk that ends every circle lower hasn't climbed, however much it rises 
   expect gains(highlights(flight, endless_lift())).is_empty()
 }
 
+// The bank in each second of some turns to and fro, and of the straights between them. Each swing
+// is one turn or two, is under half way round, and is undone by the next.
+fn corrections(drawn: [(u8, u8, Bool)], side: F64) -> List<F64> {
+  var banks = List<F64>()
+  for (length, gap, is_split) in drawn {
+    for bank in [side * 0.5, -side * 0.5] {
+      turn = List.filled(1 + Int(length % 8), bank) + List.filled(1 + Int(gap % 10), 0.0)
+      banks.extend(if is_split { turn + turn } else { turn })
+    }
+  }
+
+  banks
+}
+
+// The hawk moves away from the core at a steady rate, so the line also tells of a spell's middle.
+fn story_of_banks(banks: [F64]) -> List<Text> {
+  story(
+    flown(
+      time => Pose { ..circling(100.0 + time / 2.0, 200.0), bank: banks[time.to_int_clamped()] },
+      seconds: banks.size - 1,
+    )
+  )
+}
+
+test "turns to and fro make no spell, lengthen none, and hide no core" (
+  before: [(u8, u8, Bool); 2],
+  after: [(u8, u8, Bool); 2],
+  sides: (Bool, Bool, Bool),
+  circles: Bool,
+) {
+  side = [sides.0, sides.1, sides.2].map(is_right => if is_right { 1.0 } else { -1.0 })
+  (first, last) = ([0.0] + corrections(before, side[0]), corrections(after, side[1]))
+  middle = List.filled(40, if circles { side[2] } else { 0.0 }) + [0.0, 0.0]
+  untouched = story_of_banks(List.filled(first.size, 0.0) + middle + List.filled(last.size, 0.0))
+  expect untouched is [line]
+    and line.contains(if circles { "Circled in vain" } else { "Flew past" })
+  expect story_of_banks(first + middle + last) == untouched
+}
+
+test "turning is circling once it has gone half way round, with or without short straights" {
+  // A second at this bank is 10 degrees.
+  (side, straight) = (each(0.5, -0.5), each(0, 3, 10))
+  (turns, is_circling) = each((17, false), (19, true))
+  banks =
+    List.filled_by(turns * (straight + 1), i => if i % (straight + 1) == 0 { side } else { 0.0 })
+  expect story_of_banks([0.0] + banks + [0.0]).any(line => line.contains("Flew past"))
+    != is_circling
+}
+
 test "circling beside a column is told from circling in nothing" {
   expect story(flown(time => circling(200.0, 200.0 - time)))
     == ["0: Circled in vain, 200 m from a core"]
