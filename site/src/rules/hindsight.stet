@@ -1,6 +1,6 @@
 // What a finished flight looks like once the air is known.
 import ./air { Air, Column }
-import ./circling { Gain, air_height, climbs }
+import ./circling { Gain, Span, air_height, climbs }
 import ./hawk { Pose, height_to_cross }
 import ./recording { Frame, Recording }
 import ./wording { meters }
@@ -46,29 +46,10 @@ const worthwhile_lift = 2.5
 
 pub fn highlights(recording: Recording, air: Air) -> List<Highlight> {
   frames = recording.frames
-  circles = spells_of_circling(frames).flat_map(((from, to)) => judge_spell(frames[from..=to], air))
-  misses = air.all_columns().filter_map(column => missed(column, frames, air))
+  spells = circling.spells(frames)
+  circles = spells.flat_map(spell => judge_spell(frames[spell.from..=spell.to], air))
+  misses = air.all_columns().filter_map(column => missed(column, frames, spells, air))
   (circles + misses + departure(frames, air)).sorted_by(highlight => highlight.time)
-}
-
-// The first and last frames of each spell. A short straight to shift the circle doesn't end one.
-fn spells_of_circling(frames: [Frame]) -> List<(Int, Int)> {
-  var spells = List<(Int, Int)>(), has_roosted = false
-  for i, frame in frames {
-    if frame.status == :perched { has_roosted = true }
-    if not frame.player.is_circling() { continue }
-    if not has_roosted
-        and spells.last() is some((from, to))
-        and frame.time - frames[to].time < 12.0 {
-      spells[spells.size - 1] = (from, i)
-    } else {
-      spells.push((i, i))
-    }
-
-    has_roosted = false
-  }
-
-  spells
 }
 
 // A line for each of the spell's climbs. With none, it gets one line, unless it was brief.
@@ -119,12 +100,12 @@ fn distance_to_core(column: Column, frame: Frame, air: Air) -> F64? {
   if distance < near { distance } else { none }
 }
 
-// The closest pass to a column that the player came near, and never turned for.
-fn missed(column: Column, frames: [Frame], air: Air) -> Highlight? {
+// The closest pass to a column that the player came near, and never circled for.
+fn missed(column: Column, frames: [Frame], spells: [Span], air: Air) -> Highlight? {
   var passes = List<(F64, F64)>()
-  for frame in frames {
+  for i, frame in frames {
     distance = distance_to_core(column, frame, air) else continue
-    if frame.player.is_circling() { return none }
+    if frame.player.is_circling() and spells.any(it => it.from <= i <= it.to) { return none }
     passes.push((distance, frame.time))
   }
 
