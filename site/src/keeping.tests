@@ -84,6 +84,21 @@ test "another day's address discards nothing, and Begin asks first" {
   expect text_of(tab, ".eyebrow") == "The Sound · day 7"
 }
 
+test "Enter on the title continues a kept migration, and asks nothing" {
+  set_time_limit(120s)
+  tab = across_the_sound()
+  tab.press("enter")
+  expect tab.count(css("dialog")) == 0
+  expect text_of(tab, "h1, .report footer button") == "Across! | Fly on | Roost here | Crossings"
+}
+
+test "with none kept, Enter begins one" {
+  set_time_limit(120s)
+  tab = open("/?crossing=migration&day=100")
+  tab.press("enter")
+  expect standing(tab) == "210 m | Day 1 of 5 | 60:00 | Flap · 12 left"
+}
+
 test "Continue puts the kept migration's first day in the address" {
   set_time_limit(120s)
   tab = open_with(Journal { latest: after([:ditched]) }, address: "/?crossing=migration&day=7")
