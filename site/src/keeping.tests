@@ -99,6 +99,30 @@ test "with none kept, Enter begins one" {
   expect standing(tab) == "210 m | Day 1 of 5 | 60:00 | Flap · 12 left"
 }
 
+test "however the title opens, the focus is on its highlighted button" {
+  set_time_limit(120s)
+  var cut_short = after(List.filled(4, Ending.ditched))
+  _ = cut_short.choose(:next_morning)
+  latest = each(none, some(after([:ditched])), some(cut_short))
+  tab = open_with(Journal { latest }, address: each("/?crossing=migration", "/?crossing=narrows"))
+  expect tab.is_focused(css(".title .primary"))
+
+  // It opens again after a flight, by when a migration is kept if that's what was flown.
+  tab.press("enter")
+  if tab.is_visible("Pause") { give_up(tab) }
+  tab.click("Crossings")
+  expect tab.is_focused(css(".title .primary"))
+}
+
+test "choosing a crossing with the keyboard leaves the focus on it" {
+  set_time_limit(120s)
+  tab = across_the_sound()
+  for choice in ["#sound", "#migration", "#skerry"] {
+    tab.press_in(css(choice), "enter")
+    expect tab.is_focused(css(choice))
+  }
+}
+
 test "Continue puts the kept migration's first day in the address" {
   set_time_limit(120s)
   tab = open_with(Journal { latest: after([:ditched]) }, address: "/?crossing=migration&day=7")
