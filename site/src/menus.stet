@@ -18,6 +18,9 @@ table conditions(crossing: Crossing) -> Str {
 live unfinished = if game.is_migration_chosen { game.journal.unfinished() } else { none }
 
 pub view Title() {
+  // With `autofocus`, each choice of a crossing could take the focus too.
+  task focus_highlighted_button { Window.focus(if @unfinished is none { "begin" } else { "continue" }) }
+
   <section class="title">
     <h1>"Hawks " <i>"at the"</i> " Narrows"</h1>
     <p>
@@ -57,7 +60,7 @@ pub view Title() {
     </div>
     <div class="starts">
       if game.is_migration_chosen and game.journal.latest is some(latest) { <Kept kept={latest}/> }
-      <button class.primary={@unfinished is none} autofocus on.click={await begin()}>
+      <button id="begin" class.primary={@unfinished is none} on.click={await begin()}>
         "Begin"
       </button>
     </div>
@@ -68,7 +71,7 @@ pub view Title() {
 view Kept(kept: Migration) {
   if not kept.is_over() {
     <p id="kept">{whereabouts(kept)}</p>
-    <button class="primary" aria-describedby="kept" on.click={game.continue_migration()}>
+    <button id="continue" class="primary" aria-describedby="kept" on.click={game.continue_migration()}>
       "Continue"
     </button>
   } else if kept.today.progress.ending is none {
