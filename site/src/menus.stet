@@ -19,7 +19,9 @@ live unfinished = if game.is_migration_chosen { game.journal.unfinished() } else
 
 pub view Title() {
   // With `autofocus`, each choice of a crossing could take the focus too.
-  task focus_highlighted_button { Window.focus(if @unfinished is none { "begin" } else { "continue" }) }
+  task focus_highlighted_button {
+    Window.focus(if @unfinished is none { "begin" } else { "continue" })
+  }
 
   <section class="title">
     <h1>"Hawks " <i>"at the"</i> " Narrows"</h1>
@@ -71,7 +73,12 @@ pub view Title() {
 view Kept(kept: Migration) {
   if not kept.is_over() {
     <p id="kept">{whereabouts(kept)}</p>
-    <button id="continue" class="primary" aria-describedby="kept" on.click={game.continue_migration()}>
+    <button
+      id="continue"
+      class="primary"
+      aria-describedby="kept"
+      on.click={game.continue_migration()}
+    >
       "Continue"
     </button>
   } else if kept.today.progress.ending is none {

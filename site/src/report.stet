@@ -25,7 +25,9 @@ pub view Report(ending: Ending) {
 
 pub view MigrationReport(journey: Migration) {
   <section class="report migration glass" tabindex="-1" autofocus aria-label="Your migration">
-    <p class="eyebrow" class.crowded={journey.today.is_too_late()}>"{journey.today.progress.crossing.title} · day {journey.date()}"</p>
+    <p class="eyebrow" class.crowded={journey.today.is_too_late()}>
+      "{journey.today.progress.crossing.title} · day {journey.date()}"
+    </p>
     <h1>{headline(journey)}</h1>
     <div class="story">
       if journey.today.onward() is not none { <Remaining progress={journey.today.progress}/> }

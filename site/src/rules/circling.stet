@@ -21,20 +21,17 @@ pub fn spells(frames: [Frame]) -> List<Span> {
   turns = grouped(banked, (a, b) => b.from == a.to + 1 and is_same_way(a, b, frames)).map(whole)
   sweeps = grouped(turns, (a, b) => follows_soon(a, b, frames) and is_same_way(a, b, frames))
 
+  spans = sweeps.map(whole)
   var circles = List<Span>()
-  for i, sweep in sweeps {
-    span = whole(sweep)
+  for i, span in spans {
     if angle(span, frames) < pi { continue }
-    before = sweeps.get(i - 1).map(whole)
-    after = sweeps.get(i + 1).map(whole)
-    circles.push(
-      without_corrections(
-        sweep,
-        if before is some(it) and follows_soon(it, span, frames) { angle(it, frames) } else { 0.0 },
-        if after is some(it) and follows_soon(span, it, frames) { angle(it, frames) } else { 0.0 },
-        frames,
-      )
-    )
+    var before = 0.0, after = 0.0
+    if spans.get(i - 1) is some(it) and follows_soon(it, span, frames) {
+      before = angle(it, frames)
+    }
+
+    if spans.get(i + 1) is some(it) and follows_soon(span, it, frames) { after = angle(it, frames) }
+    circles.push(without_corrections(sweeps[i], before, after, frames))
   }
 
   grouped(circles, (a, b) => follows_soon(a, b, frames)).map(whole)
@@ -89,7 +86,12 @@ fn follows_soon(a: Span, b: Span, frames: [Frame]) -> Bool {
 // but not a landing, which resets the heading.
 fn angle(span: Span, frames: [Frame]) -> F64 {
   start = frames[max(span.from - 1, 0)].player
-  end = if frames.get(span.to + 1) is some(next) and next.status != :perched { next } else { frames[span.to] }
+  end = if frames.get(span.to + 1) is some(next) and next.status != :perched {
+    next
+  } else {
+    frames[span.to]
+  }
+
   (end.player.heading - start.heading) * frames[span.from].player.bank.sign()
 }
 
@@ -108,11 +110,11 @@ pub fn air_height(frame: Frame) -> F64 { frame.player.height - frame.flapped_hei
 pub fn climbs(spell: [Frame]) -> List<Climb> {
   heights = spell.map(air_height)
   turned = radians_turned(spell)
-  found = rises(heights).filter_map(
-    ((low, top)) => Climb { low, top, gain: try Gain.of(heights[top] - heights[low]) }
-  )
+  found = rises(heights)
+    .filter_map(((low, top)) => Climb { low, top, gain: try Gain.of(heights[top] - heights[low]) })
 
-  // A hawk that's half in the lift rises on one side of each circle, and may lose more on the other.
+  // A hawk that's half in the lift rises on one side of each circle, and may lose more on the
+  // other.
   found.filter(climb => {
     (from, to) = (turned[climb.low], turned[climb.top])
     to - from >= tau or ends_higher(from, turned, heights) or ends_higher(to - tau, turned, heights)
@@ -145,7 +147,8 @@ fn radians_turned(spell: [Frame]) -> List<F64> {
 }
 
 // Whether the circle that begins after this much turning ends higher than it began. If the spell
-// doesn't hold all of it, it's the nearest circle that the spell does hold, or else the whole spell.
+// doesn't hold all of it, it's the nearest circle that the spell does hold, or else the whole
+// spell.
 fn ends_higher(start: F64, turned: [F64], heights: [F64]) -> Bool {
   from = max(min(start, turned[turned.size - 1] - tau), 0.0)
   height_after(from + tau, turned, heights) > height_after(from, turned, heights)

@@ -221,6 +221,8 @@ fn advise_glide(hawk: Hawk, crossing: Crossing, light: F64) -> Advice? {
   // Nothing marks the nearest shore, so it's only preferred if it saves three flaps or more.
   best = choices.min_by(((way, flaps)) => if way == :nearest_shore { flaps + 2 } else { flaps })
   if best is some((way, flaps)) { return :within_reach(way, flaps) }
+
+  // Only a lack of height sends it back, and that's by the panel's figure as well as by the ways.
   if has_height and in_time.is_empty() { return none }
   if ways.any(((_, glide)) => glide.height <= most_height) { return none }
   advise_way_back(hawk, behind, crossing)

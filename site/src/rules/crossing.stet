@@ -106,7 +106,11 @@ pub fn Crossing.lighthouse(self) -> Vector { Vector { y: cape.y + @width } }
 
 // The next land across the water, for a hawk that's at `from`.
 pub fn Crossing.landfall(self, from: Vector) -> Vector {
-  if @is_island_next(from) { Vector { y: @island_center().y - island_radius } } else { @lighthouse() }
+  if @is_island_next(from) {
+    Vector { y: @island_center().y - island_radius }
+  } else {
+    @lighthouse()
+  }
 }
 
 // Points on the shores that are ahead of a hawk at sea, and then on those behind it. They're about

@@ -40,7 +40,9 @@ pub fn Pose.is_flapping(self) -> Bool { @wingbeat > 0.0 }
 pub fn Pose.is_soaring(self) -> Bool { @climb > 0.0 and not @is_flapping() }
 
 // This is over the ground.
-pub fn Pose.velocity(self, crossing: Crossing) -> Vector { along(@heading) * airspeed + crossing.wind() }
+pub fn Pose.velocity(self, crossing: Crossing) -> Vector {
+  along(@heading) * airspeed + crossing.wind()
+}
 
 pub type Status = perched | flying | across | grounded | ditched
 
