@@ -194,3 +194,36 @@ test "after a completed migration, New migration begins another and keeps the be
   reload(tab)
   expect text_of(tab, ".best") == "Your best: 1 day, 4 flaps, in {time}"
 }
+
+test "only steering or a flap ends the wait, even a flap that the hawk hasn't got" {
+  set_time_limit(120s)
+  tab = continued(across_the_sound(300.0, flaps: 12))
+  tab.click("Fly on")
+  for key in ["m", "ctrl+right", "x"] { tab.press(key) }
+  wait(2s)
+  expect standing(tab) == "300 m | Day 1 of 5 | 50:30 | Flap · 0 left"
+  expect text_of(tab, ".coach") == "The sky waits for you. Steer to fly on."
+  tab.press("space")
+  wait(1s)
+  expect standing(tab) == "294 m | Day 1 of 5 | 50:26 | Flap · 0 left"
+}
+
+test "a wait that's given up doesn't hold up the next flight" {
+  set_time_limit(120s)
+  tab = continued(across_the_sound(300.0))
+  tab.click("Fly on")
+  give_up(tab)
+  expect text_of(tab, "#outlook")
+    == "This day is lost. The next morning starts on the Sound’s first roost."
+  if each(false, true) {
+    tab.click("Next morning")
+    wait(2s)
+    expect text_of(tab, "#day, #light") == "Day 2 of 5 | 59:52"
+  } else {
+    for button in ["Crossings", css("#skerry"), "Begin"] { tab.click(button) }
+    expect tab.address() == "/?crossing=skerry&day=100"
+  }
+
+  expect text_of(tab, ".coach")
+    == "Hawks with gold trails are climbing. Pick some out, then flap to take off."
+}

@@ -223,3 +223,15 @@ test "random clicks, keys and reloads break nothing in a migration" {
   tab.click("Continue")
   tab.run_random_steps(30)
 }
+
+test "a damaged migration is dropped, and the crossings' bests aren't" {
+  set_time_limit(120s)
+  tab = open("/?crossing=migration&day=7")
+  tab.store(:local, "logbook", `{"bests":{"sound":{"flaps":1,"seconds":570}}}`)
+  tab.store(:local, "migration", `{"latest":{"first_day":100,"pa`)
+  reload(tab)
+  expect text_of(tab, ".best, .starts > *") == "Your best: 1 flap, in 9:30 | Begin"
+  tab.click("Begin")
+  expect tab.count(css("dialog")) == 0
+  expect standing(tab) == "210 m | Day 1 of 5 | 60:00 | Flap · 12 left"
+}

@@ -136,3 +136,14 @@ test "the last report gives the flaps and the time of a day that a reload cut sh
   tab.click("Last report")
   expect tab.texts(css(".days b"))[3..] == ["Day 4 · 5 flaps · 9:30", "Day 5 · 3 flaps · 0:08"]
 }
+
+test "a migration after a single crossing begins on the Sound, on that crossing's date" {
+  set_time_limit(120s)
+  tab = open("/?crossing=narrows&day=12")
+  tab.click("Begin")
+  give_up(tab)
+  for button in ["Crossings", css("#migration"), "Begin"] { tab.click(button) }
+  expect tab.address() == "/?crossing=migration&day=12"
+  expect text_of(tab, "#height, #distance, #needed, #day, #light")
+    == "210 m | 6.0 km | 564 m | Day 1 of 5 | 60:00"
+}

@@ -205,3 +205,24 @@ test "a migration's replay and report have a late column downwind, and not where
     expect (color.r > 75) == is_there
   }
 }
+
+test "circles one way and then the other are one spell, unless a long straight parts them" {
+  set_time_limit(5m)
+  (straight, lines) = each(
+    (0s, "0:20 Circled with no good lift nearby"),
+    (2s, "0:20 Circled in vain, 298 m from a core"),
+    (4s, "0:20 Circled with no good lift nearby | 1:00 Circled in vain, 188 m from a core"),
+  )
+  tab = begin()
+  tab.press("space")
+  wait(5s)
+  tab.key_down("down")
+  tab.key_down("right")
+  wait(6s)
+  tab.key_up("right")
+  wait(straight)
+  tab.key_down("left")
+  wait(6s)
+  give_up(tab)
+  expect text_of(tab, ".report li") == lines
+}

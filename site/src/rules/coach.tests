@@ -459,3 +459,33 @@ test "over water, only a hawk that's coming to the island and can glide there is
     expect not is_coming or not land_in_reach(hawk, 0, -leeway, crossing).has(:island)
   }
 }
+
+test "a low hawk is sent back even at dusk, and only one that could go on hears of the night" {
+  (height, flaps_left, light, words) = each(
+    (45.0, 5, 10.0, "You’re too low for this glide. Turn back. 3 more flaps will get you to land."),
+    (200.0, 2, 10.0, "You’re too low for this glide. Turn back."),
+    (200.0, 5, 10.0, "Night will fall before you reach the land ahead."),
+    (200.0, 5, 600.0, "3 more flaps will get you to the land ahead. Aim for the lighthouse."),
+  )
+  pose = Pose { spot: Vector { y: 3400.0 }, height, climb: -1.4 }
+  expect advise(hawk_with(pose, flaps_left), [pose], :sound, roosting: :ends_day, light: light)
+      .words()
+    == words
+}
+
+test "over the island at dusk, a hawk hears of the night and of a crag, unless it's low" {
+  night = "Night will fall before you reach the land ahead."
+  (height, roosting, words): (F64, Roosting, Text) = each(
+    (300.0, :ends_day, "{night} Roost on a crag, which ends the day."),
+    (300.0, :too_late, night),
+    (300.0, :refills, night),
+    (
+      50.0,
+      :ends_day,
+      "You’re low! Flap, find lift, or fly into a crag to roost, which ends the day.",
+    ),
+  )
+  pose = Pose { spot: Vector { y: 6500.0 }, height, climb: -1.4 }
+  expect advise(hawk_with(pose, 5), [pose], :skerry, roosting: roosting, light: 120.0).words()
+    == words
+}

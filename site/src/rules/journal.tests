@@ -76,3 +76,15 @@ test "a journal that breaks the rules isn't read" {
   )
   expect saved.contains(right) and json.try_decode<Journal>(saved.replace(right, wrong)) is none
 }
+
+test "a journal is saved and read in the very text that browsers already have" {
+  text = `{"latest":{"first_day":100,"past":[{"began":{"crossing":"sound","crag":"first"},`
+    + `"progress":{"crossing":"sound","ending":"roosted","spot":{"x":-330,"y":2150},`
+    + `"condition":{"height":96,"flaps_left":12,"flaps_spent":5,"beats_due":0},"ticks":2850}}],`
+    + `"today":{"began":{"crossing":"sound","crag":"cape"},`
+    + `"progress":{"crossing":"sound","ending":"across","spot":{"x":0,"y":6000},`
+    + `"condition":{"height":96,"flaps_left":7,"flaps_spent":5,"beats_due":0},"ticks":2850}}},`
+    + `"best":{"days":3,"flaps":14,"seconds":3370}}`
+  journal = Journal { latest: after([:roosted, :across]), best: score }
+  expect json.encode(journal) == text and json.try_decode<Journal>(text) == journal
+}
