@@ -61,13 +61,13 @@ fn share_of_gauge(height: F64) -> F64 { (min(height / gauge_top, 1.0) * 100.0).r
 view Daylight(journey: Migration) {
   <section class="daylight glass" aria-label="Day and light">
     <p id="day">{day_words(journey.days_used())}</p>
-    <dl><dt>"Light"</dt><dd id="light">{clock(game.flight.progress().light_left())}</dd></dl>
+    <dl><dt>"Light"</dt><dd id="light">{clock(game.flight.progress().light_shown())}</dd></dl>
   </section>
 }
 
 fn roosting_in(journey: Migration?) -> Roosting {
   migration = journey else return :refills
-  if migration.is_last_day() { :too_late } else { :ends_day }
+  if migration.is_last_day() { :ends_migration } else { :ends_day }
 }
 
 view Coach() {
@@ -78,7 +78,7 @@ view Coach() {
     game.crossing,
     roosting: roosting_in(game.journey),
     is_waiting: game.is_waiting,
-    light: game.flight.progress().seconds_to_night(),
+    light: game.flight.progress().light(),
   )
 
   <p

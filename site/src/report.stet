@@ -25,7 +25,7 @@ pub view Report(ending: Ending) {
 
 pub view MigrationReport(journey: Migration) {
   <section class="report migration glass" tabindex="-1" autofocus aria-label="Your migration">
-    <p class="eyebrow" class.crowded={journey.today.is_too_late()}>
+    <p class="eyebrow" class.crowded={journey.today.is_short_of_light()}>
       "{journey.today.progress.crossing.title} · day {journey.date()}"
     </p>
     <h1>{headline(journey)}</h1>
@@ -58,7 +58,7 @@ view Remaining(progress: Progress) {
   <dl id="remaining">
     <div><dt>"Height"</dt><dd>{meters(progress.condition.height)}</dd></div>
     <div><dt>"Flaps left"</dt><dd>"{progress.condition.flaps_left}"</dd></div>
-    <div><dt>"Light left"</dt><dd>{clock(progress.light_left())}</dd></div>
+    <div><dt>"Light left"</dt><dd>{clock(progress.light_shown())}</dd></div>
   </dl>
 }
 

@@ -3,11 +3,12 @@ import ./crossing { Crossing }
 import ./hawk {
   Glide, Hawk, Pose, glide_on_heading, glide_to, height_per_flap, height_to_cross, seconds_to_glide,
 }
+import ./light { Light }
 import ./vector { Vector }
 
-// What landing at a roost would do. In a migration it ends the day, and on the fifth that's the
-// end.
-pub type Roosting = refills | ends_day | too_late
+// What landing at a roost would do on a single crossing, on a migration's first four days, and on
+// its fifth.
+pub type Roosting = refills | ends_day | ends_migration
 
 pub type Advice =
   | waiting(can_flap: Bool)
@@ -60,35 +61,35 @@ pub table Advice.words(self) -> Text {
       or (self is :low(_, :ends_day) | :nightfall(true) and result.contains("ends the day"))
   }
 
-  :waiting(true)            => "The sky waits for you. Steer or flap to fly on."
-  :waiting(false)           => "The sky waits for you. Steer to fly on."
-  :take_off                 => "Hawks with gold trails are climbing. Pick some out, then flap to take off."
-  :search                   => "Glide to hawks with gold trails. Those with pale ones are sinking."
-  :turn                     => "The air is lifting you. Hold a turn!"
-  :tighten                  => "Tighten the turn, to stay in the core."
-  :recenter                 => "You’re half in it. Level out for a moment when you face the gold side of your trail."
-  :stay                     => "Climbing. The column leans, so drift with it."
-  :leave                    => "This circle isn’t paying. Look for hawks that are climbing."
-  :low(true, :refills)      => "You’re low! Flap, find lift, or fly into a crag to roost."
-  :low(false, :refills)     => "You’re low! Find lift, or fly into a crag to roost."
-  :low(true, :ends_day)     => "You’re low! Flap, find lift, or fly into a crag to roost, which ends the day."
-  :low(false, :ends_day)    => "You’re low! Find lift, or fly into a crag to roost, which ends the day."
-  :low(true, :too_late)     => "You’re low! Flap, or find lift."
-  :low(false, :too_late)    => "You’re low! Find lift."
-  :nightfall(true)          => "Night will fall before you reach the land ahead. Roost on a crag, which ends the day."
-  :nightfall(false)         => "Night will fall before you reach the land ahead."
-  :set_out                  => "You have the height. Make for the lighthouse across the water."
-  :glide(true)              => "Aim for the lighthouse ahead, and save your flaps."
-  :glide(false)             => "Aim for the lighthouse ahead."
-  :hold_course(true)        => "You’ll reach land on this heading. Hold it, and save your flaps."
-  :hold_course(false)       => "You’ll reach land on this heading. Hold it."
-  :within_reach(way, 0)     => "You’ll have the height to reach the land ahead. {way.words}"
-  :within_reach(way, flaps) => "{more_flaps(flaps)} will get you to the land ahead. {way.words}"
-  :turn_back(0)             => "You’re too low for this glide. Turn back."
-  :turn_back(flaps)         => "You’re too low for this glide. Turn back. {more_flaps(flaps)} will get you to land."
-  :heading_back(0)          => "You have the height to get back to land. Hold this heading."
-  :heading_back(flaps)      => "{more_flaps(flaps)} will get you back to land. Hold this heading."
-  :out_of_reach             => "You’re too low. Land is out of reach."
+  :waiting(true)               => "The sky waits for you. Steer or flap to fly on."
+  :waiting(false)              => "The sky waits for you. Steer to fly on."
+  :take_off                    => "Hawks with gold trails are climbing. Pick some out, then flap to take off."
+  :search                      => "Glide to hawks with gold trails. Those with pale ones are sinking."
+  :turn                        => "The air is lifting you. Hold a turn!"
+  :tighten                     => "Tighten the turn, to stay in the core."
+  :recenter                    => "You’re half in it. Level out for a moment when you face the gold side of your trail."
+  :stay                        => "Climbing. The column leans, so drift with it."
+  :leave                       => "This circle isn’t paying. Look for hawks that are climbing."
+  :low(true, :refills)         => "You’re low! Flap, find lift, or fly into a crag to roost."
+  :low(false, :refills)        => "You’re low! Find lift, or fly into a crag to roost."
+  :low(true, :ends_day)        => "You’re low! Flap, find lift, or fly into a crag to roost, which ends the day."
+  :low(false, :ends_day)       => "You’re low! Find lift, or fly into a crag to roost, which ends the day."
+  :low(true, :ends_migration)  => "You’re low! Flap, or find lift."
+  :low(false, :ends_migration) => "You’re low! Find lift."
+  :nightfall(true)             => "Night will fall before you reach the land ahead. Roost on a crag, which ends the day."
+  :nightfall(false)            => "Night will fall before you reach the land ahead."
+  :set_out                     => "You have the height. Make for the lighthouse across the water."
+  :glide(true)                 => "Aim for the lighthouse ahead, and save your flaps."
+  :glide(false)                => "Aim for the lighthouse ahead."
+  :hold_course(true)           => "You’ll reach land on this heading. Hold it, and save your flaps."
+  :hold_course(false)          => "You’ll reach land on this heading. Hold it."
+  :within_reach(way, 0)        => "You’ll have the height to reach the land ahead. {way.words}"
+  :within_reach(way, flaps)    => "{more_flaps(flaps)} will get you to the land ahead. {way.words}"
+  :turn_back(0)                => "You’re too low for this glide. Turn back."
+  :turn_back(flaps)            => "You’re too low for this glide. Turn back. {more_flaps(flaps)} will get you to land."
+  :heading_back(0)             => "You have the height to get back to land. Hold this heading."
+  :heading_back(flaps)         => "{more_flaps(flaps)} will get you back to land. Hold this heading."
+  :out_of_reach                => "You’re too low. Land is out of reach."
 }
 
 // Most advice goes by the last circle's worth of poses, so that it doesn't flicker. It takes a few
@@ -96,14 +97,14 @@ pub table Advice.words(self) -> Text {
 const poses_per_circle = 26
 pub const memory_seconds = 55.0
 
-// `trail` is the hawk's latest poses, newest first, and `light` is the seconds until night.
+// `trail` is the hawk's latest poses, newest first.
 pub fn advise(
   hawk: Hawk,
   trail: [Pose],
   crossing: Crossing,
-  roosting: Roosting = :refills,
-  is_waiting: Bool = false,
-  light: F64 = F64.infinity(),
+  roosting: Roosting,
+  is_waiting: Bool,
+  light: Light,
 ) -> Advice {
   // A hawk that has no flaps left hears nothing of them.
   claim if hawk.flaps_left == 0 { not speaks_of_flaps(result.words()) }
@@ -118,7 +119,7 @@ pub fn advise(
 
   // Nor is one told that it can just glide to the lighthouse, if night would fall first.
   claim if result is :set_out | :glide(_) {
-    glide_to(hawk.pose, crossing.landfall(hawk.pose.spot), crossing).seconds <= light
+    glide_to(hawk.pose, crossing.landfall(hawk.pose.spot), crossing).seconds <= light.seconds
   }
 
   // No rising column starts over water, so a hawk there is only sent to find one on the island.
@@ -173,17 +174,18 @@ fn advise_on_lift(pose: Pose, trail: [Pose]) -> Advice {
 
 // Whether night would end every straight glide to the land ahead. The lighthouse is tried first,
 // which settles it for most of the day.
-fn is_too_late(from: Vector, crossing: Crossing, light: F64) -> Bool {
-  seconds_to_glide(crossing.landfall(from) - from, crossing) > light
-    and crossing.shores(from).0.all(spot => seconds_to_glide(spot - from, crossing) > light)
+fn is_too_late(from: Vector, crossing: Crossing, light: Light) -> Bool {
+  not light.lasts(seconds_to_glide(crossing.landfall(from) - from, crossing))
+    and not crossing.shores(:ahead, from)
+      .any(spot => light.lasts(seconds_to_glide(spot - from, crossing)))
 }
 
-fn is_lighthouse_in_time(pose: Pose, crossing: Crossing, light: F64) -> Bool {
-  glide_to(pose, crossing.landfall(pose.spot), crossing).seconds <= light
+fn is_lighthouse_in_time(pose: Pose, crossing: Crossing, light: Light) -> Bool {
+  light.lasts(glide_to(pose, crossing.landfall(pose.spot), crossing).seconds)
 }
 
 // Which way to glide to land. It's none if the hawk could reach the land ahead but for the night.
-fn advise_glide(hawk: Hawk, crossing: Crossing, light: F64) -> Advice? {
+fn advise_glide(hawk: Hawk, crossing: Crossing, light: Light) -> Advice? {
   // `advise` relies on this, and is proved much sooner if it's settled here.
   claim if result is some(advice) {
     match advice {
@@ -201,12 +203,11 @@ fn advise_glide(hawk: Hawk, crossing: Crossing, light: F64) -> Advice? {
   has_height = pose.height >= height_to_cross(pose.spot, crossing)
   if has_height and is_lighthouse_in_time(pose, crossing, light) { return :glide(can_flap) }
   if glide_on_heading(pose, :ahead, pose.height, crossing) is some(glide)
-      and glide.seconds <= light {
+      and light.lasts(glide.seconds) {
     return :hold_course(can_flap)
   }
 
   most_height = height_with(hawk, hawk.flaps_left)
-  (ahead, behind) = crossing.shores(pose.spot)
   var ways: List<(Way, Glide)> = [
     (:lighthouse, glide_to(pose, crossing.landfall(pose.spot), crossing)),
   ]
@@ -214,8 +215,11 @@ fn advise_glide(hawk: Hawk, crossing: Crossing, light: F64) -> Advice? {
     ways.push((:straight_on, glide))
   }
 
-  for spot in ahead { ways.push((:nearest_shore, glide_to(pose, spot, crossing))) }
-  in_time = ways.filter(((_, glide)) => glide.seconds <= light)
+  for spot in crossing.shores(:ahead, pose.spot) {
+    ways.push((:nearest_shore, glide_to(pose, spot, crossing)))
+  }
+
+  in_time = ways.filter(((_, glide)) => light.lasts(glide.seconds))
   choices = in_time.filter_map(((way, glide)) => (way, try flaps_for(hawk, glide.height)))
 
   // Nothing marks the nearest shore, so it's only preferred if it saves three flaps or more.
@@ -225,15 +229,16 @@ fn advise_glide(hawk: Hawk, crossing: Crossing, light: F64) -> Advice? {
   // Only a lack of height sends it back, and that's by the panel's figure as well as by the ways.
   if has_height and in_time.is_empty() { return none }
   if ways.any(((_, glide)) => glide.height <= most_height) { return none }
-  advise_way_back(hawk, behind, crossing)
+  advise_way_back(hawk, crossing)
 }
 
-fn advise_way_back(hawk: Hawk, shore: [Vector], crossing: Crossing) -> Advice {
+fn advise_way_back(hawk: Hawk, crossing: Crossing) -> Advice {
   straight_on = glide_on_heading(hawk.pose, :behind, height_with(hawk, hawk.flaps_left), crossing)
   if straight_on is some(glide) and flaps_for(hawk, glide.height) is some(flaps) {
     return :heading_back(flaps)
   }
 
+  shore = crossing.shores(:behind, hawk.pose.spot)
   least = shore.map(spot => glide_to(hawk.pose, spot, crossing).height).min()
   if least is some(height) and flaps_for(hawk, height) is some(flaps) { return :turn_back(flaps) }
   :out_of_reach
@@ -266,7 +271,7 @@ fn is_arriving(hawk: Hawk, crossing: Crossing) -> Bool {
     and not crossing.is_island_next(spot)
     and spot.distance_to(center) < 1100.0
     and hawk.pose.velocity(crossing).dot(center - spot) > 0.0
-    and crossing.shores(spot).1
+    and crossing.shores(:behind, spot)
       .any(it => glide_to(hawk.pose, it, crossing).height <= height_with(hawk, 0))
 }
 

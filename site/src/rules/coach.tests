@@ -6,6 +6,20 @@ import ./flight { Flight }
 import ./hawk { Command, Reserve, airspeed, hawk_with, heading_for, tick }
 import ./vector { Vector, along, turn_between }
 
+// Unless a test says otherwise, the hawk is on a single crossing, has no past and has all the light
+// that it could need.
+fn advice_for(
+  hawk: Hawk,
+  crossing: Crossing,
+  trail: [Pose] = [],
+  roosting: Roosting = :refills,
+  is_waiting: Bool = false,
+  light: F64 = F64.infinity(),
+) -> Advice {
+  poses: List<Pose> = if trail.is_empty() { [hawk.pose] } else { trail }
+  advise(hawk, poses, crossing, roosting, is_waiting, Light { seconds: light })
+}
+
 // The advice at the end of a trail with 20 seconds of each climb, newest first.
 fn advice_at(y: F64, height: F64, bank: F64, climbs: [F64]) -> Advice {
   trail = List.filled_by(climbs.size, i => Pose {
@@ -15,7 +29,7 @@ fn advice_at(y: F64, height: F64, bank: F64, climbs: [F64]) -> Advice {
     climb: climbs[i],
   })
 
-  advise(Hawk.arriving(trail[0]), trail, :sound)
+  advice_for(Hawk.arriving(trail[0]), :sound, trail: trail)
 }
 
 expect advice_at(500.0, 200.0, 0.0, [-1.4, -1.4]) == :search
@@ -34,7 +48,7 @@ expect advice_at(4000.0, 185.0, 0.0, [-1.4]) == :within_reach(:lighthouse, 1)
 
 test "a hawk that arrives beside the island is told to find lift, and not to turn back" {
   pose = Pose { spot: Vector { x: 500.0, y: 5950.0 }, height: 150.0, climb: -1.4 }
-  expect advise(Hawk.arriving(pose), [pose], :skerry) == :search
+  expect advice_for(Hawk.arriving(pose), :skerry) == :search
 }
 
 test "one that's leaving the island is told to turn back, even with no flaps" {
@@ -52,7 +66,7 @@ test "one that needs a flap to get to the island is told so" {
 test "a hawk that crossed some lift just before the shore is told to turn back from the shore on" {
   pose = Pose { spot: Vector { y: 2810.0 }, height: 100.0, climb: -1.4 }
   trail = [pose, Pose { ..pose, spot: Vector { y: 2700.0 }, climb: 1.0 }]
-  expect advise(hawk_with(pose, 0), trail, :narrows) == :turn_back(0)
+  expect advice_for(hawk_with(pose, 0), :narrows, trail: trail) == :turn_back(0)
 }
 
 test "a hawk that's climbing in a column that leans over the sea is left to climb" {
@@ -67,7 +81,7 @@ test "a hawk that's climbing in a column that leans over the sea is left to clim
 test "a hawk that the wind has carried wide of the lighthouse isn't told to turn back" {
   var hawk = Hawk.arriving(Pose { spot: Vector { y: 2810.0 }, height: 470.0 })
   while not hawk.has_finished() {
-    expect advise(hawk, [hawk.pose], :narrows) is :glide(_) | :hold_course(_)
+    expect advice_for(hawk, :narrows) is :glide(_) | :hold_course(_)
     hawk.step(Command {}, 0.0, :narrows)
   }
 
@@ -83,7 +97,7 @@ test "what the advice says of a glide is what happens if it's flown" (
 ) {
   spot = crossing.landfall(Vector {}) + Vector { x: F64(aside) * 10.0, y: -1.0 - F64(back) * 4.0 }
   var hawk = Hawk.arriving(Pose { spot, height: F64(height) + 0.01, heading: F64(heading) / 100.0 })
-  advice = advise(hawk, [hawk.pose], crossing)
+  advice = advice_for(hawk, crossing)
   while not hawk.has_finished() and crossing.ground_at(hawk.pose.spot) == :water {
     hawk.step(Command {}, 0.0, crossing)
   }
@@ -95,7 +109,7 @@ test "what the advice says of a glide is what happens if it's flown" (
   if advice is :hold_course(_) { expect hawk.status != :ditched }
 }
 
-fn told(hawk: Hawk, crossing: Crossing) -> Text { advise(hawk, [hawk.pose], crossing).words() }
+fn told(hawk: Hawk, crossing: Crossing) -> Text { advice_for(hawk, crossing).words() }
 fn mentions_flaps(words: Str) -> Bool { words.lower_ascii().contains("flap") }
 
 test "a hawk that spent every flap at take-off is told to turn back, until it's too late" {
@@ -104,7 +118,7 @@ test "a hawk that spent every flap at take-off is told to turn back, until it's 
   for (height, gist) in [(149.0, "Turn back"), (44.0, "Land is out of reach")] {
     while flight.player().pose.height > height { flight.advance(0.05, 0.0) }
     trail = flight.recording.trail(:player, flight.frame(), memory_seconds)
-    words = advise(flight.player(), trail, :sound).words()
+    words = advice_for(flight.player(), :sound, trail: trail).words()
     expect words.contains(gist) and not mentions_flaps(words)
   }
 }
@@ -121,17 +135,17 @@ test "a migrating hawk is told that a roost ends the day, and on the last day he
   (flaps_left, roosting, words) = each(
     (1, Roosting.ends_day, "Flap, find lift, or fly into a crag to roost, which ends the day."),
     (0, Roosting.ends_day, "Find lift, or fly into a crag to roost, which ends the day."),
-    (1, Roosting.too_late, "Flap, or find lift."),
-    (0, Roosting.too_late, "Find lift."),
+    (1, Roosting.ends_migration, "Flap, or find lift."),
+    (0, Roosting.ends_migration, "Find lift."),
   )
-  expect advise(hawk_with(pose, flaps_left), [pose], :sound, roosting: roosting).words()
+  expect advice_for(hawk_with(pose, flaps_left), :sound, roosting: roosting).words()
     == "You’re low! {words}"
 }
 
 test "a hawk that's waiting to fly on is told so, however low it is" {
   pose = Pose { spot: Vector { y: 200.0 }, height: 20.0 }
   (flaps_left, way) = each((7, "Steer or flap"), (0, "Steer"))
-  expect advise(hawk_with(pose, flaps_left), [pose], :narrows, is_waiting: true).words()
+  expect advice_for(hawk_with(pose, flaps_left), :narrows, is_waiting: true).words()
     == "The sky waits for you. {way} to fly on."
 }
 
@@ -173,10 +187,10 @@ test "each flap counts as soon as it's spent, however long its beats have to wai
 test "a hawk that's wide of the lighthouse is sent to the shore that it can reach" {
   // The shore is about 300 m off, and the lighthouse is 1,500 m.
   pose = Pose { spot: Vector { x: -1500.0, y: 6980.0 }, height: 20.0 }
-  expect advise(hawk_with(pose, 12), [pose], :narrows) == :within_reach(:straight_on, 1)
+  expect advice_for(hawk_with(pose, 12), :narrows) == :within_reach(:straight_on, 1)
   alongshore = Pose { ..pose, heading: pi / 2.0 }
   for flaps_left in [2, 12] {
-    expect advise(hawk_with(alongshore, flaps_left), [alongshore], :narrows)
+    expect advice_for(hawk_with(alongshore, flaps_left), :narrows)
       == :within_reach(:nearest_shore, 2)
   }
 }
@@ -194,7 +208,7 @@ test "the way back allows for the wind, and for the turn" {
   way_back = if faces_land { Advice.heading_back(0) } else { :turn_back(0) }
   for (spare, advice) in [(2.0, way_back), (-2.0, Advice.out_of_reach)] {
     pose = Pose { spot, height: needed + spare, heading }
-    expect advise(hawk_with(pose, 0), [pose], crossing) == advice
+    expect advice_for(hawk_with(pose, 0), crossing) == advice
   }
 }
 
@@ -214,8 +228,8 @@ test "the way back is given with its flaps, and a hawk that's on it is told to h
 
 test "a hawk that has passed the island can turn back to it, if it has the flaps" {
   pose = Pose { spot: Vector { y: 7800.0 }, height: 60.0 }
-  expect advise(hawk_with(pose, 3), [pose], :skerry) == :turn_back(2)
-  expect advise(hawk_with(pose, 0), [pose], :skerry) == :out_of_reach
+  expect advice_for(hawk_with(pose, 3), :skerry) == :turn_back(2)
+  expect advice_for(hawk_with(pose, 0), :skerry) == :out_of_reach
 }
 
 // A hawk anywhere in the strait, on any heading. It may have flaps that are still to be beaten.
@@ -259,7 +273,7 @@ test "what a low hawk at sea is told is borne out by flying every way" (
   hawk = hawk_in_strait(crossing, left, seed)
   pose = hawk.pose
   ahead = land_ahead(pose.spot, crossing)
-  match advise(hawk, [pose], crossing) {
+  match advice_for(hawk, crossing) {
     :within_reach(:lighthouse, flaps) =>
       expect ahead.has(end_of_glide(hawk, crossing.landfall(pose.spot), flaps, leeway, crossing))
     :within_reach(:straight_on, flaps) => {
@@ -303,7 +317,8 @@ fn seconds_to_land(pose: Pose, aim: Vector?, crossing: Crossing) -> F64 {
 
 // This flies to the five likeliest spots on the shore.
 fn seconds_to_nearest_shore(pose: Pose, crossing: Crossing) -> F64 {
-  spots = crossing.shores(pose.spot).0.sorted_by(spot => glide_to(pose, spot, crossing).height)
+  spots =
+    crossing.shores(:ahead, pose.spot).sorted_by(spot => glide_to(pose, spot, crossing).height)
   spots[..5].map(spot => seconds_to_land(pose, spot, crossing)).sorted()[0]
 }
 
@@ -322,14 +337,14 @@ test "a hawk is sent on only to land that it gets to before night, and otherwise
   heading = if rng.below(2) == 0 { pick(edit rng, -0.5, 0.5) } else { pick(edit rng, -pi, pi) }
   pose = Pose { spot, height, heading, bank: pick(edit rng, -1.0, 1.0) }
   hawk = hawk_with(pose, left)
-  by_day = advise(hawk, [pose], crossing)
+  by_day = advice_for(hawk, crossing)
 
   to_lighthouse = seconds_to_land(pose, crossing.landfall(spot), crossing)
   straight_on = seconds_to_land(Pose { ..pose, bank: 0.0 }, none, crossing)
   to_shore = seconds_to_nearest_shore(pose, crossing)
   for spare in [-30, -10, -3, -1, 0, 1, 3, 10, 30, 100] {
     light = max(to_shore + F64(spare), 0.0) + tick / 2.0
-    advice = advise(hawk, [pose], crossing, light: light)
+    advice = advice_for(hawk, crossing, light: light)
     match advice {
       :set_out | :glide(_) | :within_reach(:lighthouse, _) => expect to_lighthouse <= light
       :hold_course(_) | :within_reach(:straight_on, _) => expect straight_on <= light
@@ -351,17 +366,17 @@ test "a hawk is sent on only to land that it gets to before night, and otherwise
 test "at dusk, a crag is named only over land, and only when a roost would end the day" {
   (y, roosting) = (each(200.0, 3400.0), each(Roosting.all))
   pose = Pose { spot: Vector { y }, height: 800.0 }
-  expect advise(hawk_with(pose, 7), [pose], :narrows, roosting: roosting, light: 60.0)
+  expect advice_for(hawk_with(pose, 7), :narrows, roosting: roosting, light: 60.0)
     == :nightfall(y == 200.0 and roosting == :ends_day)
 }
 
 test "the night isn't spoken of to a hawk that's waiting, perched or low" {
   pose = Pose { spot: Vector { y: 200.0 }, height: 50.0 }
   hawk = hawk_with(pose, 7)
-  expect advise(hawk, [pose], :narrows, is_waiting: true, light: 60.0) == :waiting(true)
-  expect advise(hawk, [pose], :narrows, light: 60.0) == :low(true, :refills)
+  expect advice_for(hawk, :narrows, is_waiting: true, light: 60.0) == :waiting(true)
+  expect advice_for(hawk, :narrows, light: 60.0) == :low(true, :refills)
   perched = Hawk.perched_on(home_roost)
-  expect advise(perched, [perched.pose], :narrows, light: 60.0) == :take_off
+  expect advice_for(perched, :narrows, light: 60.0) == :take_off
 }
 
 test "a hawk that hasn't the light for the lighthouse is sent to a shore that it has the light for" {
@@ -373,13 +388,13 @@ test "a hawk that hasn't the light for the lighthouse is sent to a shore that it
     (0.0, 15.0, Advice.nightfall(false)),
   )
   pose = Pose { spot: Vector { x: -1500.0, y: 6980.0 }, height: 400.0, heading }
-  expect advise(hawk_with(pose, 12), [pose], :narrows, light: light) == advice
+  expect advice_for(hawk_with(pose, 12), :narrows, light: light) == advice
 }
 
 test "a hawk that has just the panel's height hears of the night, even if it's facing away" {
   spot = Vector { y: 4000.0 }
   pose = Pose { spot, height: height_to_cross(spot, :sound) + 1.0, heading: pi }
-  expect advise(hawk_with(pose, 0), [pose], :sound, light: 60.0) == :nightfall(false)
+  expect advice_for(hawk_with(pose, 0), :sound, light: 60.0) == :nightfall(false)
 }
 
 test "on the Skerry, the light has only to last to the island until that's been reached" {
@@ -387,7 +402,7 @@ test "on the Skerry, the light has only to last to the island until that's been 
   (y, light, advice) =
     each((2000.0, 320.0, Advice.set_out), (6500.0, 270.0, Advice.nightfall(true)))
   pose = Pose { spot: Vector { y }, height: 800.0 }
-  expect advise(hawk_with(pose, 12), [pose], :skerry, roosting: :ends_day, light: light) == advice
+  expect advice_for(hawk_with(pose, 12), :skerry, roosting: :ends_day, light: light) == advice
 }
 
 // The flaps that a player would spend on reading this.
@@ -447,7 +462,7 @@ test "over water, only a hawk that's coming to the island and can glide there is
   })
 
   hawk = hawk_with(pose, left)
-  advice = advise(hawk, trail, crossing)
+  advice = advice_for(hawk, crossing, trail: trail)
   distance = pose.spot.distance_to(center)
   moved = pose.spot + (along(pose.heading) * airspeed + crossing.wind()) * 0.001
   is_coming = crossing.has_island
@@ -468,8 +483,7 @@ test "a low hawk is sent back even at dusk, and only one that could go on hears 
     (200.0, 5, 600.0, "3 more flaps will get you to the land ahead. Aim for the lighthouse."),
   )
   pose = Pose { spot: Vector { y: 3400.0 }, height, climb: -1.4 }
-  expect advise(hawk_with(pose, flaps_left), [pose], :sound, roosting: :ends_day, light: light)
-      .words()
+  expect advice_for(hawk_with(pose, flaps_left), :sound, roosting: :ends_day, light: light).words()
     == words
 }
 
@@ -477,7 +491,7 @@ test "over the island at dusk, a hawk hears of the night and of a crag, unless i
   night = "Night will fall before you reach the land ahead."
   (height, roosting, words): (F64, Roosting, Text) = each(
     (300.0, :ends_day, "{night} Roost on a crag, which ends the day."),
-    (300.0, :too_late, night),
+    (300.0, :ends_migration, night),
     (300.0, :refills, night),
     (
       50.0,
@@ -486,6 +500,5 @@ test "over the island at dusk, a hawk hears of the night and of a crag, unless i
     ),
   )
   pose = Pose { spot: Vector { y: 6500.0 }, height, climb: -1.4 }
-  expect advise(hawk_with(pose, 5), [pose], :skerry, roosting: roosting, light: 120.0).words()
-    == words
+  expect advice_for(hawk_with(pose, 5), :skerry, roosting: roosting, light: 120.0).words() == words
 }

@@ -113,13 +113,14 @@ pub fn Crossing.landfall(self, from: Vector) -> Vector {
   }
 }
 
-// Points on the shores that are ahead of a hawk at sea, and then on those behind it. They're about
-// 20 m apart, and go 4 km to each side of it.
-pub fn Crossing.shores(self, from: Vector) -> (List<Vector>, List<Vector>) {
-  xs = List.filled_by(401, i => ((from.x / 20.0).round() + F64(i - 200)) * 20.0)
-  far = xs.map(x => Vector { x, y: @far_shore(x) })
-  near = xs.map(x => Vector { x, y: near_shore(x) })
-  if not @has_island { return (far, near) }
-  island = List.filled_by(200, i => @island_shore(tau * F64(i) / 200.0))
-  if @is_island_next(from) { (far + island, near) } else { (far, near + island) }
+// Points on the shores that are on one side of a hawk at sea. They're about 20 m apart, and go 4 km
+// to its left and right.
+pub fn Crossing.shores(self, side: Side, from: Vector) -> List<Vector> {
+  coast = List.filled_by(401, i => {
+    x = ((from.x / 20.0).round() + F64(i - 200)) * 20.0
+    Vector { x, y: if side == :ahead { @far_shore(x) } else { near_shore(x) } }
+  })
+
+  if not @has_island or @side_of(:island, from) != side { return coast }
+  coast + List.filled_by(200, i => @island_shore(tau * F64(i) / 200.0))
 }

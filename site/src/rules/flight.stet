@@ -4,6 +4,7 @@ import ./air { Air, dusk }
 import ./blend { ramp }
 import ./crossing { Crossing, cape }
 import ./hawk { Command, Condition, Hawk, Pose, tick }
+import ./light { Light }
 import ./logbook { Score }
 import ./recording { Frame, Recording }
 import ./sky { Sky, Start }
@@ -34,10 +35,10 @@ pub Progress is Json
 
 // The whole seconds since 0:00.
 pub fn Progress.seconds(self) -> Int { @ticks / ticks_per_second }
-pub fn Progress.light_left(self) -> F64 { dusk - F64(@seconds()) }
+pub fn Progress.light(self) -> Light { Light { seconds: dusk - F64(@ticks) * tick } }
 
-// The light that's shown is rounded up, and this isn't.
-pub fn Progress.seconds_to_night(self) -> F64 { dusk - F64(@ticks) * tick }
+// The seconds of light as the page shows them, which is rounded up.
+pub fn Progress.light_shown(self) -> F64 { dusk - F64(@seconds()) }
 
 pub type Flight {
   pub readonly day: Int,

@@ -50,9 +50,9 @@ pub fn Day.onward(self) -> Crossing? {
 }
 
 // Whether night would fall before a straight glide over the whole of that crossing was done.
-pub fn Day.is_too_late(self) -> Bool {
+pub fn Day.is_short_of_light(self) -> Bool {
   crossing = @onward() else return false
-  seconds_to_glide(crossing.lighthouse() - onward_spot, crossing) > @progress.seconds_to_night()
+  not @progress.light().lasts(seconds_to_glide(crossing.lighthouse() - onward_spot, crossing))
 }
 
 // Where the next morning would start if this day went no further.
@@ -133,7 +133,7 @@ pub fn Migration.offers(self, choice: Choice) -> Bool {
 pub fn Migration.suggestion(self) -> Choice {
   claim @offers(result) or @is_over()
 
-  if @today.is_too_late() and @offers(:roost_here) { return :roost_here }
+  if @today.is_short_of_light() and @offers(:roost_here) { return :roost_here }
   if @today.is_across() { :fly_on } else { :next_morning }
 }
 

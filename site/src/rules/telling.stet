@@ -60,7 +60,7 @@ pub fn outlook(migration: Migration) -> Text {
       "Roosting ends the day. Fly on and lose it, and you’re back on {perch_words(today.began)}."
     }
 
-    return if today.is_too_late() {
+    return if today.is_short_of_light() {
       "The light won’t last the next crossing. {stakes}"
     } else {
       stakes
