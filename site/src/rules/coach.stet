@@ -1,10 +1,11 @@
 // A line of advice for the player. Like the other hawks, it goes only by what can be felt and seen.
 import ./crossing { Crossing }
-import ./hawk {
-  Glide, Hawk, Pose, glide_on_heading, glide_to, height_per_flap, height_to_cross, seconds_to_glide,
-}
+import ./hawk { Hawk, Pose, glide_to }
 import ./light { Light }
-import ./vector { Vector }
+import ./prospect {
+  Way, flaps_to_head_back, flaps_to_turn_back, is_arriving_at_island, prospect_of_glide,
+  prospect_of_setting_out,
+}
 
 // What landing at a roost would do on a single crossing, on a migration's first four days, and on
 // its fifth.
@@ -29,13 +30,6 @@ pub type Advice =
   | heading_back(more_flaps: Int)
   | out_of_reach
 
-// A way to the land ahead.
-pub table Way   | words: Str {
-  lighthouse    | "Aim for the lighthouse."
-  straight_on   | "Hold this heading."
-  nearest_shore | "Make for its nearest shore."
-}
-
 spec fn speaks_of_flaps(words: Str) -> Bool { words.contains("flap") or words.contains("Flap") }
 
 spec fn speaks_of_roosts(words: Str) -> Bool { words.contains("roost") or words.contains("crag") }
@@ -48,6 +42,12 @@ spec fn Advice.flaps_asked(self) -> Int {
 }
 
 fn more_flaps(flaps: Int) -> Text { flaps.with_noun("more flap", "more flaps") }
+
+table directions(way: Way) -> Str {
+  :lighthouse    => "Aim for the lighthouse."
+  :straight_on   => "Hold this heading."
+  :nearest_shore => "Make for its nearest shore."
+}
 
 pub table Advice.words(self) -> Text {
   // Only these speak of flaps.
@@ -83,8 +83,8 @@ pub table Advice.words(self) -> Text {
   :glide(false)                => "Aim for the lighthouse ahead."
   :hold_course(true)           => "You’ll reach land on this heading. Hold it, and save your flaps."
   :hold_course(false)          => "You’ll reach land on this heading. Hold it."
-  :within_reach(way, 0)        => "You’ll have the height to reach the land ahead. {way.words}"
-  :within_reach(way, flaps)    => "{more_flaps(flaps)} will get you to the land ahead. {way.words}"
+  :within_reach(way, 0)        => "You’ll have the height to reach the land ahead. {directions(way)}"
+  :within_reach(way, flaps)    => "{more_flaps(flaps)} will get you to the land ahead. {directions(way)}"
   :turn_back(0)                => "You’re too low for this glide. Turn back."
   :turn_back(flaps)            => "You’re too low for this glide. Turn back. {more_flaps(flaps)} will get you to land."
   :heading_back(0)             => "You have the height to get back to land. Hold this heading."
@@ -97,6 +97,10 @@ pub table Advice.words(self) -> Text {
 const poses_per_circle = 26
 pub const memory_seconds = 55.0
 
+// A hawk that's below this many meters, and has found no lift, is warned that it's low.
+const low_height = 60.0
+
+// The first line that applies is the one that's given, in the order of README.md's "The advice".
 // `trail` is the hawk's latest poses, newest first.
 pub fn advise(
   hawk: Hawk,
@@ -132,31 +136,36 @@ pub fn advise(
   can_flap = hawk.flaps_left > 0
   if is_waiting { return :waiting(can_flap) }
   if hawk.status == :perched { return :take_off }
-  nightfall = Advice.nightfall(roosting == :ends_day and crossing.ground_at(pose.spot) != :water)
-  on_lift = advise_on_lift(pose, trail)
-  had_lift = last_circle(trail).any(it => it.is_soaring())
 
-  // A column's head may lean out over the water, and a hawk that's working it is left to climb.
-  is_in_lift =
-    had_lift and (pose.is_soaring() or pose.is_circling()) and on_lift is not :search | :leave
-  if is_at_sea(hawk, crossing) and not is_in_lift {
-    return advise_glide(hawk, crossing, light) else nightfall
+  is_over_water = crossing.ground_at(pose.spot) == :water
+  is_at_sea =
+    is_over_water and not is_working_lift(pose, trail) and not is_arriving_at_island(hawk, crossing)
+  if not is_at_sea and pose.height < low_height and not had_lift(trail) {
+    return :low(can_flap, roosting)
   }
 
-  if pose.height < 60.0 and not had_lift { return :low(can_flap, roosting) }
-  if is_too_late(pose.spot, crossing, light) { return nightfall }
-
-  // A hawk that's bound for the island needs height to search with when it gets there.
-  spare_height = pose.height - height_to_cross(pose.spot, crossing)
-  if spare_height > (if crossing.is_island_next(pose.spot) { 140.0 } else { 30.0 }) {
-    if is_lighthouse_in_time(pose, crossing, light) { return :set_out }
-    return advise_glide(hawk, crossing, light) else nightfall
+  ahead = if is_at_sea {
+    prospect_of_glide(hawk, crossing, light)
+  } else {
+    prospect_of_setting_out(hawk, crossing, light)
   }
 
-  on_lift
+  match ahead {
+    :short_of_height if is_at_sea => advise_way_back(hawk, crossing)
+    :short_of_light => :nightfall(roosting == :ends_day and not is_over_water)
+    :glide_to_lighthouse => if is_at_sea { :glide(can_flap) } else { :set_out }
+    :glide_straight_on => :hold_course(can_flap)
+    :flap(way, flaps) => :within_reach(way, flaps)
+    :short_of_height => advise_on_lift(pose, trail)
+  }
 }
 
-fn last_circle(trail: [Pose]) -> [Pose] { trail[..min(trail.size, poses_per_circle)] }
+// This goes by height alone, so night may still fall on the way.
+fn advise_way_back(hawk: Hawk, crossing: Crossing) -> Advice {
+  if flaps_to_head_back(hawk, crossing) is some(flaps) { return :heading_back(flaps) }
+  if flaps_to_turn_back(hawk, crossing) is some(flaps) { return :turn_back(flaps) }
+  :out_of_reach
+}
 
 // How to find lift, or to make the most of it.
 fn advise_on_lift(pose: Pose, trail: [Pose]) -> Advice {
@@ -172,108 +181,15 @@ fn advise_on_lift(pose: Pose, trail: [Pose]) -> Advice {
   if pose.bank.abs() < 0.75 { :tighten } else { :stay }
 }
 
-// Whether night would end every straight glide to the land ahead. The lighthouse is tried first,
-// which settles it for most of the day.
-fn is_too_late(from: Vector, crossing: Crossing, light: Light) -> Bool {
-  not light.lasts(seconds_to_glide(crossing.landfall(from) - from, crossing))
-    and not crossing.shores(:ahead, from)
-      .any(spot => light.lasts(seconds_to_glide(spot - from, crossing)))
+// A column's head may lean out over the water, and a hawk that's working it is left to climb.
+fn is_working_lift(pose: Pose, trail: [Pose]) -> Bool {
+  had_lift(trail)
+    and (pose.is_soaring() or pose.is_circling())
+    and advise_on_lift(pose, trail) is not :search | :leave
 }
 
-fn is_lighthouse_in_time(pose: Pose, crossing: Crossing, light: Light) -> Bool {
-  light.lasts(glide_to(pose, crossing.landfall(pose.spot), crossing).seconds)
-}
-
-// Which way to glide to land. It's none if the hawk could reach the land ahead but for the night.
-fn advise_glide(hawk: Hawk, crossing: Crossing, light: Light) -> Advice? {
-  // `advise` relies on this, and is proved much sooner if it's settled here.
-  claim if result is some(advice) {
-    match advice {
-      :glide(can_flap) =>
-        can_flap == (hawk.flaps_left > 0) and is_lighthouse_in_time(hawk.pose, crossing, light)
-      :hold_course(can_flap) => can_flap == (hawk.flaps_left > 0)
-      :within_reach(_, flaps) | :turn_back(flaps) | :heading_back(flaps) =>
-        0 <= flaps <= hawk.flaps_left
-      else => advice == :out_of_reach
-    }
-  }
-
-  pose = hawk.pose
-  can_flap = hawk.flaps_left > 0
-  has_height = pose.height >= height_to_cross(pose.spot, crossing)
-  if has_height and is_lighthouse_in_time(pose, crossing, light) { return :glide(can_flap) }
-  if glide_on_heading(pose, :ahead, pose.height, crossing) is some(glide)
-      and light.lasts(glide.seconds) {
-    return :hold_course(can_flap)
-  }
-
-  most_height = height_with(hawk, hawk.flaps_left)
-  var ways: List<(Way, Glide)> = [
-    (:lighthouse, glide_to(pose, crossing.landfall(pose.spot), crossing)),
-  ]
-  if glide_on_heading(pose, :ahead, most_height, crossing) is some(glide) {
-    ways.push((:straight_on, glide))
-  }
-
-  for spot in crossing.shores(:ahead, pose.spot) {
-    ways.push((:nearest_shore, glide_to(pose, spot, crossing)))
-  }
-
-  in_time = ways.filter(((_, glide)) => light.lasts(glide.seconds))
-  choices = in_time.filter_map(((way, glide)) => (way, try flaps_for(hawk, glide.height)))
-
-  // Nothing marks the nearest shore, so it's only preferred if it saves three flaps or more.
-  best = choices.min_by(((way, flaps)) => if way == :nearest_shore { flaps + 2 } else { flaps })
-  if best is some((way, flaps)) { return :within_reach(way, flaps) }
-
-  // Only a lack of height sends it back, and that's by the panel's figure as well as by the ways.
-  if has_height and in_time.is_empty() { return none }
-  if ways.any(((_, glide)) => glide.height <= most_height) { return none }
-  advise_way_back(hawk, crossing)
-}
-
-fn advise_way_back(hawk: Hawk, crossing: Crossing) -> Advice {
-  straight_on = glide_on_heading(hawk.pose, :behind, height_with(hawk, hawk.flaps_left), crossing)
-  if straight_on is some(glide) and flaps_for(hawk, glide.height) is some(flaps) {
-    return :heading_back(flaps)
-  }
-
-  shore = crossing.shores(:behind, hawk.pose.spot)
-  least = shore.map(spot => glide_to(hawk.pose, spot, crossing).height).min()
-  if least is some(height) and flaps_for(hawk, height) is some(flaps) { return :turn_back(flaps) }
-  :out_of_reach
-}
-
-// The height that a hawk can count on if it flaps this many more times.
-fn height_with(hawk: Hawk, flaps: Int) -> F64 {
-  hawk.pose.height + hawk.height_to_come() + F64(flaps) * height_per_flap
-}
-
-// This is none if the hawk hasn't enough left.
-fn flaps_for(hawk: Hawk, height: F64) -> Int? {
-  for flaps in 0..=hawk.flaps_left {
-    if height_with(hawk, flaps) >= height { return flaps }
-  }
-
-  none
-}
-
-// A hawk that's gliding in to the island doesn't count, since it should be looking for lift.
-fn is_at_sea(hawk: Hawk, crossing: Crossing) -> Bool {
-  crossing.ground_at(hawk.pose.spot) == :water and not is_arriving(hawk, crossing)
-}
-
-// Whether it's beside the island, is getting nearer, and can get there without another flap.
-fn is_arriving(hawk: Hawk, crossing: Crossing) -> Bool {
-  spot = hawk.pose.spot
-  center = crossing.island_center()
-  crossing.has_island
-    and not crossing.is_island_next(spot)
-    and spot.distance_to(center) < 1100.0
-    and hawk.pose.velocity(crossing).dot(center - spot) > 0.0
-    and crossing.shores(:behind, spot)
-      .any(it => glide_to(hawk.pose, it, crossing).height <= height_with(hawk, 0))
-}
+fn had_lift(trail: [Pose]) -> Bool { last_circle(trail).any(it => it.is_soaring()) }
+fn last_circle(trail: [Pose]) -> [Pose] { trail[..min(trail.size, poses_per_circle)] }
 
 fn share_of(trail: [Pose], is_counted: fn(Pose) -> Bool) -> F64 {
   F64(trail.count(is_counted)) / F64(max(trail.size, 1))

@@ -3,7 +3,7 @@ import random
 import ./blend { pick }
 import ./crossing { Ground, cape, home_roost, near_shore }
 import ./flight { Flight }
-import ./hawk { Command, Reserve, airspeed, hawk_with, heading_for, tick }
+import ./hawk { Command, Reserve, airspeed, hawk_with, heading_for, height_to_cross, tick }
 import ./vector { Vector, along, turn_between }
 
 // Unless a test says otherwise, the hawk is on a single crossing, has no past and has all the light
