@@ -11,7 +11,7 @@ limits site
   only site/src/stage, site/src/report may use site/src/rules/hindsight.stet, site/src/paint/columns.stet
   only site/src/rules/sky may use site/src/rules/sky.Migrant.after_tick
 
-  // Nor may anything peek, by making the day's sky for itself or by ending a copy of the flight.
+  // Nor may anything peek, by making the date's sky for itself or by ending a copy of the flight.
   only site/src/rules/flight may use site/src/rules/sky.Sky.new, site/src/rules/sky.Sky.migrating
   only site/src/game may use site/src/rules/flight.Flight.abandon, site/src/rules/flight.Flight.advance
   only site/src/game may use site/src/rules/flight.Flight.migrating

@@ -9,8 +9,8 @@ with test_tabs
 fn reported_sky(tab: BrowserTab) -> (Text, Text) {
   give_up(tab)
   heading = text_of(tab, ".eyebrow")
-  (title, some(day)) = heading.cut_text(" · day ") else panic("the report names no day")
-  (title, day)
+  (title, some(date)) = heading.cut_text(" · day ") else panic("the report names no day")
+  (title, date)
 }
 
 test "after a new day on the Narrows, a reload gives that crossing and that day" {
@@ -19,11 +19,11 @@ test "after a new day on the Narrows, a reload gives that crossing and that day"
   expect tab.address() == "/?crossing=narrows&day=1"
   give_up(tab)
   tab.click("New day")
-  (_, day) = reported_sky(tab)
-  expect day != "1" and tab.address() == "/?crossing=narrows&day={day}"
+  (_, date) = reported_sky(tab)
+  expect date != "1" and tab.address() == "/?crossing=narrows&day={date}"
   tab.reload()
   tab.click("Begin")
-  expect reported_sky(tab) == ("The Narrows", day)
+  expect reported_sky(tab) == ("The Narrows", date)
 }
 
 test "an address chooses its crossing on the title, or else the Sound" {
@@ -44,14 +44,15 @@ test "if the address has no day that can be read, it gets the one that was drawn
   (address, name) = each(("/", "sound"), ("/?crossing=skerry&day=soon", "skerry"))
   tab = open(address)
   tab.click("Begin")
-  (_, day) = reported_sky(tab)
-  expect day.to_int() is some(1..=9999) and tab.address() == "/?crossing={name}&day={day}"
+  (_, date) = reported_sky(tab)
+  expect date.to_int() is some(1..=9999) and tab.address() == "/?crossing={name}&day={date}"
 }
 
 test "however a flight begins, its address gives a friend that crossing and day" {
   set_time_limit(5m)
-  (crossing, day) = each((Crossing.sound, 0), (Crossing.narrows, -7), (Crossing.skerry, 2147483647))
-  tab = open("/?crossing=narrows&day={day}")
+  (crossing, date) =
+    each((Crossing.sound, 0), (Crossing.narrows, -7), (Crossing.skerry, 2147483647))
+  tab = open("/?crossing=narrows&day={date}")
   ways: List<List<Text>> = [
     [css("#{crossing.name}"), "Begin"],
     ["New day"],

@@ -1,6 +1,6 @@
 // A migration's later crossings, on the page. Each test starts from a migration that was kept.
 import test_tabs { BrowserTab, becomes_true, css, wait }
-import ./helpers { continued, first_day_in_address, give_up, reload, standing, text_of }
+import ./helpers { continued, first_date_in_address, give_up, reload, standing, text_of }
 import ./rules/flight { Ending }
 import ./rules/journal { Tally }
 import ./rules/migration { Migration, after, begin, end_flight }
@@ -190,7 +190,7 @@ test "after a completed migration, New migration begins another and keeps the be
   tab.click("New migration")
   expect standing(tab) == "210 m | Day 1 of 5 | 60:00 | Flap · 12 left"
   expect text_of(tab, "#climb, #distance") == "At roost | 6.0 km"
-    and first_day_in_address(tab) != 100
+    and first_date_in_address(tab) != 100
   reload(tab)
   expect text_of(tab, ".best") == "Your best: 1 day, 4 flaps, in {time}"
 }

@@ -12,7 +12,7 @@ import ./rules/stick { Stick }
 pub type Scene = title | flying | paused | replay | recap
 
 pub var scene = Scene.title
-pub var flight = Flight(first_crossing(), first_day())
+pub var flight = Flight(first_crossing(), first_date())
 pub live crossing = @flight.crossing()
 pub live player = @flight.player()
 var stick = Stick()
@@ -29,18 +29,18 @@ pub var journey: Migration? = none
 // A hawk that flies on hangs in the air until the player is ready.
 pub var is_waiting = false
 
-// A crossing and a day's number decide the air and the flock. The address names both, so a friend
+// A crossing and a date decide the air and the flock. The address names both, so a friend
 // can be sent the same sky.
 fn first_crossing() -> Crossing {
   Crossing.from_name(router.query("crossing") else "") else :sound
 }
 
-fn first_day() -> Int { router.query("day")?.to_int() else random_day() }
-fn random_day() -> Int { 1 + Random.below(9999) }
+fn first_date() -> Int { router.query("day")?.to_int() else random_date() }
+fn random_date() -> Int { 1 + Random.below(9999) }
 
 pub fn choose(chosen: Crossing) {
   @is_migration_chosen = false
-  @flight = Flight(chosen, @flight.day)
+  @flight = Flight(chosen, @flight.date)
 }
 
 pub fn choose_migration() {
@@ -48,20 +48,20 @@ pub fn choose_migration() {
   @is_migration_chosen = true
 }
 
-pub fn start() { start_day(@flight.day) }
-pub fn start_new_day() { start_day(random_day()) }
+pub fn start() { start_on(@flight.date) }
+pub fn start_new_date() { start_on(random_date()) }
 
-fn start_day(day: Int) {
-  @flight = Flight(@crossing, day)
-  router.replace("?crossing={@crossing.name}&day={day}")
+fn start_on(date: Int) {
+  @flight = Flight(@crossing, date)
+  router.replace("?crossing={@crossing.name}&day={date}")
   show(:flying)
 }
 
-pub fn begin_migration() { begin_migration_on(@flight.day) }
-pub fn begin_new_migration() { begin_migration_on(random_day()) }
+pub fn begin_migration() { begin_migration_on(@flight.date) }
+pub fn begin_new_migration() { begin_migration_on(random_date()) }
 
-fn begin_migration_on(first_day: Int) {
-  (begun, leg) = begin(first_day)
+fn begin_migration_on(first_date: Int) {
+  (begun, leg) = begin(first_date)
   if not save_journey(@journal.latest, begun) { return }
   name_in_address(begun)
   fly(leg)
@@ -74,7 +74,9 @@ pub fn continue_migration() {
   show(:recap)
 }
 
-fn name_in_address(named: Migration) { router.replace("?crossing=migration&day={named.first_day}") }
+fn name_in_address(named: Migration) {
+  router.replace("?crossing=migration&day={named.first_date}")
+}
 
 pub fn go_on(choice: Choice) {
   var next = @journey else return
@@ -103,9 +105,9 @@ task give_way_to_another_tab {
 
 pub fn go_to_title() {
   @flight = if @journey is some(left) {
-    Flight(:sound, left.first_day)
+    Flight(:sound, left.first_date)
   } else {
-    Flight(@crossing, @flight.day)
+    Flight(@crossing, @flight.date)
   }
 
   @journey = none
@@ -156,7 +158,7 @@ pub fn advance(seconds: F64) {
   if @flight.ending is none { return }
 
   // The flock flies on behind the title, where nightfall just starts the day again.
-  if @scene != :flying { @flight = Flight(@crossing, @flight.day) } else { finish() }
+  if @scene != :flying { @flight = Flight(@crossing, @flight.date) } else { finish() }
 }
 
 fn save_score(score: Score) {

@@ -7,8 +7,8 @@ import ./rules/migration { Migration }
 import ./rules/sky { in_sight }
 
 // Starts a flight. Frames are costly in a test, so there are only four a second.
-pub fn begin(crossing: Str = "#sound", day: Int = 1) -> BrowserTab {
-  tab = open_tab("/?day={day}")
+pub fn begin(crossing: Str = "#sound", date: Int = 1) -> BrowserTab {
+  tab = open_tab("/?day={date}")
   tab.set_frame_rate(4)
   wait(500ms)
   tab.click(css(crossing))
@@ -110,7 +110,7 @@ pub fn reload(tab: BrowserTab) {
 // The height, the day, the light and the flaps that a migrating hawk is shown to have.
 pub fn standing(tab: BrowserTab) -> Text { text_of(tab, "#height, #day, #light, #flaps") }
 
-pub fn first_day_in_address(tab: BrowserTab) -> Int {
+pub fn first_date_in_address(tab: BrowserTab) -> Int {
   tab.address().strip_prefix("/?crossing=migration&day=")?.to_int()
     else panic("it names no migration")
 }

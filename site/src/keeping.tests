@@ -1,7 +1,7 @@
 // The migration that the browser keeps, through reloads and other tabs.
 import json
 import test_tabs { BrowserTab, css, wait }
-import ./helpers { first_day_in_address, give_up, open, open_with, reload, standing, text_of }
+import ./helpers { first_date_in_address, give_up, open, open_with, reload, standing, text_of }
 import ./rules/flight { Ending }
 import ./rules/journal { Journal }
 import ./rules/migration { after }
@@ -189,9 +189,9 @@ test "a last report that has no replay can begin a new migration, which Crossing
   tab = at_last_report()
   tab.click("New migration")
   expect standing(tab) == "210 m | Day 1 of 5 | 60:00 | Flap · 12 left"
-  day = first_day_in_address(tab)
+  date = first_date_in_address(tab)
   give_up(tab)
-  expect day != 100 and text_of(tab, ".eyebrow") == "The Sound · day {day}"
+  expect date != 100 and text_of(tab, ".eyebrow") == "The Sound · day {date}"
   tab.click("Crossings")
   expect text_of(tab, "#kept") == "Day 2 of 5, on the Sound’s first roost"
 }

@@ -70,7 +70,7 @@ fn places_of_hawk(screen: Screen) -> List<BoundingBox> {
 
 test "in flight, the panels keep clear of each other, the view from above and the hawk" {
   set_time_limit(5m)
-  tab = begin(crossing: each("#sound", "#migration"), day: 3)
+  tab = begin(crossing: each("#sound", "#migration"), date: 3)
 
   // This is tried at the roost, and with the longest advice that there is.
   if each(false, true) {
@@ -124,7 +124,7 @@ fn screens_that_fail_in_flight(tab: BrowserTab) -> List<Screen> {
 
 test "a hawk that outruns the camera shows in front of the view from above" {
   set_time_limit(5m)
-  tab = begin(crossing: "#narrows", day: 3)
+  tab = begin(crossing: "#narrows", date: 3)
   tab.resize(450, 450)
   for _ in 0..12 { tab.press("space") }
 

@@ -1,7 +1,7 @@
 // A migration's days, on the page.
 import test_tabs { BrowserTab, css, wait }
 import ./helpers {
-  begin, first_day_in_address, give_up, open, open_with, reload, standing, text_of,
+  begin, first_date_in_address, give_up, open, open_with, reload, standing, text_of,
 }
 import ./rules/flight { Ending }
 import ./rules/journal { Journal }
@@ -23,7 +23,7 @@ test "a migration begins on the Sound's first roost, and its light runs while th
 
 test "landing at a roost ends the day, and the next starts there with twelve flaps" {
   set_time_limit(120s)
-  tab = begin(crossing: "#migration", day: 100)
+  tab = begin(crossing: "#migration", date: 100)
   tab.press("space")
   tab.key_down("left")
   tab.key_down("down")
@@ -38,7 +38,7 @@ test "landing at a roost ends the day, and the next starts there with twelve fla
 
 test "giving up on five mornings brings winter" {
   set_time_limit(5m)
-  tab = begin(crossing: "#migration", day: 100)
+  tab = begin(crossing: "#migration", date: 100)
   for day in 1..=4 {
     tab.click("Pause")
     expect tab.has_text(css("dialog"), "Giving up loses the day, and so does closing or reloading")
@@ -62,7 +62,7 @@ test "giving up on five mornings brings winter" {
 test "after winter, New migration begins one at once on a random day, even in a small window" {
   set_time_limit(5m)
   (width, height) = each((320, 450), (568, 320))
-  tab = begin(crossing: "#migration", day: 100)
+  tab = begin(crossing: "#migration", date: 100)
   tab.resize(width, height)
   for _ in 0..4 {
     give_up(tab)
@@ -73,20 +73,20 @@ test "after winter, New migration begins one at once on a random day, even in a 
   tab.click("New migration")
   expect standing(tab) == "210 m | Day 1 of 5 | 60:00 | Flap · 12 left"
   expect text_of(tab, "#climb, #distance") == "At roost | 6.0 km" and tab.count(css("dialog")) == 0
-  day = first_day_in_address(tab)
-  expect 1 <= day <= 9999 and day != 100
+  date = first_date_in_address(tab)
+  expect 1 <= date <= 9999 and date != 100
 
   // It's the migration that's kept now, and its days follow that first one.
   reload(tab)
   tab.click("Continue")
   tab.click("Next morning")
   give_up(tab)
-  expect text_of(tab, ".eyebrow") == "The Sound · day {day + 1}"
+  expect text_of(tab, ".eyebrow") == "The Sound · day {date + 1}"
 }
 
 test "a single crossing after a migration is on the first day, and has no day count" {
   set_time_limit(120s)
-  tab = begin(crossing: "#migration", day: 100)
+  tab = begin(crossing: "#migration", date: 100)
   give_up(tab)
   tab.click("Next morning")
   give_up(tab)

@@ -106,7 +106,7 @@ test "the report colors a real climb, and not one that barely held height" {
   set_time_limit(5m)
   (glide, words, climbs) =
     each((8s, "Climbed 22 m, on 61% of the core’s lift", 1), (9250ms, "Barely held height", 0))
-  tab = begin(day: 3)
+  tab = begin(date: 3)
   tab.press("space")
   wait(glide)
   tab.key_down("left")
@@ -118,7 +118,7 @@ test "the report colors a real climb, and not one that barely held height" {
 
 test "two climbs in one spell are both listed, and each replays from its own start" {
   set_time_limit(10m)
-  tab = begin(day: 14)
+  tab = begin(date: 14)
   tab.resize(360, 500)
   tab.press("space")
   wait(21s)

@@ -11,13 +11,13 @@ import ./rules/wording { clock, meters }
 
 pub view Report(ending: Ending) {
   <section class="report glass" tabindex="-1" autofocus aria-label="Your flight">
-    <p class="eyebrow">"{game.crossing.title} · day {game.flight.day}"</p>
+    <p class="eyebrow">"{game.crossing.title} · day {game.flight.date}"</p>
     <h1>{ending_words(ending)}</h1>
     <Figures/>
     <Highlights/>
     <footer>
       <button class="primary" on.click={game.start()}>"Same sky again"</button>
-      <button on.click={game.start_new_day()}>"New day"</button>
+      <button on.click={game.start_new_date()}>"New day"</button>
       <button on.click={game.go_to_title()}>"Crossings"</button>
     </footer>
   </section>

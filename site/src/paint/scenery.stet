@@ -1,4 +1,4 @@
-// Everything that doesn't move. It's the same every day, so none of it is a clue to the air.
+// Everything that doesn't move. It's the same on every date, so none of it is a clue to the air.
 import browser
 import random { Rng }
 import ../rules/blend { mix, pick, ramp }

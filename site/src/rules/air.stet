@@ -60,7 +60,7 @@ fn Column.lift_at(self, spot: Vector, height: F64, time: F64, wind: Vector) -> F
   @strength_at(height, time) * (1.0 - off_center * off_center).powi(2)
 }
 
-// One day's columns.
+// One date's columns.
 pub type Air {
   pub readonly crossing: Crossing,
   pub readonly wind: Vector,
@@ -166,8 +166,8 @@ pub fn Air.lift_at(self, spot: Vector, height: F64, time: F64) -> F64 {
 }
 
 // The land is split into districts, each of which sends up one column after another. That keeps
-// a day from having all of its lift in one corner. The columns are taller toward the cape.
-pub fn Air.of_day(crossing: Crossing, edit rng: Rng) -> Air {
+// the air from having all of its lift in one corner. The columns are taller toward the cape.
+pub fn Air.drawn(crossing: Crossing, edit rng: Rng) -> Air {
   claim result.crossing == crossing
 
   var air = Air.still(crossing)

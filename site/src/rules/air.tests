@@ -70,16 +70,16 @@ test "where two columns overlap, the stronger one gives the lift" {
   expect air.add(Column { ..sample, strength }) and air.lift_at(field, 0.0, 200.0) == lift
 }
 
-test "a day's columns keep clear of the roosts" (crossing: Crossing, day: Int) {
-  var rng = random.new(day)
-  for column in Air.of_day(crossing, edit rng).columns {
+test "a day's columns keep clear of the roosts" (crossing: Crossing, date: Int) {
+  var rng = random.new(date)
+  for column in Air.drawn(crossing, edit rng).columns {
     expect crossing.roosts().all(roost => roost.spot.distance_to(column.source) > 240.0)
   }
 }
 
-test "no air rises off the water, even beside a column" (crossing: Crossing, day: u16) {
-  var rng = random.new(day)
-  air = Air.of_day(crossing, edit rng)
+test "no air rises off the water, even beside a column" (crossing: Crossing, date: u16) {
+  var rng = random.new(date)
+  air = Air.drawn(crossing, edit rng)
   expect air.columns.size > 40
   for column in air.columns {
     for _ in 0..20 {
@@ -198,10 +198,10 @@ fn downwind_of(column: Column, crossing: Crossing) -> Vector {
 
 test "any day's columns are shifted as a plain model says, and are dry and clear of the roosts" (
   crossing: Crossing,
-  day: Int,
+  date: Int,
 ) {
-  var rng = random.new(day)
-  usual = Air.of_day(crossing, edit rng)
+  var rng = random.new(date)
+  usual = Air.drawn(crossing, edit rng)
   shifted = usual.for_migration().columns
   expect shifted.size == usual.columns.size
   for i, column in usual.columns {

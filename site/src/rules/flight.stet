@@ -20,7 +20,7 @@ pub type Ending = across | grounded | ditched | benighted | abandoned | roosted
 pub Ending is Json
 
 // One of a migration's flights, before it's flown.
-pub data Leg { crossing: Crossing, day: Int, start: Start }
+pub data Leg { crossing: Crossing, date: Int, start: Start }
 
 // How far a flight has got, `ticks` after 0:00. `ending` is none if it hadn't ended.
 pub data Progress {
@@ -41,7 +41,7 @@ pub fn Progress.light(self) -> Light { Light { seconds: dusk - F64(@ticks) * tic
 pub fn Progress.light_shown(self) -> F64 { dusk - F64(@seconds()) }
 
 pub type Flight {
-  pub readonly day: Int,
+  pub readonly date: Int,
   pub readonly is_migrating: Bool,
   pub readonly recording: Recording,
   pub readonly ending: Ending? = none,
@@ -84,26 +84,26 @@ pub type Flight {
   claim @recording.latest().status == @sky.player.status
   claim if @ending is not none { identical(@recording.latest().player, @sky.player.pose) }
 
-pub fn Flight.new(crossing: Crossing, day: Int) -> Flight {
+pub fn Flight.new(crossing: Crossing, date: Int) -> Flight {
   claim result.sky.player.is_at_roost(crossing) and result.sky.player.flaps_left == 12
   claim result.sky.player.flaps_spent == 0 and result.flaps_wanted == 0
   claim result.ending is none and not result.is_migrating
 
-  Flight.under(Sky(crossing, day), day)
+  Flight.under(Sky(crossing, date), date)
 }
 
 pub fn Flight.migrating(leg: Leg) -> Flight {
   claim result.is_migrating and result.ending is none and result.flaps_wanted == 0
   claim result.crossing() == leg.crossing and result.sky.starts_at(leg.start)
 
-  Flight.under(Sky.migrating(leg.crossing, leg.day, leg.start), leg.day, is_migrating: true)
+  Flight.under(Sky.migrating(leg.crossing, leg.date, leg.start), leg.date, is_migrating: true)
 }
 
-fn Flight.under(take sky: Sky, day: Int, is_migrating: Bool = false) -> Flight {
+fn Flight.under(take sky: Sky, date: Int, is_migrating: Bool = false) -> Flight {
   proved require not sky.player.has_finished()
 
   first = frame_of(sky)
-  Flight { day, is_migrating, sky, recording: Recording(first), previous: first }
+  Flight { date, is_migrating, sky, recording: Recording(first), previous: first }
 }
 
 fn frame_of(sky: Sky) -> Frame {

@@ -131,7 +131,7 @@ test "time only hurries far from land and well above the sea" {
 }
 
 fn flying_on(condition: Condition, ticks: Size) -> Flight {
-  Flight.migrating(Leg { crossing: :narrows, day: 100, start: :aloft(condition, ticks) })
+  Flight.migrating(Leg { crossing: :narrows, date: 100, start: :aloft(condition, ticks) })
 }
 
 test "a hawk flies on as it was, at the same time of day, among a flock that's already up" {
@@ -170,7 +170,7 @@ test "night falls at 60:00 on a hawk that flew on, even one that got across just
 
 test "in a migration, a hawk can wait on any roost, but landing there ends its flight" {
   roost = each(Crossing.skerry.roosts())
-  var flight = Flight.migrating(Leg { crossing: :skerry, day: 1, start: :roost(roost) })
+  var flight = Flight.migrating(Leg { crossing: :skerry, date: 1, start: :roost(roost) })
   flight.advance(1.0, 0.0)
   expect flight.ending is none and flight.player().pose.height == roost.height
   flight.flap()
@@ -189,7 +189,7 @@ test "a migrating hawk that gets across has no score for that crossing" {
 // Flies a leg to its end, as a careful hawk would.
 fn flown_by_instinct(leg: Leg) -> Progress {
   temper = Temper { hand: 1.0, circle_radius: 44.0, patience: 20.0, credulity: 1.5, caution: 50.0 }
-  var flight = Flight.migrating(leg), instinct = Instinct(temper, leg.day)
+  var flight = Flight.migrating(leg), instinct = Instinct(temper, leg.date)
   while flight.ending is none {
     pose = flight.player().pose
     others = in_sight(pose, flight.sky.flock())
@@ -203,8 +203,8 @@ fn flown_by_instinct(leg: Leg) -> Progress {
 }
 
 // It flies on whenever it's high enough to look for lift.
-fn migration_by_instinct(first_day: Int) -> Migration {
-  var (journey, leg) = begin(first_day)
+fn migration_by_instinct(first_date: Int) -> Migration {
+  var (journey, leg) = begin(first_date)
   loop {
     journey.record(flown_by_instinct(leg))
     if journey.is_over() { return journey }

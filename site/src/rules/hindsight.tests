@@ -15,9 +15,9 @@ const sample = Column {
 }
 
 fn one_column() -> Air {
-  var day = Air.still(:sound)
-  _ = day.add(sample)
-  day
+  var air = Air.still(:sound)
+  _ = air.add(sample)
+  air
 }
 
 // A flight in which the player, and one other hawk, have the poses given. The player's heading
@@ -76,13 +76,13 @@ test "a spell that gains under 15 m from the air barely held height" {
 // A real flight of 80 seconds, which glides to the nearest good column and circles there. It flaps
 // at the ticks given, and also returns the hawk's pose after each tick.
 fn real_climb(flap_ticks: [Int]) -> (List<Highlight>, List<Pose>) {
-  day = Sky(:sound, 1).air
-  good = day.all_columns().filter(it => it.strength_at(170.0, 60.0) > 4.5)
+  air = Sky(:sound, 1).air
+  good = air.all_columns().filter(it => it.strength_at(170.0, 60.0) > 4.5)
   column = good.min_by(it => it.source.length()) else panic("the day has no lift")
   var flight = Flight(:sound, 1), poses = List<Pose>(), has_arrived = false
   for at in 0..400 {
     pose = flight.player().pose
-    to_core = column.core_at(pose.height, day.wind) - pose.spot
+    to_core = column.core_at(pose.height, air.wind) - pose.spot
     if to_core.length() < 30.0 { has_arrived = true }
     gentle_turn = turn_between(pose.heading, to_core.heading()).clamp(-0.3, 0.3)
     if at == 0 or flap_ticks.has(at) { flight.flap() }
@@ -90,7 +90,7 @@ fn real_climb(flap_ticks: [Int]) -> (List<Highlight>, List<Pose>) {
     poses.push(flight.player().pose)
   }
 
-  (highlights(flight.recording, day), poses)
+  (highlights(flight.recording, air), poses)
 }
 
 test "flaps that are still to be beaten take nothing from a climb" {
@@ -115,8 +115,8 @@ test "a climb is the height that the air gave, whenever the hawk flapped" {
 
 // The report of a real flight on the Sound. It takes off, and then holds `bank_at` each quarter of
 // the player's seconds until it comes down.
-fn report_of(day: Int, bank_at: fn(F64) -> F64) -> List<Highlight> {
-  var flight = Flight(:sound, day), seconds = 0.0
+fn report_of(date: Int, bank_at: fn(F64) -> F64) -> List<Highlight> {
+  var flight = Flight(:sound, date), seconds = 0.0
   flight.flap()
   while flight.ending is none {
     flight.advance(0.25, bank_at(seconds))
@@ -176,9 +176,9 @@ test "correcting the course isn't circling, and keeps the cores that were flown 
 
 // Its column is there at any height and time that a test needs.
 fn endless_lift() -> Air {
-  var day = Air.still(:sound)
-  _ = day.add(Column { ..sample, top: 1e4, start: -1e4, life: 1e5 })
-  day
+  var air = Air.still(:sound)
+  _ = air.add(Column { ..sample, top: 1e4, start: -1e4, life: 1e5 })
+  air
 }
 
 // Each climb rises, dips by less than 50 m, rises to its top and then falls by 50 m or more. Each

@@ -25,8 +25,9 @@ table crossing_after(crossing: Crossing) -> Crossing? {
   :skerry  => none
 }
 
-// `progress` is that of the day's latest flight, and counts flaps and time from the morning. A
-// flight is noted as it begins, with no ending, so one that's cut short is already a lost day.
+// One of a migration's five days. `progress` is that of its latest flight, and counts flaps and
+// time from the morning. A flight is noted as it begins, with no ending, so one that's cut short is
+// already a lost day.
 pub data Day { began: Perch, progress: Progress }
   where progress.ending != some(:roosted)
     or progress.crossing.roosts().any(roost => roost.spot == progress.spot)
@@ -74,36 +75,39 @@ pub table Choice | label: Str {
 }
 
 pub type Migration {
-  pub readonly first_day: Int,
+  pub readonly first_date: Int,
   pub readonly past: List<Day> = [],
   pub readonly today: Day,
 }
   claim @past.size < 5
-  claim every method { @first_day == old @first_day and @stage() >= old @stage() }
+  claim every method { @first_date == old @first_date and @stage() >= old @stage() }
 
-pub Migration is Json
+// The name that's saved is the one that browsers already have.
+pub Migration is Json { first_date as "first_day" }
 
 // This counts the crossings of each day in turn. A flight is at the stage that it takes the
 // migration to.
 spec fn Migration.stage(self) -> Int { @past.size * 3 + Int(@today.progress.crossing) }
 
 spec fn Migration.is_flying(self, leg: Leg) -> Bool {
-  leg.crossing == @today.progress.crossing and leg.day == @date() and @today.progress.ending is none
+  leg.crossing == @today.progress.crossing
+    and leg.date == @date()
+    and @today.progress.ending is none
 }
 
 // Each flight is at a later stage than the last, so it's never in air that a replay has shown.
 pub proof fn no_air_is_flown_twice(earlier: Migration, later: Migration, a: Leg, b: Leg) {
-  require earlier.first_day == later.first_day and earlier.stage() < later.stage()
+  require earlier.first_date == later.first_date and earlier.stage() < later.stage()
   require earlier.is_flying(a) and later.is_flying(b)
 
-  claim a.crossing != b.crossing or a.day != b.day
+  claim a.crossing != b.crossing or a.date != b.date
 }
 
 // A new migration, and its first flight.
-pub fn begin(first_day: Int) -> (Migration, Leg) {
-  claim result.0.is_flying(result.1) and result.0.first_day == first_day and result.0.stage() == 0
+pub fn begin(first_date: Int) -> (Migration, Leg) {
+  claim result.0.is_flying(result.1) and result.0.first_date == first_date and result.0.stage() == 0
 
-  migration = Migration { first_day, today: Day(Perch { crossing: :sound }) }
+  migration = Migration { first_date, today: Day(Perch { crossing: :sound }) }
   (migration, migration.morning())
 }
 
@@ -111,11 +115,11 @@ pub fn Migration.days(self) -> List<Day> { @past + [@today] }
 pub fn Migration.days_used(self) -> Int { @past.size + 1 }
 pub fn Migration.is_last_day(self) -> Bool { @days_used() == day_limit }
 
-// The number of today's air. Any number is a day, so the greatest is followed by the least.
-pub fn Migration.date(self) -> Int { @first_day +% @past.size }
+// Each day has the next date. Any number is a date, so the greatest is followed by the least.
+pub fn Migration.date(self) -> Int { @first_date +% @past.size }
 
 fn Migration.morning(self) -> Leg {
-  Leg { crossing: @today.began.crossing, day: @date(), start: :roost(@today.began.roost()) }
+  Leg { crossing: @today.began.crossing, date: @date(), start: :roost(@today.began.roost()) }
 }
 
 pub fn Migration.offers(self, choice: Choice) -> Bool {
@@ -178,7 +182,7 @@ pub fn Migration.choose(edit self, choice: Choice) -> Leg {
   if choice == :fly_on and @today.onward() is some(crossing) {
     @today.progress = Progress { ..@today.progress, crossing, ending: none, spot: onward_spot }
     Progress { condition, ticks, .. } = @today.progress
-    return Leg { crossing, day: @date(), start: :aloft(condition, ticks) }
+    return Leg { crossing, date: @date(), start: :aloft(condition, ticks) }
   }
 
   @past.push(@today)

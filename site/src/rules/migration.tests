@@ -24,7 +24,7 @@ pub fn end_flight(
   migration.record(Progress { crossing, ending, spot, condition, ticks: time.ms() / 200 })
 }
 
-// The migration from day 100 whose flights had these endings. It flies on whenever it can.
+// The migration from date 100 whose flights had these endings. It flies on whenever it can.
 pub fn after(endings: [Ending]) -> Migration {
   var migration = begin(100).0
   for i, ending in endings {
@@ -42,7 +42,7 @@ fn choices_of(migration: Migration) -> List<Choice> {
 const first_roost = Roost { spot: Vector {}, height: 210.0 }
 const cape_crag = Roost { spot: Vector { x: -330.0, y: 2150.0 }, height: 120.0 }
 
-expect begin(100).1 == Leg { crossing: :sound, day: 100, start: :roost(first_roost) }
+expect begin(100).1 == Leg { crossing: :sound, date: 100, start: :roost(first_roost) }
 
 test "a hawk that's across flies on as it is, or roosts at the cost of a day" {
   var flying = begin(100).0
@@ -52,21 +52,21 @@ test "a hawk that's across flies on as it is, or roosts at the cost of a day" {
 
   condition = Condition { height: 20.0, flaps_left: 0, flaps_spent: 12, beats_due: 10 }
   expect flying.choose(:fly_on)
-    == Leg { crossing: :narrows, day: 100, start: :aloft(condition, 2850) }
+    == Leg { crossing: :narrows, date: 100, start: :aloft(condition, 2850) }
   expect roosting.choose(:roost_here)
-    == Leg { crossing: :narrows, day: 101, start: :roost(first_roost) }
+    == Leg { crossing: :narrows, date: 101, start: :roost(first_roost) }
   expect flying.days_used() == 1 and roosting.days_used() == 2
 }
 
 test "a morning starts on the roost that was reached, and so does the one after a lost day" {
   var migration = after([:across, :roosted])
   expect choices_of(migration) == [:next_morning]
-  morning = Leg { crossing: :narrows, day: 101, start: :roost(cape_crag) }
+  morning = Leg { crossing: :narrows, date: 101, start: :roost(cape_crag) }
   expect migration.choose(:next_morning) == morning
   end_flight(edit migration, :across)
   expect migration.choose(:fly_on).crossing == :skerry
   end_flight(edit migration, :ditched)
-  expect migration.choose(:next_morning) == Leg { ..morning, day: 102 }
+  expect migration.choose(:next_morning) == Leg { ..morning, date: 102 }
 }
 
 test "however a day is lost, the next starts where it began, even two crossings back" {
@@ -76,7 +76,7 @@ test "however a day is lost, the next starts where it began, even two crossings 
   if ending is some(it) { end_flight(edit migration, it) }
   expect choices_of(migration) == [:next_morning] and migration.today.is_lost()
   expect migration.choose(:next_morning)
-    == Leg { crossing: :sound, day: 101, start: :roost(first_roost) }
+    == Leg { crossing: :sound, date: 101, start: :roost(first_roost) }
 }
 
 test "the fifth day offers no roost, and brings winter unless the Skerry is crossed" {
@@ -88,9 +88,9 @@ test "the fifth day offers no roost, and brings winter unless the Skerry is cros
   expect migration.is_over() and migration.is_complete() == (ending == :across)
 }
 
-test "the greatest day is followed by the least" {
+test "the greatest date is followed by the least" {
   var migration = begin(Int.max_value()).0
-  expect migration.choose(:next_morning).day == Int.min_value()
+  expect migration.choose(:next_morning).date == Int.min_value()
 }
 
 // The ticket's rules, written out plainly. An ending of none is a reload.
@@ -98,10 +98,10 @@ test "any migration goes as a plain model says" (flights: [(Ending?, Crag, Bool)
   var (migration, leg) = begin(7)
   var day = 1, strait = 0, home = (0, 0), is_morning = true, flown = Set<(Crossing, Int)>()
   for (ending, wanted_crag, roosts_here) in flights {
-    expect leg.crossing == Crossing.all[strait] and leg.day == 6 + day
+    expect leg.crossing == Crossing.all[strait] and leg.date == 6 + day
     expect (leg.start == :roost(Crossing.all[home.0].roosts()[home.1])) == is_morning
-    expect not migration.is_complete() and not flown.has((leg.crossing, leg.day))
-    flown.add((leg.crossing, leg.day))
+    expect not migration.is_complete() and not flown.has((leg.crossing, leg.date))
+    flown.add((leg.crossing, leg.date))
 
     crag = if strait == 2 or wanted_crag != :island { wanted_crag } else { :first }
     if ending is some(it) { end_flight(edit migration, it, crag: crag) }

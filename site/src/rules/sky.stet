@@ -1,4 +1,7 @@
 // The air and every hawk in it. This is the only place where the two meet.
+//
+// A crossing and a *date*, which is any whole number, decide the air and the flock. The page and
+// its address say "day 12" for a date, but in the code a *day* is one of a migration's five.
 import random { Rng }
 import ./air { Air, dawn }
 import ./blend { pick }
@@ -90,8 +93,8 @@ pub type Sky {
     @player.flaps_granted() == old @player.flaps_granted() or @player.is_at_roost(@air.crossing)
   }
 
-// Which of a day's streams of random numbers the columns and the flock are drawn from. To change
-// one is to change the days that people have shared.
+// Which of a date's streams of random numbers the columns and the flock are drawn from. To change
+// one is to change the skies that people have shared.
 fn air_stream(crossing: Crossing) -> Int { Int(crossing) }
 
 fn flock_stream(crossing: Crossing) -> Int {
@@ -101,8 +104,8 @@ fn flock_stream(crossing: Crossing) -> Int {
 // If they shared one, a hawk's place and temper would tell of the hidden columns.
 claim every crossing: Crossing { flock_stream(crossing) != air_stream(crossing) }
 
-fn Sky.at_dawn(take air: Air, day: Int) -> Sky {
-  var arrivals = random.stream(day, flock_stream(air.crossing))
+fn Sky.at_dawn(take air: Air, date: Int) -> Sky {
+  var arrivals = random.stream(date, flock_stream(air.crossing))
   migrants = List.filled_by(
     flock_size,
     _ => Migrant.arriving(pick(edit arrivals, -5500.0, 2200.0), edit arrivals),
@@ -111,11 +114,11 @@ fn Sky.at_dawn(take air: Air, day: Int) -> Sky {
 }
 
 // The sky at time 0, when the flock is already up and the player is on the first roost.
-pub fn Sky.new(crossing: Crossing, day: Int) -> Sky {
+pub fn Sky.new(crossing: Crossing, date: Int) -> Sky {
   claim identical(result.player, Hawk.perched_on(home_roost)) and result.air.crossing == crossing
-  claim identical(result.air, air_of(crossing, day))
+  claim identical(result.air, air_of(crossing, date))
 
-  Sky.opening(air_of(crossing, day), day, 0)
+  Sky.opening(air_of(crossing, date), date, 0)
 }
 
 // One of a migration's flights starts on a roost at 0:00, or in the air so many ticks later.
@@ -130,33 +133,33 @@ pub spec fn Sky.starts_at(self, start: Start) -> Bool {
   }
 }
 
-pub fn Sky.migrating(crossing: Crossing, day: Int, start: Start) -> Sky {
+pub fn Sky.migrating(crossing: Crossing, date: Int, start: Start) -> Sky {
   claim result.air.crossing == crossing and result.starts_at(start)
 
   // Its air is the single crossing's with the afternoon's changes, wherever and whenever it starts.
-  claim identical(result.air, air_of(crossing, day).for_migration())
+  claim identical(result.air, air_of(crossing, date).for_migration())
 
   (player, ticks) = match start {
     :roost(roost) => (Hawk.perched_on(roost), 0)
     :aloft(condition, ticks) => (Hawk.flying_on(condition), ticks)
   }
 
-  Sky { ..Sky.opening(air_of(crossing, day).for_migration(), day, ticks), player }
+  Sky { ..Sky.opening(air_of(crossing, date).for_migration(), date, ticks), player }
 }
 
-fn air_of(crossing: Crossing, day: Int) -> Air {
-  var weather = random.stream(day, air_stream(crossing))
-  Air.of_day(crossing, edit weather)
+fn air_of(crossing: Crossing, date: Int) -> Air {
+  var weather = random.stream(date, air_stream(crossing))
+  Air.drawn(crossing, edit weather)
 }
 
 // The sky so many ticks after 0:00. However late that is, the flock has the same head start.
-fn Sky.opening(take air: Air, day: Int, ticks: Size) -> Sky {
+fn Sky.opening(take air: Air, date: Int, ticks: Size) -> Sky {
   spec crossing = old air.crossing
 
   claim identical(result.player, Hawk.perched_on(home_roost)) and result.air.crossing == crossing
   claim result.ticks_of_day() == ticks and identical(result.air, old air)
 
-  var sky = Sky { ..Sky.at_dawn(air, day), ticks }
+  var sky = Sky { ..Sky.at_dawn(air, date), ticks }
   while sky.ticks_of_day() < ticks {
     // The player waits on the roost meanwhile.
     invariant identical(sky.player, Hawk.perched_on(home_roost)) and sky.air.crossing == crossing
@@ -235,8 +238,8 @@ pub proof fn hidden_lift_moves_no_hawk(sky: Sky, other_air: Air, command: Comman
 }
 
 // Nor does the air decide where the flock begins.
-pub proof fn hidden_lift_places_no_hawk(a: Air, b: Air, day: Int) {
+pub proof fn hidden_lift_places_no_hawk(a: Air, b: Air, date: Int) {
   require a.crossing == b.crossing
 
-  claim identical(Sky.at_dawn(b, day), Sky { ..Sky.at_dawn(a, day), air: b })
+  claim identical(Sky.at_dawn(b, date), Sky { ..Sky.at_dawn(a, date), air: b })
 }

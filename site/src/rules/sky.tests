@@ -10,8 +10,8 @@ const careful = Temper {
 }
 
 // Flies the player's hawk by instinct.
-fn fly_by_instinct(crossing: Crossing, day: Int) -> Sky {
-  var sky = Sky(crossing, day), instinct = Instinct(careful, day)
+fn fly_by_instinct(crossing: Crossing, date: Int) -> Sky {
+  var sky = Sky(crossing, date), instinct = Instinct(careful, date)
   while not sky.player.has_finished() and sky.time() < dusk {
     pose = sky.player.pose
     others = in_sight(pose, sky.flock())
@@ -124,7 +124,7 @@ test "the flock that a day opens with has flown there from dawn" {
 test "where a hawk is at dawn doesn't tell where the first column is" {
   set_time_limit(120s)
   crossing = each(Crossing.all)
-  skies = List.filled_by(10, day => Sky.at_dawn(Sky(crossing, day).air, day))
+  skies = List.filled_by(10, date => Sky.at_dawn(Sky(crossing, date).air, date))
   left_to_right = skies.sorted_by(sky => sky.air.all_columns()[0].source.x)
   for i in 0..flock_size {
     places = left_to_right.map(sky => sky.flock()[i].spot.x)
@@ -168,10 +168,10 @@ test "the same day has the same sky, and another day has another" {
 
 test "any number in the address is a day, with air of its own" {
   set_time_limit(120s)
-  days = [Int.min_value(), -1, 0, 1, 11, 257, 9999, Int.max_value()]
-  airs = days.map(day => Sky(:skerry, day).air)
-  for i, day in days {
-    expect Sky(:skerry, day).air == airs[i] and airs.count(it => it == airs[i]) == 1
+  dates = [Int.min_value(), -1, 0, 1, 11, 257, 9999, Int.max_value()]
+  airs = dates.map(date => Sky(:skerry, date).air)
+  for i, date in dates {
+    expect Sky(:skerry, date).air == airs[i] and airs.count(it => it == airs[i]) == 1
   }
 }
 
