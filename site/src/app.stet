@@ -7,6 +7,7 @@ import ./menus { PauseDialog, Title }
 import ./report { MigrationReport, Report }
 import ./sound
 import ./stage { Stage }
+import ./steering
 import ./timeline { Legend, Timeline }
 
 type Shortcut = flap | pause | mute
@@ -21,8 +22,8 @@ const in_flight: List<Command<Shortcut>> = [
 var listener = shortcuts.Listener()
 
 fn press_key(event: KeyEvent) {
-  game.hold_key(event)
   if game.scene != :flying { return }
+  if steering.hold_key(event) { game.end_wait() }
   shortcut = @listener.press(event, in_flight) else return
 
   // A key that's held down mustn't empty the reserve.
@@ -35,21 +36,21 @@ fn press_key(event: KeyEvent) {
 }
 
 view Page() {
-  <main class="dark" on.keydown={press_key(event)} on.keyup={game.release_key(event)}>
+  <main class="dark" on.keydown={press_key(event)} on.keyup={steering.release_key(event)}>
     <Stage/>
     match game.scene {
       :title => <Title/>
       :flying | :paused => <Hud/>
       :replay => if game.flight.ending is some(ending) {
         <Legend/>
-        if game.journey is some(journey) {
-          <MigrationReport journey={journey}/>
+        if game.migration is some(migration) {
+          <MigrationReport migration={migration}/>
         } else {
           <Report ending={ending}/>
         }
         <Timeline/>
       }
-      :recap => if game.journey is some(journey) { <MigrationReport journey={journey}/> }
+      :recap => if game.migration is some(migration) { <MigrationReport migration={migration}/> }
     }
     if game.scene == :paused { <PauseDialog/> }
     <dialog.ConfirmDialog/>

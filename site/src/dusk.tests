@@ -7,14 +7,14 @@ with test_tabs
 
 // Across the Sound with 7 flaps and this much light, on one of the five days from day 100.
 fn across_the_sound(light: Duration, day: Int = 1, height: F64 = 800.0) -> Migration {
-  var flown = begin(100).0
-  for _ in 1..day { _ = flown.choose(:next_morning) }
-  end_flight(edit flown, :across, time: 1h - light, height: height)
-  flown
+  var migration = begin(100).0
+  for _ in 1..day { _ = migration.choose(:next_morning) }
+  end_flight(edit migration, :across, time: 1h - light, height: height)
+  migration
 }
 
-fn flying_on(flown: Migration) -> BrowserTab {
-  tab = continued(flown)
+fn flying_on(migration: Migration) -> BrowserTab {
+  tab = continued(migration)
   tab.click("Fly on")
   expect text_of(tab, ".coach") == "The sky waits for you. Steer or flap to fly on."
   tab.press("down")
@@ -63,13 +63,13 @@ test "the report says when the light won't last the next crossing, and highlight
     (2, 12m + 50s, "{too_late} {stakes} | Roost here"),
     (2, 13m + 5s, "{stakes} | Fly on"),
   )
-  var flown = begin(100).0
+  var migration = begin(100).0
   for crossed in 1..=crossings {
-    if crossed > 1 { _ = flown.choose(:fly_on) }
-    end_flight(edit flown, :across, time: 1h - light)
+    if crossed > 1 { _ = migration.choose(:fly_on) }
+    end_flight(edit migration, :across, time: 1h - light)
   }
 
-  tab = continued(flown)
+  tab = continued(migration)
   expect way_ahead(tab) == report
   expect text_of(tab, ".report footer button") == "Fly on | Roost here | Crossings"
 }

@@ -8,9 +8,9 @@ import ./rules/migration { Migration, after, begin, end_flight }
 with test_tabs
 
 fn across_the_sound(height: F64, flaps: Int = 5, beats_due: Int = 0) -> Migration {
-  var flown = begin(100).0
-  end_flight(edit flown, :across, flaps: flaps, height: height, beats_due: beats_due)
-  flown
+  var migration = begin(100).0
+  end_flight(edit migration, :across, flaps: flaps, height: height, beats_due: beats_due)
+  migration
 }
 
 // The report's heading and buttons, once the hawk has glided as far as it's going to.
@@ -107,10 +107,10 @@ test "a hawk that flies into the cape's crag starts the next morning there" {
 
 test "on the fifth day, a hawk that gets across the Narrows can only fly on" {
   set_time_limit(5m)
-  var flown = after([:ditched, :ditched, :ditched, :ditched])
-  _ = flown.choose(:next_morning)
-  end_flight(edit flown, :across, height: 780.0)
-  tab = continued(flown)
+  var migration = after([:ditched, :ditched, :ditched, :ditched])
+  _ = migration.choose(:next_morning)
+  end_flight(edit migration, :across, height: 780.0)
+  tab = continued(migration)
   tab.click("Fly on")
   expect glide_to_report(tab) == "Across! | Fly on | Crossings"
 
@@ -131,10 +131,10 @@ test "a low hawk hears that a roost ends the day, and on the fifth day hears of 
     (3, "You’re low! Flap, find lift, or fly into a crag to roost, which ends the day."),
     (4, "You’re low! Flap, or find lift."),
   )
-  var flown = after(List.filled(lost_days, Ending.ditched))
-  _ = flown.choose(:next_morning)
-  end_flight(edit flown, :across, height: 40.0)
-  tab = continued(flown)
+  var migration = after(List.filled(lost_days, Ending.ditched))
+  _ = migration.choose(:next_morning)
+  end_flight(edit migration, :across, height: 40.0)
+  tab = continued(migration)
   tab.click("Fly on")
   tab.press("down")
   wait(500ms)
@@ -143,10 +143,10 @@ test "a low hawk hears that a roost ends the day, and on the fifth day hears of 
 
 test "getting across the Skerry completes the migration, and sets its best and no other" {
   set_time_limit(10m)
-  var flown = after([:across, :roosted, :ditched])
-  _ = flown.choose(:next_morning)
-  end_flight(edit flown, :across, flaps: 4, height: 1300.0)
-  tab = continued(flown, best: Tally { days: 3, flaps: 15, seconds: 600 })
+  var migration = after([:across, :roosted, :ditched])
+  _ = migration.choose(:next_morning)
+  end_flight(edit migration, :across, flaps: 4, height: 1300.0)
+  tab = continued(migration, best: Tally { days: 3, flaps: 15, seconds: 600 })
   tab.click("Fly on")
   expect glide_to_report(tab) == "Migration complete | New migration | Crossings"
   expect tab.texts(css(".days p")) == [
@@ -180,10 +180,10 @@ test "getting across the Skerry completes the migration, and sets its best and n
 
 test "after a completed migration, New migration begins another and keeps the best that was just set" {
   set_time_limit(10m)
-  var flown = after([:across])
-  _ = flown.choose(:fly_on)
-  end_flight(edit flown, :across, flaps: 4, height: 1300.0)
-  tab = continued(flown, best: Tally { days: 2, flaps: 0, seconds: 600 })
+  var migration = after([:across])
+  _ = migration.choose(:fly_on)
+  end_flight(edit migration, :across, flaps: 4, height: 1300.0)
+  tab = continued(migration, best: Tally { days: 2, flaps: 0, seconds: 600 })
   tab.click("Fly on")
   expect glide_to_report(tab) == "Migration complete | New migration | Crossings"
   [_, _, time] = tab.texts(css("#totals dd")) else panic("a score has three figures")

@@ -95,8 +95,8 @@ pub fn open_with(journal: Journal, address: Str = "/?crossing=migration&day=100"
 }
 
 // A small window, which is quick to draw, at this migration's last report.
-pub fn continued(latest: Migration, best: Tally? = none) -> BrowserTab {
-  tab = open_with(Journal { latest, best })
+pub fn continued(migration: Migration, best: Tally? = none) -> BrowserTab {
+  tab = open_with(Journal { migration, best })
   tab.resize(360, 500)
   tab.click("Continue")
   tab

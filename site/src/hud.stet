@@ -25,7 +25,7 @@ pub view Hud() {
         <Icon name={icons.pause}/>
       </button>
     </div>
-    if game.journey is some(journey) { <Daylight journey={journey}/> }
+    if game.migration is some(migration) { <Daylight migration={migration}/> }
     <Coach/>
     <FlapButton/>
   </div>
@@ -58,15 +58,15 @@ view Heights() {
 
 fn share_of_gauge(height: F64) -> F64 { (min(height / gauge_top, 1.0) * 100.0).round_to(1) }
 
-view Daylight(journey: Migration) {
+view Daylight(migration: Migration) {
   <section class="daylight glass" aria-label="Day and light">
-    <p id="day">{day_words(journey.days_used())}</p>
+    <p id="day">{day_words(migration.days_used())}</p>
     <dl><dt>"Light"</dt><dd id="light">{clock(game.flight.progress().light_shown())}</dd></dl>
   </section>
 }
 
-fn roosting_in(journey: Migration?) -> Roosting {
-  migration = journey else return :refills
+fn current_roosting() -> Roosting {
+  migration = game.migration else return :refills
   if migration.is_last_day() { :ends_migration } else { :ends_day }
 }
 
@@ -76,7 +76,7 @@ view Coach() {
     game.player,
     @trail,
     game.crossing,
-    roosting: roosting_in(game.journey),
+    roosting: current_roosting(),
     is_waiting: game.is_waiting,
     light: game.flight.progress().light(),
   )

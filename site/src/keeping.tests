@@ -9,7 +9,7 @@ import ./rules/migration { after }
 with test_tabs
 
 // Across the Sound at 9:30 on day 100, at 96 m and with 7 flaps left.
-fn across_the_sound() -> BrowserTab { open_with(Journal { latest: after([:across]) }) }
+fn across_the_sound() -> BrowserTab { open_with(Journal { migration: after([:across]) }) }
 
 fn click_each(tab: BrowserTab, buttons: [Text]) {
   for button in buttons { tab.click(button) }
@@ -61,7 +61,7 @@ test "closing the page loses the day, even if the hawk is perched or waiting" {
 
 test "a reload on the fifth day brings winter" {
   set_time_limit(120s)
-  tab = open_with(Journal { latest: after([:ditched, :ditched, :ditched, :ditched]) })
+  tab = open_with(Journal { migration: after([:ditched, :ditched, :ditched, :ditched]) })
   click_each(tab, ["Continue", "Next morning"])
   reload(tab)
   expect text_of(tab, ".starts button") == "Last report | Begin"
@@ -73,7 +73,7 @@ test "a reload on the fifth day brings winter" {
 
 test "another day's address discards nothing, and Begin asks first" {
   set_time_limit(120s)
-  third_day = Journal { latest: after([:ditched, :across, :roosted]) }
+  third_day = Journal { migration: after([:ditched, :across, :roosted]) }
   tab = open_with(third_day, address: "/?crossing=migration&day=7")
   click_each(tab, ["Begin", "Keep it"])
   expect text_of(tab, ".starts > *") == "Day 3 of 5, on the Narrows’ cape crag | Continue | Begin"
@@ -103,8 +103,11 @@ test "however the title opens, the focus is on its highlighted button" {
   set_time_limit(120s)
   var cut_short = after(List.filled(4, Ending.ditched))
   _ = cut_short.choose(:next_morning)
-  latest = each(none, some(after([:ditched])), some(cut_short))
-  tab = open_with(Journal { latest }, address: each("/?crossing=migration", "/?crossing=narrows"))
+  migration = each(none, some(after([:ditched])), some(cut_short))
+  tab = open_with(
+    Journal { migration },
+    address: each("/?crossing=migration", "/?crossing=narrows"),
+  )
   expect tab.is_focused(css(".title .primary"))
 
   // It opens again after a flight, by when a migration is kept if that's what was flown.
@@ -125,7 +128,7 @@ test "choosing a crossing with the keyboard leaves the focus on it" {
 
 test "Continue puts the kept migration's first day in the address" {
   set_time_limit(120s)
-  tab = open_with(Journal { latest: after([:ditched]) }, address: "/?crossing=migration&day=7")
+  tab = open_with(Journal { migration: after([:ditched]) }, address: "/?crossing=migration&day=7")
   click_each(tab, ["Continue", "Next morning"])
   expect tab.address() == "/?crossing=migration&day=100"
 }
@@ -168,7 +171,7 @@ test "a tab that hasn't heard of another's flight can't fly in that air, or save
   tab.click("Continue")
   is_flying = each(false, true)
   if is_flying { tab.click("Fly on") }
-  elsewhere = json.encode(Journal { latest: after([:across, :ditched, :roosted]) })
+  elsewhere = json.encode(Journal { migration: after([:across, :ditched, :roosted]) })
   tab.store(:local, "migration", elsewhere, is_heard: false)
   tab.click(if is_flying { "Pause" } else { "Fly on" })
   expect text_of(tab, "#kept") == "Day 3 of 5, on the Sound’s cape crag"
@@ -177,9 +180,9 @@ test "a tab that hasn't heard of another's flight can't fly in that air, or save
 
 // The last report of a migration whose fifth day was cut short.
 fn at_last_report() -> BrowserTab {
-  var flown = after(List.filled(4, Ending.ditched))
-  _ = flown.choose(:next_morning)
-  tab = open_with(Journal { latest: flown })
+  var migration = after(List.filled(4, Ending.ditched))
+  _ = migration.choose(:next_morning)
+  tab = open_with(Journal { migration })
   tab.click("Last report")
   tab
 }
@@ -199,7 +202,7 @@ test "a last report that has no replay can begin a new migration, which Crossing
 test "New migration doesn't replace one that another tab has begun" {
   set_time_limit(120s)
   tab = at_last_report()
-  elsewhere = json.encode(Journal { latest: after([:across]) })
+  elsewhere = json.encode(Journal { migration: after([:across]) })
   tab.store(:local, "migration", elsewhere, is_heard: false)
   tab.click("New migration")
   expect text_of(tab, "#kept") == "Day 1 of 5, across the Sound"

@@ -92,10 +92,10 @@ test "so they do for a hawk that's waiting to fly on, and one that's advised to 
     (50.0, 570s, some("You’re low")),
     (800.0, 55m, some("Night will fall")),
   )
-  var flown = after([:ditched])
-  _ = flown.choose(:next_morning)
-  end_flight(edit flown, :across, time: time, height: height)
-  tab = open_with(Journal { latest: flown })
+  var migration = after([:ditched])
+  _ = migration.choose(:next_morning)
+  end_flight(edit migration, :across, time: time, height: height)
+  tab = open_with(Journal { migration })
   tab.click("Continue")
   tab.click("Fly on")
   if advice is some(gist) {
@@ -168,13 +168,13 @@ test "a migration's report shows its figures, its map and its buttons" {
   var at_dusk = after([:across, :roosted])
   _ = at_dusk.choose(:next_morning)
   end_flight(edit at_dusk, :across, time: 55m)
-  (latest, choice): (Migration, Text?) = each(
+  (migration, choice): (Migration, Text?) = each(
     (after([:across]), none),
     (at_dusk, none),
     (after([:across, :roosted]), some("Next morning")),
     (after([:ditched, :ditched, :ditched, :ditched]), some("Next morning")),
   )
-  tab = open_with(Journal { latest })
+  tab = open_with(Journal { migration })
   tab.click("Continue")
   if choice is some(button) {
     tab.click(button)
@@ -193,7 +193,7 @@ test "a migration's report shows its figures, its map and its buttons" {
 test "with every best listed, the title's buttons can be scrolled to" {
   set_time_limit(120s)
   tab = open_with(Journal {
-    latest: after([:roosted]),
+    migration: after([:roosted]),
     best: Tally { days: 5, flaps: 60, seconds: 18000 },
   })
 
@@ -211,7 +211,7 @@ test "with every best listed, the title's buttons can be scrolled to" {
 
 test "the title fits" {
   set_time_limit(5m)
-  tab = open_with(Journal { latest: each(none, some(after([:across, :roosted]))) })
+  tab = open_with(Journal { migration: each(none, some(after([:across, :roosted]))) })
   failing = screens_that_fail(tab, screen => {
     are_apart(tab.bounding_boxes(css(".title > *")), screen)
       and shows_parts(tab, ".title", "button")
@@ -222,10 +222,10 @@ test "the title fits" {
 
 // The pause dialog's warning is longest here.
 fn on_the_island() -> BrowserTab {
-  var flown = after([:across, :across])
-  _ = flown.choose(:fly_on)
-  end_flight(edit flown, :roosted, crag: :island)
-  tab = open_with(Journal { latest: flown })
+  var migration = after([:across, :across])
+  _ = migration.choose(:fly_on)
+  end_flight(edit migration, :roosted, crag: :island)
+  tab = open_with(Journal { migration })
   tab.click("Continue")
   tab.click("Next morning")
   tab

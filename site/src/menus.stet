@@ -2,6 +2,7 @@
 import widgets/dialog
 import widgets/shortcuts { KeyCaps }
 import ./game
+import ./kept
 import ./rules/crossing { Crossing }
 import ./rules/hawk { full_reserve }
 import ./rules/migration { Migration }
@@ -14,13 +15,14 @@ table conditions(crossing: Crossing) -> Str {
   :skerry  => "upwind, by an island"
 }
 
-// The migration that "Begin" would replace.
-live unfinished = if game.is_migration_chosen { game.journal.unfinished() } else { none }
+// The title only speaks of the kept migration while "The Migration" is chosen.
+live migration = if game.is_migration_chosen { kept.journal.migration } else { none }
+live can_continue = @migration is some(it) and not it.is_over()
 
 pub view Title() {
   // With `autofocus`, each choice of a crossing could take the focus too.
   task focus_highlighted_button {
-    Window.focus(if @unfinished is none { "begin" } else { "continue" })
+    Window.focus(if @can_continue { "continue" } else { "begin" })
   }
 
   <section class="title">
@@ -34,11 +36,11 @@ pub view Title() {
         <button
           id={crossing.name}
           aria-pressed={crossing == game.crossing and not game.is_migration_chosen}
-          on.click={game.choose(crossing)}
+          on.click={game.choose_crossing(crossing)}
         >
           <b>{crossing.title}</b>
           <small>"{kilometers(crossing.width)}, {conditions(crossing)}"</small>
-          if game.bests.best(crossing) is some(best) {
+          if kept.logbook.best(crossing) is some(best) {
             <small class="best">
               "Your best: {best.flaps.with_noun("flap", "flaps")}, in {clock(F64(best.seconds))}"
             </small>
@@ -52,7 +54,7 @@ pub view Title() {
       >
         <b>"The Migration"</b>
         <small>"all three, in five days"</small>
-        if game.journal.best is some(best) {
+        if kept.journal.best is some(best) {
           <small class="best">
             "Your best: {best.days.with_noun("day", "days")}, {best.flaps.with_noun("flap", "flaps")}, "
             "in {clock(F64(best.seconds))}"
@@ -61,18 +63,16 @@ pub view Title() {
       </button>
     </div>
     <div class="starts">
-      if game.is_migration_chosen and game.journal.latest is some(latest) { <Kept kept={latest}/> }
-      <button id="begin" class.primary={@unfinished is none} on.click={await begin()}>
-        "Begin"
-      </button>
+      if @migration is some(migration) { <KeptMigration migration={migration}/> }
+      <button id="begin" class.primary={not @can_continue} on.click={await begin()}>"Begin"</button>
     </div>
     <Controls/>
   </section>
 }
 
-view Kept(kept: Migration) {
-  if not kept.is_over() {
-    <p id="kept">{whereabouts(kept)}</p>
+view KeptMigration(migration: Migration) {
+  if not migration.is_over() {
+    <p id="kept">{whereabouts(migration)}</p>
     <button
       id="continue"
       class="primary"
@@ -81,7 +81,7 @@ view Kept(kept: Migration) {
     >
       "Continue"
     </button>
-  } else if kept.today.progress.ending is none {
+  } else if migration.today.progress.ending is none {
     // The page was closed on the fifth day, so no report has said that it's over.
     <p id="kept">"Winter came when the fifth day was cut short"</p>
     <button aria-describedby="kept" on.click={game.continue_migration()}>"Last report"</button>
@@ -89,11 +89,10 @@ view Kept(kept: Migration) {
 }
 
 fn begin() {
-  if not game.is_migration_chosen { return game.start() }
-  if @unfinished is some(kept) {
+  if @can_continue and @migration is some(migration) {
     is_agreed = await dialog.confirm(
       "Replace your unfinished migration?",
-      detail: "{whereabouts(kept)}.",
+      detail: "{whereabouts(migration)}.",
       accept: "Replace it",
       decline: "Keep it",
       is_destructive: true,
@@ -101,7 +100,7 @@ fn begin() {
     if not is_agreed { return }
   }
 
-  game.begin_migration()
+  game.start()
 }
 
 view Controls() {
@@ -121,7 +120,7 @@ pub view PauseDialog() {
   <dialog.Dialog aria-label="Paused" on.close={game.resume()} on.keydown={ignore_held_key(event)}>
     <h2>"Paused"</h2>
     <Controls/>
-    if game.journey is some(journey) { <p class="stakes">{warning(journey)}</p> }
+    if game.migration is some(migration) { <p class="stakes">{warning(migration)}</p> }
     <footer class="row">
       <button class="primary" autofocus on.click={game.resume()}>"Fly on"</button>
       <button on.click={game.abandon()}>"Give up and see the air"</button>

@@ -119,7 +119,7 @@ test "the map shows the hawk, the roost that it would fall back to and the days 
     ([:across, :across], 14.2, 0.6, 1),
     ([:across, :roosted, :across, :ditched], 18.6, 9.35, 2),
   )
-  tab = open_with(Journal { latest: after(endings) })
+  tab = open_with(Journal { migration: after(endings) })
   tab.click("Continue")
   expect marked_at(tab, "#hawk").is_near(hawk, 0.1) and marked_at(tab, "#roost").is_near(roost, 0.1)
   expect text_of(tab, "#days-used") == "{days} of 5 days used"
@@ -127,7 +127,7 @@ test "the map shows the hawk, the roost that it would fall back to and the days 
 
 test "the last report gives the flaps and the time of a day that a reload cut short" {
   set_time_limit(120s)
-  tab = open_with(Journal { latest: after([:ditched, :ditched, :ditched, :ditched]) })
+  tab = open_with(Journal { migration: after([:ditched, :ditched, :ditched, :ditched]) })
   tab.click("Continue")
   tab.click("Next morning")
   for _ in 0..3 { tab.press("space") }

@@ -182,10 +182,10 @@ fn core_glows(tab: BrowserTab, spot: Vector, height: F64) -> Bool {
 
 test "a migration's replay and report have a late column downwind, and not where it would have been" {
   set_time_limit(120s)
-  var flown = after([:across])
-  _ = flown.choose(:fly_on)
-  end_flight(edit flown, :across, time: 52m)
-  tab = open_with(Journal { latest: flown })
+  var migration = after([:across])
+  _ = migration.choose(:fly_on)
+  end_flight(edit migration, :across, time: 52m)
+  tab = open_with(Journal { migration })
   tab.click("Continue")
   tab.click("Fly on")
   give_up(tab)

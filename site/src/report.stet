@@ -17,37 +17,37 @@ pub view Report(ending: Ending) {
     <Highlights/>
     <footer>
       <button class="primary" on.click={game.start()}>"Same sky again"</button>
-      <button on.click={game.start_new_date()}>"New day"</button>
+      <button on.click={game.start_on_random_date()}>"New day"</button>
       <button on.click={game.go_to_title()}>"Crossings"</button>
     </footer>
   </section>
 }
 
-pub view MigrationReport(journey: Migration) {
+pub view MigrationReport(migration: Migration) {
   <section class="report migration glass" tabindex="-1" autofocus aria-label="Your migration">
-    <p class="eyebrow" class.crowded={journey.today.is_short_of_light()}>
-      "{journey.today.progress.crossing.title} · day {journey.date()}"
+    <p class="eyebrow" class.crowded={migration.today.is_short_of_light()}>
+      "{migration.today.progress.crossing.title} · day {migration.date()}"
     </p>
-    <h1>{headline(journey)}</h1>
+    <h1>{headline(migration)}</h1>
     <div class="story">
-      if journey.today.onward() is not none { <Remaining progress={journey.today.progress}/> }
-      if score_of(journey) is some(score) { <Totals score={score}/> }
-      <p id="outlook">{outlook(journey)}</p>
-      <RouteMap journey={journey}/>
-      if journey.is_over() { <Days journey={journey}/> }
+      if migration.today.onward() is not none { <Remaining progress={migration.today.progress}/> }
+      if score_of(migration) is some(score) { <Totals score={score}/> }
+      <p id="outlook">{outlook(migration)}</p>
+      <RouteMap migration={migration}/>
+      if migration.is_over() { <Days migration={migration}/> }
       if game.scene == :replay {
-        if not journey.is_over() { <Figures/> }
+        if not migration.is_over() { <Figures/> }
         <Highlights/>
       }
     </div>
     <footer>
-      for choice in Choice.all.filter(it => journey.offers(it)) {
-        <button class.primary={choice == journey.suggestion()} on.click={game.go_on(choice)}>
+      for choice in Choice.all.filter(it => migration.offers(it)) {
+        <button class.primary={choice == migration.suggestion()} on.click={game.go_on(choice)}>
           {choice.label}
         </button>
       }
-      if journey.is_over() {
-        <button class="primary" on.click={game.begin_new_migration()}>"New migration"</button>
+      if migration.is_over() {
+        <button class="primary" on.click={game.start_on_random_date()}>"New migration"</button>
       }
       <button on.click={game.go_to_title()}>"Crossings"</button>
     </footer>
@@ -70,9 +70,9 @@ view Totals(score: Tally) {
   </dl>
 }
 
-view Days(journey: Migration) {
+view Days(migration: Migration) {
   <ol class="days" aria-label="The days">
-    for i, day in journey.days() key i {
+    for i, day in migration.days() key i {
       flaps = day.progress.condition.flaps_spent.with_noun("flap", "flaps")
       <li class.lost={day.is_lost()}>
         <b>"Day {i + 1} · {flaps} · {clock(F64(day.progress.seconds()))}"</b>

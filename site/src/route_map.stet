@@ -4,9 +4,9 @@ import ./rules/migration { Migration, day_limit }
 import ./rules/route
 import ./rules/telling { perch_words }
 
-pub view RouteMap(journey: Migration) {
-  progress = journey.today.progress
-  fallback = journey.today.fallback()
+pub view RouteMap(migration: Migration) {
+  progress = migration.today.progress
+  fallback = migration.today.fallback()
   hawk = route.place(progress.crossing, progress.spot)
   roost = route.place(fallback.crossing, fallback.roost().spot)
 
@@ -27,7 +27,7 @@ pub view RouteMap(journey: Migration) {
     <figcaption>
       <span class="hawk">"Hawk"</span>
       <span class="roost">"Last roost"</span>
-      <span id="days-used">"{journey.days_used()} of {day_limit} days used"</span>
+      <span id="days-used">"{migration.days_used()} of {day_limit} days used"</span>
     </figcaption>
   </figure>
 }

@@ -32,10 +32,10 @@ test "a hawk that turns back, and spends the flaps that it's told to, gets to la
 
 test "a hawk that leaves the island too low is told to turn back from the shore on" {
   set_time_limit(5m)
-  var flown = after([:across, :across])
-  _ = flown.choose(:fly_on)
-  end_flight(edit flown, :roosted, crag: :island)
-  tab = continued(flown)
+  var migration = after([:across, :across])
+  _ = migration.choose(:fly_on)
+  end_flight(edit migration, :roosted, crag: :island)
+  tab = continued(migration)
   tab.click("Next morning")
   for _ in 0..3 { tab.press("space") }
   expect becomes_true(30s, () => tab.has_text(css(".coach"), "Turn back"))

@@ -14,6 +14,7 @@ import ./replay
 import ./rules/crossing { home_roost }
 import ./rules/hindsight { mistaken_hawks }
 import ./rules/vector { Vector }
+import ./steering
 
 // The meters from the camera to the hawk during a flight.
 const flying_distance = 520.0
@@ -31,8 +32,8 @@ pub view Stage() {
     aria-label="Hawks over a cape, with the strait beyond"
     tabindex={if @is_replay { some(0) } else { none }}
     on.keydown={look_by_key(event)}
-    on.pointerdown={if @is_replay { replay.press(event) } else { game.press(event) }}
-    on.pointermove={if @is_replay { replay.slide(event) } else { game.slide(event) }}
+    on.pointerdown={press(event)}
+    on.pointermove={if @is_replay { replay.slide(event) } else { steering.slide(event) }}
     on.pointerup={lift(event)}
     on.pointercancel={lift(event)}
     on.wheel={zoom(event)}
@@ -41,8 +42,13 @@ pub view Stage() {
   ></canvas>
 }
 
+fn press(event: PointerEvent) {
+  if @is_replay { return replay.press(event) }
+  if steering.press(event) { game.end_wait() }
+}
+
 fn lift(event: PointerEvent) {
-  if @is_replay { replay.lift(event) } else { game.lift(event) }
+  if @is_replay { replay.lift(event) } else { steering.lift(event) }
 }
 
 fn zoom(event: PointerEvent) {

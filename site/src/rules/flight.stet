@@ -42,6 +42,7 @@ pub fn Progress.light_shown(self) -> F64 { dusk - F64(@seconds()) }
 
 pub type Flight {
   pub readonly date: Int,
+  // A migration's flight has the afternoon's air, is ended by a roost, and sets no crossing's best.
   pub readonly is_migrating: Bool,
   pub readonly recording: Recording,
   pub readonly ending: Ending? = none,

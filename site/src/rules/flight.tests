@@ -204,13 +204,13 @@ fn flown_by_instinct(leg: Leg) -> Progress {
 
 // It flies on whenever it's high enough to look for lift.
 fn migration_by_instinct(first_date: Int) -> Migration {
-  var (journey, leg) = begin(first_date)
+  var (migration, leg) = begin(first_date)
   loop {
-    journey.record(flown_by_instinct(leg))
-    if journey.is_over() { return journey }
-    choices = Choice.all.filter(choice => journey.offers(choice))
-    is_high = journey.today.progress.condition.height > 40.0
-    leg = journey.choose(choices[if is_high { 0 } else { choices.size - 1 }])
+    migration.record(flown_by_instinct(leg))
+    if migration.is_over() { return migration }
+    choices = Choice.all.filter(choice => migration.offers(choice))
+    is_high = migration.today.progress.condition.height > 40.0
+    leg = migration.choose(choices[if is_high { 0 } else { choices.size - 1 }])
   }
 }
 

@@ -25,18 +25,16 @@ pub fn score_of(migration: Migration) -> Tally? {
   }
 }
 
-pub data Journal { latest: Migration? = none, best: Tally? = none }
-pub Journal is Json
+pub data Journal { migration: Migration? = none, best: Tally? = none }
 
-pub fn Journal.unfinished(self) -> Migration? {
-  if @latest is some(latest) and not latest.is_over() { latest } else { none }
-}
+// The name that's saved is the one that browsers already have.
+pub Journal is Json { migration as "latest" }
 
-// Moves the latest migration on from `seen` to `next`. It returns false if the latest isn't `seen`,
+// Moves the migration on from `seen` to `next`. It returns false if the migration isn't `seen`,
 // which is when another tab has got there first.
 pub fn Journal.update(edit self, seen: Migration?, next: Migration) -> Bool {
-  claim result == (old @latest == seen)
-  claim if result { identical(@latest, some(next)) } else { identical(self, old self) }
+  claim result == (old @migration == seen)
+  claim if result { identical(@migration, some(next)) } else { identical(self, old self) }
 
   // The best gives way to a better completed migration, and to nothing else.
   claim if result and score_of(next) is some(score) {
@@ -45,8 +43,8 @@ pub fn Journal.update(edit self, seen: Migration?, next: Migration) -> Bool {
     @best == old @best
   }
 
-  if @latest != seen { return false }
-  @latest = next
+  if @migration != seen { return false }
+  @migration = next
   if score_of(next) is some(score) { @best = min(@best else score, score) }
   true
 }

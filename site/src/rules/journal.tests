@@ -3,16 +3,16 @@ import ./migration { after, begin, end_flight }
 
 // Roosts after 9 flaps and 25:00, loses a day, and gets across after 5 flaps and 31:10.
 pub fn three_days() -> Migration {
-  var flown = after([:across])
-  _ = flown.choose(:fly_on)
-  end_flight(edit flown, :roosted, flaps: 9, time: 25m + 800ms)
-  _ = flown.choose(:next_morning)
-  end_flight(edit flown, :ditched, flaps: 12, time: 8m)
-  _ = flown.choose(:next_morning)
-  end_flight(edit flown, :across, flaps: 2, time: 10m)
-  _ = flown.choose(:fly_on)
-  end_flight(edit flown, :across, flaps: 5, time: 31m + 10s + 800ms)
-  flown
+  var migration = after([:across])
+  _ = migration.choose(:fly_on)
+  end_flight(edit migration, :roosted, flaps: 9, time: 25m + 800ms)
+  _ = migration.choose(:next_morning)
+  end_flight(edit migration, :ditched, flaps: 12, time: 8m)
+  _ = migration.choose(:next_morning)
+  end_flight(edit migration, :across, flaps: 2, time: 10m)
+  _ = migration.choose(:fly_on)
+  end_flight(edit migration, :across, flaps: 5, time: 31m + 10s + 800ms)
+  migration
 }
 
 const score = Tally { days: 3, flaps: 14, seconds: 56 * 60 + 10 }
@@ -22,13 +22,13 @@ test "a lost day counts as a day, but adds no flaps or time" {
 }
 
 test "a day that ends with Roost here counts its flaps and time" {
-  var flown = after([:across])
+  var migration = after([:across])
   for _ in 0..2 {
-    _ = flown.choose(:roost_here)
-    end_flight(edit flown, :across, flaps: 1, time: 10m)
+    _ = migration.choose(:roost_here)
+    end_flight(edit migration, :across, flaps: 1, time: 10m)
   }
 
-  expect score_of(flown) == Tally { days: 3, flaps: 7, seconds: 570 + 1200 }
+  expect score_of(migration) == Tally { days: 3, flaps: 7, seconds: 570 + 1200 }
 }
 
 test "the best has the fewest days, then the fewest flaps, and then the least time" {
@@ -54,20 +54,20 @@ test "a migration that's unfinished, or that winter ended, sets no best" {
 
 test "of two tabs that saw the same migration, only the first can move it on" {
   seen = after([:across])
-  var journal = Journal { latest: seen }
+  var journal = Journal { migration: seen }
   expect journal.update(seen, after([:across, :ditched]))
   expect not journal.update(seen, after([:across, :across]))
-  expect journal.latest == after([:across, :ditched])
+  expect journal.migration == after([:across, :ditched])
 }
 
 test "a journal reads back as it was saved" {
-  latest = each(three_days(), after([:across]), begin(Int.max_value()).0)
-  journal = Journal { latest, best: score }
+  migration = each(three_days(), after([:across]), begin(Int.max_value()).0)
+  journal = Journal { migration, best: score }
   expect json.try_decode<Journal>(json.encode(journal)) == journal
 }
 
 test "a journal that breaks the rules isn't read" {
-  saved = json.encode(Journal { latest: three_days() })
+  saved = json.encode(Journal { migration: three_days() })
   (right, wrong) = each(
     (`"flaps_left":7`, `"flaps_left":13`),
     (`"beats_due":0`, `"beats_due":500`),
@@ -85,6 +85,6 @@ test "a journal is saved and read in the very text that browsers already have" {
     + `"progress":{"crossing":"sound","ending":"across","spot":{"x":0,"y":6000},`
     + `"condition":{"height":96,"flaps_left":7,"flaps_spent":5,"beats_due":0},"ticks":2850}}},`
     + `"best":{"days":3,"flaps":14,"seconds":3370}}`
-  journal = Journal { latest: after([:roosted, :across]), best: score }
+  journal = Journal { migration: after([:roosted, :across]), best: score }
   expect json.encode(journal) == text and json.try_decode<Journal>(text) == journal
 }
