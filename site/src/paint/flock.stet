@@ -21,7 +21,7 @@ pub fn paint_flock(
 ) {
   for i, pose in now.flock {
     if camera.see_thing(pose.spot, pose.height, 200.0) is none { continue }
-    seconds = if pose.is_circling() { 17.0 } else { 8.0 }
+    seconds = if pose.is_banked() { 17.0 } else { 8.0 }
     paint_trail(pen, camera, recording.trail(:migrant(i), now, seconds), 2.6)
   }
 

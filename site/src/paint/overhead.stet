@@ -98,7 +98,7 @@ fn paint_landfall(pen: Pen, at: Dot) {
 // A circling hawk that's beyond the rim is drawn on it, to show which way it lies.
 fn paint_sighting(pen: Pen, lens: Lens, pose: Pose) {
   offset = pose.spot - lens.over
-  pulled_in = if pose.is_circling() { min(reach * 0.94 / offset.length(), 1.0) } else { 1.0 }
+  pulled_in = if pose.is_banked() { min(reach * 0.94 / offset.length(), 1.0) } else { 1.0 }
   pen.global_alpha = if pose.is_soaring() { 1.0 } else { 0.55 }
   paint_dart(
     pen,

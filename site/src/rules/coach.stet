@@ -170,12 +170,12 @@ fn advise_way_back(hawk: Hawk, crossing: Crossing) -> Advice {
 // How to find lift, or to make the most of it.
 fn advise_on_lift(pose: Pose, trail: [Pose]) -> Advice {
   soaring = share_of(last_circle(trail), it => it.is_soaring())
-  if share_of(last_circle(trail), it => it.is_circling()) < 0.6 {
+  if share_of(last_circle(trail), it => it.is_banked()) < 0.6 {
     return if pose.is_soaring() { :turn } else { :search }
   }
 
   gain = pose.height - (trail.last()?.height else pose.height)
-  is_stuck = share_of(trail, it => it.is_circling()) > 0.9 and gain < 10.0
+  is_stuck = share_of(trail, it => it.is_banked()) > 0.9 and gain < 10.0
   if soaring < 0.1 or is_stuck { return :leave }
   if soaring < 0.85 { return :recenter }
   if pose.bank.abs() < 0.75 { :tighten } else { :stay }
@@ -184,7 +184,7 @@ fn advise_on_lift(pose: Pose, trail: [Pose]) -> Advice {
 // A column's head may lean out over the water, and a hawk that's working it is left to climb.
 fn is_working_lift(pose: Pose, trail: [Pose]) -> Bool {
   had_lift(trail)
-    and (pose.is_soaring() or pose.is_circling())
+    and (pose.is_soaring() or pose.is_banked())
     and advise_on_lift(pose, trail) is not :search | :leave
 }
 

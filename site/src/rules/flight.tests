@@ -142,7 +142,7 @@ test "a hawk flies on as it was, at the same time of day, among a flock that's a
   expect flight.player().pose == Pose { spot, height: 96.0 } and flight.player().status == :flying
   expect flight.frame().time == 570.0 and flight.recording.duration() == 0.0
   expect height_to_cross(spot, :narrows).round() == 681.0
-  expect flight.frame().flock.count(pose => pose.is_circling() and pose.is_soaring()) >= 5
+  expect flight.frame().flock.count(pose => pose.is_banked() and pose.is_soaring()) >= 5
 }
 
 test "a hawk that flies on gets the height that was still to come, and no more" {

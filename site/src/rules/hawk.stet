@@ -35,7 +35,8 @@ pub data Pose {
   wingbeat: F64 = 0.0,
 }
 
-pub fn Pose.is_circling(self) -> Bool { @bank.abs() > 0.35 }
+// One pose can't tell a circle from a turn. That takes a recording, and spells.stet does it.
+pub fn Pose.is_banked(self) -> Bool { @bank.abs() > 0.35 }
 pub fn Pose.is_flapping(self) -> Bool { @wingbeat > 0.0 }
 pub fn Pose.is_soaring(self) -> Bool { @climb > 0.0 and not @is_flapping() }
 

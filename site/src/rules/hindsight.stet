@@ -1,8 +1,9 @@
 // What a finished flight looks like once the air is known.
 import ./air { Air, Column }
-import ./circling { Gain, Span, air_height, climbs }
+import ./climbs { Gain, air_height, climbs_in }
 import ./hawk { Pose, height_to_cross }
 import ./recording { Frame, Recording }
+import ./spells { Span, is_circling_at, spells_in }
 import ./wording { meters }
 
 // The hawks that have been circling for a while with no lift under them.
@@ -10,7 +11,7 @@ pub fn mistaken_hawks(recording: Recording, air: Air, now: Frame) -> List<Pose> 
   var mistaken = List<Pose>()
   for i, pose in now.flock {
     trail = recording.whole_trail(:migrant(i), now, 10.0) else continue
-    is_futile = trail.all(it => it.is_circling() and not it.is_soaring())
+    is_futile = trail.all(it => it.is_banked() and not it.is_soaring())
     if is_futile and air.lift_at(pose.spot, pose.height, now.time) < 0.3 { mistaken.push(pose) }
   }
 
@@ -46,7 +47,7 @@ const worthwhile_lift = 2.5
 
 pub fn highlights(recording: Recording, air: Air) -> List<Highlight> {
   frames = recording.frames
-  spells = circling.spells(frames)
+  spells = spells_in(frames)
   circles = spells.flat_map(spell => judge_spell(frames[spell.from..=spell.to], air))
   misses = air.all_columns().filter_map(column => missed(column, frames, spells, air))
   (circles + misses + departure(frames, air)).sorted_by(highlight => highlight.time)
@@ -54,7 +55,7 @@ pub fn highlights(recording: Recording, air: Air) -> List<Highlight> {
 
 // A line for each of the spell's climbs. With none, it gets one line, unless it was brief.
 fn judge_spell(frames: [Frame], air: Air) -> List<Highlight> {
-  climbed = climbs(frames).map(climb => Highlight {
+  climbed = climbs_in(frames).map(climb => Highlight {
     time: frames[climb.low].time,
     event: :climbed(climb.gain, share_of_core(frames[climb.low..=climb.top], air)),
   })
@@ -105,7 +106,7 @@ fn missed(column: Column, frames: [Frame], spells: [Span], air: Air) -> Highligh
   var passes = List<(F64, F64)>()
   for i, frame in frames {
     distance = distance_to_core(column, frame, air) else continue
-    if frame.player.is_circling() and spells.any(it => it.from <= i <= it.to) { return none }
+    if is_circling_at(i, frames, spells) { return none }
     passes.push((distance, frame.time))
   }
 

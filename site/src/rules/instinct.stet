@@ -137,7 +137,7 @@ fn Instinct.choose_leader(self, senses: Senses) -> Vector? {
 }
 
 fn Instinct.promise_of(self, other: Pose, own: Pose) -> F64 {
-  if not other.is_circling() or other.is_flapping() or @is_tired_of(other.spot) { return 0.0 }
+  if not other.is_banked() or other.is_flapping() or @is_tired_of(other.spot) { return 0.0 }
   backtrack = max(own.spot.y - other.spot.y, 0.0)
   trouble = own.spot.distance_to(other.spot) + backtrack * 2.0 + (other.height - own.height).abs()
   other.climb + @temper.credulity - trouble / 350.0

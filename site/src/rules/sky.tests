@@ -156,7 +156,7 @@ test "no ground refills a hawk that flies over it" {
 
 test "a day opens with hawks that climb and hawks that circle in nothing" {
   sky = Sky(:narrows, 1)
-  circling = sky.flock().filter(pose => pose.is_circling())
+  circling = sky.flock().filter(pose => pose.is_banked())
   expect circling.count(pose => pose.climb > 0.0) >= 5
   expect circling.any(pose => sky.air.lift_at(pose.spot, pose.height, sky.time()) == 0.0)
 }
