@@ -20,7 +20,7 @@ pub type Scenery { land: Land, props: List<Prop>, landmarks: List<Landmark> }
 
 pub fn Scenery.new(crossing: Crossing) -> Scenery {
   var rng = random.new(5)
-  far_side = cape + Vector { y: crossing.width }
+  far_side = crossing.lighthouse()
   var props = countryside(Vector { y: 900.0 }, 1900.0, 90, edit rng)
     + countryside(far_side + Vector { y: 200.0 }, 1300.0, 40, edit rng)
     + countryside(crossing.island_center(), 550.0, 8, edit rng)

@@ -25,7 +25,6 @@ spec fn seen_from(own: Pose, others: [Pose]) -> [Pose] {
 }
 
 pub fn in_sight(own: Pose, others: [Pose]) -> List<Pose> {
-  claim every other in result { own.spot.distance_to(other.spot) <= eyesight }
   claim identical(result, seen_from(own, others))
 
   others.filter(other => 0.0 < own.spot.distance_to(other.spot) <= eyesight)
