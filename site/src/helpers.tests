@@ -1,10 +1,10 @@
 import json
 import test_tabs { BrowserTab, css, open_blank_tab, open_tab, wait }
 import ./rules/flight { Flight }
-import ./rules/instinct { Instinct, Senses, Temper }
+import ./rules/instinct { Temper }
 import ./rules/journal { Journal, Tally }
 import ./rules/migration { Migration }
-import ./rules/sky { in_sight }
+import ./rules/pilots { Pilot, careful }
 
 // Starts a flight. Frames are costly in a test, so there are only four a second.
 pub fn begin(crossing: Str = "#sound", date: Int = 1) -> BrowserTab {
@@ -34,25 +34,22 @@ pub fn give_up(tab: BrowserTab) {
   tab.click("Give up and see the air")
 }
 
-// Flies the Sound with the arrow keys. A hawk's instinct flies a twin of the page's flight, and
+// Flies the Sound with the arrow keys. A pilot flies a twin of the page's flight, and
 // the page is given the same keys.
 pub fn fly_with_keys(tab: BrowserTab, seconds: Int) {
   var twin = Flight(:sound, 1), held = List<Text>()
-  var pilot = Instinct(
-    Temper { hand: -1.0, circle_radius: 46.0, patience: 20.0, credulity: 1.5, caution: 50.0 },
-    1,
-  )
+  var pilot = Pilot(:sound, 1, temper: Temper { ..careful, hand: -1.0, circle_radius: 46.0 })
   tab.press("space")
   twin.flap()
   for _ in 0..seconds * 4 {
     pose = twin.player().pose
     is_gliding = twin.player().status == :flying and not pose.is_flapping()
     lift = if is_gliding { pose.climb + 1.4 + 0.8 * pose.bank * pose.bank } else { 0.0 }
-    senses = Senses { pose, lift, others: in_sight(pose, twin.frame().flock), crossing: :sound }
+    flock = twin.frame().flock
 
-    // An instinct expects to be asked at every tick, and a frame has five.
+    // A frame has five ticks.
     var wanted = 0.0
-    for _ in 0..5 { wanted = pilot.decide(senses).bank }
+    for _ in 0..5 { wanted = pilot.decide(twin.player(), lift, flock).bank }
     bank = (wanted.clamp(-1.0, 1.0) * 2.0).round() / 2.0
     hold_only(tab, keys_for(bank), edit held)
     twin.advance(0.25, bank)

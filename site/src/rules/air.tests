@@ -190,7 +190,7 @@ test "a column that would stand in the sea or on a beach stays where it was, and
   expect crossing.ground_at(downwind_of(column, crossing)) == ground
 }
 
-// The ticket's shift, written out plainly.
+// The afternoon's shift as README.md gives it, written out plainly.
 fn downwind_of(column: Column, crossing: Crossing) -> Vector {
   meters = max(column.start - 1200.0, 0.0) / 4.0
   column.source + crossing.wind() * (meters / crossing.wind().length())

@@ -4,7 +4,8 @@ import ./blend { pick }
 import ./crossing { Ground, cape, home_roost, near_shore }
 import ./flight { Flight }
 import ./hawk { Command, Reserve, airspeed, hawk_with, heading_for, height_to_cross, tick }
-import ./vector { Vector, along, turn_between }
+import ./pilots { fly_at }
+import ./vector { Vector, along }
 
 // Unless a test says otherwise, the hawk is on a single crossing, has no past and has all the light
 // that it could need.
@@ -241,18 +242,20 @@ fn hawk_in_strait(crossing: Crossing, flaps_left: Reserve, seed: u16) -> Hawk {
   hawk_with(pose, flaps_left, beats_due: rng.below(2) * rng.between(0, (12 - flaps_left) * 15))
 }
 
-// Where a hawk comes to if it spends these flaps, and keeps aiming at a spot. It's first lifted by
-// `gift` meters, to allow for an estimate's error.
-fn end_of_glide(take hawk: Hawk, aim: Vector, flaps: Int, gift: F64, crossing: Crossing) -> Ground {
-  var ticks = 0
-  while not hawk.has_finished() and crossing.ground_at(hawk.pose.spot) == :water {
-    turn = turn_between(hawk.pose.heading, heading_for(hawk.pose.spot, aim, crossing.wind()))
-    lift = if ticks == 0 { gift / tick } else { 0.0 }
-    hawk.step(Command { bank: turn * 4.0, flaps: ticks < flaps }, lift, crossing)
-    ticks += 1
-  }
+// Where a hawk at sea comes to if it spends these flaps, and keeps aiming at a spot.
+fn end_of_glide(hawk: Hawk, aim: Vector, flaps: Int, gift: F64, crossing: Crossing) -> Ground {
+  (flown, _) =
+    fly_at(hawk, aim, crossing, it => crossing.ground_at(it) != :water, flaps: flaps, gift: gift)
+  crossing.ground_at(flown.pose.spot)
+}
 
-  crossing.ground_at(hawk.pose.spot)
+// A spot that's so far along the hawk's track that aiming at it holds the heading.
+fn dead_ahead(pose: Pose, crossing: Crossing) -> Vector {
+  pose.spot + (along(pose.heading) * airspeed + crossing.wind()) * 1e6
+}
+
+fn land_ahead(spot: Vector, crossing: Crossing) -> List<Ground> {
+  if crossing.is_island_next(spot) { [:island, :far_shore] } else { [:far_shore] }
 }
 
 // The land that's found by trying every fifth degree of the compass.
@@ -264,7 +267,8 @@ fn land_in_reach(hawk: Hawk, flaps: Int, gift: F64, crossing: Crossing) -> List<
 // README.md says that the advice's estimate may be out by this many meters of height.
 const leeway = 8.0
 
-test "what a low hawk at sea is told is borne out by flying every way" (
+// The next test flies the way back.
+test "a low hawk at sea is sent to land ahead that it can reach, and hears otherwise only if there's none" (
   crossing: Crossing,
   left: Reserve,
   seed: u16,
@@ -276,43 +280,63 @@ test "what a low hawk at sea is told is borne out by flying every way" (
   match advice_for(hawk, crossing) {
     :within_reach(:lighthouse, flaps) =>
       expect ahead.has(end_of_glide(hawk, crossing.landfall(pose.spot), flaps, leeway, crossing))
-    :within_reach(:straight_on, flaps) => {
-      aim = pose.spot + (along(pose.heading) * airspeed + crossing.wind()) * 1e6
-      expect ahead.has(end_of_glide(hawk, aim, flaps, 0.0, crossing))
-    }
+    :within_reach(:straight_on, flaps) =>
+      expect ahead.has(end_of_glide(hawk, dead_ahead(pose, crossing), flaps, 0.0, crossing))
     :within_reach(:nearest_shore, flaps) =>
       expect land_in_reach(hawk, flaps, leeway, crossing).any(it => ahead.has(it))
-    :turn_back(_) | :heading_back(_) => {
-      expect land_in_reach(hawk, left, leeway, crossing).any(it => not ahead.has(it))
+    :turn_back(_) | :heading_back(_) =>
       expect not land_in_reach(hawk, left, -leeway, crossing).any(it => ahead.has(it))
-    }
     :out_of_reach => expect land_in_reach(hawk, left, -leeway, crossing).is_empty()
     else => {}
   }
 }
 
-fn land_ahead(spot: Vector, crossing: Crossing) -> List<Ground> {
-  if crossing.is_island_next(spot) { [:island, :far_shore] } else { [:far_shore] }
+// The flaps that a player would spend on reading this.
+fn flaps_asked(words: Str) -> Int {
+  (before, some(_)) = words.cut_text(" more flap") else return 0
+  before.split_text(" ").list().last()?.to_int() else panic("there's no number")
+}
+
+test "a hawk that does just what it's told gets back to land, and needs every flap that's asked for" (
+  crossing: Crossing,
+  left: Reserve,
+  seed: u16,
+) {
+  set_time_limit(120s)
+  hawk = hawk_in_strait(crossing, left, seed)
+  pose = hawk.pose
+  words = told(hawk, crossing)
+  flaps = flaps_asked(words)
+  expect flaps <= left
+
+  behind = Ground.all.filter(it => it != :water and not land_ahead(pose.spot, crossing).has(it))
+  straight_on = dead_ahead(pose, crossing)
+  must_turn = words.contains("Turn back")
+  if not must_turn and not words.contains("back to land. Hold this heading") { return }
+  expect land_in_reach(hawk, flaps, leeway, crossing).any(it => behind.has(it))
+  if must_turn {
+    expect flaps == 0
+      or not land_in_reach(hawk, flaps - 1, -leeway, crossing).any(it => behind.has(it))
+    expect not behind.has(end_of_glide(hawk, straight_on, left, -1.0, crossing))
+  } else {
+    expect behind.has(end_of_glide(hawk, straight_on, flaps, 0.0, crossing))
+    expect flaps == 0 or end_of_glide(hawk, straight_on, flaps - 1, -1.0, crossing) == :water
+  }
 }
 
 // How long a hawk with height to spare takes to get to the land ahead. It keeps aiming at a spot,
 // or with none it flies level.
 fn seconds_to_land(pose: Pose, aim: Vector?, crossing: Crossing) -> F64 {
   ahead = land_ahead(pose.spot, crossing)
-  var hawk = Hawk.arriving(Pose { ..pose, height: 2000.0 }), ticks = 0
-  while not ahead.has(crossing.ground_at(hawk.pose.spot)) {
-    if hawk.has_finished() { return F64.infinity() }
+  hawk = Hawk.arriving(Pose { ..pose, height: 2000.0 })
 
-    // The spot is on the waterline, so a glide along the shore can touch it between two ticks.
-    if aim is some(spot) and hawk.pose.spot.distance_to(spot) < 2.0 { break }
-    turn = aim.map(
-      it => turn_between(hawk.pose.heading, heading_for(hawk.pose.spot, it, crossing.wind()))
-    )
-    hawk.step(Command { bank: (turn else 0.0) * 4.0 }, 0.0, crossing)
-    ticks += 1
-  }
+  // The aim is on the waterline, so a glide along the shore can touch it between two ticks.
+  (flown, ticks) = fly_at(hawk, aim, crossing, it => {
+    ahead.has(crossing.ground_at(it)) or (aim is some(spot) and it.distance_to(spot) < 2.0)
+  })
 
-  F64(ticks) * tick
+  is_there = flown.status == :flying or ahead.has(crossing.ground_at(flown.pose.spot))
+  if is_there { F64(ticks) * tick } else { F64.infinity() }
 }
 
 // This flies to the five likeliest spots on the shore.
@@ -403,37 +427,6 @@ test "on the Skerry, the light has only to last to the island until that's been 
     each((2000.0, 320.0, Advice.set_out), (6500.0, 270.0, Advice.nightfall(true)))
   pose = Pose { spot: Vector { y }, height: 800.0 }
   expect advice_for(hawk_with(pose, 12), :skerry, roosting: :ends_day, light: light) == advice
-}
-
-// The flaps that a player would spend on reading this.
-fn flaps_asked(words: Str) -> Int {
-  (before, some(_)) = words.cut_text(" more flap") else return 0
-  before.split_text(" ").list().last()?.to_int() else panic("there's no number")
-}
-
-test "a hawk that does just what it's told gets back to land, and needs every flap that's asked for" (
-  crossing: Crossing,
-  left: Reserve,
-  seed: u16,
-) {
-  set_time_limit(120s)
-  hawk = hawk_in_strait(crossing, left, seed)
-  pose = hawk.pose
-  words = told(hawk, crossing)
-  flaps = flaps_asked(words)
-  expect flaps <= left
-
-  behind = Ground.all.filter(it => it != :water and not land_ahead(pose.spot, crossing).has(it))
-  straight_on = pose.spot + (along(pose.heading) * airspeed + crossing.wind()) * 1e6
-  if words.contains("Turn back") {
-    expect land_in_reach(hawk, flaps, leeway, crossing).any(it => behind.has(it))
-    expect flaps == 0
-      or not land_in_reach(hawk, flaps - 1, -leeway, crossing).any(it => behind.has(it))
-    expect not behind.has(end_of_glide(hawk, straight_on, left, -1.0, crossing))
-  } else if words.contains("back to land. Hold this heading") {
-    expect behind.has(end_of_glide(hawk, straight_on, flaps, 0.0, crossing))
-    expect flaps == 0 or end_of_glide(hawk, straight_on, flaps - 1, -1.0, crossing) == :water
-  }
 }
 
 // `past` says whether the hawk was circling, and whether it was climbing, at each earlier pose.

@@ -1,8 +1,7 @@
 import ./crossing { Ground }
 import ./hawk { height_to_cross }
-import ./instinct { Instinct, Senses, Temper }
 import ./migration { Choice, Migration, begin }
-import ./sky { in_sight }
+import ./pilots { Pilot }
 import ./vector { turn_between }
 
 test "a flight is the same at any frame rate" {
@@ -188,14 +187,10 @@ test "a migrating hawk that gets across has no score for that crossing" {
 
 // Flies a leg to its end, as a careful hawk would.
 fn flown_by_instinct(leg: Leg) -> Progress {
-  temper = Temper { hand: 1.0, circle_radius: 44.0, patience: 20.0, credulity: 1.5, caution: 50.0 }
-  var flight = Flight.migrating(leg), instinct = Instinct(temper, leg.date)
+  var flight = Flight.migrating(leg), pilot = Pilot(leg.crossing, leg.date)
   while flight.ending is none {
-    pose = flight.player().pose
-    others = in_sight(pose, flight.sky.flock())
-    senses = Senses { pose, lift: flight.sky.felt_lift(), others, crossing: leg.crossing }
-    command = instinct.decide(senses)
-    if command.flaps or flight.player().status == :perched { flight.flap() }
+    command = pilot.decide(flight.player(), flight.sky.felt_lift(), flight.sky.flock())
+    if command.flaps { flight.flap() }
     flight.step(command.bank)
   }
 

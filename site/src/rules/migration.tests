@@ -93,7 +93,7 @@ test "the greatest date is followed by the least" {
   expect migration.choose(:next_morning).date == Int.min_value()
 }
 
-// The ticket's rules, written out plainly. An ending of none is a reload.
+// A migration's rules as README.md gives them, written out plainly. An ending of none is a reload.
 test "any migration goes as a plain model says" (flights: [(Ending?, Crag, Bool); 15]) {
   var (migration, leg) = begin(7)
   var day = 1, strait = 0, home = (0, 0), is_morning = true, flown = Set<(Crossing, Int)>()

@@ -1,31 +1,17 @@
 import ./air { Column, dusk }
+import ./pilots { Pilot, careful }
 import ./vector { along }
-
-const careful = Temper {
-  hand: 1.0,
-  circle_radius: 44.0,
-  patience: 20.0,
-  credulity: 1.5,
-  caution: 50.0,
-}
-
-// Flies the player's hawk by instinct.
-fn fly_by_instinct(crossing: Crossing, date: Int) -> Sky {
-  var sky = Sky(crossing, date), instinct = Instinct(careful, date)
-  while not sky.player.has_finished() and sky.time() < dusk {
-    pose = sky.player.pose
-    others = in_sight(pose, sky.flock())
-    command = instinct.decide(Senses { pose, lift: sky.felt_lift(), others, crossing })
-    sky.step(Command { ..command, flaps: command.flaps or sky.player.status == :perched })
-  }
-
-  sky
-}
 
 test "each crossing can be flown by feel and by watching" {
   set_time_limit(120s)
   crossing = each(Crossing.all)
-  expect fly_by_instinct(crossing, each(1, 2)).player.status == :across
+  date = each(1, 2)
+  var sky = Sky(crossing, date), pilot = Pilot(crossing, date)
+  while not sky.player.has_finished() and sky.time() < dusk {
+    sky.step(pilot.decide(sky.player, sky.felt_lift(), sky.flock()))
+  }
+
+  expect sky.player.status == :across
 }
 
 test "a hawk that blunders into a leaning column finds its core" {

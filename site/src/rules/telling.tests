@@ -1,6 +1,7 @@
-import ./hawk { Command, Hawk, heading_for }
+import ./hawk { Hawk }
 import ./migration { after, begin, end_flight }
-import ./vector { Vector, turn_between }
+import ./pilots { fly_at }
+import ./vector { Vector }
 
 expect perch_words(Perch { crossing: :sound }) == "the Sound’s first roost"
 expect perch_words(Perch { crossing: :skerry, crag: :island }) == "the Skerry’s island crag"
@@ -42,13 +43,8 @@ test "a day's story says where it began and how it ended" {
 fn gets_across(migration: Migration, crossing: Crossing) -> Bool {
   progress = migration.today.progress
   lighthouse = Vector { y: 2800.0 + crossing.width }
-  var hawk = Hawk.flying_on(progress.condition)
-  for _ in progress.ticks..18000 {
-    turn = turn_between(hawk.pose.heading, heading_for(hawk.pose.spot, lighthouse, crossing.wind()))
-    hawk.step(Command { bank: turn * 4.0 }, 0.0, crossing)
-  }
-
-  hawk.status == :across
+  (hawk, ticks) = fly_at(Hawk.flying_on(progress.condition), lighthouse, crossing, _ => false)
+  hawk.status == :across and progress.ticks + ticks <= 18000
 }
 
 test "a report warns of the light just when a hawk that flew on would be benighted" (
