@@ -1,6 +1,6 @@
 // The page's address, which is how a sky is shared.
 import test_tabs { BrowserTab, css, wait }
-import ./helpers { begin, give_up, open, text_of }
+import ./helpers { click_each, give_up, open, reload, single_crossing, text_of }
 import ./rules/crossing { Crossing }
 
 with test_tabs
@@ -15,7 +15,7 @@ fn reported_sky(tab: BrowserTab) -> (Text, Text) {
 
 test "after a new day on the Narrows, a reload gives that crossing and that day" {
   set_time_limit(120s)
-  tab = begin(crossing: "#narrows")
+  tab = single_crossing(:narrows)
   expect tab.address() == "/?crossing=narrows&day=1"
   give_up(tab)
   tab.click("New day")
@@ -60,7 +60,7 @@ test "however a flight begins, its address gives a friend that crossing and day"
     ["Crossings", css(if crossing == :sound { "#skerry" } else { "#sound" }), "Begin"],
   ]
   for buttons in ways {
-    for button in buttons { tab.click(button) }
+    click_each(tab, buttons)
     address = tab.address()
     sky = reported_sky(tab)
     friend = open(address)
@@ -87,8 +87,7 @@ test "the flock is the same after a reload, however long the title was left show
   tab.click("Begin")
   flock = flock_soon(tab)
   expect flock_soon(tab) != flock
-  tab.reload()
-  tab.set_frame_rate(4)
+  reload(tab)
   wait(3s)
   tab.click("Begin")
   expect flock_soon(tab) == flock

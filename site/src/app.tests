@@ -1,5 +1,6 @@
 import test_tabs { BrowserTab, becomes_true, css, open_tab, wait }
-import ./helpers { begin, give_up, text_of }
+import ./helpers { give_up, single_crossing, text_of }
+import ./rules/crossing { Crossing }
 
 with test_tabs
 
@@ -17,7 +18,7 @@ const flap_button = css(".flap")
 
 test "the hawk waits at its roost, and the panel says what the crossing will take" {
   set_time_limit(120s)
-  tab = begin()
+  tab = single_crossing()
   wait(1s)
 
   // It's 6 km at 14.9 m/s over the ground, sinking at 1.4 m/s.
@@ -32,13 +33,13 @@ test "the hawk waits at its roost, and the panel says what the crossing will tak
 
 test "on the Narrows, the panel says that it measures to the lighthouse" {
   set_time_limit(120s)
-  tab = begin(crossing: "#narrows")
+  tab = single_crossing(:narrows)
   expect text_of(tab, "dt:has(+ #distance), #distance") == "Lighthouse | 7.0 km"
 }
 
 test "on the Skerry, the panel measures to the island" {
   set_time_limit(120s)
-  tab = begin(crossing: "#skerry")
+  tab = single_crossing(:skerry)
 
   // It's 5.88 km at 12.88 m/s over the ground.
   expect tab.texts(css(".heights dd")) == ["210 m", "At roost", "5.9 km", "639 m"]
@@ -47,7 +48,7 @@ test "on the Skerry, the panel measures to the island" {
 
 test "Space spends one flap, however long it's held" {
   set_time_limit(120s)
-  tab = begin()
+  tab = single_crossing()
   tab.key_down("space")
   tab.key_repeat("space")
   tab.key_repeat("space")
@@ -59,7 +60,7 @@ test "Space spends one flap, however long it's held" {
 
 test "the button spends one flap, by mouse, finger, Enter or Space" {
   set_time_limit(120s)
-  tab = begin()
+  tab = single_crossing()
   tab.click(flap_button)
   tab.tap(flap_button)
   tab.press_in(flap_button, "enter")
@@ -70,7 +71,7 @@ test "the button spends one flap, by mouse, finger, Enter or Space" {
 
 test "an arrow banks, Down tightens the turn, and letting go levels out" {
   set_time_limit(120s)
-  tab = begin()
+  tab = single_crossing()
   tab.press("space")
   wait(3s)
   tab.key_down("right")
@@ -86,7 +87,7 @@ test "an arrow banks, Down tightens the turn, and letting go levels out" {
 
 test "one finger banks while another flaps, and an interrupted touch levels out" {
   set_time_limit(120s)
-  tab = begin()
+  tab = single_crossing()
   tab.press("space")
   wait(3s)
   tab.finger_down(css("#sky"), 1000.0, 400.0)
@@ -101,7 +102,7 @@ test "one finger banks while another flaps, and an interrupted touch levels out"
 
 test "a pause stops the hawk, and a key that's let go meanwhile doesn't stick" {
   set_time_limit(120s)
-  tab = begin()
+  tab = single_crossing()
   tab.press("space")
   wait(3s)
   tab.key_down("right")
@@ -118,7 +119,7 @@ test "a pause stops the hawk, and a key that's let go meanwhile doesn't stick" {
 
 test "Escape leaves the flight paused, however long it's held" {
   set_time_limit(120s)
-  tab = begin()
+  tab = single_crossing()
   tab.key_down("escape")
   for _ in 0..4 { tab.key_repeat("escape") }
   tab.key_up("escape")
@@ -127,7 +128,7 @@ test "Escape leaves the flight paused, however long it's held" {
 
 test "a pause ends for a new press, and not for a key that was already down" {
   set_time_limit(120s)
-  tab = begin()
+  tab = single_crossing()
   for key in ["space", "enter", "escape"] {
     tab.key_down(key)
     tab.press("p")
@@ -141,7 +142,7 @@ test "a pause ends for a new press, and not for a key that was already down" {
 
 test "leaving the tab pauses the flight" {
   set_time_limit(120s)
-  tab = begin()
+  tab = single_crossing()
   tab.hide()
   tab.show()
   expect tab.is_visible("Fly on")
@@ -149,7 +150,7 @@ test "leaving the tab pauses the flight" {
 
 test "another try starts from the roost, with nothing left over from the last" {
   set_time_limit(120s)
-  tab = begin()
+  tab = single_crossing()
   tab.press("space")
   wait(1s)
   tab.press("space")
@@ -162,7 +163,7 @@ test "another try starts from the roost, with nothing left over from the last" {
 
 test "from above, the roost falls behind, and to the left after a turn to the right" {
   set_time_limit(120s)
-  tab = begin()
+  tab = single_crossing()
   tab.press("space")
   uses_mouse = each(false, true)
   tab.point_at(css("#sky"), 790.0, 400.0)
@@ -185,8 +186,8 @@ fn is_marked(tab: BrowserTab, x: F64, y: F64) -> Bool {
 
 test "from above, the landfall is marked at the top of the rim, and moves left as the hawk goes right" {
   set_time_limit(120s)
-  (crossing, distance) = each(("#narrows", 7000.0), ("#skerry", 5880.0))
-  tab = begin(crossing: crossing)
+  (crossing, distance) = each((Crossing.narrows, 7000.0), (Crossing.skerry, 5880.0))
+  tab = single_crossing(crossing)
   wait(250ms)
   expect is_marked(tab, 136.0, 544.0)
   tab.press("space")
@@ -202,7 +203,7 @@ test "from above, the landfall is marked at the top of the rim, and moves left a
 
 test "the advice moves on once the hawk is in the air" {
   set_time_limit(120s)
-  tab = begin()
+  tab = single_crossing()
   expect tab.has_text(css(".coach"), "flap to take off")
   tab.press("space")
   wait(500ms)
@@ -211,7 +212,7 @@ test "the advice moves on once the hawk is in the air" {
 
 test "with no flaps left, the page says to turn back, and then that it's too late" {
   set_time_limit(5m)
-  tab = begin()
+  tab = single_crossing()
   tab.resize(360, 500)
   for _ in 0..12 { tab.press("space") }
   expect becomes_true(60s, () => text_of(tab, "#height") == "149 m")
@@ -222,7 +223,7 @@ test "with no flaps left, the page says to turn back, and then that it's too lat
 
 test "a new day is another day, and a flight that's given up sets no best" {
   set_time_limit(120s)
-  tab = begin(crossing: "#narrows")
+  tab = single_crossing(:narrows)
   give_up(tab)
   expect text_of(tab, ".eyebrow") == "The Narrows · day 1"
   tab.click("New day")
@@ -234,7 +235,7 @@ test "a new day is another day, and a flight that's given up sets no best" {
 
 test "M mutes the sound, and that's remembered" {
   set_time_limit(120s)
-  tab = begin()
+  tab = single_crossing()
   expect tab.is_visible("Mute")
   tab.press("m")
   tab.reload()
@@ -244,5 +245,5 @@ test "M mutes the sound, and that's remembered" {
 
 test "random clicks and keys break nothing" {
   set_time_limit(5m)
-  begin().run_random_steps(30)
+  single_crossing().run_random_steps(30)
 }

@@ -1,24 +1,13 @@
 // A migration's later crossings, on the page. Each test starts from a migration that was kept.
-import test_tabs { BrowserTab, becomes_true, css, wait }
-import ./helpers { continued, first_date_in_address, give_up, reload, standing, text_of }
-import ./rules/flight { Ending }
+import test_tabs { BrowserTab, css, wait }
+import ./helpers {
+  click_each, continued, first_date_in_address, flying_on, give_up, glide_to_report, outcome,
+  reload, standing, text_of,
+}
 import ./rules/journal { Tally }
-import ./rules/migration { Migration, after, begin, end_flight }
+import ./rules/migration { across_after, across_the_sound }
 
 with test_tabs
-
-fn across_the_sound(height: F64, flaps: Int = 5, beats_due: Int = 0) -> Migration {
-  var migration = begin(100).0
-  end_flight(edit migration, :across, flaps: flaps, height: height, beats_due: beats_due)
-  migration
-}
-
-// The report's heading and buttons, once the hawk has glided as far as it's going to.
-fn glide_to_report(tab: BrowserTab) -> Text {
-  tab.press("down")
-  expect becomes_true(3m, () => tab.count(css(".report")) == 1)
-  text_of(tab, "h1, .report footer button")
-}
 
 fn flock_row(tab: BrowserTab) -> List<Int> {
   List.filled_by(35, i => tab.color_at(css("#sky"), 5.0 + F64(i) * 10.0, 122.0).r)
@@ -26,8 +15,7 @@ fn flock_row(tab: BrowserTab) -> List<Int> {
 
 test "a hawk that flies on is as it was, and nothing changes until it's steered or flaps" {
   set_time_limit(5m)
-  tab = continued(across_the_sound(96.0))
-  tab.click("Fly on")
+  tab = flying_on(across_the_sound())
   wait(500ms)
   picture = flock_row(tab)
   tab.press("p")
@@ -49,8 +37,7 @@ test "a hawk that flies on is as it was, and nothing changes until it's steered 
 
 test "the fields show through the crag that's behind a hawk that flies on" {
   set_time_limit(120s)
-  tab = continued(across_the_sound(20.0))
-  tab.click("Fly on")
+  tab = flying_on(across_the_sound(height: 20.0))
   wait(500ms)
   color = tab.color_at(css("#sky"), 180.0, 230.0)
   expect color.g > color.r
@@ -58,8 +45,7 @@ test "the fields show through the crag that's behind a hawk that flies on" {
 
 test "the replay of a hawk that flew on runs from that time of day" {
   set_time_limit(120s)
-  tab = continued(across_the_sound(96.0))
-  tab.click("Fly on")
+  tab = flying_on(across_the_sound())
   tab.press("down")
   wait(2500ms)
   give_up(tab)
@@ -73,7 +59,7 @@ test "the replay of a hawk that flew on runs from that time of day" {
 
 test "a hawk with no flaps left gets the height that's still to come, or else can roost" {
   set_time_limit(120s)
-  tab = continued(across_the_sound(20.0, flaps: 12, beats_due: 10))
+  tab = continued(across_the_sound(flaps: 12, height: 20.0, beats_due: 10))
   if each(false, true) {
     tab.click("Roost here")
     expect standing(tab) == "210 m | Day 2 of 5 | 60:00 | Flap · 12 left"
@@ -92,11 +78,11 @@ test "a hawk with no flaps left gets the height that's still to come, or else ca
 
 test "a hawk that flies into the cape's crag starts the next morning there" {
   set_time_limit(5m)
-  tab = continued(across_the_sound(230.0, flaps: 10))
-  tab.click("Fly on")
+  tab = flying_on(across_the_sound(flaps: 10, height: 230.0))
 
   // The crosswind carries a straight glide onto that crag.
-  expect glide_to_report(tab) == "Roosted for the night | Next morning | Crossings"
+  glide_to_report(tab)
+  expect outcome(tab) == "Roosted for the night | Next morning | Crossings"
   tab.click("Next morning")
   expect standing(tab) == "120 m | Day 2 of 5 | 60:00 | Flap · 12 left"
   give_up(tab)
@@ -107,12 +93,9 @@ test "a hawk that flies into the cape's crag starts the next morning there" {
 
 test "on the fifth day, a hawk that gets across the Narrows can only fly on" {
   set_time_limit(5m)
-  var migration = after([:ditched, :ditched, :ditched, :ditched])
-  _ = migration.choose(:next_morning)
-  end_flight(edit migration, :across, height: 780.0)
-  tab = continued(migration)
-  tab.click("Fly on")
-  expect glide_to_report(tab) == "Across! | Fly on | Crossings"
+  tab = flying_on(across_the_sound(day: 5, height: 780.0))
+  glide_to_report(tab)
+  expect outcome(tab) == "Across! | Fly on | Crossings"
 
   // What the report says is left is what the hawk has, even after a reload.
   [height, flaps, light] = tab.texts(css("#remaining dd")) else panic("three things are left")
@@ -127,15 +110,11 @@ test "on the fifth day, a hawk that gets across the Narrows can only fly on" {
 
 test "a low hawk hears that a roost ends the day, and on the fifth day hears of none" {
   set_time_limit(120s)
-  (lost_days, advice) = each(
-    (3, "You’re low! Flap, find lift, or fly into a crag to roost, which ends the day."),
-    (4, "You’re low! Flap, or find lift."),
+  (day, advice) = each(
+    (4, "You’re low! Flap, find lift, or fly into a crag to roost, which ends the day."),
+    (5, "You’re low! Flap, or find lift."),
   )
-  var migration = after(List.filled(lost_days, Ending.ditched))
-  _ = migration.choose(:next_morning)
-  end_flight(edit migration, :across, height: 40.0)
-  tab = continued(migration)
-  tab.click("Fly on")
+  tab = flying_on(across_the_sound(day: day, height: 40.0))
   tab.press("down")
   wait(500ms)
   expect text_of(tab, ".coach") == advice
@@ -143,12 +122,10 @@ test "a low hawk hears that a roost ends the day, and on the fifth day hears of 
 
 test "getting across the Skerry completes the migration, and sets its best and no other" {
   set_time_limit(10m)
-  var migration = after([:across, :roosted, :ditched])
-  _ = migration.choose(:next_morning)
-  end_flight(edit migration, :across, flaps: 4, height: 1300.0)
-  tab = continued(migration, best: Tally { days: 3, flaps: 15, seconds: 600 })
-  tab.click("Fly on")
-  expect glide_to_report(tab) == "Migration complete | New migration | Crossings"
+  migration = across_after([:across, :roosted, :ditched], flaps: 4, height: 1300.0)
+  tab = flying_on(migration, best: Tally { days: 3, flaps: 15, seconds: 600 })
+  glide_to_report(tab)
+  expect outcome(tab) == "Migration complete | New migration | Crossings"
   expect tab.texts(css(".days p")) == [
     "From the Sound’s first roost. Roosted on the Narrows’ cape crag.",
     "From the Narrows’ cape crag. Lost on the Narrows: down in the sea.",
@@ -180,12 +157,10 @@ test "getting across the Skerry completes the migration, and sets its best and n
 
 test "after a completed migration, New migration begins another and keeps the best that was just set" {
   set_time_limit(10m)
-  var migration = after([:across])
-  _ = migration.choose(:fly_on)
-  end_flight(edit migration, :across, flaps: 4, height: 1300.0)
-  tab = continued(migration, best: Tally { days: 2, flaps: 0, seconds: 600 })
-  tab.click("Fly on")
-  expect glide_to_report(tab) == "Migration complete | New migration | Crossings"
+  migration = across_after([:across], flaps: 4, height: 1300.0)
+  tab = flying_on(migration, best: Tally { days: 2, flaps: 0, seconds: 600 })
+  glide_to_report(tab)
+  expect outcome(tab) == "Migration complete | New migration | Crossings"
   [_, _, time] = tab.texts(css("#totals dd")) else panic("a score has three figures")
   tab.click("New migration")
   expect standing(tab) == "210 m | Day 1 of 5 | 60:00 | Flap · 12 left"
@@ -197,8 +172,7 @@ test "after a completed migration, New migration begins another and keeps the be
 
 test "only steering or a flap ends the wait, even a flap that the hawk hasn't got" {
   set_time_limit(120s)
-  tab = continued(across_the_sound(300.0, flaps: 12))
-  tab.click("Fly on")
+  tab = flying_on(across_the_sound(flaps: 12, height: 300.0))
   for key in ["m", "ctrl+right", "x"] { tab.press(key) }
   wait(2s)
   expect standing(tab) == "300 m | Day 1 of 5 | 50:30 | Flap · 0 left"
@@ -210,8 +184,7 @@ test "only steering or a flap ends the wait, even a flap that the hawk hasn't go
 
 test "a wait that's given up doesn't hold up the next flight" {
   set_time_limit(120s)
-  tab = continued(across_the_sound(300.0))
-  tab.click("Fly on")
+  tab = flying_on(across_the_sound(height: 300.0))
   give_up(tab)
   expect text_of(tab, "#outlook")
     == "This day is lost. The next morning starts on the Sound’s first roost."
@@ -220,7 +193,7 @@ test "a wait that's given up doesn't hold up the next flight" {
     wait(2s)
     expect text_of(tab, "#day, #light") == "Day 2 of 5 | 59:52"
   } else {
-    for button in ["Crossings", css("#skerry"), "Begin"] { tab.click(button) }
+    click_each(tab, ["Crossings", css("#skerry"), "Begin"])
     expect tab.address() == "/?crossing=skerry&day=100"
   }
 

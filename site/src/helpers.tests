@@ -1,22 +1,101 @@
+// How the page's tests open it, drive it and read it. The migrations that they start from are built
+// in rules/migration.tests.
 import json
-import test_tabs { BrowserTab, css, open_blank_tab, open_tab, wait }
+import test_tabs { BrowserTab, becomes_true, css, open_blank_tab, open_tab, wait }
+import ./rules/crossing { Crossing }
 import ./rules/flight { Flight }
 import ./rules/instinct { Temper }
 import ./rules/journal { Journal, Tally }
 import ./rules/migration { Migration }
 import ./rules/pilots { Pilot, careful }
 
-// Starts a flight. Frames are costly in a test, so there are only four a second.
-pub fn begin(crossing: Str = "#sound", date: Int = 1) -> BrowserTab {
-  tab = open_tab("/?day={date}")
-  tab.set_frame_rate(4)
-  wait(500ms)
-  tab.click(css(crossing))
-  tab.click("Begin")
+// Frames are costly in a test, so there are only four a second.
+const frame_rate = 4
+
+pub fn open(address: Str) -> BrowserTab {
+  tab = open_tab(address)
+  tab.set_frame_rate(frame_rate)
   tab
 }
 
+// The title, in a browser that has kept this journal.
+pub fn open_with(journal: Journal, address: Str = "/?crossing=migration&day=100") -> BrowserTab {
+  tab = open_blank_tab()
+  tab.store(:local, "migration", json.encode(journal))
+  tab.visit(address)
+  tab.set_frame_rate(frame_rate)
+  tab
+}
+
+pub fn reload(tab: BrowserTab) {
+  tab.reload()
+  tab.set_frame_rate(frame_rate)
+}
+
+// These two choose on the title, and leave the hawk on its first roost.
+pub fn single_crossing(crossing: Crossing = :sound, date: Int = 1) -> BrowserTab {
+  chosen_on_title(crossing.name, date)
+}
+
+pub fn new_migration(date: Int = 100) -> BrowserTab { chosen_on_title("migration", date) }
+
+fn chosen_on_title(id: Str, date: Int) -> BrowserTab {
+  tab = open("/?day={date}")
+  wait(500ms)
+  click_each(tab, [css("#{id}"), "Begin"])
+  tab
+}
+
+// A small window, which is quick to draw, at this migration's last report.
+pub fn continued(migration: Migration, best: Tally? = none) -> BrowserTab {
+  tab = open_with(Journal { migration, best })
+  tab.resize(360, 500)
+  tab.click("Continue")
+  tab
+}
+
+// The same, with the sky waiting over the next crossing.
+pub fn flying_on(migration: Migration, best: Tally? = none) -> BrowserTab {
+  tab = continued(migration, best: best)
+  tab.click("Fly on")
+  tab
+}
+
+// The same, with the hawk on the next morning's roost.
+pub fn next_morning(migration: Migration) -> BrowserTab {
+  tab = continued(migration)
+  tab.click("Next morning")
+  tab
+}
+
+pub fn click_each(tab: BrowserTab, buttons: [Text]) {
+  for button in buttons { tab.click(button) }
+}
+
+pub fn give_up(tab: BrowserTab) { click_each(tab, ["Pause", "Give up and see the air"]) }
+
+pub fn wait_for_report(tab: BrowserTab, limit: Duration) {
+  expect becomes_true(limit, () => tab.count(css(".report")) == 1)
+}
+
+// Ends the wait without a turn, and lets the hawk glide as far as it's going to.
+pub fn glide_to_report(tab: BrowserTab) {
+  tab.press("down")
+  wait_for_report(tab, 3m)
+}
+
 pub fn text_of(tab: BrowserTab, selector: Str) -> Text { tab.texts(css(selector)).join(" | ") }
+
+// The height, the day, the light and the flaps that a migrating hawk is shown to have.
+pub fn standing(tab: BrowserTab) -> Text { text_of(tab, "#height, #day, #light, #flaps") }
+
+// A report's heading and its buttons.
+pub fn outcome(tab: BrowserTab) -> Text { text_of(tab, "h1, .report footer button") }
+
+pub fn first_date_in_address(tab: BrowserTab) -> Int {
+  tab.address().strip_prefix("/?crossing=migration&day=")?.to_int()
+    else panic("it names no migration")
+}
 
 // Each line of advice that's given from now until the flight ends, if nothing more is pressed.
 pub fn advice_to_the_end(tab: BrowserTab) -> List<Text> {
@@ -27,11 +106,6 @@ pub fn advice_to_the_end(tab: BrowserTab) -> List<Text> {
   }
 
   heard
-}
-
-pub fn give_up(tab: BrowserTab) {
-  tab.click("Pause")
-  tab.click("Give up and see the air")
 }
 
 // Flies the Sound with the arrow keys. A pilot flies a twin of the page's flight, and
@@ -74,40 +148,4 @@ fn hold_only(tab: BrowserTab, keys: [Text], edit held: List<Text>) {
   }
 
   held = keys
-}
-
-pub fn open(address: Str) -> BrowserTab {
-  tab = open_tab(address)
-  tab.set_frame_rate(4)
-  tab
-}
-
-// The title, in a browser that has kept this journal.
-pub fn open_with(journal: Journal, address: Str = "/?crossing=migration&day=100") -> BrowserTab {
-  tab = open_blank_tab()
-  tab.store(:local, "migration", json.encode(journal))
-  tab.visit(address)
-  tab.set_frame_rate(4)
-  tab
-}
-
-// A small window, which is quick to draw, at this migration's last report.
-pub fn continued(migration: Migration, best: Tally? = none) -> BrowserTab {
-  tab = open_with(Journal { migration, best })
-  tab.resize(360, 500)
-  tab.click("Continue")
-  tab
-}
-
-pub fn reload(tab: BrowserTab) {
-  tab.reload()
-  tab.set_frame_rate(4)
-}
-
-// The height, the day, the light and the flaps that a migrating hawk is shown to have.
-pub fn standing(tab: BrowserTab) -> Text { text_of(tab, "#height, #day, #light, #flaps") }
-
-pub fn first_date_in_address(tab: BrowserTab) -> Int {
-  tab.address().strip_prefix("/?crossing=migration&day=")?.to_int()
-    else panic("it names no migration")
 }

@@ -1,12 +1,12 @@
 // A whole crossing on the page. It takes a couple of minutes, so it has a file to itself.
 import test_tabs { css, wait }
-import ./helpers { begin, fly_with_keys, text_of }
+import ./helpers { fly_with_keys, single_crossing, text_of }
 
 with test_tabs
 
 test "the Sound can be crossed with the arrow keys" {
   set_time_limit(10m)
-  tab = begin()
+  tab = single_crossing()
   tab.resize(360, 640)
   fly_with_keys(tab, 300)
   wait(2s)

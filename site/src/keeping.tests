@@ -1,23 +1,18 @@
 // The migration that the browser keeps, through reloads and other tabs.
 import json
 import test_tabs { BrowserTab, css, wait }
-import ./helpers { first_date_in_address, give_up, open, open_with, reload, standing, text_of }
-import ./rules/flight { Ending }
+import ./helpers {
+  click_each, continued, first_date_in_address, give_up, next_morning, open, open_with, outcome,
+  reload, standing, text_of,
+}
 import ./rules/journal { Journal }
-import ./rules/migration { after }
+import ./rules/migration { across_the_sound, after, days_lost, flying_after }
 
 with test_tabs
 
-// Across the Sound at 9:30 on day 100, at 96 m and with 7 flaps left.
-fn across_the_sound() -> BrowserTab { open_with(Journal { migration: after([:across]) }) }
-
-fn click_each(tab: BrowserTab, buttons: [Text]) {
-  for button in buttons { tab.click(button) }
-}
-
 test "the title, a single crossing and a reload gain a hawk nothing, and a reload in flight loses the day" {
   set_time_limit(5m)
-  tab = across_the_sound()
+  tab = open_with(Journal { migration: across_the_sound() })
   click_each(tab, ["Continue", "Crossings", css("#skerry")])
   expect text_of(tab, ".starts > *") == "Begin"
   tab.click("Begin")
@@ -26,7 +21,7 @@ test "the title, a single crossing and a reload gain a hawk nothing, and a reloa
   expect text_of(tab, ".starts > *") == "Day 1 of 5, across the Sound | Continue | Begin"
   tab.click("Continue")
   expect text_of(tab, "#remaining dd") == "96 m | 7 | 50:30"
-  expect text_of(tab, "h1, .report footer button") == "Across! | Fly on | Roost here | Crossings"
+  expect outcome(tab) == "Across! | Fly on | Roost here | Crossings"
   tab.click("Fly on")
   expect standing(tab) == "96 m | Day 1 of 5 | 50:30 | Flap · 7 left"
   expect tab.address() == "/?crossing=migration&day=100"
@@ -37,8 +32,7 @@ test "the title, a single crossing and a reload gain a hawk nothing, and a reloa
     reload(tab)
     expect text_of(tab, "#kept") == "Day 2 of 5, on the Sound’s first roost"
     tab.click("Continue")
-    expect text_of(tab, "h1, .report footer button")
-      == "Flight cut short | Next morning | Crossings"
+    expect outcome(tab) == "Flight cut short | Next morning | Crossings"
   }
 
   tab.click("Next morning")
@@ -53,20 +47,19 @@ test "closing the page loses the day, even if the hawk is perched or waiting" {
     ("Fly on", "Day 2 of 5, on the Sound’s first roost"),
     ("Roost here", "Day 3 of 5, on the Narrows’ first roost"),
   )
-  tab = across_the_sound()
-  click_each(tab, ["Continue", choice])
+  tab = continued(across_the_sound())
+  tab.click(choice)
   tab.close()
   expect text_of(open("/?crossing=migration"), "#kept") == kept
 }
 
 test "a reload on the fifth day brings winter" {
   set_time_limit(120s)
-  tab = open_with(Journal { migration: after([:ditched, :ditched, :ditched, :ditched]) })
-  click_each(tab, ["Continue", "Next morning"])
+  tab = next_morning(after(days_lost(4)))
   reload(tab)
   expect text_of(tab, ".starts button") == "Last report | Begin"
   tab.click("Last report")
-  expect text_of(tab, "h1, .report footer button") == "Winter came | New migration | Crossings"
+  expect outcome(tab) == "Winter came | New migration | Crossings"
   click_each(tab, ["Crossings", "Begin"])
   expect text_of(tab, "#day") == "Day 1 of 5"
 }
@@ -86,10 +79,10 @@ test "another day's address discards nothing, and Begin asks first" {
 
 test "Enter on the title continues a kept migration, and asks nothing" {
   set_time_limit(120s)
-  tab = across_the_sound()
+  tab = open_with(Journal { migration: across_the_sound() })
   tab.press("enter")
   expect tab.count(css("dialog")) == 0
-  expect text_of(tab, "h1, .report footer button") == "Across! | Fly on | Roost here | Crossings"
+  expect outcome(tab) == "Across! | Fly on | Roost here | Crossings"
 }
 
 test "with none kept, Enter begins one" {
@@ -101,9 +94,7 @@ test "with none kept, Enter begins one" {
 
 test "however the title opens, the focus is on its highlighted button" {
   set_time_limit(120s)
-  var cut_short = after(List.filled(4, Ending.ditched))
-  _ = cut_short.choose(:next_morning)
-  migration = each(none, some(after([:ditched])), some(cut_short))
+  migration = each(none, some(after([:ditched])), some(flying_after(days_lost(4))))
   tab = open_with(
     Journal { migration },
     address: each("/?crossing=migration", "/?crossing=narrows"),
@@ -119,7 +110,7 @@ test "however the title opens, the focus is on its highlighted button" {
 
 test "choosing a crossing with the keyboard leaves the focus on it" {
   set_time_limit(120s)
-  tab = across_the_sound()
+  tab = open_with(Journal { migration: across_the_sound() })
   for choice in ["#sound", "#migration", "#skerry"] {
     tab.press_in(css(choice), "enter")
     expect tab.is_focused(css(choice))
@@ -152,7 +143,7 @@ test "a browser that has only the crossings' bests shows them all, and nothing t
 
 test "of two tabs at the same report, only one can fly on" {
   set_time_limit(120s)
-  first = across_the_sound()
+  first = open_with(Journal { migration: across_the_sound() })
   second = open("/?crossing=migration&day=100")
   for tab in [first, second] { tab.click("Continue") }
   first.click("Fly on")
@@ -167,8 +158,7 @@ test "of two tabs at the same report, only one can fly on" {
 
 test "a tab that hasn't heard of another's flight can't fly in that air, or save over it" {
   set_time_limit(120s)
-  tab = across_the_sound()
-  tab.click("Continue")
+  tab = continued(across_the_sound())
   is_flying = each(false, true)
   if is_flying { tab.click("Fly on") }
   elsewhere = json.encode(Journal { migration: after([:across, :ditched, :roosted]) })
@@ -180,9 +170,7 @@ test "a tab that hasn't heard of another's flight can't fly in that air, or save
 
 // The last report of a migration whose fifth day was cut short.
 fn at_last_report() -> BrowserTab {
-  var migration = after(List.filled(4, Ending.ditched))
-  _ = migration.choose(:next_morning)
-  tab = open_with(Journal { migration })
+  tab = open_with(Journal { migration: flying_after(days_lost(4)) })
   tab.click("Last report")
   tab
 }
@@ -212,9 +200,9 @@ test "New migration doesn't replace one that another tab has begun" {
 
 test "a migration goes on in its tab when the browser can't save it" {
   set_time_limit(120s)
-  tab = across_the_sound()
+  tab = continued(across_the_sound())
   tab.set_storage_full(true)
-  click_each(tab, ["Continue", "Fly on"])
+  tab.click("Fly on")
   give_up(tab)
   tab.click("Next morning")
   expect text_of(tab, "#day") == "Day 2 of 5"
@@ -222,8 +210,7 @@ test "a migration goes on in its tab when the browser can't save it" {
 
 test "random clicks, keys and reloads break nothing in a migration" {
   set_time_limit(5m)
-  tab = across_the_sound()
-  tab.click("Continue")
+  tab = continued(across_the_sound())
   tab.run_random_steps(30)
 }
 

@@ -1,12 +1,16 @@
 // The panels, in every window from 320 by 450 up, and from 568 by 320 up.
 import math { tau }
 import test_tabs { BoundingBox, BrowserTab, becomes_true, css, wait }
-import ./helpers { begin, give_up, open_with }
+import ./helpers {
+  continued, flying_on, give_up, new_migration, next_morning, open_with, single_crossing,
+}
 import ./paint/camera { Camera, Dot, Screen, Shot }
 import ./paint/overhead { place_overhead }
 import ./rules/crossing { Crossing }
 import ./rules/journal { Journal, Tally }
-import ./rules/migration { Migration, after, end_flight }
+import ./rules/migration {
+  Migration, across_after, across_the_sound, after, days_lost, roosted_on_the_island,
+}
 import ./rules/vector { Vector, along }
 
 with test_tabs
@@ -70,7 +74,7 @@ fn places_of_hawk(screen: Screen) -> List<BoundingBox> {
 
 test "in flight, the panels keep clear of each other, the view from above and the hawk" {
   set_time_limit(5m)
-  tab = begin(crossing: each("#sound", "#migration"), date: 3)
+  tab = if each(false, true) { new_migration(date: 3) } else { single_crossing(date: 3) }
 
   // This is tried at the roost, and with the longest advice that there is.
   if each(false, true) {
@@ -92,12 +96,7 @@ test "so they do for a hawk that's waiting to fly on, and one that's advised to 
     (50.0, 570s, some("You’re low")),
     (800.0, 55m, some("Night will fall")),
   )
-  var migration = after([:ditched])
-  _ = migration.choose(:next_morning)
-  end_flight(edit migration, :across, time: time, height: height)
-  tab = open_with(Journal { migration })
-  tab.click("Continue")
-  tab.click("Fly on")
+  tab = flying_on(across_the_sound(day: 2, time: time, height: height))
   if advice is some(gist) {
     tab.press("down")
     expect becomes_true(1s, () => tab.has_text(css(".coach"), "ends the day"))
@@ -124,7 +123,7 @@ fn screens_that_fail_in_flight(tab: BrowserTab) -> List<Screen> {
 
 test "a hawk that outruns the camera shows in front of the view from above" {
   set_time_limit(5m)
-  tab = begin(crossing: "#narrows", date: 3)
+  tab = single_crossing(:narrows, date: 3)
   tab.resize(450, 450)
   for _ in 0..12 { tab.press("space") }
 
@@ -145,7 +144,7 @@ test "a hawk that outruns the camera shows in front of the view from above" {
 
 test "in the replay, the panels keep clear of each other, and a long report shows its buttons" {
   set_time_limit(5m)
-  tab = begin()
+  tab = single_crossing()
   if each(false, true) {
     tab.resize(320, 450)
     for _ in 0..12 { tab.press("space") }
@@ -165,17 +164,13 @@ test "in the replay, the panels keep clear of each other, and a long report show
 
 test "a migration's report shows its figures, its map and its buttons" {
   set_time_limit(5m)
-  var at_dusk = after([:across, :roosted])
-  _ = at_dusk.choose(:next_morning)
-  end_flight(edit at_dusk, :across, time: 55m)
   (migration, choice): (Migration, Text?) = each(
     (after([:across]), none),
-    (at_dusk, none),
+    (across_after([:across, :roosted], time: 55m), none),
     (after([:across, :roosted]), some("Next morning")),
-    (after([:ditched, :ditched, :ditched, :ditched]), some("Next morning")),
+    (after(days_lost(4)), some("Next morning")),
   )
-  tab = open_with(Journal { migration })
-  tab.click("Continue")
+  tab = continued(migration)
   if choice is some(button) {
     tab.click(button)
     give_up(tab)
@@ -220,20 +215,11 @@ test "the title fits" {
   expect failing == []
 }
 
-// The pause dialog's warning is longest here.
-fn on_the_island() -> BrowserTab {
-  var migration = after([:across, :across])
-  _ = migration.choose(:fly_on)
-  end_flight(edit migration, :roosted, crag: :island)
-  tab = open_with(Journal { migration })
-  tab.click("Continue")
-  tab.click("Next morning")
-  tab
-}
-
 test "the pause dialog fits" {
   set_time_limit(5m)
-  tab = if each(false, true) { on_the_island() } else { begin() }
+
+  // Its warning is longest on the island.
+  tab = if each(false, true) { next_morning(roosted_on_the_island()) } else { single_crossing() }
   tab.press("p")
   wait(1s)
   failing = screens_that_fail(tab, screen => {

@@ -1,11 +1,11 @@
 // A migration's days, on the page.
 import test_tabs { BrowserTab, css, wait }
 import ./helpers {
-  begin, first_date_in_address, give_up, open, open_with, reload, standing, text_of,
+  click_each, continued, first_date_in_address, give_up, new_migration, next_morning, open, outcome,
+  reload, standing, text_of,
 }
 import ./rules/flight { Ending }
-import ./rules/journal { Journal }
-import ./rules/migration { after }
+import ./rules/migration { after, days_lost }
 
 with test_tabs
 
@@ -23,13 +23,12 @@ test "a migration begins on the Sound's first roost, and its light runs while th
 
 test "landing at a roost ends the day, and the next starts there with twelve flaps" {
   set_time_limit(120s)
-  tab = begin(crossing: "#migration", date: 100)
+  tab = new_migration()
   tab.press("space")
   tab.key_down("left")
   tab.key_down("down")
   wait(5s)
-  expect text_of(tab, "h1, .report footer button")
-    == "Roosted for the night | Next morning | Crossings"
+  expect outcome(tab) == "Roosted for the night | Next morning | Crossings"
   expect tab.is_visible("The air that was there all along")
   tab.click("Next morning")
   expect standing(tab) == "210 m | Day 2 of 5 | 60:00 | Flap · 12 left"
@@ -38,7 +37,7 @@ test "landing at a roost ends the day, and the next starts there with twelve fla
 
 test "giving up on five mornings brings winter" {
   set_time_limit(5m)
-  tab = begin(crossing: "#migration", date: 100)
+  tab = new_migration()
   for day in 1..=4 {
     tab.click("Pause")
     expect tab.has_text(css("dialog"), "Giving up loses the day, and so does closing or reloading")
@@ -52,7 +51,7 @@ test "giving up on five mornings brings winter" {
   }
 
   give_up(tab)
-  expect text_of(tab, "h1, .report footer button") == "Winter came | New migration | Crossings"
+  expect outcome(tab) == "Winter came | New migration | Crossings"
   expect tab.texts(css(".days .lost p"))
     == List.filled(5, "From the Sound’s first roost. Lost on the Sound: flight given up.")
   tab.click("Crossings")
@@ -62,7 +61,7 @@ test "giving up on five mornings brings winter" {
 test "after winter, New migration begins one at once on a random day, even in a small window" {
   set_time_limit(5m)
   (width, height) = each((320, 450), (568, 320))
-  tab = begin(crossing: "#migration", date: 100)
+  tab = new_migration()
   tab.resize(width, height)
   for _ in 0..4 {
     give_up(tab)
@@ -86,7 +85,7 @@ test "after winter, New migration begins one at once on a random day, even in a 
 
 test "a single crossing after a migration is on the first day, and has no day count" {
   set_time_limit(120s)
-  tab = begin(crossing: "#migration", date: 100)
+  tab = new_migration()
   give_up(tab)
   tab.click("Next morning")
   give_up(tab)
@@ -119,17 +118,14 @@ test "the map shows the hawk, the roost that it would fall back to and the days 
     ([:across, :across], 14.2, 0.6, 1),
     ([:across, :roosted, :across, :ditched], 18.6, 9.35, 2),
   )
-  tab = open_with(Journal { migration: after(endings) })
-  tab.click("Continue")
+  tab = continued(after(endings))
   expect marked_at(tab, "#hawk").is_near(hawk, 0.1) and marked_at(tab, "#roost").is_near(roost, 0.1)
   expect text_of(tab, "#days-used") == "{days} of 5 days used"
 }
 
 test "the last report gives the flaps and the time of a day that a reload cut short" {
   set_time_limit(120s)
-  tab = open_with(Journal { migration: after([:ditched, :ditched, :ditched, :ditched]) })
-  tab.click("Continue")
-  tab.click("Next morning")
+  tab = next_morning(after(days_lost(4)))
   for _ in 0..3 { tab.press("space") }
   wait(2s)
   reload(tab)
@@ -142,7 +138,7 @@ test "a migration after a single crossing begins on the Sound, on that crossing'
   tab = open("/?crossing=narrows&day=12")
   tab.click("Begin")
   give_up(tab)
-  for button in ["Crossings", css("#migration"), "Begin"] { tab.click(button) }
+  click_each(tab, ["Crossings", css("#migration"), "Begin"])
   expect tab.address() == "/?crossing=migration&day=12"
   expect text_of(tab, "#height, #distance, #needed, #day, #light")
     == "210 m | 6.0 km | 564 m | Day 1 of 5 | 60:00"

@@ -1,8 +1,7 @@
-import test_tabs { BrowserTab, becomes_true, css, wait }
-import ./helpers { begin, give_up, open_with, text_of }
+import test_tabs { BrowserTab, css, wait }
+import ./helpers { flying_on, give_up, single_crossing, text_of, wait_for_report }
 import ./paint/camera { Camera, Screen, Shot }
-import ./rules/journal { Journal }
-import ./rules/migration { after, end_flight }
+import ./rules/migration { across_after }
 import ./rules/sky { Sky }
 import ./rules/vector { Vector }
 
@@ -10,7 +9,7 @@ with test_tabs
 
 // Sixteen of the hawk's seconds: one flap from 210 m, and then a glide.
 fn short_replay() -> BrowserTab {
-  tab = begin()
+  tab = single_crossing()
   tab.press("space")
   wait(4s)
   give_up(tab)
@@ -41,7 +40,7 @@ fn warm_spots(tab: BrowserTab) -> List<Bool> {
 
 test "the air glows in the replay and not before, and a drag turns the view of it" {
   set_time_limit(120s)
-  tab = begin()
+  tab = single_crossing()
   wait(500ms)
   expect not warm_spots(tab).has(true)
   give_up(tab)
@@ -58,7 +57,7 @@ test "the air glows in the replay and not before, and a drag turns the view of i
 
 test "the keyboard can turn the view of the air, and zoom it" {
   set_time_limit(120s)
-  tab = begin()
+  tab = single_crossing()
   give_up(tab)
   wait(4500ms)
   tab.press("shift+tab")
@@ -85,7 +84,7 @@ test "the report gives the flight's figures, and the chart shows a glide over la
 
 test "a hawk that circles down into a field is told so, and can jump to that moment" {
   set_time_limit(5m)
-  tab = begin()
+  tab = single_crossing()
   tab.press("space")
 
   // It turns about, and flies behind the roost, where there are no columns.
@@ -106,7 +105,7 @@ test "the report colors a real climb, and not one that barely held height" {
   set_time_limit(5m)
   (glide, words, climbs) =
     each((8s, "Climbed 22 m, on 61% of the core’s lift", 1), (9250ms, "Barely held height", 0))
-  tab = begin(date: 3)
+  tab = single_crossing(date: 3)
   tab.press("space")
   wait(glide)
   tab.key_down("left")
@@ -118,13 +117,13 @@ test "the report colors a real climb, and not one that barely held height" {
 
 test "two climbs in one spell are both listed, and each replays from its own start" {
   set_time_limit(10m)
-  tab = begin(date: 14)
+  tab = single_crossing(date: 14)
   tab.resize(360, 500)
   tab.press("space")
   wait(21s)
   tab.key_down("right")
   tab.key_down("down")
-  expect becomes_true(10m, () => tab.count(css(".report")) == 1)
+  wait_for_report(tab, 10m)
   expect not tab.has_text(css(".report"), "Circled")
 
   // The hawk rises from 109 m to 532 m, sinks to 74 m, and rises to 657 m.
@@ -137,7 +136,7 @@ test "two climbs in one spell are both listed, and each replays from its own sta
 
 test "the replay draws each column where the wind has carried its head" {
   set_time_limit(120s)
-  tab = begin(crossing: "#narrows")
+  tab = single_crossing(:narrows)
   give_up(tab)
   wait(5s)
 
@@ -152,7 +151,7 @@ test "the replay draws each column where the wind has carried its head" {
 
 test "a column shows only in the part of the replay for which it was there" {
   set_time_limit(5m)
-  tab = begin(crossing: "#narrows")
+  tab = single_crossing(:narrows)
   wait(30s)
   give_up(tab)
   wait(2s)
@@ -182,12 +181,8 @@ fn core_glows(tab: BrowserTab, spot: Vector, height: F64) -> Bool {
 
 test "a migration's replay and report have a late column downwind, and not where it would have been" {
   set_time_limit(120s)
-  var migration = after([:across])
-  _ = migration.choose(:fly_on)
-  end_flight(edit migration, :across, time: 52m)
-  tab = open_with(Journal { migration })
-  tab.click("Continue")
-  tab.click("Fly on")
+  tab = flying_on(across_after([:across], time: 52m))
+  tab.resize(1280, 800)
   give_up(tab)
   wait(5s)
 
@@ -213,7 +208,7 @@ test "circles one way and then the other are one spell, unless a long straight p
     (2s, "0:20 Circled in vain, 298 m from a core"),
     (4s, "0:20 Circled with no good lift nearby | 1:00 Circled in vain, 188 m from a core"),
   )
-  tab = begin()
+  tab = single_crossing()
   tab.press("space")
   wait(5s)
   tab.key_down("down")

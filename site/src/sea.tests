@@ -1,14 +1,13 @@
 // What the page says to a hawk that's too low at sea. Each flight is a morning on day 101.
-import test_tabs { BrowserTab, becomes_true, css, wait }
-import ./helpers { advice_to_the_end, continued, text_of }
-import ./rules/migration { after, end_flight }
+import test_tabs { becomes_true, css, wait }
+import ./helpers { advice_to_the_end, next_morning, text_of, wait_for_report }
+import ./rules/migration { after, roosted_on_the_island }
 
 with test_tabs
 
 test "a hawk that turns back, and spends the flaps that it's told to, gets to land" {
   set_time_limit(5m)
-  tab = continued(after([:roosted]))
-  tab.click("Next morning")
+  tab = next_morning(after([:roosted]))
   tab.press("space")
   expect becomes_true(30s, () => text_of(tab, "#height") == "54 m")
 
@@ -26,17 +25,13 @@ test "a hawk that turns back, and spends the flaps that it's told to, gets to la
   for _ in 0..2 { tab.press("space") }
   wait(250ms)
   expect text_of(tab, ".coach") == "You have the height to get back to land. Hold this heading."
-  expect becomes_true(30s, () => tab.count(css(".report")) == 1)
+  wait_for_report(tab, 30s)
   expect text_of(tab, "h1") == "Down in the fields"
 }
 
 test "a hawk that leaves the island too low is told to turn back from the shore on" {
   set_time_limit(5m)
-  var migration = after([:across, :across])
-  _ = migration.choose(:fly_on)
-  end_flight(edit migration, :roosted, crag: :island)
-  tab = continued(migration)
-  tab.click("Next morning")
+  tab = next_morning(roosted_on_the_island())
   for _ in 0..3 { tab.press("space") }
   expect becomes_true(30s, () => tab.has_text(css(".coach"), "Turn back"))
 

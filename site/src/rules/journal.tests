@@ -1,10 +1,9 @@
 import ./flight { Ending }
-import ./migration { after, begin, end_flight }
+import ./migration { after, begin, end_flight, flying_after }
 
 // Roosts after 9 flaps and 25:00, loses a day, and gets across after 5 flaps and 31:10.
 pub fn three_days() -> Migration {
-  var migration = after([:across])
-  _ = migration.choose(:fly_on)
+  var migration = flying_after([:across])
   end_flight(edit migration, :roosted, flaps: 9, time: 25m + 800ms)
   _ = migration.choose(:next_morning)
   end_flight(edit migration, :ditched, flaps: 12, time: 8m)

@@ -35,6 +35,54 @@ pub fn after(endings: [Ending]) -> Migration {
   migration
 }
 
+// The migration whose next flight follows these endings. That flight has begun and hasn't ended, so
+// to a page that opens it, it was cut short.
+pub fn flying_after(endings: [Ending]) -> Migration {
+  var migration = after(endings)
+  if not endings.is_empty() { _ = migration.choose(choices_of(migration)[0]) }
+  migration
+}
+
+// The migration that got across on its next flight after these endings.
+pub fn across_after(
+  endings: [Ending],
+  flaps: Int = 5,
+  time: Duration = 570s,
+  height: F64 = 96.0,
+  beats_due: Int = 0,
+) -> Migration {
+  var migration = flying_after(endings)
+  end_flight(
+    edit migration,
+    :across,
+    flaps: flaps,
+    time: time,
+    height: height,
+    beats_due: beats_due,
+  )
+  migration
+}
+
+// Unless it's told otherwise, it's across at 9:30 on the first day, at 96 m and with 7 flaps left.
+pub fn across_the_sound(
+  day: Int = 1,
+  flaps: Int = 5,
+  time: Duration = 570s,
+  height: F64 = 96.0,
+  beats_due: Int = 0,
+) -> Migration {
+  across_after(days_lost(day - 1), flaps: flaps, time: time, height: height, beats_due: beats_due)
+}
+
+pub fn days_lost(days: Int) -> List<Ending> { List.filled(days, Ending.ditched) }
+
+// Its next morning is the second day's, on the island's crag.
+pub fn roosted_on_the_island() -> Migration {
+  var migration = flying_after([:across, :across])
+  end_flight(edit migration, :roosted, crag: :island)
+  migration
+}
+
 fn choices_of(migration: Migration) -> List<Choice> {
   Choice.all.filter(it => migration.offers(it))
 }
@@ -45,8 +93,7 @@ const cape_crag = Roost { spot: Vector { x: -330.0, y: 2150.0 }, height: 120.0 }
 expect begin(100).1 == Leg { crossing: :sound, date: 100, start: :roost(first_roost) }
 
 test "a hawk that's across flies on as it is, or roosts at the cost of a day" {
-  var flying = begin(100).0
-  end_flight(edit flying, :across, flaps: 12, height: 20.0, beats_due: 10)
+  var flying = across_the_sound(flaps: 12, height: 20.0, beats_due: 10)
   var roosting = copy flying
   expect choices_of(flying) == [:fly_on, :roost_here]
 
@@ -70,8 +117,7 @@ test "a morning starts on the roost that was reached, and so does the one after 
 }
 
 test "however a day is lost, the next starts where it began, even two crossings back" {
-  var migration = after([:across, :across])
-  _ = migration.choose(:fly_on)
+  var migration = flying_after([:across, :across])
   ending: Ending? = each(none, some(:grounded), some(:ditched), some(:benighted), some(:abandoned))
   if ending is some(it) { end_flight(edit migration, it) }
   expect choices_of(migration) == [:next_morning] and migration.today.is_lost()

@@ -1,5 +1,5 @@
 import ./hawk { Hawk }
-import ./migration { after, begin, end_flight }
+import ./migration { across_after, after, days_lost }
 import ./pilots { fly_at }
 import ./vector { Vector }
 
@@ -23,7 +23,7 @@ test "a report says how the flight ended, and where the next morning starts" {
 }
 
 test "nothing that's said on the fifth day offers a roost" {
-  migration = after([:ditched, :ditched, :ditched, :ditched, :across, each(Ending.all)])
+  migration = after(days_lost(4) + [:across, each(Ending.all)])
   words = "{headline(migration)} {outlook(migration)} {warning(migration)}"
   expect not words.lower_ascii().contains("roost")
   expect (headline(migration) == "Winter came") == not migration.today.is_across()
@@ -52,14 +52,9 @@ test "a report warns of the light just when a hawk that flew on would be benight
   is_last_day: Bool,
   light: u8,
 ) {
-  var migration = begin(100).0
-  for _ in 0..if is_last_day { 4 } else { 0 } { _ = migration.choose(:next_morning) }
-  if is_across_the_narrows {
-    end_flight(edit migration, :across)
-    _ = migration.choose(:fly_on)
-  }
-
-  end_flight(edit migration, :across, time: 1h - 4s * Int(light), height: 1300.0)
+  var before = days_lost(if is_last_day { 4 } else { 0 })
+  if is_across_the_narrows { before.push(:across) }
+  migration = across_after(before, time: 1h - 4s * Int(light), height: 1300.0)
   next = if is_across_the_narrows { Crossing.skerry } else { :narrows }
   expect outlook(migration).contains("light won’t last") == not gets_across(migration, next)
 }
