@@ -1,7 +1,9 @@
 // The page's address, which is how a sky is shared.
 import test_tabs { BrowserTab, css, wait }
-import ./helpers { click_each, give_up, open, reload, single_crossing, text_of }
+import ./helpers { click_each, give_up, open, open_with, reload, single_crossing, text_of }
 import ./rules/crossing { Crossing }
+import ./rules/journal { Journal }
+import ./rules/migration { after }
 
 with test_tabs
 
@@ -91,6 +93,13 @@ test "the flock is the same after a reload, however long the title was left show
   wait(3s)
   tab.click("Begin")
   expect flock_soon(tab) == flock
+}
+
+test "Continue puts the kept migration's first date in the address" {
+  set_time_limit(120s)
+  tab = open_with(Journal { migration: after([:ditched]) }, address: "/?crossing=migration&day=7")
+  click_each(tab, ["Continue", "Next morning"])
+  expect tab.address() == "/?crossing=migration&day=100"
 }
 
 test "Back skips the addresses of the flights" {

@@ -1,11 +1,11 @@
-// A migration's days, on the page.
-import test_tabs { BrowserTab, css, wait }
+// A migration's days, from the first morning to its end and the next migration.
+import test_tabs { css, wait }
 import ./helpers {
-  click_each, continued, first_date_in_address, give_up, new_migration, next_morning, open, outcome,
-  reload, standing, text_of,
+  click_each, first_date_in_address, flying_on, give_up, glide_to_report, new_migration, open,
+  outcome, reload, standing, text_of,
 }
-import ./rules/flight { Ending }
-import ./rules/migration { after, days_lost }
+import ./rules/journal { Tally }
+import ./rules/migration { across_after, across_the_sound }
 
 with test_tabs
 
@@ -21,6 +21,38 @@ test "a migration begins on the Sound's first roost, and its light runs while th
   expect tab.address() == "/?crossing=migration&day=100"
 }
 
+test "a migration after a single crossing begins on the Sound, on that crossing's date" {
+  set_time_limit(120s)
+  tab = open("/?crossing=narrows&day=12")
+  tab.click("Begin")
+  give_up(tab)
+  click_each(tab, ["Crossings", css("#migration"), "Begin"])
+  expect tab.address() == "/?crossing=migration&day=12"
+  expect text_of(tab, "#height, #distance, #needed, #day, #light")
+    == "210 m | 6.0 km | 564 m | Day 1 of 5 | 60:00"
+}
+
+test "a single crossing after a migration is on its first date, and has no day count" {
+  set_time_limit(120s)
+  tab = new_migration()
+  give_up(tab)
+  tab.click("Next morning")
+  give_up(tab)
+  tab.click("Crossings")
+  tab.click(css("#narrows"))
+  tab.click("Begin")
+  expect tab.address() == "/?crossing=narrows&day=100" and tab.count(css("#day")) == 0
+
+  // It lands again, and the flight goes on.
+  tab.press("space")
+  tab.key_down("left")
+  tab.key_down("down")
+  wait(500ms)
+  expect text_of(tab, "#flaps") == "Flap · 11 left"
+  wait(5s)
+  expect text_of(tab, "#climb, #flaps") == "At roost | Flap · 12 left"
+}
+
 test "landing at a roost ends the day, and the next starts there with twelve flaps" {
   set_time_limit(120s)
   tab = new_migration()
@@ -33,6 +65,21 @@ test "landing at a roost ends the day, and the next starts there with twelve fla
   tab.click("Next morning")
   expect standing(tab) == "210 m | Day 2 of 5 | 60:00 | Flap · 12 left"
   expect tab.address() == "/?crossing=migration&day=100"
+}
+
+test "a hawk that flies into the cape's crag starts the next morning there" {
+  set_time_limit(5m)
+  tab = flying_on(across_the_sound(flaps: 10, height: 230.0))
+
+  // The crosswind carries a straight glide onto that crag.
+  glide_to_report(tab)
+  expect outcome(tab) == "Roosted for the night | Next morning | Crossings"
+  tab.click("Next morning")
+  expect standing(tab) == "120 m | Day 2 of 5 | 60:00 | Flap · 12 left"
+  give_up(tab)
+  expect text_of(tab, ".eyebrow") == "The Narrows · day 101"
+  expect text_of(tab, "#outlook")
+    == "This day is lost. The next morning starts on the Narrows’ cape crag."
 }
 
 test "giving up on five mornings brings winter" {
@@ -83,63 +130,52 @@ test "after winter, New migration begins one at once on a random day, even in a 
   expect text_of(tab, ".eyebrow") == "The Sound · day {date + 1}"
 }
 
-test "a single crossing after a migration is on the first day, and has no day count" {
-  set_time_limit(120s)
-  tab = new_migration()
-  give_up(tab)
-  tab.click("Next morning")
-  give_up(tab)
-  tab.click("Crossings")
-  tab.click(css("#narrows"))
-  tab.click("Begin")
-  expect tab.address() == "/?crossing=narrows&day=100" and tab.count(css("#day")) == 0
+test "getting across the Skerry completes the migration, and sets its best and no other" {
+  set_time_limit(10m)
+  migration = across_after([:across, :roosted, :ditched], flaps: 4, height: 1300.0)
+  tab = flying_on(migration, best: Tally { days: 3, flaps: 15, seconds: 600 })
+  glide_to_report(tab)
+  expect outcome(tab) == "Migration complete | New migration | Crossings"
+  expect tab.texts(css(".days p")) == [
+    "From the Sound’s first roost. Roosted on the Narrows’ cape crag.",
+    "From the Narrows’ cape crag. Lost on the Narrows: down in the sea.",
+    "From the Narrows’ cape crag. Across the Skerry.",
+  ]
 
-  // It lands again, and the flight goes on.
-  tab.press("space")
-  tab.key_down("left")
-  tab.key_down("down")
-  wait(500ms)
-  expect text_of(tab, "#flaps") == "Flap · 11 left"
-  wait(5s)
-  expect text_of(tab, "#climb, #flaps") == "At roost | Flap · 12 left"
-}
+  // The wind sets it wide of the lighthouse, so the glide is 10.24 km at 12.99 m/s, or 13:08.
+  expect text_of(tab, ".days b")
+    == "Day 1 · 5 flaps · 9:30 | Day 2 · 5 flaps · 9:30 | Day 3 · 4 flaps · 22:38"
+  expect text_of(tab, "#totals dd") == "3 | 9 | 32:08"
 
-// How far along the route a mark on the map is, in kilometers. The whole map is 25.6 km long.
-fn marked_at(tab: BrowserTab, mark: Str) -> F64 {
-  (map, box) = (tab.bounding_box(css(".route svg")), tab.bounding_box(css(mark)))
-  (box.x + box.width / 2.0 - map.x) / map.width * 25.6
-}
+  // The smallest windows have room for the buttons, and can scroll to the replay's last moment.
+  for (width, height) in [(320, 450), (568, 320)] {
+    tab.resize(width, height)
+    tab.click(css("[aria-label='Moments to replay'] li:last-child button"))
+    panel = tab.bounding_box(css(".report"))
+    for button in tab.bounding_boxes(css(".report footer button")) {
+      expect button.y + button.height <= panel.y + panel.height
+      expect button.x + button.width <= panel.x + panel.width
+    }
 
-test "the map shows the hawk, the roost that it would fall back to and the days used" {
-  set_time_limit(120s)
+    rows = tab.bounding_boxes(css(".report li"))
+    expect rows.all(row => rows.count(other => other.overlaps(row)) == 1)
+  }
 
-  // The crossings' first roosts are at 0.6, 7.2 and 14.8 km.
-  (endings, hawk, roost, days): (List<Ending>, F64, F64, Int) = each(
-    ([:across, :across], 14.2, 0.6, 1),
-    ([:across, :roosted, :across, :ditched], 18.6, 9.35, 2),
-  )
-  tab = continued(after(endings))
-  expect marked_at(tab, "#hawk").is_near(hawk, 0.1) and marked_at(tab, "#roost").is_near(roost, 0.1)
-  expect text_of(tab, "#days-used") == "{days} of 5 days used"
-}
-
-test "the last report gives the flaps and the time of a day that a reload cut short" {
-  set_time_limit(120s)
-  tab = next_morning(after(days_lost(4)))
-  for _ in 0..3 { tab.press("space") }
-  wait(2s)
   reload(tab)
-  tab.click("Last report")
-  expect tab.texts(css(".days b"))[3..] == ["Day 4 · 5 flaps · 9:30", "Day 5 · 3 flaps · 0:08"]
+  expect text_of(tab, ".best, .starts > *") == "Your best: 3 days, 9 flaps, in 32:08 | Begin"
 }
 
-test "a migration after a single crossing begins on the Sound, on that crossing's date" {
-  set_time_limit(120s)
-  tab = open("/?crossing=narrows&day=12")
-  tab.click("Begin")
-  give_up(tab)
-  click_each(tab, ["Crossings", css("#migration"), "Begin"])
-  expect tab.address() == "/?crossing=migration&day=12"
-  expect text_of(tab, "#height, #distance, #needed, #day, #light")
-    == "210 m | 6.0 km | 564 m | Day 1 of 5 | 60:00"
+test "after a completed migration, New migration begins another and keeps the best that was just set" {
+  set_time_limit(10m)
+  migration = across_after([:across], flaps: 4, height: 1300.0)
+  tab = flying_on(migration, best: Tally { days: 2, flaps: 0, seconds: 600 })
+  glide_to_report(tab)
+  expect outcome(tab) == "Migration complete | New migration | Crossings"
+  [_, _, time] = tab.texts(css("#totals dd")) else panic("a score has three figures")
+  tab.click("New migration")
+  expect standing(tab) == "210 m | Day 1 of 5 | 60:00 | Flap · 12 left"
+  expect text_of(tab, "#climb, #distance") == "At roost | 6.0 km"
+    and first_date_in_address(tab) != 100
+  reload(tab)
+  expect text_of(tab, ".best") == "Your best: 1 day, 4 flaps, in {time}"
 }

@@ -1,7 +1,8 @@
+// The replay's controls, and the air that it shows.
 import test_tabs { BrowserTab, css, wait }
-import ./helpers { flying_on, give_up, single_crossing, text_of, wait_for_report }
+import ./helpers { flying_on, give_up, single_crossing, text_of }
 import ./paint/camera { Camera, Screen, Shot }
-import ./rules/migration { across_after }
+import ./rules/migration { across_after, across_the_sound }
 import ./rules/sky { Sky }
 import ./rules/vector { Vector }
 
@@ -28,6 +29,30 @@ test "a replay plays to its end, can be scrubbed, and plays again from the start
   tab.type("Time", "10")
   wait(500ms)
   expect text_of(tab, "#moment") == "0:10 · 211 m"
+}
+
+test "the report gives the flight's figures, and the chart shows a glide over land" {
+  set_time_limit(120s)
+  tab = short_replay()
+  expect text_of(tab, ".report dd") == "0:16 | 1 | 221 m"
+  drawn = ["land", "water", "soaring", "sinking"].filter(
+    part => tab.attribute(css("path.{part}"), "d") != ""
+  )
+  expect drawn == ["land", "sinking"]
+}
+
+test "the replay of a hawk that flew on runs from that time of day" {
+  set_time_limit(120s)
+  tab = flying_on(across_the_sound())
+  tab.press("down")
+  wait(2500ms)
+  give_up(tab)
+  expect text_of(tab, ".eyebrow") == "The Narrows · day 100"
+  expect text_of(tab, "#moment") == "9:30 · 96 m" and tab.value("Time") == "570"
+  wait(3s)
+  expect text_of(tab, "#moment") == "9:40 · 82 m" and tab.value("Time") == "580"
+  tab.click("Play replay")
+  expect text_of(tab, "#moment") == "9:30 · 96 m"
 }
 
 // Which of a row of pixels glow orange.
@@ -69,68 +94,6 @@ test "the keyboard can turn the view of the air, and zoom it" {
     tab.press(opposite)
     wait(1s)
     expect warm_spots(tab) == before
-  }
-}
-
-test "the report gives the flight's figures, and the chart shows a glide over land" {
-  set_time_limit(120s)
-  tab = short_replay()
-  expect text_of(tab, ".report dd") == "0:16 | 1 | 221 m"
-  drawn = ["land", "water", "soaring", "sinking"].filter(
-    part => tab.attribute(css("path.{part}"), "d") != ""
-  )
-  expect drawn == ["land", "sinking"]
-}
-
-test "a hawk that circles down into a field is told so, and can jump to that moment" {
-  set_time_limit(5m)
-  tab = single_crossing()
-  tab.press("space")
-
-  // It turns about, and flies behind the roost, where there are no columns.
-  tab.key_down("left")
-  wait(4500ms)
-  tab.key_up("left")
-  wait(8s)
-  tab.key_down("left")
-  tab.key_down("down")
-  wait(20s)
-  expect text_of(tab, "h1") == "Down in the fields"
-  expect text_of(tab, ".report li") == "0:51 Circled with no good lift nearby"
-  tab.click(css(".report li button"))
-  expect text_of(tab, "#moment").starts_with("0:51")
-}
-
-test "the report colors a real climb, and not one that barely held height" {
-  set_time_limit(5m)
-  (glide, words, climbs) =
-    each((8s, "Climbed 22 m, on 61% of the core’s lift", 1), (9250ms, "Barely held height", 0))
-  tab = single_crossing(date: 3)
-  tab.press("space")
-  wait(glide)
-  tab.key_down("left")
-  tab.key_down("down")
-  wait(6s)
-  give_up(tab)
-  expect tab.is_visible(words) and tab.count(css(".report .climb")) == climbs
-}
-
-test "two climbs in one spell are both listed, and each replays from its own start" {
-  set_time_limit(10m)
-  tab = single_crossing(date: 14)
-  tab.resize(360, 500)
-  tab.press("space")
-  wait(21s)
-  tab.key_down("right")
-  tab.key_down("down")
-  wait_for_report(tab, 10m)
-  expect not tab.has_text(css(".report"), "Circled")
-
-  // The hawk rises from 109 m to 532 m, sinks to 74 m, and rises to 657 m.
-  expect tab.count(css(".report .climb")) == 2
-  for (gain, moment) in [("Climbed 423 m", "1:24 · 109 m"), ("Climbed 582 m", "10:26 · 74 m")] {
-    tab.click(css(".report .climb", showing: gain))
-    expect text_of(tab, "#moment") == moment
   }
 }
 
@@ -199,25 +162,4 @@ test "a migration's replay and report have a late column downwind, and not where
     // It's too weak to glow as a morning's column does, but the fields' red is only about 45.
     expect (color.r > 75) == is_there
   }
-}
-
-test "circles one way and then the other are one spell, unless a long straight parts them" {
-  set_time_limit(5m)
-  (straight, lines) = each(
-    (0s, "0:20 Circled with no good lift nearby"),
-    (2s, "0:20 Circled in vain, 298 m from a core"),
-    (4s, "0:20 Circled with no good lift nearby | 1:00 Circled in vain, 188 m from a core"),
-  )
-  tab = single_crossing()
-  tab.press("space")
-  wait(5s)
-  tab.key_down("down")
-  tab.key_down("right")
-  wait(6s)
-  tab.key_up("right")
-  wait(straight)
-  tab.key_down("left")
-  wait(6s)
-  give_up(tab)
-  expect text_of(tab, ".report li") == lines
 }

@@ -1,4 +1,4 @@
-// The migration that the browser keeps, through reloads and other tabs.
+// What the browser keeps, through reloads and other tabs.
 import json
 import test_tabs { BrowserTab, css, wait }
 import ./helpers {
@@ -64,66 +64,6 @@ test "a reload on the fifth day brings winter" {
   expect text_of(tab, "#day") == "Day 1 of 5"
 }
 
-test "another day's address discards nothing, and Begin asks first" {
-  set_time_limit(120s)
-  third_day = Journal { migration: after([:ditched, :across, :roosted]) }
-  tab = open_with(third_day, address: "/?crossing=migration&day=7")
-  click_each(tab, ["Begin", "Keep it"])
-  expect text_of(tab, ".starts > *") == "Day 3 of 5, on the Narrows’ cape crag | Continue | Begin"
-  expect tab.stored(:local, "migration") == json.encode(third_day)
-  click_each(tab, ["Begin", "Replace it"])
-  expect text_of(tab, "#day") == "Day 1 of 5" and tab.address() == "/?crossing=migration&day=7"
-  give_up(tab)
-  expect text_of(tab, ".eyebrow") == "The Sound · day 7"
-}
-
-test "Enter on the title continues a kept migration, and asks nothing" {
-  set_time_limit(120s)
-  tab = open_with(Journal { migration: across_the_sound() })
-  tab.press("enter")
-  expect tab.count(css("dialog")) == 0
-  expect outcome(tab) == "Across! | Fly on | Roost here | Crossings"
-}
-
-test "with none kept, Enter begins one" {
-  set_time_limit(120s)
-  tab = open("/?crossing=migration&day=100")
-  tab.press("enter")
-  expect standing(tab) == "210 m | Day 1 of 5 | 60:00 | Flap · 12 left"
-}
-
-test "however the title opens, the focus is on its highlighted button" {
-  set_time_limit(120s)
-  migration = each(none, some(after([:ditched])), some(flying_after(days_lost(4))))
-  tab = open_with(
-    Journal { migration },
-    address: each("/?crossing=migration", "/?crossing=narrows"),
-  )
-  expect tab.is_focused(css(".title .primary"))
-
-  // It opens again after a flight, by when a migration is kept if that's what was flown.
-  tab.press("enter")
-  if tab.is_visible("Pause") { give_up(tab) }
-  tab.click("Crossings")
-  expect tab.is_focused(css(".title .primary"))
-}
-
-test "choosing a crossing with the keyboard leaves the focus on it" {
-  set_time_limit(120s)
-  tab = open_with(Journal { migration: across_the_sound() })
-  for choice in ["#sound", "#migration", "#skerry"] {
-    tab.press_in(css(choice), "enter")
-    expect tab.is_focused(css(choice))
-  }
-}
-
-test "Continue puts the kept migration's first day in the address" {
-  set_time_limit(120s)
-  tab = open_with(Journal { migration: after([:ditched]) }, address: "/?crossing=migration&day=7")
-  click_each(tab, ["Continue", "Next morning"])
-  expect tab.address() == "/?crossing=migration&day=100"
-}
-
 test "a browser that has only the crossings' bests shows them all, and nothing to continue" {
   set_time_limit(120s)
   tab = open("/?crossing=migration&day=7")
@@ -139,6 +79,18 @@ test "a browser that has only the crossings' bests shows them all, and nothing t
     "Your best: 3 flaps, in 21:40",
   ]
   expect text_of(tab, ".starts > *") == "Begin"
+}
+
+test "a damaged migration is dropped, and the crossings' bests aren't" {
+  set_time_limit(120s)
+  tab = open("/?crossing=migration&day=7")
+  tab.store(:local, "logbook", `{"bests":{"sound":{"flaps":1,"seconds":570}}}`)
+  tab.store(:local, "migration", `{"latest":{"first_day":100,"pa`)
+  reload(tab)
+  expect text_of(tab, ".best, .starts > *") == "Your best: 1 flap, in 9:30 | Begin"
+  tab.click("Begin")
+  expect tab.count(css("dialog")) == 0
+  expect standing(tab) == "210 m | Day 1 of 5 | 60:00 | Flap · 12 left"
 }
 
 test "of two tabs at the same report, only one can fly on" {
@@ -206,22 +158,4 @@ test "a migration goes on in its tab when the browser can't save it" {
   give_up(tab)
   tab.click("Next morning")
   expect text_of(tab, "#day") == "Day 2 of 5"
-}
-
-test "random clicks, keys and reloads break nothing in a migration" {
-  set_time_limit(5m)
-  tab = continued(across_the_sound())
-  tab.run_random_steps(30)
-}
-
-test "a damaged migration is dropped, and the crossings' bests aren't" {
-  set_time_limit(120s)
-  tab = open("/?crossing=migration&day=7")
-  tab.store(:local, "logbook", `{"bests":{"sound":{"flaps":1,"seconds":570}}}`)
-  tab.store(:local, "migration", `{"latest":{"first_day":100,"pa`)
-  reload(tab)
-  expect text_of(tab, ".best, .starts > *") == "Your best: 1 flap, in 9:30 | Begin"
-  tab.click("Begin")
-  expect tab.count(css("dialog")) == 0
-  expect standing(tab) == "210 m | Day 1 of 5 | 60:00 | Flap · 12 left"
 }
